@@ -1,0 +1,197 @@
+// The invented city. It's laid out on a square grid, which `on_map` then bends so that it looks
+// as if it had grown. Places on the map are in meters, with y running south.
+import shading { Vec2, sin, vec2 }
+import ./track { Course, Width }
+
+pub const columns = 25
+pub const rows = 16
+pub const block_meters: F32 = 150
+
+// The river fills the two blocks on either side of this column.
+pub const river_column = 12
+
+pub data Junction { column: Int, row: Int }
+
+pub fn Junction.on_grid(self) -> Vec2 { vec2(F32(@column), F32(@row)) }
+
+fn eastward_bend(y: F32) -> F32 { sin(y * 0.36 + 2.2) * 0.8 + sin(y * 0.9) * 0.14 }
+
+fn southward_bend(x: F32) -> F32 { sin(x * 0.31 + 0.6) * 0.5 + sin(x * 0.75) * 0.1 }
+
+pub fn on_map(grid: Vec2) -> Vec2 {
+  x = grid.x + eastward_bend(grid.y)
+  vec2(x, grid.y + southward_bend(x)) * block_meters
+}
+
+// The reverse of `on_map`.
+pub fn on_grid(place: Vec2) -> Vec2 {
+  bent = place / block_meters
+  y = bent.y - southward_bend(bent.x)
+  vec2(bent.x - eastward_bend(y), y)
+}
+
+// ## Parks
+
+// Streets run round a park, but not through it.
+pub data Park { left: F32, top: F32, right: F32, bottom: F32 }
+
+pub const parks: [Park; _] = [
+  Park { left: 0, top: 10, right: 4, bottom: 14 },
+  Park { left: 0, top: 1, right: 4, bottom: 5 },
+  Park { left: 18, top: 9, right: 22, bottom: 13 },
+  Park { left: 7, top: 7, right: 10, bottom: 9 },
+  Park { left: 17, top: 2, right: 19, bottom: 4 },
+]
+
+// How many blocks a point of the grid is inside the park. It's negative outside.
+pub fn Park.depth(self, grid: Vec2) -> F32 {
+  min(min(grid.x - @left, @right - grid.x), min(grid.y - @top, @bottom - grid.y))
+}
+
+// Each race gathers in the park to the west of its start, and both end in the park to the south of
+// the finish.
+pub fn start(course: Course) -> Junction {
+  Junction { column: 4, row: if course == :long { 12 } else { 3 } }
+}
+
+pub const finish = Junction { column: 20, row: 9 }
+
+// ## Streets
+
+// One block's length of a street. `width` is how much of it runners get, until the plan changes it.
+pub data Street { from: Junction, to: Junction, name: Text, width: Width }
+
+// A street's position in `streets`.
+pub type StreetId = Size
+
+pub const streets: List<Street> = lay_streets()
+
+const row_names: [Str; rows] = [
+  "North Wall", "Orchard Road", "Mill Lane", "Observatory Way", "Bell Street", "High Street",
+  "Glovers Row", "Linden Street", "Market Road", "Meadow Street", "Chapel Street", "Union Avenue",
+  "Common Road", "Ropewalk", "Harbor Road", "South Wall",
+]
+
+const column_names: [Str; columns] = [
+  "West Wall", "Quarry Street", "Elm Street", "Kiln Street", "Parkside", "Station Road",
+  "Foundry Street", "Garden Street", "Cooper Street", "College Avenue", "Malt Street", "West Quay",
+  "", "East Quay", "Fish Lane", "Castle Street", "Exchange Street", "Abbey Lane", "Vine Street",
+  "Theater Street", "Festival Avenue", "Baker Street", "Summer Road", "Hill Street", "East Wall",
+]
+
+table Bridge | row: Int | title: Str      | width: Width {
+  mill       | 2        | "Mill Bridge"   | 12
+  old_stone  | 5        | "Old Bridge"    | 14
+  market     | 8        | "Market Bridge" | 16
+  union      | 11       | "Union Bridge"  | 18
+  harbor     | 14       | "Harbor Bridge" | 20
+}
+
+fn lay_streets() -> List<Street> {
+  var laid = List<Street>()
+  for row in 0..rows {
+    for column in 0..columns {
+      from = Junction { column, row }
+      east = Junction { column: column + 1, row }
+      south = Junction { column, row: row + 1 }
+      laid.push(Street { from, to: east, name: row_names[row], width: row_width(row) })
+      laid.push(Street { from, to: south, name: column_names[column], width: column_width(column) })
+    }
+  }
+
+  laid.retain(street => is_on_land(street))
+  laid
+    + Bridge.all.map(bridge => bridge.street())
+    + diagonal("Regent Parade", Junction { column: 5, row: 9 }, 1, 5)
+    + diagonal("Coronation Drive", Junction { column: 17, row: 8 }, -1, 7)
+}
+
+table row_width(row: Int) -> Width {
+  3 or 12                 => 20
+  1 or 5 or 8 or 11 or 14 => 18
+  2 or 6 or 13            => 8
+  else                    => 12
+}
+
+table column_width(column: Int) -> Width {
+  20                      => 24
+  5 or 6 or 9 or 16 or 22 => 18
+  15                      => 16
+  14 or 17                => 8
+  else                    => 12
+}
+
+fn is_on_land(street: Street) -> Bool {
+  middle = street.from.on_grid().mix(street.to.on_grid(), 0.5)
+  street.to.column < columns
+    and street.to.row < rows
+    and street.from.column != river_column
+    and street.to.column != river_column
+    and parks.all(park => park.depth(middle) <= 0)
+}
+
+fn Bridge.street(self) -> Street {
+  Street {
+    from: Junction { column: river_column - 1, row: @row },
+    to: Junction { column: river_column + 1, row: @row },
+    name: @title,
+    width: @width,
+  }
+}
+
+// A boulevard that cuts across the blocks, going east and `slope` rows south at each.
+fn diagonal(name: Str, first: Junction, slope: Int, blocks: Size) -> List<Street> {
+  List.filled_by(blocks, k => Street {
+    from: Junction { column: first.column + k, row: first.row + k * slope },
+    to: Junction { column: first.column + k + 1, row: first.row + (k + 1) * slope },
+    name,
+    width: 18,
+  })
+}
+
+// The place on the map that's this share of the way along the street.
+pub fn Street.point(self, share: F32) -> Vec2 { on_map(@from.on_grid().mix(@to.on_grid(), share)) }
+
+// In meters. A street bends so little that two straight halves will do.
+pub fn Street.length(self) -> F32 {
+  (@point(0.5) - @point(0)).length() + (@point(1) - @point(0.5)).length()
+}
+
+pub fn Street.other_end(self, end: Junction) -> Junction {
+  if end == @from { @to } else { @from }
+}
+
+const exits: List<List<StreetId>> = find_exits()
+
+fn Junction.index(self) -> Int { @row * columns + @column }
+
+fn find_exits() -> List<List<StreetId>> {
+  var found = List.filled(rows * columns, List<StreetId>())
+  for id, street in streets {
+    found[street.from.index()].push(id)
+    found[street.to.index()].push(id)
+  }
+
+  found
+}
+
+// The streets that meet here. There are none in a park, in the river or outside the city.
+pub fn Junction.exits(self) -> [StreetId] {
+  if 0 <= @column < columns and 0 <= @row < rows { exits[@index()] } else { [] }
+}
+
+pub fn street_between(a: Junction, b: Junction) -> StreetId? {
+  a.exits().first_where(id => streets[id].other_end(a) == b)
+}
+
+pub fn nearest_junction(place: Vec2) -> Junction {
+  var nearest = finish
+  grid = on_grid(place)
+  for street in streets {
+    for end in [street.from, street.to] {
+      if (end.on_grid() - grid).length() < (nearest.on_grid() - grid).length() { nearest = end }
+    }
+  }
+
+  nearest
+}
