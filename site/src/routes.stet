@@ -1,0 +1,104 @@
+// The two routes through the city, and how dragging changes them.
+import ./city { Junction }
+import ./pathfinder { Limits }
+import ./track { Course }
+
+// That's about a half marathon.
+pub const most_junctions = 130
+
+pub type Routes { long: List<Junction>, short: List<Junction> }
+
+// Returns none unless both routes can be run, and can't lock each other in.
+pub fn Routes.of(long: List<Junction>, short: List<Junction>) -> Routes? {
+  if not is_route(long, :long) or not is_route(short, :short) { return none }
+  if not meet_in_order(long, short) { return none }
+  Routes { long, short }
+}
+
+// A route follows streets from its own start to the finish, and never comes to a junction twice.
+fn is_route(route: [Junction], course: Course) -> Bool {
+  route.first() == city.start(course)
+    and route.last() == city.finish
+    and route.size <= most_junctions
+    and Set.of(route).size == route.size
+    and every i in 1..route.size { city.street_between(route[i - 1], route[i]) is not none }
+}
+
+// If the races came to their shared junctions in different orders, as they would by meeting head
+// on, each could end up queueing behind the other for ever.
+fn meet_in_order(long: [Junction], short: [Junction]) -> Bool {
+  long.filter(junction => short.has(junction)) == short.filter(junction => long.has(junction))
+}
+
+pub fn Routes.junctions(self, course: Course) -> [Junction] {
+  if course == :long { @long } else { @short }
+}
+
+// Pulls a route like a string, so that the junction at position `held` goes to `target`. As little
+// of the route changes as can. It's none if no safe route through the target is found.
+pub fn Routes.pulled(self, course: Course, held: Size, target: Junction) -> Routes? {
+  (route, other) = if course == :long { (@long, @short) } else { (@short, @long) }
+  if route[held] == target { return self }
+
+  // A longer pull takes more of the route with it, which makes a bend and not a spike.
+  blocks = (route[held].on_grid() - target.on_grid()).length().round().to_int_clamped(1, 99)
+  for reach in blocks..blocks + 8 {
+    (before, after) =
+      (route[..max(held - reach, 0) + 1], route[min(held + reach, route.size - 1)..])
+    changed = detour(before, target, after, other) else continue
+    pulled = if course == :long { Routes.of(changed, other) } else { Routes.of(other, changed) }
+    if pulled is not none { return pulled }
+  }
+
+  none
+}
+
+// Proposes a route that joins `before` to `after` by way of `target`. Routes.of has the last word.
+fn detour(
+  before: [Junction],
+  target: Junction,
+  after: [Junction],
+  other: [Junction],
+) -> List<Junction>? {
+  rejoin = after.filter_map(junction => other.find(junction)).first() else other.size
+  outward = try pathfinder.extend(before, target, Limits {
+    closed: Set.of(before + after),
+    other,
+    last_shared: other.find(target) else rejoin - 1,
+  })
+
+  back = try pathfinder.extend(outward, after[0], Limits {
+    closed: Set.of(outward + after[1..]),
+    other,
+    last_shared: rejoin,
+  })
+
+  back + after[1..]
+}
+
+// The junctions along straight lines between these corners, each given as a column and a row.
+pub fn through(corners: [(Int, Int)]) -> List<Junction> {
+  var (column, row) = corners[0]
+  var route: List<Junction> = [Junction { column, row }]
+  for corner in corners[1..] {
+    while (column, row) != corner {
+      column += (corner.0 - column).clamp(-1, 1)
+      row += (corner.1 - row).clamp(-1, 1)
+      if column != city.river_column { route.push(Junction { column, row }) }
+    }
+  }
+
+  route
+}
+
+// The long race catches up with the short one on the way to the Old Bridge, and again at the end.
+pub fn Routes.usual() -> Routes {
+  long = through([
+    (4, 12), (6, 12), (6, 14), (16, 14), (16, 11), (7, 11), (5, 9), (5, 5), (16, 5), (16, 1),
+    (22, 1), (22, 3), (20, 5), (20, 9),
+  ])
+  short = through([
+    (4, 3), (6, 3), (6, 1), (9, 1), (9, 5), (15, 5), (15, 8), (17, 8), (19, 6), (20, 6), (20, 9),
+  ])
+  Routes.of(long, short) else panic("the usual routes are safe")
+}
