@@ -1,0 +1,94 @@
+// How one race's field is divided into waves, and when each wave crosses the start line.
+import ./runner { seconds_per_tick }
+
+pub const most_waves = 6
+pub const least_size = 1000
+pub const latest_gun = 120
+pub const ticks_per_minute = 60 / seconds_per_tick
+
+// Minutes since the roads were closed.
+pub type Gun = Int where 0 <= it <= latest_gun
+
+pub type WaveSize = Int where least_size <= it <= 60_000
+
+pub data Wave { size: WaveSize, gun: Gun }
+
+// The list is in order of seeding, so its first wave has the fastest runners, whenever it starts.
+pub type Waves { pub readonly entrants: WaveSize, pub readonly list: List<Wave> }
+  claim 1 <= @list.size <= most_waves
+  // However the waves are changed, they have a place for every entrant and no more.
+  claim @list.sum(wave => wave.size) == @entrants
+
+pub fn Waves.mass_start(entrants: WaveSize) -> Waves {
+  Waves { entrants, list: [Wave { size: entrants, gun: 0 }] }
+}
+
+pub fn Waves.set_gun(edit self, index: Size, gun: Gun) {
+  require index < @list.size
+  claim @entrants == old @entrants
+
+  @list[index].gun = gun
+}
+
+// Trades runners with the next wave, or with the one before if it's the last. It gets as near to
+// `size` as it can without leaving that neighbor too small.
+pub fn Waves.resize(edit self, index: Size, size: WaveSize) {
+  require index < @list.size
+  claim @entrants == old @entrants
+
+  if @list.size == 1 { return }
+  neighbor = @neighbor(index)
+  both = @list[index].size + @list[neighbor].size
+  @list[index].size = min(size, both - least_size)
+  @list[neighbor].size = both - @list[index].size
+}
+
+fn Waves.neighbor(self, index: Size) -> Int {
+  if index + 1 < @list.size { index + 1 } else { index - 1 }
+}
+
+pub fn Waves.can_split(self, index: Size) -> Bool {
+  @list.size < most_waves and @list[index].size >= 2 * least_size
+}
+
+// Makes a new wave of this one's slower half, to start ten minutes after it.
+pub fn Waves.split(edit self, index: Size) {
+  require index < @list.size
+  claim @entrants == old @entrants
+
+  if not @can_split(index) { return }
+  Wave { size, gun } = @list[index]
+  slower = size / (2 * least_size) * least_size
+  @list[index].size = size - slower
+  @list.insert(index + 1, Wave { size: slower, gun: min(gun + 10, latest_gun) })
+}
+
+// Gives a wave's runners to its neighbor.
+pub fn Waves.remove(edit self, index: Size) {
+  require index < @list.size
+  claim @entrants == old @entrants
+
+  if @list.size == 1 { return }
+  @list[@neighbor(index)].size += @list[index].size
+  _ = @list.remove(index)
+}
+
+// The ticks in which a wave crosses the line, which don't include `to`.
+pub data Slot { wave: Size, from: Int, to: Int }
+
+// Each wave's turn at a line that lets `per_tick` runners through, from the earliest to the latest.
+// A wave goes at its gun, or as soon after that as the wave in front has cleared the line.
+pub fn Waves.slots(self, per_tick: Int) -> List<Slot> {
+  require per_tick > 0
+
+  var slots = List<Slot>()
+  for index in List.filled_by(@list.size, k => k).sorted_by(k => @list[k].gun) {
+    wave = @list[index]
+    from = max(wave.gun * ticks_per_minute, slots.last()?.to else 0)
+    slots.push(Slot { wave: index, from, to: from + wave.size.ceil_div(per_tick) })
+  }
+
+  slots
+}
+
+pub fn name(index: Size) -> Text { "Wave {Char(u8('A' + index))}" }
