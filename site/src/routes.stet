@@ -98,7 +98,8 @@ pub fn Routes.usual() -> Routes {
     (22, 1), (22, 3), (20, 5), (20, 9),
   ])
   short = through([
-    (4, 3), (6, 3), (6, 1), (9, 1), (9, 5), (15, 5), (15, 8), (17, 8), (19, 6), (20, 6), (20, 9),
+    (4, 3), (6, 3), (6, 1), (9, 1), (9, 5), (15, 5), (15, 10), (17, 10), (17, 8), (19, 6), (20, 6),
+    (20, 9),
   ])
   Routes.of(long, short) else panic("the usual routes are safe")
 }

@@ -1,0 +1,59 @@
+import shading
+import ./plan { Preset }
+import ./routes { Routes, through }
+
+fn shared_sites(layout: Layout) -> List<Site> {
+  shared = layout.track.stretches(:long).filter(it => layout.track.stretches(:short).has(it))
+  shared.map(stretch => layout.sites[stretch])
+}
+
+fn place(column: F32, row: F32) -> Vec2 { city.on_map(shading.vec2(column, row)) }
+
+test "the usual courses are about ten and five kilometers, and share the Old Bridge" {
+  layout = Layout.of(Preset.first_draft.plan())
+  expect 950_000 < layout.track.length(:long) < 1_050_000
+  expect 450_000 < layout.track.length(:short) < 550_000
+
+  // College Avenue only gives its name to the junction where the short race comes in.
+  names = Set.of(shared_sites(layout).map(site => city.streets[site.street].name))
+  expect names == Set.of(["College Avenue", "High Street", "Old Bridge", "Festival Avenue"])
+}
+
+test "a stretch is as wide as the plan says that its street is" {
+  var plan = Preset.first_draft.plan()
+  bridge = city.streets.find_where(street => street.name == "Old Bridge") else panic("it's there")
+  plan.widths[bridge] = 5
+  layout = Layout.of(plan)
+  narrow = layout.track.stretches(:short).filter(stretch => layout.track.capacity(stretch) == 25)
+  expect narrow.size == steps_in(bridge) - 1
+  expect narrow.all(stretch => (layout.sites[stretch].at - place(12, 5)).length() < 160)
+}
+
+test "races that only cross share the junction" {
+  long = through([(4, 12), (6, 12), (6, 2), (16, 2), (16, 5), (20, 5), (20, 9)])
+  short = through([(4, 3), (9, 3), (9, 5), (15, 5), (15, 9), (20, 9)])
+  routes = Routes.of(long, short) else panic("they meet in order")
+  layout = Layout.of(Plan { ..Preset.first_draft.plan(), routes })
+  expect shared_sites(layout).map(site => site.at) == [place(6, 3), place(20, 9)]
+}
+
+data Pull { course: Course, held: u8, column: u8, row: u8 }
+
+test "however the routes are pulled, each course is an unbroken line from start to finish" (
+  pulls: [Pull; 4],
+) {
+  var plan = Preset.first_draft.plan()
+  for pull in pulls {
+    held = Int(pull.held) % plan.routes.junctions(pull.course).size
+    target = city.nearest_junction(place(F32(pull.column % 25), F32(pull.row % 16)))
+    plan.routes = plan.routes.pulled(pull.course, held, target) else continue
+  }
+
+  layout = Layout.of(plan)
+  for course in Course.all {
+    points = layout.track.stretches(course).map(stretch => layout.sites[stretch].at)
+    expect points.first() == city.on_map(city.start(course).on_grid())
+    expect points.last() == place(20, 9)
+    for k in 1..points.size { expect 8 < (points[k] - points[k - 1]).length() < 12 }
+  }
+}

@@ -1,0 +1,82 @@
+// All that the organizer decides. The same plan always gives the same race.
+import ./city { StreetId }
+import ./field { Field, Starter }
+import ./routes { Routes }
+import ./runner { seconds_per_tick }
+import ./track { Course, Width }
+import ./waves { Gun, Slot, WaveSize, Waves }
+
+// `widths` has an item for each of the city's streets.
+pub data Plan {
+  routes: Routes,
+  widths: List<Width>,
+  long_waves: Waves,
+  short_waves: Waves,
+  is_seeded: Bool = true,
+}
+
+pub fn Plan.waves(self, course: Course) -> edit Waves {
+  if course == :long { @long_waves } else { @short_waves }
+}
+
+pub fn Plan.streets(self, course: Course) -> List<StreetId> {
+  route = @routes.junctions(course)
+  List.filled_by(route.size - 1, k => {
+    city.street_between(route[k], route[k + 1]) else panic("a route follows streets")
+  })
+}
+
+// The starters let 36 runners a minute through each meter of the first street. So narrowing it
+// thins the whole race out.
+fn Plan.starts_per_tick(self, course: Course) -> Int {
+  @widths[@streets(course)[0]] * 36 * seconds_per_tick / 60
+}
+
+pub fn Plan.slots(self, course: Course) -> List<Slot> {
+  @waves(course).slots(@starts_per_tick(course))
+}
+
+// Both races' runners, from the first to start to the last.
+pub fn Plan.line_up(self, field: Field) -> List<Starter> {
+  Course.all
+    .flat_map(course => field.line_up(course, @waves(course), @starts_per_tick(course), @is_seeded))
+    .sorted_by(starter => starter.entrant.start)
+}
+
+pub table Preset | title: Str {
+  first_draft    | "First draft"
+  mass_start     | "Everyone at once"
+  slowest_first  | "Slowest first"
+  well_spaced    | "Well spaced"
+}
+
+pub fn Preset.plan(self) -> Plan {
+  (long_guns, short_guns): (List<Gun>, List<Gun>) = match self {
+    :first_draft => ([0, 13, 26, 39], [8, 21, 34, 47])
+    :mass_start => ([0], [0])
+    :slowest_first => ([39, 26, 13, 0], [36, 24, 12, 0])
+    :well_spaced => ([30, 46, 62, 78], [0, 11, 22, 33])
+  }
+
+  Plan {
+    routes: Routes.usual(),
+    widths: city.streets.map(street => street.width),
+    long_waves: even_waves(field.entrants(:long), long_guns),
+    short_waves: even_waves(field.entrants(:short), short_guns),
+    is_seeded: self != :mass_start,
+  }
+}
+
+fn even_waves(entrants: WaveSize, guns: [Gun]) -> Waves {
+  var made = Waves.mass_start(entrants)
+  for index, gun in guns {
+    if index + 1 < guns.size {
+      made.split(index)
+      made.resize(index, entrants / guns.size)
+    }
+
+    made.set_gun(index, gun)
+  }
+
+  made
+}
