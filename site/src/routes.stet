@@ -46,11 +46,15 @@ pub fn Routes.pulled(self, course: Course, held: Size, target: Junction) -> Rout
     (before, after) =
       (route[..max(held - reach, 0) + 1], route[min(held + reach, route.size - 1)..])
     changed = detour(before, target, after, other) else continue
-    pulled = if course == :long { Routes.of(changed, other) } else { Routes.of(other, changed) }
+    pulled = @with_route(course, changed)
     if pulled is not none { return pulled }
   }
 
   none
+}
+
+fn Routes.with_route(self, course: Course, route: List<Junction>) -> Routes? {
+  if course == :long { Routes.of(route, @short) } else { Routes.of(@long, route) }
 }
 
 // Proposes a route that joins `before` to `after` by way of `target`. Routes.of has the last word.

@@ -1,0 +1,34 @@
+// Helpers for the tests that open the page.
+import shading { vec2 }
+import test_tabs { BrowserTab, TestColor, css, open_blank_tab, wait }
+import ./city
+import ./viewport { Viewport }
+
+// Drawing is slow on a test's GPU, so it's left off until `draw` is called.
+pub fn open_world() -> BrowserTab {
+  tab = open_blank_tab()
+  tab.add_gpu()
+  tab.resize(1100, 700)
+  tab.set_frame_rate(10)
+  tab.visit("/")
+  tab.set_gpu_drawing(false)
+  wait(200ms)
+  tab
+}
+
+pub fn draw(tab: BrowserTab) {
+  tab.set_gpu_drawing(true)
+  wait(100ms)
+  tab.set_gpu_drawing(false)
+}
+
+// The point of the map's canvas that shows a place on the city's grid, while it isn't zoomed in.
+pub fn point_of(tab: BrowserTab, column: F32, row: F32) -> (F64, F64) {
+  box = tab.bounding_box(css("#map"))
+  Viewport { width: box.width, height: box.height }.point_of(city.on_map(vec2(column, row)))
+}
+
+pub fn color_at(tab: BrowserTab, column: F32, row: F32) -> TestColor {
+  (x, y) = point_of(tab, column, row)
+  tab.color_at(css("#map"), x, y)
+}
