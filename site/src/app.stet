@@ -2,6 +2,7 @@
 import browser
 import gpu
 import ./map { CityMap }
+import ./plan { Preset }
 import ./world { World }
 
 var has_gpu: Bool? = none
@@ -22,7 +23,7 @@ task find_gpu {
 task play {
   run while @has_gpu == true and map.canvas is some(canvas)
 
-  world = World.new()
+  world = World.new(Preset.first_draft.plan())
   loop {
     now = await Window.next_frame()
     map.measure(canvas)

@@ -37,7 +37,7 @@ pub fn Routes.junctions(self, course: Course) -> [Junction] {
 // Pulls a route like a string, so that the junction at position `held` goes to `target`. As little
 // of the route changes as can. It's none if no safe route through the target is found.
 pub fn Routes.pulled(self, course: Course, held: Size, target: Junction) -> Routes? {
-  (route, other) = (@junctions(course), @junctions(if course == :long { :short } else { :long }))
+  (route, other) = (@junctions(course), @junctions(course.other()))
   if route[held] == target { return self }
 
   // A longer pull takes more of the route with it, which makes a bend and not a spike.

@@ -32,3 +32,19 @@ pub fn color_at(tab: BrowserTab, column: F32, row: F32) -> TestColor {
   (x, y) = point_of(tab, column, row)
   tab.color_at(css("#map"), x, y)
 }
+
+// The colors of the pixels on a line between two places on the grid.
+pub fn colors_along(
+  tab: BrowserTab,
+  column: F32,
+  row: F32,
+  to_column: F32,
+  to_row: F32,
+) -> List<TestColor> {
+  ((x, y), (to_x, to_y)) = (point_of(tab, column, row), point_of(tab, to_column, to_row))
+  steps = max((to_x - x).abs(), (to_y - y).abs()).to_int_clamped(1, 99) + 1
+  List.filled_by(steps + 1, k => {
+    share = F64(k) / F64(steps)
+    tab.color_at(css("#map"), x + (to_x - x) * share, y + (to_y - y) * share)
+  })
+}

@@ -18,6 +18,10 @@ pub table Course | title: Str {
   short          | "Short race"
 }
 
+pub fn Course.other(self) -> Course {
+  if self == :long { :short } else { :long }
+}
+
 // A stretch that both courses use has one number, and that's how the two races meet.
 //
 // The numbers rise along each course. So nobody can wait for someone who is waiting for them, and
