@@ -100,6 +100,7 @@ fn take_turn(
       // Someone who can't get over the start line stains the first stretch.
       stains[here else next] += 1
       runner.delay += 1
+      runner.is_held = true
       return
     }
 
@@ -108,5 +109,6 @@ fn take_turn(
   }
 
   runner.distance += u32(runner.stride)
+  runner.is_held = false
   if runner.distance >= track.length(runner.course) { runner.finish = clock + 1 }
 }

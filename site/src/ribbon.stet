@@ -4,7 +4,7 @@ import ./layout { Layout }
 import ./track { Course }
 
 // The course is drawn this many times its true width, as on any race map, or it would be a hair.
-pub const widening: F32 = 3.4
+pub const widening: F32 = 3.8
 
 // Corners are rounded, and changes of width tapered, over this many stretches each way.
 const rounding = 4

@@ -9,14 +9,15 @@ pub type Stride = Int where 0 < it < stretch_length
 // `start` is the tick at which the runner is due to cross the start line.
 pub data Entrant { course: Course, stride: Stride, start: u32 }
 
-// `delay` counts the ticks for which the runner has been held up, and `finish` is the tick at which
-// they crossed the finish line.
+// `delay` counts the ticks for which the runner has been held up, and `is_held` says whether the
+// latest was one of them. `finish` is the tick at which they crossed the finish line.
 pub data Runner {
   course: Course,
   stride: Stride,
   start: u32,
   distance: u32 = 0,
   delay: u32 = 0,
+  is_held: Bool = false,
   finish: u32? = none,
 }
 

@@ -27,9 +27,9 @@ pub spec fn is_fair_turn(
     (after.course, after.stride, after.start) == (before.course, before.stride, before.start)
   is_same_entrant
     and if is_blocked(before, field, track) {
-      after.distance == before.distance and after.delay == before.delay + 1
+      after.distance == before.distance and after.delay == before.delay + 1 and after.is_held
     } else {
-      after.distance == before.distance + before.stride and after.delay == before.delay
+      after.distance == before.distance + before.stride and after.delay == before.delay and not after.is_held
     }
 }
 
