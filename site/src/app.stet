@@ -3,6 +3,7 @@ import browser
 import gpu
 import ./map { CityMap }
 import ./plan { Preset }
+import ./playback
 import ./world { World }
 
 var has_gpu: Bool? = none
@@ -23,9 +24,16 @@ task find_gpu {
 task play {
   run while @has_gpu == true and map.canvas is some(canvas)
 
-  world = World.new(Preset.first_draft.plan())
+  var world = World.new(Preset.first_draft.plan())
+  var last_frame = await Window.next_frame()
   loop {
     now = await Window.next_frame()
+
+    // A hidden tab gets no frames, so the gap is limited.
+    playback.advance(min(now - last_frame, 100.0) / 1000.0)
+    last_frame = now
+    world.seek(playback.time)
+    playback.report(world.morning)
     map.measure(canvas)
     world.draw(canvas, map.shown, F32(now / 1000.0))
   }
@@ -34,6 +42,7 @@ task play {
 view Page() {
   <main class="dark">
     <CityMap/>
+    <footer><playback.Controls/></footer>
     if @has_gpu == false {
       <p class="alert warning no-gpu">"This page needs WebGPU."</p>
     }

@@ -1,5 +1,5 @@
-import test_tabs { TestColor, open_tab }
-import ./tabs { color_at, colors_along, draw, open_world }
+import test_tabs { TestColor, open_tab, role, wait }
+import ./tabs { color_at, colors_along, draw, open_world, play_until }
 
 with test_tabs
 
@@ -34,6 +34,47 @@ test "each race's streets are paved, with curbs in its color" {
   // They share the last street.
   across = colors_along(tab, 19.6, 7.5, 20.4, 7.5)
   expect across.any(is_warm) and across.any(is_cool)
+}
+
+test "runners leave their pens, follow their own courses and gather at the finish" {
+  set_time_limit(3m)
+  tab = open_world()
+  draw(tab)
+  expect is_warm(color_at(tab, 3.2, 12)) and is_cool(color_at(tab, 3.2, 3))
+  expect is_grass(color_at(tab, 20, 11))
+  expect colors_along(tab, 9, 14, 9.3, 14).all(is_asphalt)
+
+  play_until(tab, "8:30")
+  draw(tab)
+  (harbor_road, orchard_road) = (colors_along(tab, 9, 14, 9.3, 14), colors_along(tab, 7, 1, 7.3, 1))
+  expect harbor_road.any(is_warm) and not harbor_road.any(is_cool)
+  expect orchard_road.any(is_cool) and not orchard_road.any(is_warm)
+  expect is_grass(color_at(tab, 1, 12)) and is_cool(color_at(tab, 20, 11))
+}
+
+test "the clock runs at the chosen speed, and stops when it's paused" {
+  set_time_limit(3m)
+  tab = open_world()
+  wait(3s)
+  expect tab.texts(role(:timer)) == ["8:00"]
+
+  tab.click("Play")
+  wait(5s)
+  expect tab.texts(role(:timer)) == ["8:02"]
+
+  tab.click("120×")
+  wait(2s)
+  expect tab.texts(role(:timer)) == ["8:06"]
+}
+
+test "the race is drawn again after the GPU is lost" {
+  set_time_limit(3m)
+  tab = open_world()
+  play_until(tab, "8:02")
+  tab.lose_gpu(1s)
+  wait(4s)
+  draw(tab)
+  expect tab.texts(role(:timer)) == ["8:02"] and colors_along(tab, 4.5, 12, 4.7, 12).any(is_warm)
 }
 
 test "the map zooms in and out" {

@@ -13,7 +13,7 @@ pub fn entrants(course: Course) -> WaveSize {
 }
 
 // The short race draws more joggers and walkers.
-fn typical_pace(course: Course) -> F64 {
+pub fn typical_pace(course: Course) -> F64 {
   if course == :long { 335.0 } else { 390.0 }
 }
 

@@ -1,10 +1,11 @@
 // Helpers for the tests that open the page.
 import shading { vec2 }
-import test_tabs { BrowserTab, TestColor, css, open_blank_tab, wait }
+import test_tabs { BrowserTab, TestColor, becomes_true, css, open_blank_tab, role, wait }
 import ./city
 import ./viewport { Viewport }
 
-// Drawing is slow on a test's GPU, so it's left off until `draw` is called.
+// Opens the page with its clock stopped at 8:00. Drawing is slow on a test's GPU, so it's left off
+// until `draw` is called.
 pub fn open_world() -> BrowserTab {
   tab = open_blank_tab()
   tab.add_gpu()
@@ -12,8 +13,18 @@ pub fn open_world() -> BrowserTab {
   tab.set_frame_rate(10)
   tab.visit("/")
   tab.set_gpu_drawing(false)
+  tab.click("Back to the start")
+  tab.click("Pause")
   wait(200ms)
   tab
+}
+
+// Plays the race until the clock shows this time, which has to be a later one.
+pub fn play_until(tab: BrowserTab, time: Str) {
+  tab.click("120×")
+  tab.click("Play")
+  expect becomes_true(2m, () => tab.texts(role(:timer)) == [time])
+  tab.click("Pause")
 }
 
 pub fn draw(tab: BrowserTab) {

@@ -29,7 +29,9 @@ pub spec fn is_fair_turn(
     and if is_blocked(before, field, track) {
       after.distance == before.distance and after.delay == before.delay + 1 and after.is_held
     } else {
-      after.distance == before.distance + before.stride and after.delay == before.delay and not after.is_held
+      after.distance == before.distance + before.stride
+        and after.delay == before.delay
+        and not after.is_held
     }
 }
 

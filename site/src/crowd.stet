@@ -1,0 +1,136 @@
+// Draws every runner: waiting in a start pen, out on the course, or resting in the finish park.
+import gpu
+import graphics { RenderPass }
+import math { tau }
+import shading { Quad, Rgb, Rgba, Vec2, direction, fract, random, sin, smoothstep, vec2 }
+import ./city
+import ./colors
+import ./morning { Morning }
+import ./poses { Pose }
+import ./ribbon { Marker }
+import ./runner { Entrant }
+import ./track { Course, stretch_length }
+import ./viewport { Lens }
+
+// How a runner is drawn. `lane` runs from -1 to 1 across the street, `quirk` is some number from 0
+// to 1, and `stride` is in stretches. The rules know nothing of lanes.
+data Look { color: Rgb, lane: F32, quirk: F32, stride: F32, is_long: Bool }
+
+// `markers` has the long course's and then the short one's, which begin at `first_short`. The poses
+// are those of the tick `clock`.
+pub type Crowd {
+  markers: gpu.Buffer<Marker>,
+  first_short: F32,
+  looks: gpu.Buffer<Look>,
+  poses: gpu.Buffer<Pose>,
+  clock: u32,
+}
+
+pub fn Crowd.of(morning: Morning) -> Crowd {
+  long = ribbon.markers(morning.layout, :long)
+  Crowd {
+    markers: gpu.Buffer.of(long + ribbon.markers(morning.layout, :short)),
+    first_short: F32(long.size),
+    looks: gpu.Buffer.of(morning.starters.map(starter => look_of(starter.entrant, starter.bib))),
+    poses: gpu.Buffer.of(poses.of(morning)),
+    clock: morning.race.clock,
+  }
+}
+
+fn look_of(entrant: Entrant, bib: Int) -> Look {
+  Look {
+    color: colors.of_pace(entrant.course, entrant.stride),
+    lane: random(2 * bib) * 2 - 1,
+    quirk: random(2 * bib + 1),
+    stride: F32(entrant.stride) / F32(stretch_length),
+    is_long: entrant.course == :long,
+  }
+}
+
+pub fn Crowd.update(edit self, morning: Morning) {
+  if morning.race.clock == @clock { return }
+  (@poses, @clock) = (gpu.Buffer.of(poses.of(morning)), morning.race.clock)
+}
+
+// Where a runner is, and which way they face.
+data Figure { at: Vec2, heading: Vec2 }
+
+// `lag` is the share of a tick by which the picture is behind the race, which smooths its motion.
+fn Crowd.figure(self, look: Look, pose: Pose, lag: F32) -> Figure {
+  match pose.doing {
+    :waiting => in_start_pen(look, pose.distance)
+    :running => @on_course(look, pose.distance - look.stride * lag)
+    :held => @on_course(look, pose.distance)
+    :resting => in_finish_park(look, pose.distance)
+  }
+}
+
+const long_gate = city.start(:long).on_grid()
+const short_gate = city.start(:short).on_grid()
+const finish_lawn = city.finish.on_grid() + vec2(0, 2)
+
+fn in_start_pen(look: Look, blocks: F32) -> Figure {
+  heading = direction(look.lane * -0.5)
+  gate = (if look.is_long { long_gate } else { short_gate }) + vec2(0, look.lane * 0.16)
+  Figure { at: city.on_map(gate - heading * blocks), heading }
+}
+
+fn in_finish_park(look: Look, blocks: F32) -> Figure {
+  at = city.on_map(finish_lawn + direction(look.quirk * tau) * blocks)
+  Figure { at, heading: direction(look.lane * tau) }
+}
+
+// A queue stands at the ends of its stretches, so each runner is set back a little to fill them.
+fn Crowd.on_course(self, look: Look, distance: F32) -> Figure {
+  along = max(distance - 1 - look.quirk * 0.99, 0) + (if look.is_long { 0 } else { @first_short })
+  index = along.to_int_clamped(0, 1 << 20)
+  (from, to) = (@markers.items()[index], @markers.items()[index + 1])
+  side = from.side.mix(to.side, fract(along))
+  weave = sin(distance * 0.07 + look.quirk * 400) * 0.14 * (1 - look.lane * look.lane)
+  Figure {
+    at: from.at.mix(to.at, fract(along)) + side * ((look.lane + weave) * 0.94),
+    heading: -side.perpendicular().normalize_or_zero(),
+  }
+}
+
+// A runner's radius on the map, in meters. From far away they're drawn larger, and fainter.
+const body_radius: F32 = 1.6
+
+pub fn Crowd.draw(self, edit pass: RenderPass, lens: Lens, lag: F32) {
+  radius = max(body_radius, lens.pixel * 0.72)
+  reach = radius + lens.blur
+  pass.draw(
+    :triangle_strip,
+    4,
+    @looks.size,
+    :alpha,
+    (corner, runner) => {
+      (look, pose) = (@looks.items()[runner], @poses.items()[runner])
+      figure = @figure(look, pose, lag)
+      offset = vec2(if corner % 2 == 0 { -1 } else { 1 }, if corner < 2 { -1 } else { 1 }) * reach
+      dot = Dot { offset, color: look.color * brightness(pose) }
+      (lens.camera.project(figure.at + offset.rotate(figure.heading)), dot)
+    },
+    (_, dot, _) => dot.color_at(radius, lens),
+  )
+}
+
+fn brightness(pose: Pose) -> F32 {
+  match pose.doing {
+    :running | :held => 1
+    :waiting => 0.7
+    :resting => 0.55
+  }
+}
+
+// One pixel of a runner. `offset` is in meters from their middle, with x running forward.
+data Dot { offset: Vec2, color: Rgb }
+
+// Close up, a runner is a pair of shoulders with a head in front.
+fn Dot.color_at(self, radius: F32, lens: Lens) -> Rgba {
+  closeness = smoothstep(0.9, 0.45, lens.pixel)
+  shoulders = radius - vec2(@offset.x * (1 + closeness * 0.6), @offset.y).length()
+  head = lens.cover(radius * 0.45 - (@offset - vec2(radius * 0.3, 0)).length()) * closeness
+  (@color * (1 - closeness * 0.3)).mix(@color + 0.25, head)
+    .with_alpha(max(lens.cover(shoulders), head) * (0.66 + closeness * 0.34))
+}
