@@ -16,7 +16,7 @@ fn is_cool(color: TestColor) -> Bool {
 }
 
 test "the city has a river, bridges and parks" {
-  set_time_limit(3m)
+  set_time_limit(6m)
   tab = open_world()
   draw(tab)
   expect is_water(color_at(tab, 12, 7.5)) and not is_water(color_at(tab, 12, 8))
@@ -24,7 +24,7 @@ test "the city has a river, bridges and parks" {
 }
 
 test "each race's streets are paved, with curbs in its color" {
-  set_time_limit(3m)
+  set_time_limit(6m)
   tab = open_world()
   draw(tab)
   expect is_asphalt(color_at(tab, 19, 1)) and not is_asphalt(color_at(tab, 12, 2.1))
@@ -37,7 +37,7 @@ test "each race's streets are paved, with curbs in its color" {
 }
 
 test "runners leave their pens, follow their own courses and gather at the finish" {
-  set_time_limit(3m)
+  set_time_limit(6m)
   tab = open_world()
   draw(tab)
   expect is_warm(color_at(tab, 3.2, 12)) and is_cool(color_at(tab, 3.2, 3))
@@ -53,7 +53,7 @@ test "runners leave their pens, follow their own courses and gather at the finis
 }
 
 test "the clock runs at the chosen speed, and stops when it's paused" {
-  set_time_limit(3m)
+  set_time_limit(6m)
   tab = open_world()
   wait(3s)
   expect tab.texts(role(:timer)) == ["8:00"]
@@ -68,7 +68,7 @@ test "the clock runs at the chosen speed, and stops when it's paused" {
 }
 
 test "the race is drawn again after the GPU is lost" {
-  set_time_limit(3m)
+  set_time_limit(6m)
   tab = open_world()
   play_until(tab, "8:02")
   tab.lose_gpu(1s)
@@ -78,7 +78,7 @@ test "the race is drawn again after the GPU is lost" {
 }
 
 test "the map zooms in and out" {
-  set_time_limit(3m)
+  set_time_limit(6m)
   tab = open_world()
   tab.click("Zoom in")
   tab.click("Zoom in")

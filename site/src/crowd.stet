@@ -96,18 +96,23 @@ fn Crowd.on_course(self, look: Look, distance: F32) -> Figure {
 // A runner's radius on the map, in meters. From far away they're drawn larger, and fainter.
 const body_radius: F32 = 1.6
 
+// One triangle round a circle whose radius is 1. One long list of these is much quicker to draw
+// than sixty thousand instances of a square.
+const corners = [vec2(2, 0), vec2(-1, 1.74), vec2(-1, -1.74)]
+
 pub fn Crowd.draw(self, edit pass: RenderPass, lens: Lens, lag: F32) {
   radius = max(body_radius, lens.pixel * 0.72)
   reach = radius + lens.blur
   pass.draw(
-    :triangle_strip,
-    4,
-    @looks.size,
+    :triangles,
+    @looks.size * corners.size,
+    1,
     :alpha,
-    (corner, runner) => {
+    (vertex, _) => {
+      runner = vertex / corners.size
       (look, pose) = (@looks.items()[runner], @poses.items()[runner])
       figure = @figure(look, pose, lag)
-      offset = vec2(if corner % 2 == 0 { -1 } else { 1 }, if corner < 2 { -1 } else { 1 }) * reach
+      offset = corners[vertex % corners.size] * reach
       dot = Dot { offset, color: look.color * brightness(pose) }
       (lens.camera.project(figure.at + offset.rotate(figure.heading)), dot)
     },

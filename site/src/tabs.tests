@@ -11,8 +11,8 @@ pub fn open_world() -> BrowserTab {
   tab.add_gpu()
   tab.resize(1100, 700)
   tab.set_frame_rate(10)
-  tab.visit("/")
   tab.set_gpu_drawing(false)
+  tab.visit("/")
   tab.click("Back to the start")
   tab.click("Pause")
   wait(200ms)
