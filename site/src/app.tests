@@ -15,6 +15,8 @@ fn is_cool(color: TestColor) -> Bool {
   max(color.g, color.b) > max(color.r + 50, 100) and color.g > color.r
 }
 
+fn is_stain(color: TestColor) -> Bool { color.r > 2 * color.g and color.b > 2 * color.g }
+
 test "the city has a river, bridges and parks" {
   set_time_limit(6m)
   tab = open_world()
@@ -50,6 +52,19 @@ test "runners leave their pens, follow their own courses and gather at the finis
   expect harbor_road.any(is_warm) and not harbor_road.any(is_cool)
   expect orchard_road.any(is_cool) and not orchard_road.any(is_warm)
   expect is_grass(color_at(tab, 1, 12)) and is_cool(color_at(tab, 20, 11))
+}
+
+test "the pavement keeps a stain where runners were held up, and only there" {
+  set_time_limit(6m)
+  tab = open_world()
+  play_until(tab, "9:00")
+  draw(tab)
+  expect colors_along(tab, 10.5, 4.6, 10.5, 5).any(is_stain)
+  expect not colors_along(tab, 5, 2.6, 5, 3.4).any(is_stain)
+
+  tab.click("Back to the start")
+  draw(tab)
+  expect is_asphalt(color_at(tab, 10.5, 5))
 }
 
 test "the clock runs at the chosen speed, and stops when it's paused" {

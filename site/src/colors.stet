@@ -18,6 +18,8 @@ pub fn Ramp.at(self, share: F32) -> Rgb {
 const warm = Ramp { low: srgb(0xffe94a), middle: srgb(0xff9417), high: srgb(0xf52a35) }
 const cool = Ramp { low: srgb(0x6bffa8), middle: srgb(0x14c4ea), high: srgb(0x3358ff) }
 
+pub const lost_time = Ramp { low: srgb(0x35206e), middle: srgb(0x62198c), high: srgb(0xd62bb4) }
+
 // From a race's fastest runners to its slowest.
 pub fn paces(course: Course) -> Ramp {
   if course == :long { warm } else { cool }

@@ -16,24 +16,20 @@ import ./viewport { Lens }
 // to 1, and `stride` is in stretches. The rules know nothing of lanes.
 data Look { color: Rgb, lane: F32, quirk: F32, stride: F32, is_long: Bool }
 
-// `markers` has the long course's and then the short one's, which begin at `first_short`. The poses
-// are those of the tick `clock`.
+// `markers` has the long course's and then the short one's, which begin at `first_short`.
 pub type Crowd {
   markers: gpu.Buffer<Marker>,
   first_short: F32,
   looks: gpu.Buffer<Look>,
   poses: gpu.Buffer<Pose>,
-  clock: u32,
 }
 
 pub fn Crowd.of(morning: Morning) -> Crowd {
-  long = ribbon.markers(morning.layout, :long)
   Crowd {
-    markers: gpu.Buffer.of(long + ribbon.markers(morning.layout, :short)),
-    first_short: F32(long.size),
+    markers: gpu.Buffer.of(morning.layout.markers(:long) + morning.layout.markers(:short)),
+    first_short: F32(morning.layout.markers(:long).size),
     looks: gpu.Buffer.of(morning.starters.map(starter => look_of(starter.entrant, starter.bib))),
     poses: gpu.Buffer.of(poses.of(morning)),
-    clock: morning.race.clock,
   }
 }
 
@@ -47,10 +43,7 @@ fn look_of(entrant: Entrant, bib: Int) -> Look {
   }
 }
 
-pub fn Crowd.update(edit self, morning: Morning) {
-  if morning.race.clock == @clock { return }
-  (@poses, @clock) = (gpu.Buffer.of(poses.of(morning)), morning.race.clock)
-}
+pub fn Crowd.update(edit self, morning: Morning) { @poses = gpu.Buffer.of(poses.of(morning)) }
 
 // Where a runner is, and which way they face.
 data Figure { at: Vec2, heading: Vec2 }

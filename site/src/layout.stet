@@ -2,6 +2,7 @@
 import shading { Vec2 }
 import ./city { Junction, StreetId }
 import ./plan { Plan }
+import ./ribbon { Marker }
 import ./track { Course, Stretch, Track, Width, stretch_length }
 
 pub const stretch_meters: F32 = F32(stretch_length) / 100
@@ -13,21 +14,36 @@ type Piece = junction(Junction) | along(street: StreetId, step: Int)
 pub data Site { at: Vec2, street: StreetId }
 
 // `sites` has an item for each of the track's stretches.
-pub data Layout { track: Track, sites: List<Site> }
+pub type Layout {
+  pub readonly track: Track,
+  pub readonly sites: List<Site>,
+  ribbons: List<List<Marker>>,
+}
 
 pub fn Layout.of(plan: Plan) -> Layout {
   (long, short) = (pieces_of(plan, :long), pieces_of(plan, :short))
   numbers = number_in_order(long, short)
   used = plan.streets(:long) + plan.streets(:short)
   sites = numbers.keys().map(piece => piece.site(used, plan.widths))
-  track = Track.of(
+  checked = Track.of(
     sites.map(site => plan.widths[site.street]),
     long.map(piece => numbers.get(piece) else panic("every piece has a number")),
     short.map(piece => numbers.get(piece) else panic("every piece has a number")),
   )
 
-  Layout { track: track else panic("the routes meet in the same order"), sites }
+  track = checked else panic("the routes meet in the same order")
+  ribbons = Course.all.map(
+    course => ribbon.markers(
+      track.stretches(course).map(stretch => sites[stretch].at),
+      track.stretches(course).map(stretch => track.widths[stretch]),
+    )
+  )
+
+  Layout { track, sites, ribbons }
 }
+
+// Where each of the course's stretches is drawn.
+pub fn Layout.markers(self, course: Course) -> [Marker] { @ribbons[Int(course)] }
 
 fn steps_in(street: StreetId) -> Int {
   (city.streets[street].length() / stretch_meters).round().to_int_clamped(2, 99)

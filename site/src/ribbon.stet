@@ -1,7 +1,6 @@
 // A course as it's drawn: a smooth band along its stretches.
 import shading { Vec2 }
-import ./layout { Layout }
-import ./track { Course }
+import ./track { Width }
 
 // The course is drawn this many times its true width, as on any race map, or it would be a hair.
 pub const widening: F32 = 3.8
@@ -12,11 +11,10 @@ const rounding = 4
 // The middle of one stretch. `side` reaches from there to the curb on the runners' right.
 pub data Marker { at: Vec2, side: Vec2 }
 
-// One marker for each stretch of the course, from start to finish.
-pub fn markers(layout: Layout, course: Course) -> List<Marker> {
-  stretches = layout.track.stretches(course)
-  points = smoothed(smoothed(stretches.map(stretch => layout.sites[stretch].at)))
-  half_widths = stretches.map(stretch => F32(layout.track.widths[stretch]) * widening / 2)
+// One marker for each stretch of a course, given their middles and their widths.
+pub fn markers(middles: [Vec2], widths: [Width]) -> List<Marker> {
+  points = smoothed(smoothed(middles))
+  half_widths = widths.map(width => F32(width) * widening / 2)
   List.filled_by(points.size, k => {
     heading = points[min(k + 1, points.size - 1)] - points[max(k - 1, 0)]
     nearby = around(half_widths, k)

@@ -5,7 +5,6 @@ import graphics { RenderPass }
 import shading { Rgb, Vec2, srgb }
 import ./colors
 import ./layout { Layout }
-import ./ribbon
 import ./stroke { Stroke }
 import ./track { Course }
 import ./viewport { Lens }
@@ -23,7 +22,7 @@ pub fn Roads.of(layout: Layout) -> Roads {
 }
 
 fn slabs_of(layout: Layout, course: Course) -> List<Slab> {
-  markers = ribbon.markers(layout, course)
+  markers = layout.markers(course)
   stretches = layout.track.stretches(course)
   others = Set.of(layout.track.stretches(course.other()))
   own_side: F32 = if course == :long { 1 } else { -1 }

@@ -1,5 +1,6 @@
 // The race that's being watched, all that's kept on the GPU, and the order in which it's drawn.
 import browser
+import gpu
 import graphics { Frame }
 import ./crowd { Crowd }
 import ./field { Field }
@@ -7,6 +8,7 @@ import ./ground { Ground }
 import ./morning { Morning }
 import ./plan { Plan }
 import ./roads { Roads }
+import ./stain { Blot }
 import ./viewport { Viewport }
 
 // A tick takes up to a millisecond, so a race that has far to go is spread over many frames.
@@ -18,29 +20,37 @@ pub type World {
   ground: Ground,
   roads: Roads,
   crowd: Crowd,
+  blots: gpu.Buffer<Blot>,
   lag: F32 = 0,
 }
 
 pub fn World.new(plan: Plan) -> World {
   morning = Morning.of(plan, Field.invent())
-  (roads, crowd) = (Roads.of(morning.layout), Crowd.of(morning))
-  World { morning, ground: Ground.new(), roads, crowd }
+  (roads, crowd, blots) = (Roads.of(morning.layout), Crowd.of(morning), stain.blots(morning))
+  World { morning, ground: Ground.new(), roads, crowd, blots }
 }
 
 // Moves toward a time, which is in ticks.
 pub fn World.seek(edit self, time: F64) {
+  before = @morning.race.clock
   @morning.seek(time.ceil().to_int_clamped(), most_ticks_a_frame)
-  @crowd.update(@morning)
+  if @morning.race.clock != before {
+    @crowd.update(@morning)
+    @blots = stain.blots(@morning)
+  }
+
   @lag = F32(max(F64(@morning.race.clock) - time, 0.0))
 }
 
 pub fn World.draw(self, canvas: HTMLCanvasElement, viewport: Viewport, seconds: F32) {
-  frame = Frame.new(canvas)
+  var frame = Frame.new(canvas)
   lens = viewport.lens(frame.width)
+  soaked = stain.soak(edit frame, @blots, lens)
   frame.render_to_screen(ground.night, (edit pass) => {
     pass.camera = lens.camera
     @ground.draw(edit pass, lens, seconds)
     @roads.draw(edit pass, lens)
+    stain.draw(edit pass, soaked)
     @crowd.draw(edit pass, lens, @lag)
   })
 }
