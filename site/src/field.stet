@@ -50,7 +50,8 @@ fn invent_people(course: Course) -> List<Person> {
   people
 }
 
-pub data Starter { entrant: Entrant, bib: Int, wave: Size }
+// `place` counts from the front of the wave.
+pub data Starter { entrant: Entrant, bib: Int, wave: Size, place: Size }
 
 // Gives each of a race's runners a wave and a tick to start at. The waves are filled by the paces
 // on the entry forms if the race `is_seeded`, and otherwise as people turn up.
@@ -71,7 +72,7 @@ pub fn Field.line_up(
   for slot in waves.slots(per_tick) {
     for place, person in pens[slot.wave] {
       entrant = Entrant { course, stride: person.stride, start: u32(slot.from + place / per_tick) }
-      starters.push(Starter { entrant, bib: first_bib + person.seed_rank, wave: slot.wave })
+      starters.push(Starter { entrant, bib: first_bib + person.seed_rank, wave: slot.wave, place })
     }
   }
 

@@ -19,10 +19,7 @@ pub fn Morning.of(take plan: Plan, field: Field) -> Morning {
   Morning { plan, layout, starters, race }
 }
 
-// The last to start are usually the last to finish, so they're asked first.
-pub fn Morning.is_over(self) -> Bool {
-  @race.runners.find_last_where(runner => runner.finish is none) is none
-}
+pub fn Morning.is_over(self) -> Bool { @race.runners.all(runner => runner.finish is not none) }
 
 // Runs the race toward a tick, by no more than `most_ticks`, and no further than its end. A race
 // can't be run backward, so for an earlier tick it starts again.

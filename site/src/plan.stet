@@ -1,4 +1,5 @@
 // All that the organizer decides. The same plan always gives the same race.
+import random
 import ./city { StreetId }
 import ./field { Field, Starter }
 import ./routes { Routes }
@@ -36,11 +37,16 @@ pub fn Plan.slots(self, course: Course) -> List<Slot> {
   @waves(course).slots(@starts_per_tick(course))
 }
 
-// Both races' runners, from the first to start to the last.
+// Both races' runners, in the order in which they take their turns. That settles who gets the last
+// place in a stretch, so it's shuffled. In starting order, a queue would sort its runners by pace.
 pub fn Plan.line_up(self, field: Field) -> List<Starter> {
-  Course.all
-    .flat_map(course => field.line_up(course, @waves(course), @starts_per_tick(course), @is_seeded))
-    .sorted_by(starter => starter.entrant.start)
+  var rng = random.new(1)
+  var starters = Course.all.flat_map(course => {
+    field.line_up(course, @waves(course), @starts_per_tick(course), @is_seeded)
+  })
+
+  rng.shuffle(edit starters)
+  starters
 }
 
 pub table Preset | title: Str {

@@ -1,9 +1,7 @@
-test "every preset starts all sixty thousand, in order of time" {
+test "every preset starts all sixty thousand, and neither race has the first turns" {
   starters = each(Preset.all).plan().line_up(Field.invent())
   expect starters.size == 60_000
-  for k in 1..starters.size {
-    expect starters[k - 1].entrant.start <= starters[k].entrant.start
-  }
+  expect 400 < starters[..1000].count(starter => starter.entrant.course == :long) < 600
 }
 
 test "narrowing the first street slows the start of that race alone" {

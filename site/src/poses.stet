@@ -11,14 +11,15 @@ pub type Doing = waiting | running | held | resting
 pub data Pose { doing: Doing, distance: F32 }
 
 pub fn of(morning: Morning) -> List<Pose> {
-  var pens = Course.all.map(_ => Pen {}), next_places = first_places(morning.race)
-  var poses = List<Pose>()
+  pens = Course.all.map(course => corrals(morning, course))
+  var poses = List<Pose>(), next_places = first_places(morning.race)
   for i, runner in morning.race.runners {
     if runner.finish is some(tick) {
       poses.push(Pose { doing: :resting, distance: sqrt(F32(next_places[tick]) / 60_000) * 1.62 })
       next_places[tick] += 1
     } else if runner.distance == 0 {
-      distance = pens[Int(runner.course)].admit(morning.starters[i].wave)
+      starter = morning.starters[i]
+      distance = pens[Int(runner.course)][starter.wave].distance(starter.place)
       poses.push(Pose { doing: :waiting, distance })
     } else {
       doing = if runner.is_held { Doing.held } else { Doing.running }
@@ -40,18 +41,32 @@ fn first_places(race: Race) -> List<u32> {
   places
 }
 
-// A start pen, as it's filled from the front. `gaps` is the room that's been left between waves.
-type Pen { count: F32 = 0, wave: Size = 0, count_in_wave: F32 = 0, gaps: F32 = 0 }
+// Where a wave stands in its start pen. `gone` of its runners have left, `ahead` others are still
+// in front of it, and `gaps` is the room between the waves in front.
+data Corral { gone: Int = 0, ahead: Int = 0, gaps: F32 = 0 }
 
-// Returns how far back the next runner stands. The gap behind a wave closes as its last runners
-// leave, so that nobody jumps forward.
-fn Pen.admit(edit self, wave: Size) -> F32 {
-  if wave != @wave {
-    @gaps += min(@count_in_wave / 1500, 1) * 0.1
-    (@wave, @count_in_wave) = (wave, 0)
+fn Corral.distance(self, place: Int) -> F32 {
+  sqrt(F32(@ahead + max(place - @gone, 0)) / 32_000) * 2.9 + @gaps
+}
+
+// One for each of a race's waves.
+fn corrals(morning: Morning, course: Course) -> List<Corral> {
+  waves = morning.plan.waves(course).list
+  var found = List.filled(waves.size, Corral {})
+  for i, runner in morning.race.runners {
+    if runner.distance > 0 and runner.course == course { found[morning.starters[i].wave].gone += 1 }
   }
 
-  @count += 1
-  @count_in_wave += 1
-  sqrt(@count / 32_000) * 2.9 + @gaps
+  var ahead = 0, gaps: F32 = 0
+  for slot in morning.plan.slots(course) {
+    edit corral = found[slot.wave]
+    (corral.ahead, corral.gaps) = (ahead, gaps)
+
+    // The gap behind a wave closes as its last runners leave, so that nobody jumps forward.
+    waiting = waves[slot.wave].size - corral.gone
+    ahead += waiting
+    gaps += min(F32(waiting) / 1000, 1) * 0.1
+  }
+
+  found
 }
