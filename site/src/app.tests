@@ -15,6 +15,8 @@ fn is_cool(color: TestColor) -> Bool {
   max(color.g, color.b) > max(color.r + 50, 100) and color.g > color.r
 }
 
+fn is_held(color: TestColor) -> Bool { min(color.r, min(color.g, color.b)) > 160 }
+
 fn is_stain(color: TestColor) -> Bool { color.r > 2 * color.g and color.b > 2 * color.g }
 
 test "the city has a river, bridges and parks" {
@@ -43,15 +45,18 @@ test "runners leave their pens, follow their own courses and gather at the finis
   tab = open_world()
   draw(tab)
   expect is_warm(color_at(tab, 3.2, 12)) and is_cool(color_at(tab, 3.2, 3))
-  expect is_grass(color_at(tab, 20, 11))
-  expect colors_along(tab, 9, 14, 9.3, 14).all(is_asphalt)
+  expect is_grass(color_at(tab, 19.9, 11.1)) and is_warm(color_at(tab, 1.4, 12))
+  expect colors_along(tab, 7.5, 11, 7.8, 11).all(is_asphalt)
 
-  play_until(tab, "8:30")
+  play_until(tab, "8:36")
   draw(tab)
-  (harbor_road, orchard_road) = (colors_along(tab, 9, 14, 9.3, 14), colors_along(tab, 7, 1, 7.3, 1))
-  expect harbor_road.any(is_warm) and not harbor_road.any(is_cool)
-  expect orchard_road.any(is_cool) and not orchard_road.any(is_warm)
-  expect is_grass(color_at(tab, 1, 12)) and is_cool(color_at(tab, 20, 11))
+  (union_avenue, foundry_street) =
+    (colors_along(tab, 7.5, 11, 7.8, 11), colors_along(tab, 6, 2, 6, 2.3))
+  expect union_avenue.any(is_warm) and not union_avenue.any(is_cool)
+  expect foundry_street.any(is_cool) and not foundry_street.any(is_warm)
+  expect colors_along(tab, 9, 2.5, 9, 3).any(is_held)
+  expect not union_avenue.any(is_held)
+  expect is_grass(color_at(tab, 1.4, 12)) and is_cool(color_at(tab, 19.9, 11.1))
 }
 
 test "the pavement keeps a stain where runners were held up, and only there" {
@@ -60,7 +65,7 @@ test "the pavement keeps a stain where runners were held up, and only there" {
   play_until(tab, "9:00")
   draw(tab)
   expect colors_along(tab, 10.5, 4.6, 10.5, 5).any(is_stain)
-  expect not colors_along(tab, 5, 2.6, 5, 3.4).any(is_stain)
+  expect not colors_along(tab, 9, 13.6, 9, 14.4).any(is_stain)
 
   tab.click("Back to the start")
   draw(tab)

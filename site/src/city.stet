@@ -107,7 +107,7 @@ fn lay_streets() -> List<Street> {
 }
 
 table row_width(row: Int) -> Width {
-  3 or 12                 => 20
+  3 or 12                 => 24
   1 or 5 or 8 or 11 or 14 => 18
   2 or 6 or 13            => 8
   else                    => 12

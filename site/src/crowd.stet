@@ -2,11 +2,11 @@
 import gpu
 import graphics { RenderPass }
 import math { tau }
-import shading { Quad, Rgb, Rgba, Vec2, direction, fract, random, sin, smoothstep, vec2 }
+import shading { Quad, Rgb, Rgba, Vec2, direction, fract, random, sin, smoothstep, vec2, white }
 import ./city
 import ./colors
 import ./morning { Morning }
-import ./poses { Pose }
+import ./poses { Doing, Pose }
 import ./ribbon { Marker }
 import ./runner { Entrant }
 import ./track { Course, stretch_length }
@@ -60,7 +60,7 @@ fn Crowd.figure(self, look: Look, pose: Pose, lag: F32) -> Figure {
 
 const long_gate = city.start(:long).on_grid()
 const short_gate = city.start(:short).on_grid()
-const finish_lawn = city.finish.on_grid() + vec2(0, 2)
+const finish_lawn = city.on_map(city.finish.on_grid() + vec2(0, 2.1))
 
 fn in_start_pen(look: Look, blocks: F32) -> Figure {
   heading = direction(look.lane * -0.5)
@@ -68,8 +68,10 @@ fn in_start_pen(look: Look, blocks: F32) -> Figure {
   Figure { at: city.on_map(gate - heading * blocks), heading }
 }
 
+// Each race fills its own half of the lawn from the middle, so its results lie in rings.
 fn in_finish_park(look: Look, blocks: F32) -> Figure {
-  at = city.on_map(finish_lawn + direction(look.quirk * tau) * blocks)
+  outward = vec2(8, 0) + direction((look.quirk - 0.5) * tau / 2) * (blocks * city.block_meters)
+  at = finish_lawn + (if look.is_long { outward } else { -outward })
   Figure { at, heading: direction(look.lane * tau) }
 }
 
@@ -106,18 +108,20 @@ pub fn Crowd.draw(self, edit pass: RenderPass, lens: Lens, lag: F32) {
       (look, pose) = (@looks.items()[runner], @poses.items()[runner])
       figure = @figure(look, pose, lag)
       offset = corners[vertex % corners.size] * reach
-      dot = Dot { offset, color: look.color * brightness(pose) }
+      dot = Dot { offset, color: look.color_while(pose.doing) }
       (lens.camera.project(figure.at + offset.rotate(figure.heading)), dot)
     },
     (_, dot, _) => dot.color_at(radius, lens),
   )
 }
 
-fn brightness(pose: Pose) -> F32 {
-  match pose.doing {
-    :running | :held => 1
-    :waiting => 0.7
-    :resting => 0.55
+// A runner flashes white when they're held up, so a jam glitters.
+fn Look.color_while(self, doing: Doing) -> Rgb {
+  match doing {
+    :running => @color
+    :held => @color.mix(white, 0.42)
+    :waiting => @color * 0.7
+    :resting => @color * 0.55
   }
 }
 

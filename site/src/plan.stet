@@ -27,10 +27,10 @@ pub fn Plan.streets(self, course: Course) -> List<StreetId> {
   })
 }
 
-// The starters let 36 runners a minute through each meter of the first street. So narrowing it
+// The starters let 40 runners a minute through each meter of the first street. So narrowing it
 // thins the whole race out.
 fn Plan.starts_per_tick(self, course: Course) -> Int {
-  @widths[@streets(course)[0]] * 36 * seconds_per_tick / 60
+  @widths[@streets(course)[0]] * 40 * seconds_per_tick / 60
 }
 
 pub fn Plan.slots(self, course: Course) -> List<Slot> {
@@ -56,12 +56,14 @@ pub table Preset | title: Str {
   well_spaced    | "Well spaced"
 }
 
+// The guns are listed from the fastest wave to the slowest. The first draft has them muddled, which
+// gives the organizer something to mend.
 pub fn Preset.plan(self) -> Plan {
   (long_guns, short_guns): (List<Gun>, List<Gun>) = match self {
-    :first_draft => ([0, 13, 26, 39], [8, 21, 34, 47])
+    :first_draft => ([22, 0, 34, 11, 46], [28, 40, 4, 16])
     :mass_start => ([0], [0])
-    :slowest_first => ([39, 26, 13, 0], [36, 24, 12, 0])
-    :well_spaced => ([30, 46, 62, 78], [0, 11, 22, 33])
+    :slowest_first => ([44, 33, 22, 11, 0], [36, 24, 12, 0])
+    :well_spaced => ([26, 38, 50, 63, 78], [0, 10, 21, 33])
   }
 
   Plan {

@@ -6,9 +6,9 @@ test "every preset starts all sixty thousand, and neither race has the first tur
 
 test "narrowing the first street slows the start of that race alone" {
   var plan = Preset.mass_start.plan()
-  expect plan.slots(:long) == [Slot { wave: 0, from: 0, to: 1334 }]
+  expect plan.slots(:long) == [Slot { wave: 0, from: 0, to: 1000 }]
 
   plan.widths[plan.streets(:long)[0]] = 10
-  expect plan.slots(:long) == [Slot { wave: 0, from: 0, to: 2667 }]
-  expect plan.slots(:short) == [Slot { wave: 0, from: 0, to: 1167 }]
+  expect plan.slots(:long) == [Slot { wave: 0, from: 0, to: 2462 }]
+  expect plan.slots(:short) == [Slot { wave: 0, from: 0, to: 875 }]
 }

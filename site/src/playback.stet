@@ -9,7 +9,7 @@ import ./words
 const speeds = [4, 30, 120]
 
 // The page opens by running ahead to here, where the races are about to meet.
-const opening_minute = 24
+const opening_minute = 31
 
 // The moment that's wanted, in ticks. After a jump or a new plan, the race needs a while to get
 // there.

@@ -12,11 +12,13 @@ pub data Pose { doing: Doing, distance: F32 }
 
 pub fn of(morning: Morning) -> List<Pose> {
   pens = Course.all.map(course => corrals(morning, course))
-  var poses = List<Pose>(), next_places = first_places(morning.race)
+  var poses = List<Pose>()
+  var next_places = Course.all.map(course => first_places(morning.race, course))
   for i, runner in morning.race.runners {
     if runner.finish is some(tick) {
-      poses.push(Pose { doing: :resting, distance: sqrt(F32(next_places[tick]) / 60_000) * 1.62 })
-      next_places[tick] += 1
+      edit place = next_places[Int(runner.course)][tick]
+      poses.push(Pose { doing: :resting, distance: sqrt(F32(place) / 32_000) * 1.5 })
+      place += 1
     } else if runner.distance == 0 {
       starter = morning.starters[i]
       distance = pens[Int(runner.course)][starter.wave].distance(starter.place)
@@ -30,11 +32,11 @@ pub fn of(morning: Morning) -> List<Pose> {
   poses
 }
 
-// For each tick, how many runners finished before it.
-fn first_places(race: Race) -> List<u32> {
+// For each tick, how many of a race's runners finished before it.
+fn first_places(race: Race, course: Course) -> List<u32> {
   var places = List.filled(Int(race.clock) + 2, u32(0))
   for runner in race.runners {
-    if runner.finish is some(tick) { places[tick + 1] += 1 }
+    if runner.finish is some(tick) and runner.course == course { places[tick + 1] += 1 }
   }
 
   for tick in 1..places.size { places[tick] += places[tick - 1] }

@@ -4,12 +4,15 @@ import ./plan { Preset }
 test "those who will start sooner stand nearer the gate, and finishers rest in order" {
   set_time_limit(2m)
   var morning = Morning.of(Preset.first_draft.plan(), Field.invent())
-  morning.seek(900, 900)
+  morning.seek(1080, 1080)
   var waiting = List<(u32, F32)>(), resting = List<(u32, F32)>()
   for i, pose in of(morning) {
     runner = morning.race.runners[i]
     expect (pose.doing == :waiting) == (runner.distance == 0)
-    if runner.finish is some(tick) { resting.push((tick, pose.distance)) }
+    if runner.finish is some(tick) and runner.course == :short {
+      resting.push((tick, pose.distance))
+    }
+
     if pose.doing == :waiting and runner.course == :long {
       waiting.push((runner.start, pose.distance))
     }
