@@ -2,17 +2,56 @@
 
 @palette { color: #ffb03a; gray: cool }
 
-:root { --font-size: 14px; --spacing: 3.5px }
+/* The races' colors and the stain's are the same as in colors.stet. */
+:root { --font-size: 13.5px; --spacing: 3.5px; --night: #0b0f19; --panel: #10141f; --stain: #e55ccb }
+.long { --race: #ffa733; --paces: #ffe94a, #ff9417, #f52a35 }
+.short { --race: #35cdf0; --paces: #6bffa8, #14c4ea, #3358ff }
 
-html, body { height: 100%; margin: 0; background: #0b0f19 }
+html, body { height: 100%; margin: 0; background: var(--night) }
 
-main { display: grid; grid-template-rows: minmax(0, 1fr) auto; height: 100dvh }
-main > footer { padding: 8px 12px; border-top: 1px solid var(--border); background: #10141f }
-
-.controls { display: flex; align-items: center; gap: 6px }
-.clock { min-width: 3.2em; font-size: 1.6rem; font-weight: 600; font-variant-numeric: tabular-nums; text-align: center }
-
-.map { position: relative; min-width: 0; min-height: 0; overflow: hidden }
-.map canvas { position: absolute; inset: 0; width: 100%; height: 100%; touch-action: none; outline: none }
+main {
+  display: grid;
+  grid-template: "side map" minmax(0, 1fr) "side time" auto / 300px minmax(0, 1fr);
+  height: 100dvh;
+}
 
 .no-gpu { position: fixed; top: 40%; left: 50%; translate: -50% }
+
+/* The sidebar */
+
+aside {
+  grid-area: side;
+  display: flex;
+  flex-direction: column;
+  gap: 16px;
+  padding: 16px;
+  overflow-y: auto;
+  border-right: 1px solid var(--border);
+  background: var(--panel);
+}
+
+aside h1 { font-size: 20px }
+.picker { display: flex; gap: 6px }
+.picker select { flex: 1 }
+
+/* The map */
+
+.map { grid-area: map; position: relative; overflow: hidden }
+.map canvas { position: absolute; inset: 0; width: 100%; height: 100%; touch-action: none; outline: none }
+.map canvas.on-course { cursor: grab }
+
+.labels { position: absolute; inset: 0; pointer-events: none; user-select: none }
+.pin { position: absolute; translate: -50% -50%; white-space: nowrap; color: var(--race, white) }
+.place { font-size: 12px; font-weight: 600; text-shadow: 0 0 4px var(--night), 0 0 8px var(--night) }
+.kilometer { width: 15px; border-radius: 8px; font-size: 10px; line-height: 15px; text-align: center; background: #0b0f19c0 }
+
+.handle { width: 24px; height: 24px; border: 3px solid white; border-radius: 50%; background: var(--race); box-shadow: 0 0 8px black }
+.handle.refused { border-style: dotted; background: none }
+.handle span { position: absolute; bottom: 28px; left: 50%; translate: -50%; padding: 2px 8px; border-radius: 4px; color: white; background: #8c1d2c }
+
+/* The clock */
+
+main > footer { grid-area: time; padding: 8px 12px; border-top: 1px solid var(--border); background: var(--panel) }
+
+.controls { display: flex; align-items: center; gap: 6px }
+.clock { min-width: 3.2em; font-size: 22px; font-weight: 600; font-variant-numeric: tabular-nums; text-align: center }

@@ -2,8 +2,9 @@
 import browser
 import gpu
 import ./map { CityMap }
-import ./plan { Preset }
+import ./planner
 import ./playback
+import ./sidebar { Sidebar }
 import ./world { World }
 
 var has_gpu: Bool? = none
@@ -24,7 +25,7 @@ task find_gpu {
 task play {
   run while @has_gpu == true and map.canvas is some(canvas)
 
-  var world = World.new(Preset.first_draft.plan())
+  var world = World.new(planner.settled)
   var last_frame = await Window.next_frame()
   loop {
     now = await Window.next_frame()
@@ -32,6 +33,8 @@ task play {
     // A hidden tab gets no frames, so the gap is limited.
     playback.advance(min(now - last_frame, 100.0) / 1000.0)
     last_frame = now
+    world.pave(planner.draft)
+    world.run(planner.settled)
     world.seek(playback.time)
     playback.report(world.morning)
     map.measure(canvas)
@@ -41,6 +44,7 @@ task play {
 
 view Page() {
   <main class="dark">
+    <Sidebar/>
     <CityMap/>
     <footer><playback.Controls/></footer>
     if @has_gpu == false {

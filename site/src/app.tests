@@ -1,5 +1,5 @@
-import test_tabs { TestColor, open_tab, role, wait }
-import ./tabs { color_at, colors_along, draw, open_world, play_until }
+import test_tabs { TestColor, css, open_tab, role, wait }
+import ./tabs { color_at, colors_along, drag, draw, open_world, play_until }
 
 with test_tabs
 
@@ -70,6 +70,33 @@ test "the pavement keeps a stain where runners were held up, and only there" {
   tab.click("Back to the start")
   draw(tab)
   expect is_asphalt(color_at(tab, 10.5, 5))
+}
+
+test "dragging a route moves its pavement and its runners, and Undo brings it back" {
+  set_time_limit(6m)
+  tab = open_world()
+  play_until(tab, "8:06")
+  drag(tab, (6, 14), (4, 15))
+  tab.pointer_up()
+  wait(3s)
+  draw(tab)
+  expect tab.texts(css(".place")) == ["Long race, 9.8 km", "Short race, 5.0 km", "Finish"]
+  expect tab.texts(role(:timer)) == ["8:06"] and colors_along(tab, 4.4, 15, 4.7, 15).any(is_warm)
+
+  tab.click("Undo")
+  wait(3s)
+  draw(tab)
+  expect tab.is_visible("Long race, 9.5 km") and tab.value("Plan") == "first_draft"
+  expect not colors_along(tab, 4.4, 15, 4.7, 15).any(is_warm)
+}
+
+test "a route can't be dragged to where the races could lock each other in" {
+  set_time_limit(6m)
+  tab = open_world()
+  drag(tab, (16, 10), (15, 12))
+  expect tab.is_visible("No safe way through here")
+  tab.pointer_up()
+  expect tab.is_disabled("Undo") and not tab.is_visible("No safe way through here")
 }
 
 test "the clock runs at the chosen speed, and stops when it's paused" {

@@ -45,6 +45,26 @@ pub fn Layout.of(plan: Plan) -> Layout {
 // Where each of the course's stretches is drawn.
 pub fn Layout.markers(self, course: Course) -> [Marker] { @ribbons[Int(course)] }
 
+// A stretch of one of the courses, and where it's drawn.
+pub data Spot { course: Course, stretch: Stretch, at: Vec2 }
+
+// The stretch that's drawn at a place, or within `slack` meters of it. On a shared street, the
+// course is the one whose curb is nearer.
+pub fn Layout.spot_at(self, place: Vec2, slack: F32) -> Spot? {
+  var found: Spot? = none, least = slack
+  for course in Course.all {
+    for k, marker in @markers(course) {
+      middle = marker.at + marker.side * (ribbon.own_side(course) * 0.1)
+      outside = (place - middle).length() - marker.side.length()
+      if outside >= least { continue }
+      found = Spot { course, stretch: @track.stretches(course)[k], at: marker.at }
+      least = outside
+    }
+  }
+
+  found
+}
+
 fn steps_in(street: StreetId) -> Int {
   (city.streets[street].length() / stretch_meters).round().to_int_clamped(2, 99)
 }

@@ -3,6 +3,10 @@ import browser
 import graphics
 import extra/gestures { Motion }
 import extra/zoomable/buttons
+import ./labels { Labels }
+import ./layout { Spot }
+import ./planner
+import ./tools
 import ./viewport { Viewport, most_zoom }
 
 pub var canvas: HTMLCanvasElement? = none
@@ -23,8 +27,41 @@ fn zoom_by(scale: F64) {
   @shown.follow(Motion { x: @shown.width / 2.0, y: @shown.height / 2.0, scale })
 }
 
+// The stretch under the pointer, or near enough. A finger gets more slack.
+fn spot_under(event: PointerEvent) -> Spot? {
+  slack = @shown.meters_per_pixel() * (if event.touch { 16 } else { 8 })
+  planner.layout.spot_at(@shown.place_at(event.x, event.y), slack)
+}
+
+// A drag that begins on a course changes it, and any other moves the map, as two fingers do.
+fn press(event: PointerEvent) {
+  if event.button != 0 { return }
+  @pointers.press(event)
+  if @pointers.count() > 1 {
+    tools.cancel()
+  } else if spot_under(event) is some(spot) {
+    tools.begin(spot)
+  }
+}
+
 fn move(event: PointerEvent) {
-  if @pointers.move(event) is some(motion) { @shown.follow(motion) }
+  if @pointers.count() == 0 { tools.hover(spot_under(event)) }
+  motion = @pointers.move(event) else return
+  if tools.is_dragging {
+    tools.drag_to(@shown.place_at(motion.x, motion.y))
+  } else {
+    @shown.follow(motion)
+  }
+}
+
+fn lift(event: PointerEvent) {
+  @pointers.lift(event)
+  tools.finish()
+}
+
+fn cancel(event: PointerEvent) {
+  @pointers.cancel(event)
+  tools.cancel()
 }
 
 pub view CityMap() {
@@ -34,11 +71,13 @@ pub view CityMap() {
       role="img"
       aria-label="A map of the city, with both races running through it"
       tabindex="0"
+      class.on-course={tools.handle is not none}
       on.mount={@canvas = element}
-      on.pointerdown={@pointers.press(event)}
+      on.pointerdown={press(event)}
       on.pointermove={move(event)}
-      on.pointerup={@pointers.lift(event)}
-      on.pointercancel={@pointers.cancel(event)}
+      on.pointerup={lift(event)}
+      on.pointercancel={cancel(event)}
+      on.pointerleave={tools.hover(none)}
       on.wheel.prevent={@shown.follow(gestures.wheel(event, always_zooms: true))}
       on.keydown={
         if gestures.key(event, @shown.width, @shown.height) is some(motion) {
@@ -46,6 +85,7 @@ pub view CityMap() {
         }
       }
     ></canvas>
+    <Labels/>
     <buttons.Buttons
       can_zoom_in={@shown.zoom.scale < most_zoom}
       can_zoom_out={@shown.zoom.scale > 1.0}

@@ -1,6 +1,6 @@
 // A course as it's drawn: a smooth band along its stretches.
 import shading { Vec2 }
-import ./track { Width }
+import ./track { Course, Width }
 
 // The course is drawn this many times its true width, as on any race map, or it would be a hair.
 pub const widening: F32 = 3.8
@@ -10,6 +10,11 @@ const rounding = 4
 
 // The middle of one stretch. `side` reaches from there to the curb on the runners' right.
 pub data Marker { at: Vec2, side: Vec2 }
+
+// On a shared street, the long race has the right curb and the short race has the left.
+pub fn own_side(course: Course) -> F32 {
+  if course == :long { 1 } else { -1 }
+}
 
 // One marker for each stretch of a course, given their middles and their widths.
 pub fn markers(middles: [Vec2], widths: [Width]) -> List<Marker> {

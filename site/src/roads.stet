@@ -5,6 +5,7 @@ import graphics { RenderPass }
 import shading { Rgb, Vec2, srgb }
 import ./colors
 import ./layout { Layout }
+import ./ribbon
 import ./stroke { Stroke }
 import ./track { Course }
 import ./viewport { Lens }
@@ -25,7 +26,7 @@ fn slabs_of(layout: Layout, course: Course) -> List<Slab> {
   markers = layout.markers(course)
   stretches = layout.track.stretches(course)
   others = Set.of(layout.track.stretches(course.other()))
-  own_side: F32 = if course == :long { 1 } else { -1 }
+  own_side = ribbon.own_side(course)
   List.filled_by(markers.size - 1, k => {
     (from, to) = (markers[k], markers[k + 1])
     Slab {

@@ -1,4 +1,5 @@
 // The two routes through the city, and how dragging changes them.
+import shading { Vec2 }
 import ./city { Junction }
 import ./pathfinder { Limits }
 import ./track { Course }
@@ -34,23 +35,33 @@ pub fn Routes.junctions(self, course: Course) -> [Junction] {
   if course == :long { @long } else { @short }
 }
 
-// Pulls a route like a string, so that the junction at position `held` goes to `target`. As little
-// of the route changes as can. It's none if no safe route through the target is found.
+// The position in the course's route of the junction that's nearest to a place on the map.
+pub fn Routes.nearest(self, course: Course, place: Vec2) -> Size {
+  distances = @junctions(course).map(junction => (city.on_map(junction.on_grid()) - place).length())
+  List.filled_by(distances.size, k => k).min_by(k => distances[k]) else panic("a route has a start")
+}
+
+// Pulls a route like a string, so that the junction at position `held` goes to `target`. It adds
+// as few new junctions as it can. It's none if no safe route through the target is found.
 pub fn Routes.pulled(self, course: Course, held: Size, target: Junction) -> Routes? {
   (route, other) = (@junctions(course), @junctions(course.other()))
   if route[held] == target { return self }
 
   // A longer pull takes more of the route with it, which makes a bend and not a spike.
   blocks = (route[held].on_grid() - target.on_grid()).length().round().to_int_clamped(1, 99)
-  for reach in blocks..blocks + 8 {
+  var safe = List<Routes>()
+  for reach in blocks..blocks + 6 {
     (before, after) =
       (route[..max(held - reach, 0) + 1], route[min(held + reach, route.size - 1)..])
-    changed = detour(before, target, after, other) else continue
-    pulled = @with_route(course, changed)
-    if pulled is not none { return pulled }
+
+    // The first half of a detour can wall off the second, so it's also tried from the other end.
+    backward = detour(after.reversed(), target, before.reversed(), other.reversed())
+    for proposed in [detour(before, target, after, other), backward?.reversed()] {
+      if proposed is some(changed) and @with_route(course, changed) is some(it) { safe.push(it) }
+    }
   }
 
-  none
+  safe.min_by(it => it.junctions(course).count(junction => not route.has(junction)))
 }
 
 fn Routes.with_route(self, course: Course, route: List<Junction>) -> Routes? {

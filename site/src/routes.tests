@@ -1,5 +1,3 @@
-import shading
-
 fn at(column: Int, row: Int) -> Junction { Junction { column, row } }
 
 fn pull(routes: Routes, course: Course, from: Junction, to: Junction) -> Routes? {
@@ -11,6 +9,11 @@ test "a short pull moves one corner, and leaves the rest of both routes alone" {
   pulled = pull(usual, :long, at(6, 14), at(7, 13)) else panic("the way is clear")
   expect pulled.long[..6] == through([(4, 12), (6, 12), (6, 13), (7, 13), (7, 14)])
   expect pulled.long[6..] == usual.long[6..] and pulled.short == usual.short
+}
+
+test "a pull doesn't go the long way round to get back" {
+  pulled = pull(Routes.usual(), :long, at(6, 14), at(4, 15)) else panic("the way is clear")
+  expect pulled.long.has(at(4, 15)) and pulled.long.size <= Routes.usual().long.size + 2
 }
 
 test "the short race can be pulled onto a bridge of its own" {

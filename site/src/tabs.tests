@@ -9,7 +9,7 @@ import ./viewport { Viewport }
 pub fn open_world() -> BrowserTab {
   tab = open_blank_tab()
   tab.add_gpu()
-  tab.resize(1100, 700)
+  tab.resize(1280, 800)
   tab.set_frame_rate(10)
   tab.set_gpu_drawing(false)
   tab.visit("/")
@@ -37,6 +37,14 @@ pub fn draw(tab: BrowserTab) {
 pub fn point_of(tab: BrowserTab, column: F32, row: F32) -> (F64, F64) {
   box = tab.bounding_box(css("#map"))
   Viewport { width: box.width, height: box.height }.point_of(city.on_map(vec2(column, row)))
+}
+
+// Presses at one place on the grid, and drags to another without letting go.
+pub fn drag(tab: BrowserTab, from: (F32, F32), to: (F32, F32)) {
+  ((x, y), (to_x, to_y)) = (point_of(tab, from.0, from.1), point_of(tab, to.0, to.1))
+  tab.point_at(css("#map"), x, y)
+  tab.pointer_down()
+  tab.point_at(css("#map"), to_x, to_y)
 }
 
 pub fn color_at(tab: BrowserTab, column: F32, row: F32) -> TestColor {

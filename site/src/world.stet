@@ -5,6 +5,7 @@ import graphics { Frame }
 import ./crowd { Crowd }
 import ./field { Field }
 import ./ground { Ground }
+import ./layout { Layout }
 import ./morning { Morning }
 import ./plan { Plan }
 import ./roads { Roads }
@@ -14,9 +15,12 @@ import ./viewport { Viewport }
 // A tick takes up to a millisecond, so a race that has far to go is spread over many frames.
 const most_ticks_a_frame = 14
 
-// `lag` is the share of a tick by which the race is ahead of the moment that's shown.
+// The roads show the plan `paved`, which is ahead of the race's own during a drag. `lag` is the
+// share of a tick by which the race is ahead of the moment that's shown.
 pub type World {
+  field: Field,
   pub readonly morning: Morning,
+  paved: Plan,
   ground: Ground,
   roads: Roads,
   crowd: Crowd,
@@ -25,9 +29,21 @@ pub type World {
 }
 
 pub fn World.new(plan: Plan) -> World {
-  morning = Morning.of(plan, Field.invent())
+  field = Field.invent()
+  morning = Morning.of(plan, field)
   (roads, crowd, blots) = (Roads.of(morning.layout), Crowd.of(morning), stain.blots(morning))
-  World { morning, ground: Ground.new(), roads, crowd, blots }
+  World { field, morning, paved: plan, ground: Ground.new(), roads, crowd, blots }
+}
+
+pub fn World.pave(edit self, plan: Plan) {
+  if plan != @paved { (@paved, @roads) = (plan, Roads.of(Layout.of(plan))) }
+}
+
+// A new plan is run from the start of the morning, since it would have changed all that came after.
+pub fn World.run(edit self, plan: Plan) {
+  if plan == @morning.plan { return }
+  @morning = Morning.of(plan, @field)
+  (@crowd, @blots) = (Crowd.of(@morning), stain.blots(@morning))
 }
 
 // Moves toward a time, which is in ticks.

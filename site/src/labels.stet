@@ -1,0 +1,48 @@
+// The words and marks that lie over the map.
+import shading { Vec2, vec2 }
+import ./city
+import ./map
+import ./planner
+import ./ribbon
+import ./tools
+import ./track { Course, stretch_length }
+import ./words
+
+const stretches_per_kilometer = 100_000 / stretch_length
+
+pub view Labels() {
+  <div class="labels">
+    for course in Course.all { <CourseLabels course={course}/> }
+    <Pin at={city.on_map(city.finish.on_grid() + vec2(0, 0.25))} class="place">"Finish"</Pin>
+    if tools.handle is some(handle) {
+      <Pin at={handle.at} class="handle {handle.course.name}" class.refused={handle.is_refused}>
+        if handle.is_refused { <span role="status">"No safe way through here"</span> }
+      </Pin>
+    }
+  </div>
+}
+
+view CourseLabels(course: Course) {
+  live kilometers = (planner.layout.markers(course).size - 1) / stretches_per_kilometer
+
+  <Pin at={city.on_map(city.start(course).on_grid() + vec2(-2, -1.85))} class="place {course.name}">
+    "{course.title}, {words.kilometers(planner.layout.track.length(course))}"
+  </Pin>
+  for kilometer in 1..=@kilometers {
+    <Pin at={signpost(course, kilometer)} class="kilometer {course.name}">"{kilometer}"</Pin>
+  }
+}
+
+// It stands a little way back from the race's own curb.
+fn signpost(course: Course, kilometer: Int) -> Vec2 {
+  marker = planner.layout.markers(course)[kilometer * stretches_per_kilometer]
+  setback = marker.side.normalize_or_zero() * map.shown.meters_per_pixel() * 12
+  marker.at + (marker.side + setback) * ribbon.own_side(course)
+}
+
+// Centers its children on a place on the map.
+pub view Pin(at: Vec2, children: view(), ...div) {
+  live point = map.shown.point_of(at)
+
+  <div class="pin" style.left="{@point.0}px" style.top="{@point.1}px" ...>children()</div>
+}

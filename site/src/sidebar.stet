@@ -1,0 +1,45 @@
+// The panel beside the map.
+import icons { Icon }
+import ./plan { Preset }
+import ./planner
+
+pub view Sidebar() {
+  <aside>
+    <hgroup>
+      <h1>"Waves at the Start Line"</h1>
+      <p>"Two races, 60,000 runners and one Sunday morning. How little time can they lose?"</p>
+    </hgroup>
+    <PlanPicker/>
+  </aside>
+}
+
+view PlanPicker() {
+  live matching = Preset.all.first_where(preset => preset.plan() == planner.settled)
+
+  <div class="picker">
+    <select
+      aria-label="Plan"
+      value={@matching?.name else ""}
+      on.change={if Preset.from_name(value) is some(preset) { planner.adopt(preset.plan()) }}
+    >
+      if @matching is none { <option value="">"Your own plan"</option> }
+      for preset in Preset.all { <option value={preset.name}>{preset.title}</option> }
+    </select>
+    <button
+      class="icon"
+      aria-label="Undo"
+      disabled={not planner.can_undo}
+      on.click={planner.go_back()}
+    >
+      <Icon name={icons.undo_2}/>
+    </button>
+    <button
+      class="icon"
+      aria-label="Redo"
+      disabled={not planner.can_redo}
+      on.click={planner.go_forward()}
+    >
+      <Icon name={icons.redo_2}/>
+    </button>
+  </div>
+}
