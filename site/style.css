@@ -40,12 +40,18 @@ aside h1 { font-size: 20px }
 .map canvas { position: absolute; inset: 0; width: 100%; height: 100%; touch-action: none; outline: none }
 .map canvas.on-course { cursor: grab }
 
+.toolbar { position: absolute; top: 10px; left: 10px; right: 10px; display: flex; flex-wrap: wrap; align-items: center; gap: 10px; pointer-events: none }
+.toolbar :is(button, input) { pointer-events: auto }
+.toolbar input { width: 120px }
+.toolbar output { min-width: 2.6em; font-weight: 600 }
+
 .labels { position: absolute; inset: 0; pointer-events: none; user-select: none }
 .pin { position: absolute; translate: -50% -50%; white-space: nowrap; color: var(--race, white) }
 .place { font-size: 12px; font-weight: 600; text-shadow: 0 0 4px var(--night), 0 0 8px var(--night) }
 .kilometer { width: 15px; border-radius: 8px; font-size: 10px; line-height: 15px; text-align: center; background: #0b0f19c0 }
 
 .handle { width: 24px; height: 24px; border: 3px solid white; border-radius: 50%; background: var(--race); box-shadow: 0 0 8px black }
+.brush { aspect-ratio: 1; border: 2px solid white; border-radius: 50%; background: #ffffff30 }
 .handle.refused { border-style: dotted; background: none }
 .handle span { position: absolute; bottom: 28px; left: 50%; translate: -50%; padding: 2px 8px; border-radius: 4px; color: white; background: #8c1d2c }
 

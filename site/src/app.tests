@@ -99,6 +99,22 @@ test "a route can't be dragged to where the races could lock each other in" {
   expect tab.is_disabled("Undo") and not tab.is_visible("No safe way through here")
 }
 
+test "painting changes the width of every street that the brush passes" {
+  set_time_limit(6m)
+  tab = open_world()
+  tab.click("Paint widths")
+  tab.type("Width", "4")
+  drag(tab, (7.5, 14), (9.5, 14))
+  tab.pointer_up()
+  draw(tab)
+  paved = [6.5, 7.5, 8.5, 9.5, 10.5].map(column => {
+    colors_along(tab, F32(column), 13.7, F32(column), 14.3).count(is_asphalt)
+  })
+
+  expect paved[1..4].all(pixels => 1 <= pixels <= 4) and paved[0] > 12 and paved[4] > 12
+  expect tab.is_visible("Long race, 9.5 km") and tab.is_enabled("Undo")
+}
+
 test "the clock runs at the chosen speed, and stops when it's paused" {
   set_time_limit(6m)
   tab = open_world()

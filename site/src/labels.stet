@@ -4,7 +4,7 @@ import ./city
 import ./map
 import ./planner
 import ./ribbon
-import ./tools
+import ./tools { Cursor }
 import ./track { Course, stretch_length }
 import ./words
 
@@ -14,12 +14,20 @@ pub view Labels() {
   <div class="labels">
     for course in Course.all { <CourseLabels course={course}/> }
     <Pin at={city.on_map(city.finish.on_grid() + vec2(0, 0.25))} class="place">"Finish"</Pin>
-    if tools.handle is some(handle) {
-      <Pin at={handle.at} class="handle {handle.course.name}" class.refused={handle.is_refused}>
-        if handle.is_refused { <span role="status">"No safe way through here"</span> }
-      </Pin>
-    }
+    if tools.cursor is some(cursor) { <ToolCursor cursor={cursor}/> }
   </div>
+}
+
+view ToolCursor(cursor: Cursor) {
+  match cursor {
+    :grip(at, course) => <Pin at={at}><div class="handle {course.name}"></div></Pin>
+    :refusal(at) => <Pin at={at}>
+      <div class="handle refused"><span role="status">"No safe way through here"</span></div>
+    </Pin>
+    :brush(at, meters) => <Pin at={at}>
+      <div class="brush" style.width="{meters / map.shown.meters_per_pixel()}px"></div>
+    </Pin>
+  }
 }
 
 view CourseLabels(course: Course) {

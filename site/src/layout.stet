@@ -11,7 +11,7 @@ pub const stretch_meters: F32 = F32(stretch_length) / 100
 type Piece = junction(Junction) | along(street: StreetId, step: Int)
 
 // Where a stretch is. At a junction, `street` is the widest that either race uses there.
-pub data Site { at: Vec2, street: StreetId }
+pub data Site { at: Vec2, street: StreetId, is_junction: Bool = false }
 
 // `sites` has an item for each of the track's stretches.
 pub type Layout {
@@ -108,7 +108,8 @@ fn Piece.site(self, used: [StreetId], widths: [Width]) -> Site {
     }
     :junction(junction) => {
       widest = junction.exits().filter(street => used.has(street)).max_by(street => widths[street])
-      Site { at: city.on_map(junction.on_grid()), street: widest else panic("a route comes here") }
+      street = widest else panic("a route comes here")
+      Site { at: city.on_map(junction.on_grid()), street, is_junction: true }
     }
   }
 }

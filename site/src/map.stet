@@ -71,7 +71,7 @@ pub view CityMap() {
       role="img"
       aria-label="A map of the city, with both races running through it"
       tabindex="0"
-      class.on-course={tools.handle is not none}
+      class.on-course={tools.cursor is not none}
       on.mount={@canvas = element}
       on.pointerdown={press(event)}
       on.pointermove={move(event)}
@@ -86,6 +86,7 @@ pub view CityMap() {
       }
     ></canvas>
     <Labels/>
+    <tools.Toolbar/>
     <buttons.Buttons
       can_zoom_in={@shown.zoom.scale < most_zoom}
       can_zoom_out={@shown.zoom.scale > 1.0}

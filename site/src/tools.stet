@@ -1,52 +1,107 @@
 // What dragging on a course does to the plan.
+import icons { Icon }
 import shading { Vec2 }
 import ./city
-import ./layout { Spot }
+import ./layout { Spot, stretch_meters }
 import ./plan { Plan }
 import ./planner
+import ./ribbon
 import ./routes { Routes }
-import ./track { Course }
+import ./track { Course, Width }
+
+table Tool | title: Str     | hint: Str {
+  route    | "Drag routes"  | "Pull either course onto other streets."
+  width    | "Paint widths" | "Brush along a course to make it this wide."
+}
+
+var tool = Tool.route
+var brush: Width = 24
 
 // `held` is a position in the course's route, as it was in `routes` when the drag began.
-data Grip { course: Course, held: Size, routes: Routes }
+type Drag = pull(course: Course, held: Size, routes: Routes) | paint(last: Vec2)
 
-var grip: Grip? = none
+var drag: Drag? = none
 
-// A ring on the map that shows what a drag would move, or is moving.
-pub data Handle { at: Vec2, course: Course, is_refused: Bool = false }
+pub live is_dragging = @drag is not none
 
-pub var handle: Handle? = none
+// A mark on the map that shows what a drag would change, or is changing.
+pub type Cursor = grip(at: Vec2, course: Course) | refusal(at: Vec2) | brush(at: Vec2, meters: F32)
 
-pub live is_dragging = @grip is not none
+pub var cursor: Cursor? = none
 
 pub fn hover(spot: Spot?) {
-  @handle = spot.map(it => Handle { at: it.at, course: it.course })
+  @cursor = spot.map(it => match @tool {
+    :route => Cursor.grip(it.at, it.course)
+    :width => Cursor.brush(it.at, F32(@brush) * ribbon.widening)
+  })
 }
 
 pub fn begin(spot: Spot) {
   routes = planner.draft.routes
-  @grip = Grip { course: spot.course, held: routes.nearest(spot.course, spot.at), routes }
   hover(spot)
+  match @tool {
+    :route => @drag = :pull(spot.course, routes.nearest(spot.course, spot.at), routes)
+    :width => paint(spot.at, spot.at)
+  }
+}
+
+pub fn drag_to(place: Vec2) {
+  match copy @drag else return {
+    :pull(course, held, routes) => pull(routes, course, held, place)
+    :paint(last) => paint(last, place)
+  }
 }
 
 // Where there's no safe route, the last one that was found stays.
-pub fn drag_to(place: Vec2) {
-  Grip { course, held, routes } = @grip else return
+fn pull(routes: Routes, course: Course, held: Size, place: Vec2) {
   target = city.nearest_junction(place)
   at = city.on_map(target.on_grid())
-  if @handle?.at == at { return }
+  if @cursor == :grip(at, course) or @cursor == :refusal(at) { return }
 
   pulled = routes.pulled(course, held, target)
-  @handle = Handle { at, course, is_refused: pulled is none }
+  @cursor = if pulled is none { :refusal(at) } else { :grip(at, course) }
   if pulled is some(safe) { planner.sketch(Plan { ..planner.draft, routes: safe }) }
+}
+
+// A quick stroke has few events, so this paints the whole line between two of them.
+fn paint(from: Vec2, to: Vec2) {
+  var painted = planner.draft
+  dabs = ((to - from).length() / (4 * stretch_meters)).to_int_clamped(1, 200)
+  for dab in 1..=dabs {
+    spot = planner.layout.spot_at(from.mix(to, F32(dab) / F32(dabs)), 30) else continue
+    site = planner.layout.sites[spot.stretch]
+    if not site.is_junction { painted.widths[site.street] = @brush }
+    hover(spot)
+  }
+
+  @drag = :paint(to)
+  if painted != planner.draft { planner.sketch(painted) }
 }
 
 pub fn finish() {
   planner.settle()
-  (@grip, @handle) = (none, none)
+  (@drag, @cursor) = (none, none)
 }
 
 pub fn cancel() {
   planner.abandon_draft()
   finish()
+}
+
+pub view Toolbar() {
+  <div class="toolbar">
+    <div class="segmented" role="group" aria-label="Tool">
+      for choice in Tool.all {
+        <button aria-pressed={choice == @tool} on.click={@tool = choice}>
+          <Icon name={if choice == :route { icons.route } else { icons.paintbrush }}/>
+          {choice.title}
+        </button>
+      }
+    </div>
+    if @tool == :width {
+      <input type="range" aria-label="Width" min="4" max="24" value={edit @brush}/>
+      <output>"{@brush} m"</output>
+    }
+    <span class="muted wide-only">{@tool.hint}</span>
+  </div>
 }
