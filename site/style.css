@@ -34,6 +34,18 @@ aside h1 { font-size: 20px }
 .picker { display: flex; gap: 6px }
 .picker select { flex: 1 }
 
+.waves, .waves [role=tabpanel] { display: grid; gap: 9px; margin: 0; padding: 0 }
+.slider { display: grid; grid-template-columns: 4.2em 1fr 3.4em; align-items: center; gap: 6px; margin: 0 }
+.slider input { min-width: 0; accent-color: var(--race) }
+.slider output { text-align: right; font-variant-numeric: tabular-nums }
+
+/* A wave shows a small part of its race's colors, unless it has runners of every pace. */
+.wave { border-radius: 3px; color: var(--night); font-weight: 700; text-align: center; background: linear-gradient(to right, var(--paces)); background-size: 600% }
+.wave.mixed { background-size: 100% }
+.field-bar { display: flex; gap: 3px }
+.field-bar .wave { flex-basis: 0; min-width: 14px; height: 28px; padding: 0; justify-content: center }
+.wave:is([aria-pressed=true], .chosen) { box-shadow: 0 0 0 1px var(--panel), 0 0 0 2.5px white }
+
 /* The map */
 
 .map { grid-area: map; position: relative; overflow: hidden }

@@ -2,6 +2,7 @@
 import icons { Icon }
 import ./plan { Preset }
 import ./planner
+import ./wave_editor { WaveEditor }
 
 pub view Sidebar() {
   <aside>
@@ -10,6 +11,7 @@ pub view Sidebar() {
       <p>"Two races, 60,000 runners and one Sunday morning. How little time can they lose?"</p>
     </hgroup>
     <PlanPicker/>
+    <WaveEditor/>
   </aside>
 }
 

@@ -43,6 +43,12 @@ pub fn Waves.resize(edit self, index: Size, size: WaveSize) {
   @list[neighbor].size = both - @list[index].size
 }
 
+// The most runners that `resize` would give a wave.
+pub fn Waves.largest(self, index: Size) -> Int {
+  if @list.size == 1 { return @entrants }
+  @list[index].size + @list[@neighbor(index)].size - least_size
+}
+
 fn Waves.neighbor(self, index: Size) -> Int {
   if index + 1 < @list.size { index + 1 } else { index - 1 }
 }
@@ -91,4 +97,9 @@ pub fn Waves.slots(self, per_tick: Int) -> List<Slot> {
   slots
 }
 
-pub fn name(index: Size) -> Text { "Wave {Char(u8('A' + index))}" }
+// How far through the field, from 0 to 100, a wave's middle runner is seeded.
+pub fn Waves.percentile(self, index: Size) -> Int {
+  (@list[..index].sum(wave => wave.size) + @list[index].size / 2) * 100 / @entrants
+}
+
+pub fn letter(index: Size) -> Text { "{Char(u8('A' + index))}" }

@@ -40,4 +40,5 @@ test "waves go in the order of their guns, and wait for the line to clear" {
   ]
 }
 
-expect name(0) == "Wave A" and name(5) == "Wave F"
+expect letter(0) == "A" and letter(5) == "F"
+expect three_waves().percentile(1) == 44 and three_waves().largest(0) == 4000

@@ -1,0 +1,131 @@
+// The controls that divide each race into waves.
+import icons { Icon }
+import widgets/tabs
+import ./plan { Plan }
+import ./planner
+import ./track { Course }
+import ./waves { Gun, WaveSize, Waves, latest_gun, least_size, ticks_per_minute }
+import ./words
+
+pub var course = Course.long
+var wanted: Size = 0
+
+live field = planner.draft.waves(@course)
+
+// The wave that was chosen may have gone since, by an undo.
+pub live chosen: Size = min(@wanted, @field.list.size - 1)
+
+pub fn choose(of: Course, index: Size) { (@course, @wanted) = (of, index) }
+
+fn sketch(change: fn(edit Waves)) {
+  var changed = planner.draft
+  change(edit changed.waves(@course))
+  planner.sketch(changed)
+}
+
+pub fn sketch_gun(gun: Gun) { sketch((edit it) => it.set_gun(@chosen, gun)) }
+
+fn commit(change: fn(edit Waves)) {
+  sketch(change)
+  planner.settle()
+}
+
+pub view WaveEditor() {
+  <section class="waves {@course.name}">
+    <tabs.Tabs
+      id="races"
+      aria-label="Race"
+      items={Course.all}
+      selected={@course}
+      on.select={choose(value, 0)}
+    >
+      view label(tab) { {tab.title} }
+    </tabs.Tabs>
+    <tabs.Panel id="races">
+      <FieldBar/>
+      <ChosenWave/>
+    </tabs.Panel>
+    <label>
+      <input
+        type="checkbox"
+        role="switch"
+        checked={planner.draft.is_seeded}
+        on.change={planner.adopt(Plan { ..planner.draft, is_seeded: checked })}
+      />
+      "Fill the waves by pace"
+    </label>
+  </section>
+}
+
+// The whole field from fastest to slowest, cut into its waves.
+view FieldBar() {
+  <div class="field-bar" role="group" aria-label="Waves">
+    for index, wave in @field.list key index {
+      <button
+        class="plain wave"
+        class.mixed={not planner.draft.is_seeded}
+        style.flex-grow={wave.size}
+        style.background-position="{@field.percentile(index)}%"
+        aria-label="Wave {waves.letter(index)}"
+        aria-pressed={index == @chosen}
+        on.click={choose(@course, index)}
+      >
+        {waves.letter(index)}
+      </button>
+    }
+  </div>
+}
+
+view ChosenWave() {
+  live wave = @field.list[@chosen]
+  live gun = @wave.gun * ticks_per_minute
+  live goes = planner.draft.slots(@course).first_where(slot => slot.wave == @chosen)?.from else @gun
+
+  <label class="slider">
+    "Gun"
+    <input
+      type="range"
+      aria-label="Gun"
+      min="0"
+      max={latest_gun}
+      value={@wave.gun}
+      on.input={sketch_gun(value)}
+      on.change={planner.settle()}
+    />
+    <output>{words.time_of_day(@gun)}</output>
+  </label>
+  <label class="slider">
+    "Runners"
+    <input
+      type="range"
+      aria-label="Runners"
+      min={least_size}
+      max={@field.largest(@chosen)}
+      step="100"
+      disabled={@field.list.size == 1}
+      value={@wave.size}
+      on.input={sketch((edit it) => it.resize(@chosen, value))}
+      on.change={planner.settle()}
+    />
+    <output>{@wave.size.with_commas()}</output>
+  </label>
+  if @goes >= @gun + ticks_per_minute {
+    <small class="muted">"It waits for the wave in front until {words.time_of_day(@goes)}."</small>
+  }
+  <div class="row">
+    <button
+      class="small"
+      disabled={not @field.can_split(@chosen)}
+      on.click={commit((edit it) => it.split(@chosen))}
+    >
+      <Icon name={icons.scissors}/>"Split in two"
+    </button>
+    <button
+      class="small"
+      disabled={@field.list.size == 1}
+      on.click={commit((edit it) => it.remove(@chosen))}
+    >
+      <Icon name={icons.merge}/>"Join its neighbor"
+    </button>
+  </div>
+}
