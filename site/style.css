@@ -34,6 +34,18 @@ aside h1 { font-size: 20px }
 .picker { display: flex; gap: 6px }
 .picker select { flex: 1 }
 
+.results { min-height: 172px; margin: 0; padding: 0; transition: opacity 0.2s }
+.results[aria-busy=true] { opacity: 0.45 }
+.results dl { display: grid; grid-template-columns: 1fr auto; gap: 0 12px; margin: 0 0 8px }
+.results dt { font-size: 12px; color: var(--muted-foreground) }
+.results dd { margin: 0; font-weight: 600; font-variant-numeric: tabular-nums }
+.results .headline { grid-row: span 2 }
+.results .headline dd { font-size: 36px; line-height: 1.1; color: var(--stain) }
+.results small { display: block; font-size: 13px }
+.troubles { display: grid; gap: 3px }
+.troubles button { display: flex; justify-content: space-between; padding: 3px 8px; border-radius: 3px; background: linear-gradient(#62198c90, #62198c90) no-repeat }
+.troubles button:hover { background-color: var(--secondary) }
+
 .waves, .waves [role=tabpanel] { display: grid; gap: 9px; margin: 0; padding: 0 }
 .slider { display: grid; grid-template-columns: 4.2em 1fr 3.4em; align-items: center; gap: 6px; margin: 0 }
 .slider input { min-width: 0; accent-color: var(--race) }

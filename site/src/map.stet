@@ -1,6 +1,7 @@
 // The map's canvas, and what a pointer does on it.
 import browser
 import graphics
+import shading { Vec2 }
 import extra/gestures { Motion }
 import extra/zoomable/buttons
 import ./labels { Labels }
@@ -22,6 +23,8 @@ pub fn measure(element: HTMLCanvasElement) {
   @shown = Viewport { ..@shown, width, height }
   zoom_by(1.0)
 }
+
+pub fn look_at(place: Vec2) { @shown.look_at(place, 4.0) }
 
 fn zoom_by(scale: F64) {
   @shown.follow(Motion { x: @shown.width / 2.0, y: @shown.height / 2.0, scale })

@@ -2,6 +2,7 @@
 import icons { Icon }
 import ./plan { Preset }
 import ./planner
+import ./results { Results }
 import ./wave_editor { WaveEditor }
 
 pub view Sidebar() {
@@ -11,6 +12,7 @@ pub view Sidebar() {
       <p>"Two races, 60,000 runners and one Sunday morning. How little time can they lose?"</p>
     </hgroup>
     <PlanPicker/>
+    <Results/>
     <WaveEditor/>
   </aside>
 }

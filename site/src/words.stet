@@ -10,5 +10,22 @@ pub fn time_of_day(tick: Int) -> Text {
 
 pub fn kilometers(centimeters: Int) -> Text { "{(F64(centimeters) / 100_000.0).to_fixed(1)} km" }
 
+// As on a stopwatch.
+pub fn duration(seconds: Int) -> Text {
+  (minutes, rest) = (seconds / 60, (seconds % 60).zero_pad(2))
+  if minutes < 60 {
+    "{minutes}:{rest}"
+  } else {
+    "{minutes / 60}:{(minutes % 60).zero_pad(2)}:{rest}"
+  }
+}
+
+// The time that many runners have lost between them.
+pub fn runner_time(seconds: Int) -> Text {
+  if seconds < 3600 { "{seconds.ceil_div(60)} min" } else { "{(seconds / 3600).with_commas()} h" }
+}
+
+expect duration(8) == "0:08" and duration(3599) == "59:59" and duration(3725) == "1:02:05"
+expect runner_time(2) == "1 min" and runner_time(7_203_000) == "2,000 h"
 expect kilometers(953_000) == "9.5 km"
 expect time_of_day(0) == "8:00" and time_of_day(3779) == "10:05"

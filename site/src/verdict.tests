@@ -1,0 +1,28 @@
+import ./field { Field }
+import ./plan { Plan, Preset }
+
+fn verdict_on(plan: Plan) -> Verdict {
+  var morning = Morning.of(plan, Field.invent())
+  morning.finish()
+  expect morning.race.runners.all(runner => runner.finish is not none)
+  Verdict.of(morning)
+}
+
+test "everyone finishes, and spacing the waves out trades delay for a longer morning" {
+  set_time_limit(10m)
+  (draft, spaced) = (verdict_on(Preset.first_draft.plan()), verdict_on(Preset.well_spaced.plan()))
+  expect spaced.mean_delay_seconds * 4 < draft.mean_delay_seconds
+  expect spaced.never_held_percent > draft.never_held_percent
+  expect spaced.last_finish > draft.last_finish
+}
+
+test "a pinched street loses most time in the queue that leads up to it" {
+  set_time_limit(10m)
+  var plan = Preset.well_spaced.plan()
+
+  // This is Harbor Road, from column 8 to column 9.
+  plan.widths[plan.streets(:long)[6]] = 4
+  worst = verdict_on(plan).troubles[0]
+  expect worst.street == "Harbor Road"
+  expect city.on_grid(worst.at).x < 8.1 and city.on_grid(worst.at).y > 11.9
+}
