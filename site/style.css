@@ -85,3 +85,17 @@ main > footer { grid-area: time; padding: 8px 12px; border-top: 1px solid var(--
 
 .controls { display: flex; align-items: center; gap: 6px }
 .clock { min-width: 3.2em; font-size: 22px; font-weight: 600; font-variant-numeric: tabular-nums; text-align: center }
+
+/* The chart has a band for each race, and the bottom 27% of each is its start line. */
+.timeline { position: relative; height: 136px; margin: 8px 0 14px; user-select: none }
+.timeline > :is(canvas, input) { position: absolute; inset: 0; width: 100%; height: 100%; margin: 0 }
+.timeline > input { opacity: 0; cursor: pointer }
+.timeline:has(> input:focus-visible) .playhead { outline: 2px solid var(--ring) }
+.hour { position: absolute; top: 0; bottom: -17px; display: flex; align-items: end; padding-left: 4px; border-left: 1px solid #ffffff14; font-size: 11px; color: var(--muted-foreground) }
+.playhead { position: absolute; top: -4px; bottom: -4px; z-index: 1; width: 2px; margin-left: -1px; background: white; pointer-events: none }
+
+.start-line { position: absolute; left: 0; right: 0; height: 13.5%; overflow-x: clip; font-size: 11px; line-height: 18px; background: #1a2030; touch-action: none }
+.start-line.long { top: 36.5% }
+.start-line.short { bottom: 0 }
+.start-line span { float: right; padding-right: 6px; color: var(--race) }
+.start-line .wave { position: absolute; top: 1px; bottom: 1px; min-width: 9px; line-height: 16px; cursor: ew-resize }

@@ -1,10 +1,13 @@
 // The page. It finds a GPU, and then brings the world up to date and draws it on each frame.
 import browser
 import gpu
+import ./chart { Picture }
+import ./forecast
 import ./map { CityMap }
 import ./planner
 import ./playback
 import ./sidebar { Sidebar }
+import ./timeline { Timeline }
 import ./world { World }
 
 var has_gpu: Bool? = none
@@ -25,7 +28,7 @@ task find_gpu {
 task play {
   run while @has_gpu == true and map.canvas is some(canvas)
 
-  var world = World.new(planner.settled)
+  var world = World.new(planner.settled), picture = Picture.of(forecast.charted)
   var last_frame = await Window.next_frame()
   loop {
     now = await Window.next_frame()
@@ -39,6 +42,9 @@ task play {
     playback.report(world.morning)
     map.measure(canvas)
     world.draw(canvas, map.shown, F32(now / 1000.0))
+
+    if picture.chart != forecast.charted { picture = Picture.of(forecast.charted) }
+    if timeline.canvas is some(strip) { picture.draw(strip, timeline.span) }
   }
 }
 
@@ -46,7 +52,7 @@ view Page() {
   <main class="dark">
     <Sidebar/>
     <CityMap/>
-    <footer><playback.Controls/></footer>
+    <footer><playback.Controls/><Timeline/></footer>
     if @has_gpu == false {
       <p class="alert warning no-gpu">"This page needs WebGPU."</p>
     }

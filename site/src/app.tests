@@ -1,23 +1,11 @@
-import test_tabs { TestColor, css, open_tab, role, wait }
-import ./tabs { color_at, colors_along, drag, draw, open_world, play_until }
+import test_tabs { BrowserTab, TestColor, becomes_true, css, open_tab, role, wait }
+import ./tabs {
+  color_at, colors_along, drag, draw, is_asphalt, is_cool, is_grass, is_held, is_stain, is_warm,
+  is_water, open_world, play_until,
+}
+import ./track { Course }
 
 with test_tabs
-
-fn is_water(color: TestColor) -> Bool { color.b > color.g + 10 and color.g > color.r + 15 }
-
-fn is_grass(color: TestColor) -> Bool { color.g > color.r + 10 and color.g > color.b }
-
-fn is_asphalt(color: TestColor) -> Bool { (color.r, color.g, color.b) == (0x22, 0x28, 0x38) }
-
-fn is_warm(color: TestColor) -> Bool { color.r > 110 and color.r > color.b + 40 }
-
-fn is_cool(color: TestColor) -> Bool {
-  max(color.g, color.b) > max(color.r + 50, 100) and color.g > color.r
-}
-
-fn is_held(color: TestColor) -> Bool { min(color.r, min(color.g, color.b)) > 160 }
-
-fn is_stain(color: TestColor) -> Bool { color.r > 2 * color.g and color.b > 2 * color.g }
 
 test "the city has a river, bridges and parks" {
   set_time_limit(6m)
@@ -115,6 +103,26 @@ test "painting changes the width of every street that the brush passes" {
   expect tab.is_visible("Long race, 9.5 km") and tab.is_enabled("Undo")
 }
 
+// The chart's color at a minute of the morning, and a share of the way along a course.
+fn chart_color(tab: BrowserTab, course: Course, minute: F64, share: F64) -> TestColor {
+  box = tab.bounding_box(css("#chart"))
+  bands = (if course == :long { 1.0 } else { 0.0 }) + 0.27 + share * 0.73
+  tab.color_at(css("#chart"), box.width * minute / 180.0, box.height * (1.0 - bands / 2.0))
+}
+
+test "the chart shows each race's waves and jams before they've been watched" {
+  set_time_limit(6m)
+  tab = open_world()
+  expect becomes_true(10s, () => tab.count(css(".results dd")) == 3)
+  draw(tab)
+  expect is_warm(chart_color(tab, :long, 15.0, 0.03))
+    and is_cool(chart_color(tab, :short, 8.0, 0.03))
+  expect chart_color(tab, :long, 9.5, 0.01).r < 60 and chart_color(tab, :long, 15.0, 0.9).r < 20
+
+  jam = chart_color(tab, :short, 52.0, 0.32)
+  expect jam.r > jam.g + 40 and jam.b > jam.g + 20
+}
+
 test "the clock runs at the chosen speed, and stops when it's paused" {
   set_time_limit(6m)
   tab = open_world()
@@ -128,6 +136,16 @@ test "the clock runs at the chosen speed, and stops when it's paused" {
   tab.click("120×")
   wait(2s)
   expect tab.texts(role(:timer)) == ["8:06"]
+}
+
+test "the timeline moves the race forward and back" {
+  set_time_limit(6m)
+  tab = open_world()
+  tab.type("Time", "12")
+  expect becomes_true(10s, () => tab.texts(role(:timer)) == ["8:12"])
+  tab.type("Time", "5")
+  wait(3s)
+  expect tab.texts(role(:timer)) == ["8:05"]
 }
 
 test "the race is drawn again after the GPU is lost" {

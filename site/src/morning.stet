@@ -33,7 +33,3 @@ pub fn Morning.seek(edit self, tick: Int, most_ticks: Int) {
     @race.tick()
   }
 }
-
-pub fn Morning.finish(edit self) {
-  while not @is_over() { @race.tick() }
-}

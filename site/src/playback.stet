@@ -15,6 +15,8 @@ const opening_minute = 31
 // there.
 pub var time = F64(opening_minute * ticks_per_minute)
 
+pub live minute = @time.to_int_clamped() / ticks_per_minute
+
 // The tick that the race has reached.
 pub var reached = 0
 

@@ -67,3 +67,21 @@ pub fn colors_along(
     tab.color_at(css("#map"), x + (to_x - x) * share, y + (to_y - y) * share)
   })
 }
+
+// ## What a pixel shows
+
+pub fn is_water(color: TestColor) -> Bool { color.b > color.g + 10 and color.g > color.r + 15 }
+
+pub fn is_grass(color: TestColor) -> Bool { color.g > color.r + 10 and color.g > color.b }
+
+pub fn is_asphalt(color: TestColor) -> Bool { (color.r, color.g, color.b) == (0x22, 0x28, 0x38) }
+
+pub fn is_warm(color: TestColor) -> Bool { color.r > 110 and color.r > color.b + 40 }
+
+pub fn is_cool(color: TestColor) -> Bool {
+  max(color.g, color.b) > max(color.r + 50, 100) and color.g > color.r
+}
+
+pub fn is_held(color: TestColor) -> Bool { min(color.r, min(color.g, color.b)) > 160 }
+
+pub fn is_stain(color: TestColor) -> Bool { color.r > 2 * color.g and color.b > 2 * color.g }

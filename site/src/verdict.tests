@@ -3,7 +3,7 @@ import ./plan { Plan, Preset }
 
 fn verdict_on(plan: Plan) -> Verdict {
   var morning = Morning.of(plan, Field.invent())
-  morning.finish()
+  morning.seek(100_000, 100_000)
   expect morning.race.runners.all(runner => runner.finish is not none)
   Verdict.of(morning)
 }

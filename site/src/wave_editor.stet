@@ -81,7 +81,7 @@ view ChosenWave() {
   live gun = @wave.gun * ticks_per_minute
   live goes = planner.draft.slots(@course).first_where(slot => slot.wave == @chosen)?.from else @gun
 
-  <label class="slider">
+  <div class="slider">
     "Gun"
     <input
       type="range"
@@ -93,8 +93,8 @@ view ChosenWave() {
       on.change={planner.settle()}
     />
     <output>{words.time_of_day(@gun)}</output>
-  </label>
-  <label class="slider">
+  </div>
+  <div class="slider">
     "Runners"
     <input
       type="range"
@@ -108,7 +108,7 @@ view ChosenWave() {
       on.change={planner.settle()}
     />
     <output>{@wave.size.with_commas()}</output>
-  </label>
+  </div>
   if @goes >= @gun + ticks_per_minute {
     <small class="muted">"It waits for the wave in front until {words.time_of_day(@goes)}."</small>
   }

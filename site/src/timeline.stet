@@ -1,0 +1,105 @@
+// The morning along the bottom of the page: the forecast's chart, the waves and the playhead.
+import browser
+import ./forecast
+import ./planner
+import ./playback
+import ./track { Course }
+import ./wave_editor
+import ./waves { Slot, latest_gun, ticks_per_minute }
+import ./words
+
+const half_hour = 30 * ticks_per_minute
+
+pub var canvas: HTMLCanvasElement? = none
+
+// The ticks from one end of the timeline to the other. It keeps its length until a new forecast is
+// done, and is always long enough for the latest gun.
+pub live span = max(@latest_finish.ceil_div(half_hour), 6) * half_hour
+
+live latest_finish = (forecast.verdict else forecast.earlier)?.last_finish else 0
+
+fn percent(ticks: Int) -> F64 { F64(ticks) * 100.0 / F64(@span) }
+
+pub view Timeline() {
+  live mark_every = half_hour * @span.ceil_div(8 * half_hour)
+
+  <div class="timeline">
+    <canvas
+      id="chart"
+      role="img"
+      aria-label="Where each race's runners are through the morning, and where they're held up"
+      on.mount={@canvas = element}
+    ></canvas>
+    for tick in 0..@span by @mark_every {
+      <div class="hour" style.left="{percent(tick)}%">{words.time_of_day(tick)}</div>
+    }
+    <div class="playhead" style.left="{percent(min(playback.reached, @span))}%"></div>
+    <input
+      type="range"
+      aria-label="Time"
+      min="0"
+      max={@span / ticks_per_minute}
+      value={playback.minute}
+      on.input={playback.jump_to(value * ticks_per_minute)}
+    />
+    for course in Course.all { <StartLine course={course}/> }
+  </div>
+}
+
+// The strip under a race's chart, along which its waves are dragged.
+view StartLine(course: Course) {
+  // How many ticks into its wave the pointer took hold.
+  var held_at: Int? = none
+
+  live slots = planner.draft.slots(course)
+
+  fn tick_under(event: PointerEvent) -> Int {
+    (event.x / event.width * F64(@span)).to_int_clamped()
+  }
+
+  fn take_hold(event: PointerEvent) {
+    tick = tick_under(event)
+    slot = @slots.min_by(it => ticks_from(it, tick)) else return
+    if ticks_from(slot, tick) > @span / 100 { return }
+    wave_editor.choose(course, slot.wave)
+    @held_at = tick - slot.from
+  }
+
+  fn slide(event: PointerEvent) {
+    held = @held_at else return
+    minute = (tick_under(event) - held + ticks_per_minute / 2) / ticks_per_minute
+    wave_editor.sketch_gun(minute.clamp(0, latest_gun))
+  }
+
+  fn let_go() {
+    @held_at = none
+    planner.settle()
+  }
+
+  <div
+    class="start-line {course.name}"
+    on.pointerdown={take_hold(event)}
+    on.pointermove={slide(event)}
+    on.pointerup={let_go()}
+    on.pointercancel={
+      planner.abandon_draft()
+      let_go()
+    }
+  >
+    <span class="wide-only">"{course.title}: drag a wave to time it"</span>
+    for slot in @slots key slot.wave {
+      <div
+        class="wave"
+        class.mixed={not planner.draft.is_seeded}
+        class.chosen={wave_editor.course == course and wave_editor.chosen == slot.wave}
+        style.left="{percent(slot.from)}%"
+        style.width="{percent(slot.to - slot.from)}%"
+        style.background-position="{planner.draft.waves(course).percentile(slot.wave)}%"
+      >
+        {waves.letter(slot.wave)}
+      </div>
+    }
+  </div>
+}
+
+fn ticks_from(slot: Slot, tick: Int) -> Int { max(max(slot.from - tick, tick - slot.to), 0) }
