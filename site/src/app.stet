@@ -1,7 +1,8 @@
 // The page. It finds a GPU, and then brings the world up to date and draws it on each frame.
 import browser
 import gpu
-import ./chart { Picture }
+import site
+import ./chart_picture { Picture }
 import ./forecast
 import ./map { CityMap }
 import ./planner
@@ -9,6 +10,8 @@ import ./playback
 import ./sidebar { Sidebar }
 import ./timeline { Timeline }
 import ./world { World }
+
+const config = site.Config { wasm: ["site/src/forecaster"] }
 
 var has_gpu: Bool? = none
 

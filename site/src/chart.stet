@@ -1,8 +1,6 @@
 // A picture of the whole morning. Time runs to the right and each course runs upward, so each
 // wave is a fan of slanting lines, and a jam is a bright patch where they bend.
-import browser
-import graphics { Frame, Sampler, Texture }
-import shading { Rgba, clamp, floor, fract, saturate, srgb, transparent, vec2, white }
+import shading { Rgba, saturate, transparent, white }
 import ./colors
 import ./race { Race }
 import ./runner { Stride }
@@ -14,9 +12,9 @@ pub const ticks_per_column = 10
 const rows = 56
 
 // Each column has the short race's pixels and then the long race's, from start line to finish.
-pub type Chart { pixels: List<u32> }
+pub data Chart { pixels: List<u32> }
 
-const column_size = 2 * rows
+pub const column_size = 2 * rows
 
 pub fn Chart.new() -> Chart { Chart { pixels: [] } }
 
@@ -50,34 +48,4 @@ fn Bin.color(self, course: Course, meters: F32) -> Rgba {
   jammed = colors.lost_time.high.mix(white, saturate(F32(@held) / F32(@count) - 0.45))
   light = running.mix(jammed, saturate(F32(@held) / F32(@count) * 3.5))
   (light * saturate(F32(@count) / meters / dense).pow(0.9)).opaque()
-}
-
-// ## Drawing
-
-const backdrop = srgb(0x0b0f19)
-
-// The share of a band's height that's left clear at the bottom, for the waves. See style.css.
-const start_line: F32 = 0.27
-
-// A chart on the GPU. Each of the chart's columns is a row of the texture.
-pub type Picture { pub readonly chart: Chart, texture: Texture }
-
-pub fn Picture.of(take chart: Chart) -> Picture {
-  // A texture's last row is repeated beyond its edge, so that one is blank.
-  pixels = chart.pixels + List.filled(column_size, u32(0))
-  sampler = Sampler { repeats: false, mipmaps: false }
-  Picture { chart, texture: graphics.create_texture(pixels, column_size, sampler: sampler) }
-}
-
-// The canvas's width stands for `span` ticks.
-pub fn Picture.draw(self, canvas: HTMLCanvasElement, span: Int) {
-  graphics.resize_to_display(canvas)
-  scale = F32(span / ticks_per_column) / F32(@texture.height)
-  Frame.new(canvas).render_to_screen(backdrop, (edit pass) => pass.fill(pixel => {
-    bands = (1 - pixel.uv.y) * 2
-    along = (fract(bands) - start_line) / (1 - start_line)
-    if along < 0 { return backdrop }
-    uv = vec2((floor(bands) + clamp(along, 0.01, 0.99)) / 2, pixel.uv.x * scale)
-    backdrop + @texture.sample(uv).rgb()
-  }))
 }

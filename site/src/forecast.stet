@@ -2,7 +2,9 @@
 import worker
 import ./chart { Chart }
 import ./field { Field }
-import ./morning { Morning }
+import ./forecaster { Forecaster }
+import ./layout { Layout }
+import ./plan { Plan }
 import ./planner
 import ./verdict { Verdict }
 
@@ -15,29 +17,27 @@ pub var verdict: Verdict? = none
 // The verdict on the plan before this one.
 pub var earlier: Verdict? = none
 
-// The worker reports after every five minutes of the race.
-const columns_at_a_time = 15
-
 task forecast {
   restart on planner.settled
 
   if @verdict is not none { @earlier = @verdict.take() }
   @charted = Chart()
   plan = planner.settled
-  var ahead = await worker.keep(() => Morning.of(plan, Field.invent())) else return
+  var ahead = await worker.keep(() => begin(plan)) else return
   while @verdict is none {
-    (part, ending) = await ahead.run((edit morning) => run_on(edit morning))
-    @charted.append(part)
-    @verdict = ending
+    progress = await ahead.run((edit it) => it.run_on())
+    @charted.append(progress.piece)
+    @verdict = progress.outcome.map(outcome => Verdict.of(outcome, Layout.of(plan).sites))
   }
 }
 
-fn run_on(edit morning: Morning) -> (Chart, Verdict?) {
-  var part = Chart()
-  for _ in 0..columns_at_a_time {
-    part.add_column(morning.race)
-    morning.seek(morning.race.clock + chart.ticks_per_column, chart.ticks_per_column)
-  }
-
-  (part, if morning.is_over() { Verdict.of(morning) } else { none })
+fn begin(plan: Plan) -> Forecaster {
+  track = Layout.of(plan).track
+  entrants = plan.line_up(Field.invent()).map(starter => starter.entrant)
+  forecaster.begin(
+    track.widths,
+    copy track.stretches(:long),
+    copy track.stretches(:short),
+    entrants,
+  )
 }

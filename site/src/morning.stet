@@ -19,8 +19,6 @@ pub fn Morning.of(take plan: Plan, field: Field) -> Morning {
   Morning { plan, layout, starters, race }
 }
 
-pub fn Morning.is_over(self) -> Bool { @race.runners.all(runner => runner.finish is not none) }
-
 // Runs the race toward a tick, by no more than `most_ticks`, and no further than its end. A race
 // can't be run backward, so for an earlier tick it starts again.
 pub fn Morning.seek(edit self, tick: Int, most_ticks: Int) {
@@ -29,7 +27,7 @@ pub fn Morning.seek(edit self, tick: Int, most_ticks: Int) {
   }
 
   for _ in 0..min(tick - @race.clock, most_ticks) {
-    if @is_over() { return }
+    if @race.is_over() { return }
     @race.tick()
   }
 }

@@ -33,7 +33,7 @@ pub fn advance(seconds: F64) {
 
 // Called on each frame, once the race has moved.
 pub fn report(morning: Morning) {
-  (@reached, @is_over) = (morning.race.clock, morning.is_over())
+  (@reached, @is_over) = (morning.race.clock, morning.race.is_over())
   if @is_over { @time = min(@time, F64(@reached)) }
 }
 

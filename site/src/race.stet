@@ -32,6 +32,8 @@ pub fn Race.new(take track: Track, entrants: [Entrant]) -> Race {
   Race { track, runners: entrants.map(entrant => entrant.lined_up()), loads: zeros, stains: zeros }
 }
 
+pub fn Race.is_over(self) -> Bool { @runners.all(runner => runner.finish is not none) }
+
 // Gives each runner a turn, in the order of the list.
 pub fn Race.tick(edit self) {
   spec before = old @runners

@@ -1,7 +1,8 @@
 // How a finished race went, in the few figures that an organizer would ask for.
 import shading { Vec2 }
 import ./city
-import ./morning { Morning }
+import ./forecaster { Outcome }
+import ./layout { Site }
 import ./runner { seconds_per_tick }
 
 // A named street where time was lost, and the place on it where most was.
@@ -17,18 +18,17 @@ pub data Verdict {
 
 const most_troubles = 3
 
-pub fn Verdict.of(morning: Morning) -> Verdict {
-  runners = morning.race.runners
+pub fn Verdict.of(outcome: Outcome, sites: [Site]) -> Verdict {
+  delays = outcome.delays
   Verdict {
-    mean_delay_seconds: runners.sum(runner => runner.delay) * seconds_per_tick / runners.size,
-    never_held_percent: runners.count(runner => runner.delay == 0) * 100 / runners.size,
-    last_finish: morning.race.clock,
-    troubles: troubles_in(morning),
+    mean_delay_seconds: delays.sum() * seconds_per_tick / delays.size,
+    never_held_percent: delays.count(delay => delay == 0) * 100 / delays.size,
+    last_finish: outcome.last_finish,
+    troubles: troubles_in(outcome.stains, sites),
   }
 }
 
-fn troubles_in(morning: Morning) -> List<Trouble> {
-  (stains, sites) = (morning.race.stains, morning.layout.sites)
+fn troubles_in(stains: [u32], sites: [Site]) -> List<Trouble> {
   var by_street = Map<Text, Trouble>()
 
   // The worst stretch of a street comes first, and so gives the street its place.

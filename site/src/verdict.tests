@@ -1,11 +1,19 @@
 import ./field { Field }
+import ./layout { Layout }
 import ./plan { Plan, Preset }
 
 fn verdict_on(plan: Plan) -> Verdict {
-  var morning = Morning.of(plan, Field.invent())
-  morning.seek(100_000, 100_000)
-  expect morning.race.runners.all(runner => runner.finish is not none)
-  Verdict.of(morning)
+  layout = Layout.of(plan)
+  (track, entrants) = (layout.track, plan.line_up(Field.invent()).map(starter => starter.entrant))
+  var ahead = forecaster.begin(
+    track.widths,
+    copy track.stretches(:long),
+    copy track.stretches(:short),
+    entrants,
+  )
+  loop {
+    if ahead.run_on().outcome is some(outcome) { return Verdict.of(outcome, layout.sites) }
+  }
 }
 
 test "everyone finishes, and spacing the waves out trades delay for a longer morning" {
