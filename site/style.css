@@ -79,11 +79,19 @@ aside h1 { font-size: 20px }
 .handle.refused { border-style: dotted; background: none }
 .handle span { position: absolute; bottom: 28px; left: 50%; translate: -50%; padding: 2px 8px; border-radius: 4px; color: white; background: #8c1d2c }
 
+.note { position: absolute; display: grid; gap: 2px; padding: 8px 12px; border: 1px solid var(--border); border-radius: 8px; background: #10141fe8; font-variant-numeric: tabular-nums }
+.note span { color: var(--muted-foreground) }
+.note.stretch { left: 10px; bottom: 10px; pointer-events: none }
+
 /* The clock */
 
 main > footer { grid-area: time; padding: 8px 12px; border-top: 1px solid var(--border); background: var(--panel) }
 
 .controls { display: flex; align-items: center; gap: 6px }
+.tally { display: flex; gap: 4px; margin: 0 0 0 auto; padding: 0; list-style: none; color: var(--muted-foreground) }
+.tally li { margin: 0; white-space: nowrap }
+.tally b { display: inline-block; min-width: 3.8em; color: var(--foreground); font-variant-numeric: tabular-nums; text-align: right }
+.tally .held b { color: var(--stain) }
 .clock { min-width: 3.2em; font-size: 22px; font-weight: 600; font-variant-numeric: tabular-nums; text-align: center }
 
 /* The chart has a band for each race, and the bottom 27% of each is its start line. */

@@ -4,6 +4,7 @@ import gpu
 import site
 import ./chart_picture { Picture }
 import ./forecast
+import ./inspector
 import ./map { CityMap }
 import ./planner
 import ./playback
@@ -43,6 +44,7 @@ task play {
     world.run(planner.settled)
     world.seek(playback.time)
     playback.report(world.morning)
+    inspector.report(world)
     map.measure(canvas)
     world.draw(canvas, map.shown, F32(now / 1000.0))
 
@@ -55,7 +57,10 @@ view Page() {
   <main class="dark">
     <Sidebar/>
     <CityMap/>
-    <footer><playback.Controls/><Timeline/></footer>
+    <footer>
+      <div class="row"><playback.Controls/><inspector.Tally/></div>
+      <Timeline/>
+    </footer>
     if @has_gpu == false {
       <p class="alert warning no-gpu">"This page needs WebGPU."</p>
     }

@@ -1,7 +1,7 @@
 import test_tabs { BrowserTab, TestColor, becomes_true, css, open_tab, role, wait }
 import ./tabs {
   color_at, colors_along, drag, draw, is_asphalt, is_cool, is_grass, is_held, is_stain, is_warm,
-  is_water, open_world, play_until,
+  is_water, open_world, play_until, point_of,
 }
 import ./track { Course }
 
@@ -121,6 +121,25 @@ test "the chart shows each race's waves and jams before they've been watched" {
 
   jam = chart_color(tab, :short, 52.0, 0.32)
   expect jam.r > jam.g + 40 and jam.b > jam.g + 20
+}
+
+test "the tally and the stretch under the pointer are read from the race" {
+  set_time_limit(6m)
+  tab = open_world()
+  expect tab.texts(css(".tally li")) == ["60,000 to start", "0 running", "0 held up", "0 finished"]
+
+  // Only the short race's first wave has gone by 8:09, and it has 7,000 runners.
+  tab.type("Plan", "Well spaced")
+  tab.type("Time", "9")
+  wait(3s)
+  expect tab.texts(css(".tally li"))[0] == "53,000 to start"
+
+  (x, y) = point_of(tab, 12, 5)
+  tab.point_at(css("#map"), x, y)
+  wait(200ms)
+  expect tab.texts(css(".note.stretch > *"))[0] == "Old Bridge, 14 m wide"
+  expect tab.has_text(css(".note.stretch"), "of a possible 70.")
+    and not tab.has_text(css(".note.stretch"), "hold 0 ")
 }
 
 test "the clock runs at the chosen speed, and stops when it's paused" {

@@ -4,6 +4,7 @@ import graphics
 import shading { Vec2 }
 import extra/gestures { Motion }
 import extra/zoomable/buttons
+import ./inspector
 import ./labels { Labels }
 import ./layout { Spot }
 import ./planner
@@ -36,10 +37,16 @@ fn spot_under(event: PointerEvent) -> Spot? {
   planner.layout.spot_at(@shown.place_at(event.x, event.y), slack)
 }
 
+fn hover(spot: Spot?) {
+  tools.hover(spot)
+  inspector.hover(spot)
+}
+
 // A drag that begins on a course changes it, and any other moves the map, as two fingers do.
 fn press(event: PointerEvent) {
   if event.button != 0 { return }
   @pointers.press(event)
+  inspector.hover(none)
   if @pointers.count() > 1 {
     tools.cancel()
   } else if spot_under(event) is some(spot) {
@@ -48,7 +55,7 @@ fn press(event: PointerEvent) {
 }
 
 fn move(event: PointerEvent) {
-  if @pointers.count() == 0 { tools.hover(spot_under(event)) }
+  if @pointers.count() == 0 { hover(spot_under(event)) }
   motion = @pointers.move(event) else return
   if tools.is_dragging {
     tools.drag_to(@shown.place_at(motion.x, motion.y))
@@ -80,7 +87,7 @@ pub view CityMap() {
       on.pointermove={move(event)}
       on.pointerup={lift(event)}
       on.pointercancel={cancel(event)}
-      on.pointerleave={tools.hover(none)}
+      on.pointerleave={hover(none)}
       on.wheel.prevent={@shown.follow(gestures.wheel(event, always_zooms: true))}
       on.keydown={
         if gestures.key(event, @shown.width, @shown.height) is some(motion) {
@@ -90,6 +97,7 @@ pub view CityMap() {
     ></canvas>
     <Labels/>
     <tools.Toolbar/>
+    <inspector.StretchCard/>
     <buttons.Buttons
       can_zoom_in={@shown.zoom.scale < most_zoom}
       can_zoom_out={@shown.zoom.scale > 1.0}

@@ -4,7 +4,12 @@ import ./morning { Morning }
 import ./race { Race }
 import ./track { Course, stretch_length }
 
-pub type Doing = waiting | running | held | resting
+pub table Doing | label: Str {
+  waiting       | "to start"
+  running       | "running"
+  held          | "held up"
+  resting       | "finished"
+}
 
 // `distance` is in stretches along the course. For someone who is waiting or resting, it's in
 // blocks from the front of the start pen or the middle of the finish park.
@@ -71,4 +76,11 @@ fn corrals(morning: Morning, course: Course) -> List<Corral> {
   }
 
   found
+}
+
+// How many runners are doing each thing, in the order of `Doing.all`.
+pub fn tally(poses: [Pose]) -> List<Int> {
+  var counts = List.filled(Doing.all.size, 0)
+  for pose in poses { counts[Int(pose.doing)] += 1 }
+  counts
 }

@@ -2,12 +2,15 @@
 import browser
 import gpu
 import graphics { Frame }
+import shading { Vec2 }
 import ./crowd { Crowd }
 import ./field { Field }
+import ./figures { Look }
 import ./ground { Ground }
 import ./layout { Layout }
 import ./morning { Morning }
 import ./plan { Plan }
+import ./poses { Pose }
 import ./roads { Roads }
 import ./stain { Blot }
 import ./viewport { Viewport }
@@ -20,6 +23,8 @@ const most_ticks_a_frame = 14
 pub type World {
   field: Field,
   pub readonly morning: Morning,
+  posed: List<Pose>,
+  pub readonly tally: List<Int>,
   paved: Plan,
   ground: Ground,
   roads: Roads,
@@ -31,8 +36,18 @@ pub type World {
 pub fn World.new(plan: Plan) -> World {
   field = Field.invent()
   morning = Morning.of(plan, field)
-  (roads, crowd, blots) = (Roads.of(morning.layout), Crowd.of(morning), stain.blots(morning))
-  World { field, morning, paved: plan, ground: Ground.new(), roads, crowd, blots }
+  posed = poses.of(morning)
+  World {
+    tally: poses.tally(posed),
+    ground: Ground.new(),
+    roads: Roads.of(morning.layout),
+    crowd: Crowd.of(morning, posed),
+    blots: stain.blots(morning),
+    paved: plan,
+    field,
+    morning,
+    posed,
+  }
 }
 
 pub fn World.pave(edit self, plan: Plan) {
@@ -43,19 +58,29 @@ pub fn World.pave(edit self, plan: Plan) {
 pub fn World.run(edit self, plan: Plan) {
   if plan == @morning.plan { return }
   @morning = Morning.of(plan, @field)
-  (@crowd, @blots) = (Crowd.of(@morning), stain.blots(@morning))
+  @crowd = Crowd.of(@morning, @posed)
+  @refresh()
 }
 
 // Moves toward a time, which is in ticks.
 pub fn World.seek(edit self, time: F64) {
   before = @morning.race.clock
   @morning.seek(time.ceil().to_int_clamped(), most_ticks_a_frame)
-  if @morning.race.clock != before {
-    @crowd.update(@morning)
-    @blots = stain.blots(@morning)
-  }
-
+  if @morning.race.clock != before { @refresh() }
   @lag = F32(max(F64(@morning.race.clock) - time, 0.0))
+}
+
+fn World.refresh(edit self) {
+  @posed = poses.of(@morning)
+  @tally = poses.tally(@posed)
+  @crowd.update(@posed)
+  @blots = stain.blots(@morning)
+}
+
+// Where the runner with this index in the race is drawn.
+pub fn World.place_of(self, index: Size) -> Vec2 {
+  look = Look.of(@morning.starters[index], @morning.layout)
+  look.figure(@posed[index], @lag, figures.all_markers(@morning.layout)).at
 }
 
 pub fn World.draw(self, canvas: HTMLCanvasElement, viewport: Viewport, seconds: F32) {
