@@ -58,6 +58,12 @@ aside h1 { font-size: 20px }
 .field-bar .wave { flex-basis: 0; min-width: 14px; height: 28px; padding: 0; justify-content: center }
 .wave:is([aria-pressed=true], .chosen) { box-shadow: 0 0 0 1px var(--panel), 0 0 0 2.5px white }
 
+.legend { display: grid; gap: 4px; margin-top: auto; font-size: 12px; color: var(--muted-foreground) }
+.legend p { margin: 2px 0 0 }
+.legend b { color: white }
+.legend .lost { color: var(--stain) }
+.paces { display: flex; justify-content: space-between; padding-bottom: 6px; background: linear-gradient(to right, var(--paces)) bottom / 100% 5px no-repeat }
+
 /* The map */
 
 .map { grid-area: map; position: relative; overflow: hidden }
@@ -75,12 +81,19 @@ aside h1 { font-size: 20px }
 .kilometer { width: 15px; border-radius: 8px; font-size: 10px; line-height: 15px; text-align: center; background: #0b0f19c0 }
 
 .handle { width: 24px; height: 24px; border: 3px solid white; border-radius: 50%; background: var(--race); box-shadow: 0 0 8px black }
+.followed { width: 22px; height: 22px; border: 2px solid white; border-radius: 50%; box-shadow: 0 0 0 2px black, inset 0 0 0 2px black }
 .brush { aspect-ratio: 1; border: 2px solid white; border-radius: 50%; background: #ffffff30 }
 .handle.refused { border-style: dotted; background: none }
 .handle span { position: absolute; bottom: 28px; left: 50%; translate: -50%; padding: 2px 8px; border-radius: 4px; color: white; background: #8c1d2c }
 
 .note { position: absolute; display: grid; gap: 2px; padding: 8px 12px; border: 1px solid var(--border); border-radius: 8px; background: #10141fe8; font-variant-numeric: tabular-nums }
 .note span { color: var(--muted-foreground) }
+.note.runner { top: 10px; right: 10px; padding-top: 4px }
+.note.runner b { color: var(--race) }
+.note dl { display: grid; grid-template-columns: 1fr auto; margin: 4px 0 0 }
+.note dd { margin: 0; text-align: right }
+.note .lost { color: var(--stain) }
+.note :is(dt, dd):last-of-type { border-top: 1px solid var(--input); font-weight: 600 }
 .note.stretch { left: 10px; bottom: 10px; pointer-events: none }
 
 /* The clock */

@@ -3,6 +3,7 @@ import browser
 import gpu
 import site
 import ./chart_picture { Picture }
+import ./follower
 import ./forecast
 import ./inspector
 import ./map { CityMap }
@@ -45,6 +46,7 @@ task play {
     world.seek(playback.time)
     playback.report(world.morning)
     inspector.report(world)
+    follower.report(world)
     map.measure(canvas)
     world.draw(canvas, map.shown, F32(now / 1000.0))
 

@@ -1,6 +1,7 @@
 // The words and marks that lie over the map.
 import shading { Vec2, vec2 }
 import ./city
+import ./follower
 import ./map
 import ./planner
 import ./ribbon
@@ -14,6 +15,7 @@ pub view Labels() {
   <div class="labels">
     for course in Course.all { <CourseLabels course={course}/> }
     <Pin at={city.on_map(city.finish.on_grid() + vec2(0, 0.25))} class="place">"Finish"</Pin>
+    if follower.followed is some(runner) { <Pin at={runner.at}><div class="followed"></div></Pin> }
     if tools.cursor is some(cursor) { <ToolCursor cursor={cursor}/> }
   </div>
 }

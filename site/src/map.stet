@@ -4,6 +4,7 @@ import graphics
 import shading { Vec2 }
 import extra/gestures { Motion }
 import extra/zoomable/buttons
+import ./follower
 import ./inspector
 import ./labels { Labels }
 import ./layout { Spot }
@@ -25,7 +26,12 @@ pub fn measure(element: HTMLCanvasElement) {
   zoom_by(1.0)
 }
 
-pub fn look_at(place: Vec2) { @shown.look_at(place, 4.0) }
+pub fn look_at(place: Vec2) {
+  follower.stop()
+  @shown.look_at(place, 4.0)
+}
+
+pub fn center_on(place: Vec2) { @shown.look_at(place, @shown.zoom.scale) }
 
 fn zoom_by(scale: F64) {
   @shown.follow(Motion { x: @shown.width / 2.0, y: @shown.height / 2.0, scale })
@@ -60,12 +66,14 @@ fn move(event: PointerEvent) {
   if tools.is_dragging {
     tools.drag_to(@shown.place_at(motion.x, motion.y))
   } else {
+    if motion.pointer_count == 1 { follower.stop() }
     @shown.follow(motion)
   }
 }
 
 fn lift(event: PointerEvent) {
-  @pointers.lift(event)
+  is_tap = @pointers.lift(event)
+  if is_tap and not tools.is_painting { follower.pick(@shown.place_at(event.x, event.y)) }
   tools.finish()
 }
 
@@ -98,6 +106,7 @@ pub view CityMap() {
     <Labels/>
     <tools.Toolbar/>
     <inspector.StretchCard/>
+    <follower.RunnerCard/>
     <buttons.Buttons
       can_zoom_in={@shown.zoom.scale < most_zoom}
       can_zoom_out={@shown.zoom.scale > 1.0}

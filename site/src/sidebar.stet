@@ -3,6 +3,7 @@ import icons { Icon }
 import ./plan { Preset }
 import ./planner
 import ./results { Results }
+import ./track { Course }
 import ./wave_editor { WaveEditor }
 
 pub view Sidebar() {
@@ -14,6 +15,7 @@ pub view Sidebar() {
     <PlanPicker/>
     <Results/>
     <WaveEditor/>
+    <Legend/>
   </aside>
 }
 
@@ -45,5 +47,17 @@ view PlanPicker() {
     >
       <Icon name={icons.redo_2}/>
     </button>
+  </div>
+}
+
+view Legend() {
+  <div class="legend">
+    for course in Course.all {
+      <div class="paces {course.name}"><span>"Fast"</span>{course.title}<span>"Slow"</span></div>
+    }
+    <p>
+      "Runners flash " <b>"white"</b> " when the street ahead is full, and leave a "
+      <b class="lost">"purple"</b> " stain. Courses are drawn about four times their true width."
+    </p>
   </div>
 }

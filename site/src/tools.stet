@@ -10,7 +10,7 @@ import ./routes { Routes }
 import ./track { Course, Width }
 
 table Tool | title: Str     | hint: Str {
-  route    | "Drag routes"  | "Pull either course onto other streets."
+  route    | "Drag routes"  | "Pull a course onto other streets, or tap a runner to follow them."
   width    | "Paint widths" | "Brush along a course to make it this wide."
 }
 
@@ -23,6 +23,7 @@ type Drag = pull(course: Course, held: Size, routes: Routes) | paint(last: Vec2)
 var drag: Drag? = none
 
 pub live is_dragging = @drag is not none
+pub live is_painting = @drag is some(:paint(_))
 
 // A mark on the map that shows what a drag would change, or is changing.
 pub type Cursor = grip(at: Vec2, course: Course) | refusal(at: Vec2) | brush(at: Vec2, meters: F32)

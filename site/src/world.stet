@@ -5,12 +5,13 @@ import graphics { Frame }
 import shading { Vec2 }
 import ./crowd { Crowd }
 import ./field { Field }
-import ./figures { Look }
+import ./figures { Figure, Look }
 import ./ground { Ground }
 import ./layout { Layout }
 import ./morning { Morning }
 import ./plan { Plan }
 import ./poses { Pose }
+import ./ribbon { Marker }
 import ./roads { Roads }
 import ./stain { Blot }
 import ./viewport { Viewport }
@@ -79,8 +80,23 @@ fn World.refresh(edit self) {
 
 // Where the runner with this index in the race is drawn.
 pub fn World.place_of(self, index: Size) -> Vec2 {
-  look = Look.of(@morning.starters[index], @morning.layout)
-  look.figure(@posed[index], @lag, figures.all_markers(@morning.layout)).at
+  @figure_of(index, figures.all_markers(@morning.layout)).at
+}
+
+fn World.figure_of(self, index: Size, markers: [Marker]) -> Figure {
+  Look.of(@morning.starters[index], @morning.layout).figure(@posed[index], @lag, markers)
+}
+
+// The index of the runner who is drawn nearest to a place, if anyone is within 40 meters.
+pub fn World.runner_near(self, place: Vec2) -> Size? {
+  markers = figures.all_markers(@morning.layout)
+  var nearest: Size? = none, least: F32 = 40
+  for index in 0..@posed.size {
+    distance = (@figure_of(index, markers).at - place).length()
+    if distance < least { (nearest, least) = (index, distance) }
+  }
+
+  nearest
 }
 
 pub fn World.draw(self, canvas: HTMLCanvasElement, viewport: Viewport, seconds: F32) {
