@@ -72,6 +72,7 @@ aside h1 { font-size: 20px }
 
 .toolbar { position: absolute; top: 10px; left: 10px; right: 10px; display: flex; flex-wrap: wrap; align-items: center; gap: 10px; pointer-events: none }
 .toolbar :is(button, input) { pointer-events: auto }
+.toolbar :is(span, output) { padding: 3px 8px; border-radius: 6px; background: #10141fd0 }
 .toolbar input { width: 120px }
 .toolbar output { min-width: 2.6em; font-weight: 600 }
 
@@ -80,7 +81,7 @@ aside h1 { font-size: 20px }
 .place { font-size: 12px; font-weight: 600; text-shadow: 0 0 4px var(--night), 0 0 8px var(--night) }
 .kilometer { width: 15px; border-radius: 8px; font-size: 10px; line-height: 15px; text-align: center; background: #0b0f19c0 }
 
-.handle { width: 24px; height: 24px; border: 3px solid white; border-radius: 50%; background: var(--race); box-shadow: 0 0 8px black }
+.handle { width: 24px; height: 24px; border: 3px solid white; border-radius: 50%; background: color-mix(in srgb, var(--race) 45%, transparent); box-shadow: 0 0 8px black }
 .followed { width: 22px; height: 22px; border: 2px solid white; border-radius: 50%; box-shadow: 0 0 0 2px black, inset 0 0 0 2px black }
 .brush { aspect-ratio: 1; border: 2px solid white; border-radius: 50%; background: #ffffff30 }
 .handle.refused { border-style: dotted; background: none }

@@ -23,6 +23,10 @@ test "each race's streets are paved, with curbs in its color" {
   expect colors_along(tab, 19, 0.7, 19, 1).any(is_warm)
   expect colors_along(tab, 16, 9.7, 16, 10).any(is_cool)
 
+  finish_line = colors_along(tab, 19.8, 9.03, 20.2, 9.03)
+  expect finish_line.any(color => color.r > 200 and color.b > 200)
+    and finish_line.any(color => color.b < 35)
+
   // They share the last street.
   across = colors_along(tab, 19.6, 7.5, 20.4, 7.5)
   expect across.any(is_warm) and across.any(is_cool)
@@ -52,8 +56,11 @@ test "the pavement keeps a stain where runners were held up, and only there" {
   tab = open_world()
   play_until(tab, "9:00")
   draw(tab)
-  expect colors_along(tab, 10.5, 4.6, 10.5, 5).any(is_stain)
+  expect colors_along(tab, 10.5, 4.6, 10.5, 4.7).any(is_stain) and is_stain(color_at(tab, 8, 1))
   expect not colors_along(tab, 9, 13.6, 9, 14.4).any(is_stain)
+
+  // Nobody is held up on Common Road, and just a few where it narrows into Foundry Street.
+  expect colors_along(tab, 4.6, 12, 5, 12).all(is_asphalt) and not is_asphalt(color_at(tab, 6, 13))
 
   tab.click("Back to the start")
   draw(tab)

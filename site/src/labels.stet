@@ -14,7 +14,7 @@ const stretches_per_kilometer = 100_000 / stretch_length
 pub view Labels() {
   <div class="labels">
     for course in Course.all { <CourseLabels course={course}/> }
-    <Pin at={city.on_map(city.finish.on_grid() + vec2(0, 0.25))} class="place">"Finish"</Pin>
+    <Pin at={city.on_map(city.finish.on_grid() + vec2(1.1, 0.3))} class="place">"Finish"</Pin>
     if follower.followed is some(runner) { <Pin at={runner.at}><div class="followed"></div></Pin> }
     if tools.cursor is some(cursor) { <ToolCursor cursor={cursor}/> }
   </div>

@@ -58,14 +58,16 @@ pub fn soak(edit frame: Frame, all: gpu.Buffer<Blot>, lens: Lens) -> Texture {
   })
 }
 
-pub fn draw(edit pass: RenderPass, soaked: Texture) {
-  pass.fill_with_alpha(:alpha, pixel => color_at(pixel.position_2d(), soaked.sample(pixel.uv).r))
+// Draws what has seeped into the city. The roads go over that, and stain their own pavement.
+pub fn draw(edit pass: RenderPass, soaked: Texture, lens: Lens) {
+  pass.fill_with_alpha(:alpha, pixel => color_at(pixel.position_2d(), soaked, lens))
 }
 
 // Noise frays the stain's edge, as ink does on paper.
-fn color_at(place: Vec2, soaked: F32) -> Rgba {
-  if soaked < 0.002 { return transparent }
-  fibers = noise(place / 23) * 0.6 + noise(place / 7) * 0.4
-  amount = soaked * (0.75 + fibers * 0.5)
+pub fn color_at(place: Vec2, soaked: Texture, lens: Lens) -> Rgba {
+  here = soaked.sample((place - lens.camera.top_left) / lens.camera.size).r
+  if here < 0.002 { return transparent }
+  fibers = noise(place / 23) * 0.55 + noise(place / 6) * 0.45
+  amount = here * (0.7 + fibers * 0.6)
   colors.lost_time.at(amount).with_alpha(smoothstep(0, 0.3, amount) * 0.9)
 }

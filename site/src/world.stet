@@ -106,8 +106,8 @@ pub fn World.draw(self, canvas: HTMLCanvasElement, viewport: Viewport, seconds: 
   frame.render_to_screen(ground.night, (edit pass) => {
     pass.camera = lens.camera
     @ground.draw(edit pass, lens, seconds)
-    @roads.draw(edit pass, lens)
-    stain.draw(edit pass, soaked)
+    stain.draw(edit pass, soaked, lens)
+    @roads.draw(edit pass, lens, soaked)
     @crowd.draw(edit pass, lens, @lag)
   })
 }
