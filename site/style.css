@@ -70,15 +70,18 @@ aside h1 { font-size: 20px }
 .map canvas { position: absolute; inset: 0; width: 100%; height: 100%; touch-action: none; outline: none }
 .map canvas.on-course { cursor: grab }
 
-.toolbar { position: absolute; top: 10px; left: 10px; right: 10px; display: flex; flex-wrap: wrap; align-items: center; gap: 10px; pointer-events: none }
+.toolbar { position: absolute; top: 10px; left: 10px; right: 10px; display: flex; align-items: center; gap: 8px; white-space: nowrap; pointer-events: none }
+.toolbar .segmented { flex: none }
+.toolbar span { overflow: hidden; text-overflow: ellipsis }
 .toolbar :is(button, input) { pointer-events: auto }
 .toolbar :is(span, output) { padding: 3px 8px; border-radius: 6px; background: #10141fd0 }
-.toolbar input { width: 120px }
-.toolbar output { min-width: 2.6em; font-weight: 600 }
+.toolbar input { flex: 0 0 min(120px, 18vw); min-width: 0 }
+.toolbar output { flex: none; font-weight: 600 }
 
 .labels { position: absolute; inset: 0; pointer-events: none; user-select: none }
 .pin { position: absolute; translate: -50% -50%; white-space: nowrap; color: var(--race, white) }
 .place { font-size: 12px; font-weight: 600; text-shadow: 0 0 4px var(--night), 0 0 8px var(--night) }
+.place.start { translate: 0 -50% }
 .kilometer { width: 15px; border-radius: 8px; font-size: 10px; line-height: 15px; text-align: center; background: #0b0f19c0 }
 
 .handle { width: 24px; height: 24px; border: 3px solid white; border-radius: 50%; background: color-mix(in srgb, var(--race) 45%, transparent); box-shadow: 0 0 8px black }
@@ -121,3 +124,17 @@ main > footer { grid-area: time; padding: 8px 12px; border-top: 1px solid var(--
 .start-line.short { bottom: 0 }
 .start-line span { float: right; padding-right: 6px; color: var(--race) }
 .start-line .wave { position: absolute; top: 1px; bottom: 1px; min-width: 9px; line-height: 16px; cursor: ew-resize }
+
+@media (max-width: 1120px) {
+  .tally { gap: 10px; font-size: 12px }
+  .tally b { min-width: 0 }
+}
+
+/* In a narrow window the map comes first, and the page scrolls down to the sidebar. */
+@media (max-width: 860px) {
+  main { grid-template: "map" min(62dvh, 105vw) "time" auto "side" auto / minmax(0, 1fr); height: auto }
+  aside { border-right: 0; border-top: 1px solid var(--border) }
+  .tally { flex-basis: 100%; justify-content: space-between }
+  .note.runner { top: auto; right: auto; bottom: 10px; left: 10px; font-size: 12px }
+  .note.stretch { display: none }
+}

@@ -2,10 +2,12 @@
 import browser
 import gpu
 import site
+import widgets/tooltips
 import ./chart_picture { Picture }
 import ./follower
 import ./forecast
 import ./inspector
+import ./keys
 import ./map { CityMap }
 import ./planner
 import ./playback
@@ -56,13 +58,14 @@ task play {
 }
 
 view Page() {
-  <main class="dark">
+  <main class="dark" on.keydown={keys.press(event)}>
     <Sidebar/>
     <CityMap/>
     <footer>
       <div class="row"><playback.Controls/><inspector.Tally/></div>
       <Timeline/>
     </footer>
+    <tooltips.Tooltips/>
     if @has_gpu == false {
       <p class="alert warning no-gpu">"This page needs WebGPU."</p>
     }

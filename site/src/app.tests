@@ -233,6 +233,31 @@ test "the map zooms in and out" {
   expect not is_water(color_at(tab, 10, 7.5))
 }
 
+test "the keys play, undo and cancel a drag" {
+  set_time_limit(6m)
+  tab = open_world()
+  tab.press("p")
+  expect tab.is_visible("Pause")
+
+  drag(tab, (6, 14), (4, 15))
+  expect tab.is_visible("Long race, 9.8 km")
+  tab.press("escape")
+  tab.pointer_up()
+  expect tab.is_visible("Long race, 9.5 km") and tab.is_disabled("Undo")
+
+  tab.type("Plan", "Well spaced")
+  tab.press_in(css("#map"), "ctrl+z")
+  expect tab.value("Plan") == "first_draft"
+}
+
+test "the page fits a phone" {
+  set_time_limit(6m)
+  tab = open_world()
+  tab.resize(390, 800)
+  draw(tab)
+  expect not tab.overflows_horizontally(css("html")) and is_warm(color_at(tab, 3.2, 12))
+}
+
 test "a browser without a GPU is told so" {
   expect open_tab("/").is_visible("This page needs WebGPU.")
 }

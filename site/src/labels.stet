@@ -35,7 +35,10 @@ view ToolCursor(cursor: Cursor) {
 view CourseLabels(course: Course) {
   live kilometers = (planner.layout.markers(course).size - 1) / stretches_per_kilometer
 
-  <Pin at={city.on_map(city.start(course).on_grid() + vec2(-2, -1.85))} class="place {course.name}">
+  <Pin
+    at={city.on_map(city.start(course).on_grid() + vec2(-3.8, -1.75))}
+    class="place start {course.name}"
+  >
     "{course.title}, {words.kilometers(planner.layout.track.length(course))}"
   </Pin>
   for kilometer in 1..=@kilometers {

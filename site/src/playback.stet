@@ -55,11 +55,18 @@ pub view Controls() {
     <button
       class="primary icon"
       aria-label={if @is_running { "Pause" } else { "Play" }}
+      data-tip="Play or pause"
+      data-tip-keys="P"
       on.click={toggle()}
     >
       <Icon name={if @is_running { icons.pause } else { icons.play }}/>
     </button>
-    <button class="icon" aria-label="Back to the start" on.click={start_again()}>
+    <button
+      class="icon"
+      aria-label="Back to the start"
+      data-tip="Back to the start"
+      on.click={start_again()}
+    >
       <Icon name={icons.rotate_ccw}/>
     </button>
     <span class="clock" role="timer">{words.time_of_day(@reached)}</span>

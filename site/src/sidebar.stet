@@ -34,6 +34,8 @@ view PlanPicker() {
     <button
       class="icon"
       aria-label="Undo"
+      data-tip="Undo"
+      data-tip-keys="Ctrl+Z"
       disabled={not planner.can_undo}
       on.click={planner.go_back()}
     >
@@ -42,6 +44,8 @@ view PlanPicker() {
     <button
       class="icon"
       aria-label="Redo"
+      data-tip="Redo"
+      data-tip-keys="Ctrl+Shift+Z"
       disabled={not planner.can_redo}
       on.click={planner.go_forward()}
     >
