@@ -1,7 +1,7 @@
 // The rules of the race. Other modules can only start a Race and tick it, so these rules hold
 // whatever the rest of the page does.
 import ./runner { Entrant, Runner }
-import ./track { Track, stretch_length }
+import ./track { Track, places_per_meter, stretch_length }
 import ./turns { crowd, field_at_turn, has_free_runner, is_fair_turn, is_free, queue_has_a_head }
 
 // `loads` has the number of runners on each stretch, and `stains` the ticks that were lost there.
@@ -15,7 +15,7 @@ pub type Race {
   claim @loads.size == @track.widths.size and @stains.size == @track.widths.size
   // No stretch holds more runners than its width allows.
   claim every stretch in 0..@loads.size {
-    crowd(@runners, @track, stretch) <= @track.capacity(stretch)
+    crowd(@runners, @track, stretch) <= @track.widths[stretch] * places_per_meter
   }
   claim every stretch in 0..@loads.size { @loads[stretch] == crowd(@runners, @track, stretch) }
   claim every runner in @runners { runner.is_accounted_for(@track, @clock) }

@@ -1,7 +1,7 @@
 // The words that race.stet's claims are written in. Nothing here ever runs, and it counts heads
 // where the race keeps tallies.
 import ./runner { Runner }
-import ./track { Track, most_stretches }
+import ./track { Track, most_stretches, places_per_meter }
 
 // How many of these runners are on a stretch.
 pub spec fn crowd(runners: [Runner], track: Track, stretch: Int) -> Int {
@@ -11,7 +11,8 @@ pub spec fn crowd(runners: [Runner], track: Track, stretch: Int) -> Int {
 // Whether a stride would take the runner into a stretch that this field has filled.
 pub spec fn is_blocked(runner: Runner, field: [Runner], track: Track) -> Bool {
   next = runner.stretch_ahead(track) else return false
-  runner.stretch(track) != next and crowd(field, track, next) == track.capacity(next)
+  runner.stretch(track) != next
+    and crowd(field, track, next) == track.widths[next] * places_per_meter
 }
 
 // A runner who is racing takes one full stride, unless they're blocked, which costs them a tick.

@@ -86,15 +86,29 @@ pub data Slot { wave: Size, from: Int, to: Int }
 // A wave goes at its gun, or as soon after that as the wave in front has cleared the line.
 pub fn Waves.slots(self, per_tick: Int) -> List<Slot> {
   require per_tick > 0
+  claim is_permutation(result.map(slot => slot.wave), range_list(0, @list.size))
+  claim every slot in result { @is_in_time(slot, per_tick) }
+  claim every k in 1..result.size { result[k - 1].to <= result[k].from }
 
   var slots = List<Slot>()
-  for index in List.filled_by(@list.size, k => k).sorted_by(k => @list[k].gun) {
+  order = List.filled_by(@list.size, k => k).sorted_by(k => @list[k].gun)
+  for done, index in order {
+    invariant slots.map(slot => slot.wave) == order[..done]
+    invariant every slot in slots { @is_in_time(slot, per_tick) }
+    invariant every k in 1..slots.size { slots[k - 1].to <= slots[k].from }
+
     wave = @list[index]
     from = max(wave.gun * ticks_per_minute, slots.last()?.to else 0)
     slots.push(Slot { wave: index, from, to: from + wave.size.ceil_div(per_tick) })
   }
 
   slots
+}
+
+// The slot doesn't begin before its wave's gun, and is long enough for all of the wave.
+spec fn Waves.is_in_time(self, slot: Slot, per_tick: Int) -> Bool {
+  wave = @list.get(slot.wave) else return false
+  slot.from >= wave.gun * ticks_per_minute and (slot.to - slot.from) * per_tick >= wave.size
 }
 
 // How far through the field, from 0 to 100, a wave's middle runner is seeded.
