@@ -167,9 +167,7 @@ test "a runner who is followed out of a jam finishes in their free time plus the
   tab.pointer_down()
   tab.pointer_up()
   wait(200ms)
-  (ring, map) = (tab.bounding_box(css(".followed")), tab.bounding_box(css("#map")))
-  expect (ring.x + ring.width / 2.0 - map.x - x).abs() < 3.0
-  expect (ring.y + ring.height / 2.0 - map.y - y).abs() < 3.0
+  expect distance_from(tab, css(".followed"), (x, y)) < 3.0
   expect tab.count(css(".note.runner.short")) == 1 and tab.is_visible("At best")
 
   // The race that's watched ends when the forecast said that it would.
@@ -231,6 +229,55 @@ test "the map zooms in and out" {
   tab.click("Show all")
   draw(tab)
   expect not is_water(color_at(tab, 10, 7.5))
+}
+
+// How far the middle of an element is from a point of the map, in pixels.
+fn distance_from(tab: BrowserTab, target: Str, point: (F64, F64)) -> F64 {
+  (box, map) = (tab.bounding_box(target), tab.bounding_box(css("#map")))
+  (box.x + box.width / 2.0 - map.x - point.0).hypot(box.y + box.height / 2.0 - map.y - point.1)
+}
+
+test "the signposts stand by their kilometers, and move with the map" {
+  set_time_limit(6m)
+  tab = open_world()
+  (signpost, (x, y)) = (css(".kilometer.short", text: "2"), point_of(tab, 10.9, 4.4))
+  expect distance_from(tab, signpost, (x, y)) < 12.0
+
+  tab.point_at(css("#map"), x, y)
+  tab.scroll_by(css("#map"), 0.0, -400.0)
+  zoomed = tab.bounding_box(signpost)
+  tab.point_at(css("#map"), 20.0, 300.0)
+  tab.pointer_down()
+  tab.point_at(css("#map"), 50.0, 320.0)
+  tab.pointer_up()
+  moved = tab.bounding_box(signpost)
+  expect ((moved.x - zoomed.x).round(), (moved.y - zoomed.y).round()) == (30.0, 20.0)
+  expect tab.is_disabled("Undo")
+}
+
+test "choosing a troubled street shows it" {
+  set_time_limit(6m)
+  tab = open_world()
+  expect becomes_true(10s, () => tab.count(css(".troubles button")) == 3)
+  tab.click("Show Castle Street")
+  tab.hover(css("#map"))
+  wait(200ms)
+  expect tab.texts(css(".note.stretch b")) == ["Castle Street, 16 m wide"]
+}
+
+test "a second finger turns a pull into a pinch" {
+  set_time_limit(6m)
+  tab = open_world()
+  (x, y) = point_of(tab, 9, 14)
+  tab.finger_down(css("#map"), x, y)
+  tab.finger_move(css("#map"), x, y - 70.0)
+  expect not tab.is_visible("Long race, 9.5 km")
+
+  tab.finger_down(css("#map"), x + 50.0, y - 70.0, finger: 2)
+  tab.finger_move(css("#map"), x + 150.0, y - 70.0, finger: 2)
+  tab.finger_up(2)
+  tab.finger_up()
+  expect tab.is_disabled("Undo") and tab.is_enabled("Zoom out")
 }
 
 test "the keys play, undo and cancel a drag" {

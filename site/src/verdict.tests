@@ -1,6 +1,7 @@
 import ./field { Field }
 import ./layout { Layout }
 import ./plan { Plan, Preset }
+import ./track { Course }
 
 fn verdict_on(plan: Plan) -> Verdict {
   layout = Layout.of(plan)
@@ -33,4 +34,15 @@ test "a pinched street loses most time in the queue that leads up to it" {
   worst = verdict_on(plan).troubles[0]
   expect worst.street == "Harbor Road"
   expect city.on_grid(worst.at).x < 8.1 and city.on_grid(worst.at).y > 11.9
+}
+
+test "everyone finishes even if every street is as narrow as it can be" {
+  set_time_limit(10m)
+  var plan = Preset.mass_start.plan()
+  plan.widths.fill(4)
+
+  // The starters are let loose on wide first streets, so that the queues reach back into the pens.
+  for course in Course.all { plan.widths[plan.streets(course)[0]] = 24 }
+  verdict = verdict_on(plan)
+  expect verdict.mean_delay_seconds > 3600 and verdict.last_finish < 8 * 1800
 }
