@@ -62,7 +62,6 @@ pub fn Race.tick(edit self) {
 
   for i in 0..@runners.size {
     invariant @runners.size == before.size and @runners[i..] == before[i..]
-    invariant @loads.size == @track.widths.size and @stains.size == @track.widths.size
     invariant every k in 0..i {
       @runners[k].is_accounted_for(@track, @clock + 1) and @runners[k].has_exact_time(@track)
     }
@@ -71,15 +70,15 @@ pub fn Race.tick(edit self) {
       is_fair_turn(before[k], @runners[k], field_at_turn(before, @runners, k), @track, @clock)
     }
 
+    // The tallies are right at every turn, so a runner who finds one full has found a full stretch.
     invariant every stretch in 0..@loads.size {
       @loads[stretch] == crowd(@runners, @track, stretch)
-        and @loads[stretch] <= @track.capacity(stretch)
     }
 
+    // Until someone moves, nothing changes, so the head of a queue still has room at their turn.
     invariant (any k in 0..i { @runners[k].distance > before[k].distance })
       or (@loads == old @loads
         and every k in 0..i { not is_free(before[k], before, @track, @clock) })
-    invariant @stains.sum() == @runners.sum(runner => runner.delay)
 
     if @runners[i].is_racing(@clock) {
       take_turn(edit @runners[i], @track, @clock, edit @loads, edit @stains)

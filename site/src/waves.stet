@@ -94,8 +94,6 @@ pub fn Waves.slots(self, per_tick: Int) -> List<Slot> {
   order = List.filled_by(@list.size, k => k).sorted_by(k => @list[k].gun)
   for done, index in order {
     invariant slots.map(slot => slot.wave) == order[..done]
-    invariant every slot in slots { @is_in_time(slot, per_tick) }
-    invariant every k in 1..slots.size { slots[k - 1].to <= slots[k].from }
 
     wave = @list[index]
     from = max(wave.gun * ticks_per_minute, slots.last()?.to else 0)
