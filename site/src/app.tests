@@ -305,6 +305,11 @@ test "the page fits a phone" {
   expect not tab.overflows_horizontally(css("html")) and is_warm(color_at(tab, 3.2, 12))
 }
 
+test "random use of the controls breaks nothing" {
+  set_time_limit(10m)
+  open_world().run_random_steps(25)
+}
+
 test "a browser without a GPU is told so" {
   expect open_tab("/").is_visible("This page needs WebGPU.")
 }

@@ -3,7 +3,7 @@ import ./poses { Doing }
 import ./runner { Entrant }
 import ./track { Course }
 
-test "a runner is drawn between the curbs of their own course, within two stretches of their place" {
+test "a runner is drawn between the curbs of their own course, near their true place" {
   (layout, course) = (Layout.of(Preset.first_draft.plan()), each(Course.all))
   (own, markers) = (layout.markers(course), all_markers(layout))
   for k, marker in own {
