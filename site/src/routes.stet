@@ -41,8 +41,8 @@ pub fn Routes.nearest(self, course: Course, place: Vec2) -> Size {
   List.filled_by(distances.size, k => k).min_by(k => distances[k]) else panic("a route has a start")
 }
 
-// Pulls a route like a string, so that the junction at position `held` goes to `target`. It adds
-// as few new junctions as it can. It's none if no safe route through the target is found.
+// Pulls a route like a string, so that the junction at position `held` goes to `target`. It's
+// none if no safe route through the target is found.
 pub fn Routes.pulled(self, course: Course, held: Size, target: Junction) -> Routes? {
   (route, other) = (@junctions(course), @junctions(course.other()))
   if route[held] == target { return self }
@@ -61,7 +61,18 @@ pub fn Routes.pulled(self, course: Course, held: Size, target: Junction) -> Rout
     }
   }
 
-  safe.min_by(it => it.junctions(course).count(junction => not route.has(junction)))
+  safe.min_by(it => awkwardness(it.junctions(course), route))
+}
+
+// A good detour has few new junctions, and few turns.
+fn awkwardness(changed: [Junction], route: [Junction]) -> Int {
+  var turns = 0
+  for k in 2..changed.size {
+    (a, b, c) = (changed[k - 2].on_grid(), changed[k - 1].on_grid(), changed[k].on_grid())
+    if (b - a).cross(c - b) != 0 { turns += 1 }
+  }
+
+  turns + changed.count(junction => not route.has(junction))
 }
 
 fn Routes.with_route(self, course: Course, route: List<Junction>) -> Routes? {

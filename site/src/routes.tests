@@ -4,16 +4,21 @@ fn pull(routes: Routes, course: Course, from: Junction, to: Junction) -> Routes?
   routes.pulled(course, routes.junctions(course).find(from) else panic("it's on the route"), to)
 }
 
-test "a short pull moves one corner, and leaves the rest of both routes alone" {
+test "a short pull moves one side of a bend, and leaves the rest of both routes alone" {
   usual = Routes.usual()
   pulled = pull(usual, :long, at(6, 14), at(7, 13)) else panic("the way is clear")
-  expect pulled.long[..6] == through([(4, 12), (6, 12), (6, 13), (7, 13), (7, 14)])
+  expect pulled.long[..6] == through([(4, 12), (7, 12), (7, 14)])
   expect pulled.long[6..] == usual.long[6..] and pulled.short == usual.short
 }
 
 test "a pull doesn't go the long way round to get back" {
   pulled = pull(Routes.usual(), :long, at(6, 14), at(4, 15)) else panic("the way is clear")
   expect pulled.long.has(at(4, 15)) and pulled.long.size <= Routes.usual().long.size + 2
+}
+
+test "a pull doesn't zigzag to keep the old streets" {
+  pulled = pull(Routes.usual(), :short, at(10, 5), at(11, 2)) else panic("the way is clear")
+  expect pulled.short[..17] == through([(4, 3), (6, 3), (6, 1), (11, 1), (11, 5), (15, 5)])
 }
 
 test "the short race can be pulled onto a bridge of its own" {
