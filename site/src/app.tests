@@ -268,13 +268,13 @@ test "choosing a troubled street shows it" {
 test "a second finger turns a pull into a pinch" {
   set_time_limit(6m)
   tab = open_world()
-  (x, y) = point_of(tab, 9, 14)
+  ((x, y), (to_x, to_y)) = (point_of(tab, 6, 14), point_of(tab, 4, 15))
   tab.finger_down(css("#map"), x, y)
-  tab.finger_move(css("#map"), x, y - 70.0)
-  expect not tab.is_visible("Long race, 9.5 km")
+  tab.finger_move(css("#map"), to_x, to_y)
+  expect tab.is_visible("Long race, 9.8 km")
 
-  tab.finger_down(css("#map"), x + 50.0, y - 70.0, finger: 2)
-  tab.finger_move(css("#map"), x + 150.0, y - 70.0, finger: 2)
+  tab.finger_down(css("#map"), to_x + 50.0, to_y, finger: 2)
+  tab.finger_move(css("#map"), to_x + 150.0, to_y, finger: 2)
   tab.finger_up(2)
   tab.finger_up()
   expect tab.is_disabled("Undo") and tab.is_enabled("Zoom out")
