@@ -149,6 +149,40 @@ test "the tally and the stretch under the pointer are read from the race" {
     and not tab.has_text(css(".note.stretch"), "hold 0 ")
 }
 
+fn paint_first_street(tab: BrowserTab, course: Course, width: Int) {
+  row: F32 = if course == :long { 12 } else { 3 }
+  tab.click("Paint widths")
+  tab.type("Width", "{width}")
+  drag(tab, (4.4, row), (4.6, row))
+  tab.pointer_up()
+}
+
+test "the tally falls by 40 a minute for each meter of a narrowed start line" {
+  set_time_limit(6m)
+  (course, width, waiting) = each((Course.long, 5, "48,400"), (Course.short, 8, "47,200"))
+  tab = open_world()
+  tab.type("Plan", "Everyone at once")
+  paint_first_street(tab, course, width)
+  tab.type("Time", "10")
+  wait(3s)
+  expect tab.texts(role(:timer)) == ["8:10"]
+  expect tab.texts(css(".tally li"))[0] == "{waiting} to start"
+}
+
+test "the timeline and the sidebar show the wait behind a narrowed start line" {
+  set_time_limit(6m)
+  tab = open_world()
+  paint_first_street(tab, :long, 5)
+  tab.click("Wave D")
+  expect tab.texts(css(".waves small")) == ["It waits for the wave in front until 8:32."]
+
+  expect becomes_true(10s, () => tab.count(css(".results dd")) == 3)
+  left = tab.bounding_box(css(".start-line.long")).x
+  minute = (tab.bounding_box(css(".hour", text: "9:00")).x - left) / 60.0
+  wave = tab.bounding_box(css(".start-line.long .wave", text: "D"))
+  expect ((wave.x - left) / minute).round() == 32.0 and (wave.width / minute).round() == 32.0
+}
+
 fn seconds_in(stopwatch: Str) -> Int {
   var seconds = 0
   for part in stopwatch.split(':') {
