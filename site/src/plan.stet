@@ -5,7 +5,7 @@ import ./field { Field, Starter }
 import ./routes { Routes }
 import ./runner { seconds_per_tick }
 import ./track { Course, Width }
-import ./waves { Gun, Slot, WaveSize, Waves }
+import ./waves { Gun, Slot, WaveSize, Waves, ticks_per_minute }
 
 // `widths` has an item for each of the city's streets.
 pub data Plan {
@@ -34,6 +34,14 @@ fn Plan.starts_per_tick(self, course: Course) -> Int {
 }
 
 pub fn Plan.slots(self, course: Course) -> List<Slot> {
+  spec width = @widths[@streets(course)[0]]
+
+  // A slot lasts size ÷ (40 × width) minutes, rounded up to a whole tick.
+  claim every slot in result {
+    slot.to - slot.from
+      == (@waves(course).list[slot.wave].size * ticks_per_minute).ceil_div(40 * width)
+  }
+
   @waves(course).slots(@starts_per_tick(course))
 }
 

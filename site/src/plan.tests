@@ -37,3 +37,26 @@ test "a start line 10 m wide spreads 40 runners over each three ticks" {
   due = due_ticks(narrowed(:mass_start, :long, 10), :long)
   expect due[..41] == List.filled(14, 0) + List.filled(13, 1) + List.filled(13, 2) + [3]
 }
+
+test "at every width, each wave goes at 40 a minute for each meter, spread evenly" {
+  set_time_limit(2m)
+  (field, width) = (Field.invent(), each(4..=24))
+
+  // The two races get different widths, so that neither can go at the other's rate.
+  var plan = narrowed(:first_draft, :long, width)
+  plan.widths[plan.streets(:short)[0]] = 28 - width
+  starters = plan.line_up(field)
+  for (course, rate) in [(Course.long, 40 * width), (Course.short, 40 * (28 - width))] {
+    for slot in plan.slots(course) {
+      wave = starters.filter(it => it.entrant.course == course and it.wave == slot.wave)
+      ticks = wave.sorted_by(it => it.place).map(it => Int(it.entrant.start) - slot.from)
+      size = plan.waves(course).list[slot.wave].size
+      for minute in 0..=size / rate {
+        expect ticks.count(tick => tick / 30 == minute) == min(rate, size - minute * rate)
+      }
+
+      expect ticks == List.filled_by(size, place => place * 30 / rate)
+      expect slot.to - slot.from == (size * 30).ceil_div(rate)
+    }
+  }
+}
