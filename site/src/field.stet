@@ -59,7 +59,7 @@ pub fn Field.line_up(
   self,
   course: Course,
   waves: Waves,
-  per_tick: Int,
+  per_minute: Int,
   is_seeded: Bool,
 ) -> List<Starter> {
   var pens = List.filled(waves.list.size, List<Person>())
@@ -69,9 +69,9 @@ pub fn Field.line_up(
 
   first_bib = if course == :long { 1 } else { entrants(:long) + 1 }
   var starters = List<Starter>()
-  for slot in waves.slots(per_tick) {
+  for slot in waves.slots(per_minute) {
     for place, person in pens[slot.wave] {
-      entrant = Entrant { course, stride: person.stride, start: u32(slot.from + place / per_tick) }
+      entrant = Entrant { course, stride: person.stride, start: u32(slot.due(place, per_minute)) }
       starters.push(Starter { entrant, bib: first_bib + person.seed_rank, wave: slot.wave, place })
     }
   }

@@ -12,12 +12,12 @@ fn mean_pace(starters: [Starter], wave: Size) -> F64 {
 
 test "all sixty thousand line up, once each" {
   (field, is_seeded) = (Field.invent(), each(true, false))
-  starters = Course.all.flat_map(course => field.line_up(course, two_waves(course), 20, is_seeded))
+  starters = Course.all.flat_map(course => field.line_up(course, two_waves(course), 600, is_seeded))
   expect starters.map(it => it.bib).sorted() == List.filled_by(60_000, k => k + 1)
 }
 
 test "a wave crosses the line at a steady rate, from its own gun" {
-  starters = Field.invent().line_up(:long, two_waves(:long), 20, true)
+  starters = Field.invent().line_up(:long, two_waves(:long), 600, true)
   for place, starter in starters {
     expected = if place < 16_000 { (0, place / 20) } else { (1, 1200 + (place - 16_000) / 20) }
     expect (starter.wave, Int(starter.entrant.start)) == expected
@@ -26,8 +26,8 @@ test "a wave crosses the line at a steady rate, from its own gun" {
 
 test "seeding puts the faster runners in the first wave" {
   field = Field.invent()
-  seeded = field.line_up(:short, two_waves(:short), 20, true)
-  mixed = field.line_up(:short, two_waves(:short), 20, false)
+  seeded = field.line_up(:short, two_waves(:short), 600, true)
+  mixed = field.line_up(:short, two_waves(:short), 600, false)
   expect mean_pace(seeded, 1) - mean_pace(seeded, 0) > 100.0
   expect (mean_pace(mixed, 1) - mean_pace(mixed, 0)).abs() < 5.0
 }

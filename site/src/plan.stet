@@ -3,7 +3,6 @@ import random
 import ./city { StreetId }
 import ./field { Field, Starter }
 import ./routes { Routes }
-import ./runner { seconds_per_tick }
 import ./track { Course, Width }
 import ./waves { Gun, Slot, WaveSize, Waves, ticks_per_minute }
 
@@ -28,10 +27,8 @@ pub fn Plan.streets(self, course: Course) -> List<StreetId> {
 }
 
 // The starters let 40 runners a minute through each meter of the first street. So narrowing it
-// thins the whole race out.
-fn Plan.starts_per_tick(self, course: Course) -> Int {
-  @widths[@streets(course)[0]] * 40 * seconds_per_tick / 60
-}
+// thins the whole race out. At most widths that isn't a whole number of runners a tick.
+fn Plan.starts_per_minute(self, course: Course) -> Int { @widths[@streets(course)[0]] * 40 }
 
 pub fn Plan.slots(self, course: Course) -> List<Slot> {
   spec width = @widths[@streets(course)[0]]
@@ -42,7 +39,7 @@ pub fn Plan.slots(self, course: Course) -> List<Slot> {
       == (@waves(course).list[slot.wave].size * ticks_per_minute).ceil_div(40 * width)
   }
 
-  @waves(course).slots(@starts_per_tick(course))
+  @waves(course).slots(@starts_per_minute(course))
 }
 
 // Both races' runners, in the order in which they take their turns. That settles who gets the last
@@ -50,7 +47,7 @@ pub fn Plan.slots(self, course: Course) -> List<Slot> {
 pub fn Plan.line_up(self, field: Field) -> List<Starter> {
   var rng = random.new(1)
   var starters = Course.all.flat_map(course => {
-    field.line_up(course, @waves(course), @starts_per_tick(course), @is_seeded)
+    field.line_up(course, @waves(course), @starts_per_minute(course), @is_seeded)
   })
 
   rng.shuffle(edit starters)

@@ -82,12 +82,29 @@ pub fn Waves.remove(edit self, index: Size) {
 // The ticks in which a wave crosses the line, which don't include `to`.
 pub data Slot { wave: Size, from: Int, to: Int }
 
-// Each wave's turn at a line that lets `per_tick` runners through, from the earliest to the latest.
-// A wave goes at its gun, or as soon after that as the wave in front has cleared the line.
-pub fn Waves.slots(self, per_tick: Int) -> List<Slot> {
-  require per_tick > 0
+// The tick at which the runner at `place` in the slot's wave, counting from 0, is due at the line.
+pub fn Slot.due(self, place: Size, per_minute: Int) -> Int {
+  require per_minute > 0
+
+  // The wave's first minute has its first `per_minute` runners, the next has the next, and so on.
+  claim result >= @from and (result - @from) / ticks_per_minute == place / per_minute
+
+  // Nobody is due after the end of a slot that's long enough for them.
+  claim if (@to - @from) * per_minute > place * ticks_per_minute { result < @to }
+
+  @from + place * ticks_per_minute / per_minute
+}
+
+// Each wave's turn at a line that lets `per_minute` runners through, from the earliest to the
+// latest. A wave goes at its gun, or as soon after that as the wave in front has cleared the line.
+pub fn Waves.slots(self, per_minute: Int) -> List<Slot> {
+  require per_minute > 0
   claim is_permutation(result.map(slot => slot.wave), range_list(0, @list.size))
-  claim every slot in result { @is_in_time(slot, per_tick) }
+  claim every slot in result { @is_in_time(slot, per_minute) }
+  claim every slot in result {
+    slot.to - slot.from == (@list[slot.wave].size * ticks_per_minute).ceil_div(per_minute)
+  }
+
   claim every k in 1..result.size { result[k - 1].to <= result[k].from }
 
   var slots = List<Slot>()
@@ -97,16 +114,18 @@ pub fn Waves.slots(self, per_tick: Int) -> List<Slot> {
 
     wave = @list[index]
     from = max(wave.gun * ticks_per_minute, slots.last()?.to else 0)
-    slots.push(Slot { wave: index, from, to: from + wave.size.ceil_div(per_tick) })
+    ticks = (wave.size * ticks_per_minute).ceil_div(per_minute)
+    slots.push(Slot { wave: index, from, to: from + ticks })
   }
 
   slots
 }
 
 // The slot doesn't begin before its wave's gun, and is long enough for all of the wave.
-spec fn Waves.is_in_time(self, slot: Slot, per_tick: Int) -> Bool {
+spec fn Waves.is_in_time(self, slot: Slot, per_minute: Int) -> Bool {
   wave = @list.get(slot.wave) else return false
-  slot.from >= wave.gun * ticks_per_minute and (slot.to - slot.from) * per_tick >= wave.size
+  slot.from >= wave.gun * ticks_per_minute
+    and (slot.to - slot.from) * per_minute >= wave.size * ticks_per_minute
 }
 
 // How far through the field, from 0 to 100, a wave's middle runner is seeded.

@@ -33,7 +33,7 @@ test "waves go in the order of their guns, and wait for the line to clear" {
   var waves = three_waves()
   waves.set_gun(0, 12)
   waves.set_gun(1, 60)
-  expect waves.slots(30) == [
+  expect waves.slots(900) == [
     Slot { wave: 2, from: 300, to: 434 },
     Slot { wave: 0, from: 434, to: 534 },
     Slot { wave: 1, from: 1800, to: 1867 },
