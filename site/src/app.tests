@@ -331,6 +331,25 @@ test "the keys play, undo and cancel a drag" {
   expect tab.value("Plan") == "first_draft"
 }
 
+test "Escape cancels a wave's drag without losing the runner who is followed" {
+  set_time_limit(6m)
+  tab = open_world()
+  (x, y) = point_of(tab, 3.2, 12)
+  tab.point_at(css("#map"), x, y)
+  tab.pointer_down()
+  tab.pointer_up()
+  wait(200ms)
+
+  tab.hover(css(".start-line.long .wave", text: "A"))
+  tab.pointer_down()
+  tab.press("escape")
+  tab.pointer_up()
+  expect tab.count(css(".followed")) == 1
+
+  tab.press("escape")
+  expect tab.count(css(".followed")) == 0
+}
+
 test "the page fits a phone" {
   set_time_limit(6m)
   tab = open_world()

@@ -1,4 +1,4 @@
-import test_tabs { css, open_tab }
+import test_tabs { BrowserTab, css, open_tab }
 
 with test_tabs
 
@@ -17,4 +17,64 @@ test "a wave is timed by dragging it along its start line" {
   expect tab.texts(css("output")) == ["9:10", "7,000"] and tab.is_enabled("Undo")
   box = tab.bounding_box(css(".start-line.short .wave", text: "D"))
   expect (box.x - tab.bounding_box(line).x - 70.0 * minute).abs() < 1.0
+}
+
+// Points a little way into a wave of the long race that goes this many minutes after 8:00.
+fn point_at_wave(tab: BrowserTab, minutes: F64) {
+  line = css(".start-line.long")
+  hour = tab.bounding_box(css(".hour", text: "9:00")).x - tab.bounding_box(line).x
+  tab.point_at(line, (minutes + 2.0) * hour / 60.0, 9.0)
+}
+
+fn drag_wave(tab: BrowserTab, from: F64, to: F64) {
+  point_at_wave(tab, from)
+  tab.pointer_down()
+  point_at_wave(tab, to)
+}
+
+fn gun(tab: BrowserTab) -> Text { tab.texts(css("output"))[0] }
+
+test "Escape cancels a wave's drag, and the next press begins another" {
+  set_time_limit(6m)
+  tab = open_tab("/")
+  drag_wave(tab, 22.0, 82.0)
+  expect gun(tab) == "9:22"
+  tab.press("escape")
+  point_at_wave(tab, 100.0)
+  tab.pointer_up()
+  expect gun(tab) == "8:22" and tab.value("Plan") == "first_draft" and tab.is_disabled("Undo")
+
+  drag_wave(tab, 22.0, 60.0)
+  tab.pointer_up()
+  expect gun(tab) == "9:00" and tab.is_enabled("Undo")
+}
+
+test "Ctrl+Z cancels a wave's drag, and only undoes once that's over" {
+  set_time_limit(6m)
+  tab = open_tab("/")
+  tab.type("Plan", "Well spaced")
+  drag_wave(tab, 26.0, 100.0)
+  expect gun(tab) == "9:40"
+  tab.press("ctrl+z")
+  point_at_wave(tab, 110.0)
+  tab.pointer_up()
+  expect tab.value("Plan") == "well_spaced" and gun(tab) == "8:26" and tab.is_disabled("Redo")
+
+  tab.press("ctrl+z")
+  expect tab.value("Plan") == "first_draft"
+}
+
+test "Ctrl+Shift+Z cancels a wave's drag, and only redoes once that's over" {
+  set_time_limit(6m)
+  tab = open_tab("/")
+  tab.type("Plan", "Well spaced")
+  tab.click("Undo")
+  drag_wave(tab, 22.0, 82.0)
+  expect gun(tab) == "9:22"
+  tab.press("ctrl+shift+z")
+  tab.pointer_up()
+  expect tab.value("Plan") == "first_draft" and gun(tab) == "8:22" and tab.is_enabled("Redo")
+
+  tab.press("ctrl+shift+z")
+  expect tab.value("Plan") == "well_spaced"
 }
