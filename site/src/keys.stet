@@ -19,9 +19,9 @@ var listener = shortcuts.Listener()
 pub fn press(event: KeyEvent) {
   match @listener.press(event, commands) else return {
     :play => playback.toggle()
-    :undo | :redo if tools.is_dragging => tools.cancel()
+    :undo | :redo | :cancel if planner.is_dragging => tools.cancel()
     :undo => planner.go_back()
     :redo => planner.go_forward()
-    :cancel => if tools.is_dragging { tools.cancel() } else { follower.stop() }
+    :cancel => follower.stop()
   }
 }

@@ -9,6 +9,15 @@ pub var settled = Preset.first_draft.plan()
 // The plan with any drag that's under way. The race only starts again once the drag is over.
 pub var draft = Preset.first_draft.plan()
 
+// Where a drag is made. A start line names the pointer, so that a stray touch can't move or end it.
+pub type Surface = map | start_line(pointer: Int) | slider
+
+// There's only ever one drag under way.
+pub var dragged: Surface? = none
+
+tested claim @dragged is not none or @draft == @settled
+
+pub live is_dragging = @dragged is not none
 pub live layout = Layout.of(@draft)
 
 var history = undo.History<Plan>.new()
@@ -16,27 +25,50 @@ var history = undo.History<Plan>.new()
 pub live can_undo = @history.can_undo()
 pub live can_redo = @history.can_redo()
 
-pub fn sketch(take changed: Plan) { @draft = changed }
+// Another drag or change cancels the one that's under way, so that half a drag is never kept.
+pub fn begin_drag(surface: Surface) {
+  cancel_drag()
+  @dragged = surface
+}
 
-pub fn settle() {
+// A pointer may go on moving after its drag is cancelled, and that changes nothing.
+pub fn sketch(surface: Surface, change: fn(edit Plan)) {
+  if @dragged == surface { change_draft(change) }
+}
+
+pub fn finish_drag(surface: Surface) {
+  if @dragged != surface { return }
+  @dragged = none
+  settle()
+}
+
+pub fn cancel_drag() { (@dragged, @draft) = (none, @settled) }
+
+// Makes a change at once, as one step.
+pub fn commit(change: fn(edit Plan)) {
+  cancel_drag()
+  change_draft(change)
+  settle()
+}
+
+fn change_draft(change: fn(edit Plan)) {
+  var changed = @draft
+  change(edit changed)
+  @draft = changed
+}
+
+fn settle() {
   if @draft == @settled { return }
   @history.record(@settled)
   @settled = @draft
 }
 
-pub fn adopt(take changed: Plan) {
-  sketch(changed)
-  settle()
-}
-
-pub fn abandon_draft() { @draft = @settled }
-
 pub fn go_back() {
   @history.undo(edit @settled)
-  abandon_draft()
+  cancel_drag()
 }
 
 pub fn go_forward() {
   @history.redo(edit @settled)
-  abandon_draft()
+  cancel_drag()
 }

@@ -48,8 +48,9 @@ pub view Timeline() {
 
 // The strip under a race's chart, along which its waves are dragged.
 view StartLine(course: Course) {
-  // How many ticks into its wave the pointer took hold.
-  var held_at: Int? = none
+  // The wave that the pointer last took hold of, and how many ticks into it.
+  var wave: Size = 0
+  var held_at = 0
 
   live slots = planner.draft.slots(course)
 
@@ -62,29 +63,22 @@ view StartLine(course: Course) {
     slot = @slots.min_by(it => ticks_from(it, tick)) else return
     if ticks_from(slot, tick) > @span / 100 { return }
     wave_editor.choose(course, slot.wave)
-    @held_at = tick - slot.from
+    (@wave, @held_at) = (slot.wave, tick - slot.from)
+    planner.begin_drag(:start_line(event.id))
   }
 
   fn slide(event: PointerEvent) {
-    held = @held_at else return
-    minute = (tick_under(event) - held + ticks_per_minute / 2) / ticks_per_minute
-    wave_editor.sketch_gun(minute.clamp(0, latest_gun))
-  }
-
-  fn let_go() {
-    @held_at = none
-    planner.settle()
+    minute = (tick_under(event) - @held_at + ticks_per_minute / 2) / ticks_per_minute
+    gun = minute.clamp(0, latest_gun)
+    planner.sketch(:start_line(event.id), (edit it) => it.waves(course).set_gun(@wave, gun))
   }
 
   <div
     class="start-line {course.name}"
     on.pointerdown={take_hold(event)}
     on.pointermove={slide(event)}
-    on.pointerup={let_go()}
-    on.pointercancel={
-      planner.abandon_draft()
-      let_go()
-    }
+    on.pointerup={planner.finish_drag(:start_line(event.id))}
+    on.pointercancel={planner.cancel_drag()}
   >
     <span class="wide-only">"{course.title}: drag a wave to time it"</span>
     for slot in @slots key slot.wave {

@@ -3,7 +3,6 @@ import icons { Icon }
 import shading { Vec2 }
 import ./city
 import ./layout { Spot, stretch_meters }
-import ./plan { Plan }
 import ./planner
 import ./ribbon
 import ./routes { Routes }
@@ -22,7 +21,7 @@ type Drag = pull(course: Course, held: Size, routes: Routes) | paint(last: Vec2)
 
 var drag: Drag? = none
 
-pub live is_dragging = @drag is not none
+pub live is_dragging = planner.dragged == :map
 pub live is_painting = @drag is some(:paint(_))
 
 // A mark on the map that shows what a drag would change, or is changing.
@@ -38,6 +37,7 @@ pub fn hover(spot: Spot?) {
 }
 
 pub fn begin(spot: Spot) {
+  planner.begin_drag(:map)
   routes = planner.draft.routes
   hover(spot)
   match @tool {
@@ -61,31 +61,32 @@ fn pull(routes: Routes, course: Course, held: Size, place: Vec2) {
 
   pulled = routes.pulled(course, held, target)
   @cursor = if pulled is none { :refusal(at) } else { :grip(at, course) }
-  if pulled is some(safe) { planner.sketch(Plan { ..planner.draft, routes: safe }) }
+  if pulled is some(safe) { planner.sketch(:map, (edit it) => it.routes = safe) }
 }
 
 // A quick stroke has few events, so this paints the whole line between two of them.
 fn paint(from: Vec2, to: Vec2) {
-  var painted = planner.draft
+  var painted = planner.draft.widths
   dabs = ((to - from).length() / (4 * stretch_meters)).to_int_clamped(1, 200)
   for dab in 1..=dabs {
     spot = planner.layout.spot_at(from.mix(to, F32(dab) / F32(dabs)), 30) else continue
     site = planner.layout.sites[spot.stretch]
-    if not site.is_junction { painted.widths[site.street] = @brush }
+    if not site.is_junction { painted[site.street] = @brush }
     hover(spot)
   }
 
   @drag = :paint(to)
-  if painted != planner.draft { planner.sketch(painted) }
+  if painted != planner.draft.widths { planner.sketch(:map, (edit it) => it.widths = painted) }
 }
 
 pub fn finish() {
-  planner.settle()
+  planner.finish_drag(:map)
   (@drag, @cursor) = (none, none)
 }
 
+// Cancels any drag, wherever it began, and takes its mark off the map.
 pub fn cancel() {
-  planner.abandon_draft()
+  planner.cancel_drag()
   finish()
 }
 

@@ -1,7 +1,6 @@
 // The controls that divide each race into waves.
 import icons { Icon }
 import widgets/tabs
-import ./plan { Plan }
 import ./planner
 import ./track { Course }
 import ./waves { Gun, WaveSize, Waves, latest_gun, least_size, ticks_per_minute }
@@ -17,17 +16,10 @@ pub live chosen: Size = min(@wanted, @field.list.size - 1)
 
 pub fn choose(of: Course, index: Size) { (@course, @wanted) = (of, index) }
 
+fn commit(change: fn(edit Waves)) { planner.commit((edit it) => change(edit it.waves(@course))) }
+
 fn sketch(change: fn(edit Waves)) {
-  var changed = planner.draft
-  change(edit changed.waves(@course))
-  planner.sketch(changed)
-}
-
-pub fn sketch_gun(gun: Gun) { sketch((edit it) => it.set_gun(@chosen, gun)) }
-
-fn commit(change: fn(edit Waves)) {
-  sketch(change)
-  planner.settle()
+  planner.sketch(:slider, (edit it) => change(edit it.waves(@course)))
 }
 
 pub view WaveEditor() {
@@ -50,7 +42,7 @@ pub view WaveEditor() {
         type="checkbox"
         role="switch"
         checked={planner.draft.is_seeded}
-        on.change={planner.adopt(Plan { ..planner.draft, is_seeded: checked })}
+        on.change={planner.commit((edit it) => it.is_seeded = checked)}
       />
       "Fill the waves by pace"
     </label>
@@ -83,29 +75,25 @@ view ChosenWave() {
 
   <div class="slider">
     "Gun"
-    <input
-      type="range"
+    <Slider
       aria-label="Gun"
       min="0"
       max={latest_gun}
-      value={@wave.gun}
-      on.input={sketch_gun(value)}
-      on.change={planner.settle()}
+      setting={@wave.gun}
+      on.slide={sketch((edit it) => it.set_gun(@chosen, value))}
     />
     <output>{words.time_of_day(@gun)}</output>
   </div>
   <div class="slider">
     "Runners"
-    <input
-      type="range"
+    <Slider
       aria-label="Runners"
       min={least_size}
       max={@field.largest(@chosen)}
       step="100"
-      disabled={@field.list.size == 1}
-      value={@wave.size}
-      on.input={sketch((edit it) => it.resize(@chosen, value))}
-      on.change={planner.settle()}
+      is_disabled={@field.list.size == 1}
+      setting={@wave.size}
+      on.slide={sketch((edit it) => it.resize(@chosen, value))}
     />
     <output>{@wave.size.with_commas()}</output>
   </div>
@@ -128,4 +116,42 @@ view ChosenWave() {
       <Icon name={icons.merge}/>"Join its neighbor"
     </button>
   </div>
+}
+
+// A slider whose moves are a drag to the planner. `on.slide` should sketch the new value.
+view Slider(setting: Int, is_disabled: Bool = false, on.slide: Int, ...input) {
+  // The pointer may still be down after its drag is cancelled.
+  var is_held = false
+
+  fn take_hold() {
+    @is_held = true
+    planner.begin_drag(:slider)
+  }
+
+  fn let_go() {
+    @is_held = false
+    planner.finish_drag(:slider)
+  }
+
+  // Each press of a key is a whole drag.
+  fn slide(to: Int) {
+    if @is_held { return on.slide(to) }
+    take_hold()
+    on.slide(to)
+    let_go()
+  }
+
+  <input
+    type="range"
+    ...
+    disabled={is_disabled}
+    value={setting}
+    on.input={slide(value)}
+    on.pointerdown={if event.button == 0 and not is_disabled { take_hold() }}
+    on.pointerup={let_go()}
+    on.pointercancel={
+      planner.cancel_drag()
+      let_go()
+    }
+  />
 }

@@ -42,3 +42,51 @@ test "a mass start has one wave, which can't be joined or resized" {
     and not tab.is_checked("Fill the waves by pace")
   expect tab.is_disabled("Join its neighbor") and tab.is_disabled("Runners")
 }
+
+test "a slider is moved by the keyboard or a finger, and each move is one step to undo" {
+  set_time_limit(6m)
+  tab = open_tab("/")
+  for _ in 0..2 { tab.press_in("Gun", "right") }
+  box = tab.bounding_box("Gun")
+  tab.finger_down("Gun", box.width / 4.0, box.height / 2.0)
+  tab.finger_move("Gun", box.width, box.height / 2.0)
+  tab.finger_up()
+
+  for gun in ["10:00", "8:24", "8:23"] {
+    expect tab.texts(css("output"))[0] == gun
+    tab.press("ctrl+z")
+  }
+
+  expect tab.value("Plan") == "first_draft" and tab.is_disabled("Undo")
+}
+
+test "a slider's drag ends when it's let go, even off the slider or back where it began" {
+  set_time_limit(6m)
+  tab = open_tab("/")
+  tab.type("Plan", "Everyone at once")
+  for x in [-40.0, 400.0] {
+    tab.point_at("Gun", 4.0, 12.0)
+    tab.pointer_down()
+    tab.point_at("Gun", 60.0, 12.0)
+    tab.point_at("Gun", x, -100.0)
+    tab.pointer_up()
+    tab.press("ctrl+z")
+    expect tab.value("Plan") == if x < 0.0 { "first_draft" } else { "mass_start" }
+    tab.press("ctrl+shift+z")
+  }
+
+  expect tab.texts(css("output"))[0] == "10:00"
+}
+
+test "pressing a disabled slider doesn't begin a drag" {
+  set_time_limit(6m)
+  tab = open_tab("/")
+  tab.type("Plan", "Everyone at once")
+  (slider, aside) = (tab.bounding_box("Runners"), tab.bounding_box(css("aside")))
+  tab.point_at(css("aside"), slider.x - aside.x + 40.0, slider.y - aside.y + 12.0)
+  tab.pointer_down()
+  tab.point_at(css("aside"), 20.0, 20.0)
+  tab.pointer_up()
+  tab.press("ctrl+z")
+  expect tab.value("Plan") == "first_draft"
+}
