@@ -26,7 +26,11 @@ view PlanPicker() {
     <select
       aria-label="Plan"
       value={@matching?.name else ""}
-      on.change={if Preset.from_name(value) is some(preset) { planner.commit((edit it) => it = preset.plan()) }}
+      on.change={
+        if Preset.from_name(value) is some(preset) {
+          planner.commit((edit it) => it = preset.plan())
+        }
+      }
     >
       if @matching is none { <option value="">"Your own plan"</option> }
       for preset in Preset.all { <option value={preset.name}>{preset.title}</option> }
