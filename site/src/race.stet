@@ -1,8 +1,11 @@
 // The rules of the race. Other modules can only start a Race and tick it, so these rules hold
 // whatever the rest of the page does.
 import ./runner { Entrant, Runner }
-import ./track { Track, places_per_meter, stretch_length }
-import ./turns { crowd, field_at_turn, has_free_runner, is_fair_turn, is_free, queue_has_a_head }
+import ./track { Track }
+import ./turns {
+  crowd, field_at_turn, has_a_turn, has_exact_time, has_free_runner, is_accounted_for, is_fair_turn,
+  is_free, keeps_to_course, queue_has_a_head, room,
+}
 
 // `loads` has the number of runners on each stretch, and `stains` the ticks that were lost there.
 pub type Race {
@@ -15,18 +18,19 @@ pub type Race {
   claim @loads.size == @track.widths.size and @stains.size == @track.widths.size
   // No stretch holds more runners than its width allows.
   claim every stretch in 0..@loads.size {
-    crowd(@runners, @track, stretch) <= @track.widths[stretch] * places_per_meter
+    crowd(@runners, @track, stretch) <= room(@track, stretch)
   }
   claim every stretch in 0..@loads.size { @loads[stretch] == crowd(@runners, @track, stretch) }
-  claim every runner in @runners { runner.is_accounted_for(@track, @clock) }
+  claim every runner in @runners { is_accounted_for(runner, @track, @clock) }
   // A finishing time is the free-running time plus the recorded delay, exactly.
-  claim every runner in @runners { runner.has_exact_time(@track) }
+  claim every runner in @runners { has_exact_time(runner, @track) }
   // The pavement has one unit of stain for each tick that anyone has lost.
   claim @stains.sum() == @runners.sum(runner => runner.delay)
 
 pub fn Race.new(take track: Track, entrants: [Entrant]) -> Race {
-  claim result.clock == 0 and result.runners == entrants.map(entrant => entrant.lined_up())
-  claim identical(result.track, track)
+  claim result.clock == 0 and identical(result.track, track)
+  claim result.runners
+    == entrants.map(it => Runner { course: it.course, stride: it.stride, start: it.start })
 
   zeros = List.filled(track.widths.size, u32(0))
   Race { track, runners: entrants.map(entrant => entrant.lined_up()), loads: zeros, stains: zeros }
@@ -44,26 +48,27 @@ pub fn Race.tick(edit self) {
     is_fair_turn(before[i], @runners[i], field_at_turn(before, @runners, i), @track, old @clock)
   }
 
-  // Nobody skips a stretch of their course, or goes back to one.
+  // Nobody leaves their own course, skips a stretch of it, or goes back to one.
+  claim every i in 0..before.size { keeps_to_course(before[i], @runners[i], @track) }
   claim every i in 0..before.size {
-    0 <= @runners[i].distance / stretch_length - before[i].distance / stretch_length <= 1
+    0 <= @runners[i].distance / 1000 - before[i].distance / 1000 <= 1
   }
 
   // The race never locks solid: while anyone is racing, someone moves.
-  claim if before.any(runner => runner.is_racing(old @clock)) {
+  claim if before.any(runner => has_a_turn(runner, old @clock)) {
     any i in 0..before.size { @runners[i].distance > before[i].distance }
   }
 
   prove every i in 0..before.size {
-    if before[i].is_racing(@clock) { has_free_runner(before, @track, @clock) }
+    if has_a_turn(before[i], @clock) { has_free_runner(before, @track, @clock) }
   } by {
-    if before[i].is_racing(@clock) { queue_has_a_head(before, @track, @clock, i) }
+    if has_a_turn(before[i], @clock) { queue_has_a_head(before, @track, @clock, i) }
   }
 
   for i in 0..@runners.size {
     invariant @runners.size == before.size and @runners[i..] == before[i..]
     invariant every k in 0..i {
-      @runners[k].is_accounted_for(@track, @clock + 1) and @runners[k].has_exact_time(@track)
+      is_accounted_for(@runners[k], @track, @clock + 1) and has_exact_time(@runners[k], @track)
     }
 
     invariant every k in 0..i {

@@ -1,5 +1,6 @@
 // One runner, and the rules for a single stride.
 import ./track { Course, Stretch, Track, stretch_length }
+import ./turns
 
 pub const seconds_per_tick = 2
 
@@ -27,25 +28,27 @@ pub fn Entrant.lined_up(self) -> Runner {
 
 pub fn Runner.is_racing(self, clock: u32) -> Bool { @start <= clock and @finish is none }
 
-pub fn Runner.stretch(self, track: Track) -> Stretch? { track.stretch_at(@course, @distance) }
+pub fn Runner.stretch(self, track: Track) -> Stretch? {
+  claim result == turns.standing(self, track)
+
+  track.stretch_at(@course, @distance)
+}
 
 // Where one more stride would put the runner.
 pub fn Runner.stretch_ahead(self, track: Track) -> Stretch? {
+  claim result == turns.heading(self, track)
+
   track.stretch_at(@course, Int(@distance) + @stride)
 }
 
 // The ticks that the whole course would take with nobody else on it.
-pub fn Runner.free_time(self, track: Track) -> Int { track.length(@course).ceil_div(@stride) }
+pub fn Runner.free_time(self, track: Track) -> Int {
+  claim (result - 1) * @stride < turns.course_length(track, @course) <= result * @stride
 
-// Every tick since the runner's start was either one full stride or one tick of delay, and they
-// finished with the first stride that reached the line.
-pub spec fn Runner.is_accounted_for(self, track: Track, clock: Int) -> Bool {
-  ticks = max((@finish else clock) - @start, 0)
-  @distance == (ticks - @delay) * @stride
-    and @distance < track.length(@course) + @stride
-    and (@finish is not none) == (@distance >= track.length(@course))
-}
+  // So the page can show this and the delay as the two parts of a finishing time.
+  claim if @finish is some(finish) and turns.has_exact_time(self, track) {
+    finish - @start == result + @delay
+  }
 
-pub spec fn Runner.has_exact_time(self, track: Track) -> Bool {
-  if @finish is some(finish) { finish - @start == @free_time(track) + @delay } else { true }
+  track.length(@course).ceil_div(@stride)
 }

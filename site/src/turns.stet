@@ -1,18 +1,85 @@
-// The words that race.stet's claims are written in. Nothing here ever runs, and it counts heads
-// where the race keeps tallies.
+// The words that race.stet's claims are written in. Nothing here ever runs. It counts heads where
+// the race keeps tallies, and has its own measures, so that one slip can't hide in both.
 import ./runner { Runner }
-import ./track { Track, most_stretches, places_per_meter }
+import ./track { Course, Stretch, Track, most_stretches }
+
+// ## The course
+
+// A stretch is ten meters long, and holds five runners for each meter of its width.
+pub spec fn course_length(track: Track, course: Course) -> Int {
+  track.stretches(course).size * 1000
+}
+
+pub spec fn room(track: Track, stretch: Int) -> Int { track.widths[stretch] * 5 }
+
+// The stretch that someone is on when they've gone this far.
+pub spec fn stretch_under(track: Track, course: Course, distance: Int) -> Stretch? {
+  opaque
+
+  claim (result is not none) == (0 < distance < course_length(track, course))
+  claim if 0 < distance < course_length(track, course) {
+    result == track.stretches(course)[distance / 1000]
+  }
+
+  if distance > 0 { track.stretches(course).get(distance / 1000) } else { none }
+}
+
+pub spec fn standing(runner: Runner, track: Track) -> Stretch? {
+  stretch_under(track, runner.course, runner.distance)
+}
+
+// Where one more stride would put the runner.
+pub spec fn heading(runner: Runner, track: Track) -> Stretch? {
+  stretch_under(track, runner.course, runner.distance + runner.stride)
+}
+
+// The runner has stayed where they were, or gone on to the very next part of their own course: from
+// the pen to its first stretch, from a stretch to the one after it, or from its last to the finish.
+pub spec fn keeps_to_course(before: Runner, after: Runner, track: Track) -> Bool {
+  own = track.stretches(before.course)
+  (from, to) = (standing(before, track), standing(after, track))
+  if before.finish is not none { return after == before }
+  if after.finish is not none { return from == own[own.size - 1] and to is none }
+  to == from
+    or (from is none and to == own[0])
+    or any k in 1..own.size { from == own[k - 1] and to == own[k] }
+}
+
+// ## Time
+
+// Every tick since the runner's start was either one full stride or one tick of delay, and they
+// finished with the first stride that reached the line.
+pub spec fn is_accounted_for(runner: Runner, track: Track, clock: Int) -> Bool {
+  ticks = max((runner.finish else clock) - runner.start, 0)
+  length = course_length(track, runner.course)
+  runner.distance == (ticks - runner.delay) * runner.stride
+    and runner.distance < length + runner.stride
+    and (runner.finish is not none) == (runner.distance >= length)
+}
+
+// Without its delay, a finishing time is the fewest ticks in which the runner's strides would cover
+// the course.
+pub spec fn has_exact_time(runner: Runner, track: Track) -> Bool {
+  finish = runner.finish else return true
+  free = finish - runner.start - runner.delay
+  (free - 1) * runner.stride < course_length(track, runner.course) <= free * runner.stride
+}
+
+// ## Turns
+
+pub spec fn has_a_turn(runner: Runner, clock: Int) -> Bool {
+  runner.start <= clock and runner.finish is none
+}
 
 // How many of these runners are on a stretch.
 pub spec fn crowd(runners: [Runner], track: Track, stretch: Int) -> Int {
-  runners.count(runner => runner.stretch(track) == stretch)
+  runners.count(runner => standing(runner, track) == stretch)
 }
 
 // Whether a stride would take the runner into a stretch that this field has filled.
 pub spec fn is_blocked(runner: Runner, field: [Runner], track: Track) -> Bool {
-  next = runner.stretch_ahead(track) else return false
-  runner.stretch(track) != next
-    and crowd(field, track, next) == track.widths[next] * places_per_meter
+  next = heading(runner, track) else return false
+  standing(runner, track) != next and crowd(field, track, next) == room(track, next)
 }
 
 // A runner who is racing takes one full stride, unless they're blocked, which costs them a tick.
@@ -23,7 +90,7 @@ pub spec fn is_fair_turn(
   track: Track,
   clock: u32,
 ) -> Bool {
-  if not before.is_racing(clock) { return after == before }
+  if not has_a_turn(before, clock) { return after == before }
   is_same_entrant =
     (after.course, after.stride, after.start) == (before.course, before.stride, before.start)
   is_same_entrant
@@ -42,7 +109,7 @@ pub spec fn field_at_turn(before: [Runner], after: [Runner], i: Int) -> [Runner]
 }
 
 pub spec fn is_free(runner: Runner, field: [Runner], track: Track, clock: u32) -> Bool {
-  runner.is_racing(clock) and not is_blocked(runner, field, track)
+  has_a_turn(runner, clock) and not is_blocked(runner, field, track)
 }
 
 pub spec fn has_free_runner(field: [Runner], track: Track, clock: u32) -> Bool {
@@ -51,13 +118,13 @@ pub spec fn has_free_runner(field: [Runner], track: Track, clock: u32) -> Bool {
 
 // Whoever blocks a runner is on a stretch with a higher number, so every queue has a head.
 pub proof fn queue_has_a_head(field: [Runner], track: Track, clock: u32, i: Int) {
-  require 0 <= i < field.size and field[i].is_racing(clock)
-  require every runner in field { runner.is_accounted_for(track, clock) }
+  require 0 <= i < field.size and has_a_turn(field[i], clock)
+  require every runner in field { is_accounted_for(runner, track, clock) }
   claim has_free_runner(field, track, clock)
-  decreases most_stretches - (field[i].stretch(track) else -1)
+  decreases most_stretches - (standing(field[i], track) else -1)
 
   if not is_blocked(field[i], field, track) { return }
-  next = field[i].stretch_ahead(track) else return
-  blocker = field.find_where(runner => runner.stretch(track) == next) else return
+  next = heading(field[i], track) else return
+  blocker = field.find_where(runner => standing(runner, track) == next) else return
   queue_has_a_head(field, track, clock, blocker)
 }
