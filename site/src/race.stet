@@ -3,8 +3,8 @@
 import ./runner { Entrant, Runner }
 import ./track { Track }
 import ./turns {
-  crowd, field_at_turn, has_a_turn, has_exact_time, has_free_runner, is_accounted_for, is_fair_turn,
-  is_free, keeps_to_course, queue_has_a_head, room,
+  crowd, field_at_turn, has_a_turn, has_exact_time, has_free_runner, held_on, is_accounted_for,
+  is_fair_turn, is_free, keeps_to_course, queue_has_a_head, room,
 }
 
 // `loads` has the number of runners on each stretch, and `stains` the ticks that were lost there.
@@ -29,6 +29,7 @@ pub type Race {
 
 pub fn Race.new(take track: Track, entrants: [Entrant]) -> Race {
   claim result.clock == 0 and identical(result.track, track)
+  claim every stain in result.stains { stain == 0 }
   claim result.runners
     == entrants.map(it => Runner { course: it.course, stride: it.stride, start: it.start })
 
@@ -52,6 +53,12 @@ pub fn Race.tick(edit self) {
   claim every i in 0..before.size { keeps_to_course(before[i], @runners[i], @track) }
   claim every i in 0..before.size {
     0 <= @runners[i].distance / 1000 - before[i].distance / 1000 <= 1
+  }
+
+  // Each stretch gains one unit of stain for each runner who is held up on it, and no other.
+  claim every stretch in 0..@stains.size {
+    @stains[stretch]
+      == (old @stains)[stretch] + held_on(before, @runners, before.size, @track, stretch)
   }
 
   // The race never locks solid: while anyone is racing, someone moves.
@@ -78,6 +85,10 @@ pub fn Race.tick(edit self) {
     // The tallies are right at every turn, so a runner who finds one full has found a full stretch.
     invariant every stretch in 0..@loads.size {
       @loads[stretch] == crowd(@runners, @track, stretch)
+    }
+
+    invariant every stretch in 0..@stains.size {
+      @stains[stretch] == (old @stains)[stretch] + held_on(before, @runners, i, @track, stretch)
     }
 
     // Until someone moves, nothing changes, so the head of a queue still has room at their turn.

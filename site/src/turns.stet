@@ -108,6 +108,25 @@ pub spec fn field_at_turn(before: [Runner], after: [Runner], i: Int) -> [Runner]
   after[..i] + before[i..]
 }
 
+// Time is lost on the stretch where the runner stands. Someone who can't get over the start line
+// loses it on the first stretch of their course.
+pub spec fn is_waiting_on(runner: Runner, track: Track, stretch: Int) -> Bool {
+  if runner.distance == 0 { return track.stretches(runner.course)[0] == stretch }
+  standing(runner, track) == stretch
+}
+
+// How many of the first `turns` runners lost this tick on a stretch.
+pub spec fn held_on(
+  before: [Runner],
+  after: [Runner],
+  turns: Int,
+  track: Track,
+  stretch: Int,
+) -> Int {
+  range_list(0, turns)
+    .count(i => after[i].delay > before[i].delay and is_waiting_on(before[i], track, stretch))
+}
+
 pub spec fn is_free(runner: Runner, field: [Runner], track: Track, clock: u32) -> Bool {
   has_a_turn(runner, clock) and not is_blocked(runner, field, track)
 }
