@@ -33,6 +33,8 @@ fn Plan.starts_per_minute(self, course: Course) -> Int { @widths[@streets(course
 pub fn Plan.slots(self, course: Course) -> List<Slot> {
   spec width = @widths[@streets(course)[0]]
 
+  claim @waves(course).is_timetable(result, 40 * width)
+
   // A slot lasts size ÷ (40 × width) minutes, rounded up to a whole tick.
   claim every slot in result {
     slot.to - slot.from

@@ -86,6 +86,9 @@ pub data Slot { wave: Size, from: Int, to: Int }
 pub fn Slot.due(self, place: Size, per_minute: Int) -> Int {
   require per_minute > 0
 
+  // It's `place ÷ per_minute` minutes after the wave goes, rounded down to a whole tick.
+  claim (result - @from) * per_minute <= place * 30 < (result - @from + 1) * per_minute
+
   // The wave's first minute has its first `per_minute` runners, the next has the next, and so on.
   claim result >= @from and (result - @from) / ticks_per_minute == place / per_minute
 
@@ -95,16 +98,24 @@ pub fn Slot.due(self, place: Size, per_minute: Int) -> Int {
   @from + place * ticks_per_minute / per_minute
 }
 
+// A wave never comes to the line in a rush. No tick has more of its runners than a thirtieth of a
+// minute's, rounded up, and nobody is due before someone who stands in front of them.
+pub proof fn line_is_never_rushed(slot: Slot, front: Size, back: Size, per_minute: Int) {
+  require per_minute > 0 and front <= back and slot.from <= u32.max_value()
+  claim slot.due(front, per_minute) <= slot.due(back, per_minute)
+  claim if back - front >= per_minute.ceil_div(30) {
+    slot.due(front, per_minute) < slot.due(back, per_minute)
+  }
+}
+
 // Each wave's turn at a line that lets `per_minute` runners through, from the earliest to the
 // latest. A wave goes at its gun, or as soon after that as the wave in front has cleared the line.
 pub fn Waves.slots(self, per_minute: Int) -> List<Slot> {
   require per_minute > 0
-  claim is_permutation(result.map(slot => slot.wave), range_list(0, @list.size))
-  claim every slot in result { @is_in_time(slot, per_minute) }
-  claim every slot in result {
-    slot.to - slot.from == (@list[slot.wave].size * ticks_per_minute).ceil_div(per_minute)
-  }
+  claim @is_timetable(result, per_minute)
 
+  // No wave goes before its gun, has too little time to cross the line, or runs into another.
+  claim every slot in result { @is_in_time(slot, per_minute) }
   claim every k in 1..result.size { result[k - 1].to <= result[k].from }
 
   var slots = List<Slot>()
@@ -119,6 +130,23 @@ pub fn Waves.slots(self, per_minute: Int) -> List<Slot> {
   }
 
   slots
+}
+
+// The one right answer for `slots`. A minute has 30 ticks.
+pub spec fn Waves.is_timetable(self, slots: [Slot], per_minute: Int) -> Bool {
+  is_permutation(slots.map(slot => slot.wave), range_list(0, @list.size))
+    and every k, slot in slots {
+      wave = @list[slot.wave]
+      ticks = slot.to - slot.from
+      slot.from == max(wave.gun * 30, if k == 0 { 0 } else { slots[k - 1].to })
+        and (ticks - 1) * per_minute < wave.size * 30 <= ticks * per_minute
+        and (k == 0 or @goes_before(slots[k - 1].wave, slot.wave))
+    }
+}
+
+// Of two waves with the same gun, the one that's seeded faster goes first.
+spec fn Waves.goes_before(self, a: Size, b: Size) -> Bool {
+  @list[a].gun < @list[b].gun or (@list[a].gun == @list[b].gun and a < b)
 }
 
 // The slot doesn't begin before its wave's gun, and is long enough for all of the wave.

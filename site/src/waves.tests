@@ -40,5 +40,15 @@ test "waves go in the order of their guns, and wait for the line to clear" {
   ]
 }
 
+test "waves with the same gun go fastest first, each the moment that the line is clear" {
+  var waves = three_waves()
+  waves.set_gun(0, 10)
+  expect waves.slots(600) == [
+    Slot { wave: 0, from: 300, to: 450 },
+    Slot { wave: 1, from: 450, to: 550 },
+    Slot { wave: 2, from: 550, to: 750 },
+  ]
+}
+
 expect letter(0) == "A" and letter(5) == "F"
 expect three_waves().percentile(1) == 44 and three_waves().largest(0) == 4000
