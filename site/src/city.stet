@@ -161,26 +161,66 @@ pub fn Street.other_end(self, end: Junction) -> Junction {
   if end == @from { @to } else { @from }
 }
 
-const exits: List<List<StreetId>> = find_exits()
+pub spec fn Street.touches(self, junction: Junction) -> Bool {
+  @from == junction or @to == junction
+}
+
+// The streets that meet at each junction of the grid, row by row.
+type Exits { lists: List<List<StreetId>> }
+  claim @lists.size == rows * columns
+  claim every index, list in @lists {
+    junction = Junction { column: index % columns, row: index / columns }
+    every id in list { id < streets.size and streets[id].touches(junction) }
+  }
+  claim every id in 0..streets.size { is_listed(id, @lists) }
+
+spec fn is_listed(id: StreetId, lists: [List<StreetId>]) -> Bool {
+  Street { from, to, .. } = streets[id]
+  from.is_in_town()
+    and to.is_in_town()
+    and lists[from.index()].has(id)
+    and lists[to.index()].has(id)
+}
+
+const exits = find_exits()
+
+fn Junction.is_in_town(self) -> Bool { 0 <= @column < columns and 0 <= @row < rows }
 
 fn Junction.index(self) -> Int { @row * columns + @column }
 
-fn find_exits() -> List<List<StreetId>> {
+fn find_exits() -> Exits {
   var found = List.filled(rows * columns, List<StreetId>())
   for id, street in streets {
+    invariant every done in 0..id { is_listed(done, found) }
+
+    if not (street.from.is_in_town() and street.to.is_in_town()) { panic("streets are in town") }
     found[street.from.index()].push(id)
     found[street.to.index()].push(id)
   }
 
-  found
+  Exits { lists: found }
 }
 
 // The streets that meet here. There are none in a park, in the river or outside the city.
 pub fn Junction.exits(self) -> [StreetId] {
-  if 0 <= @column < columns and 0 <= @row < rows { exits[@index()] } else { [] }
+  claim every id in result { id < streets.size and streets[id].touches(self) }
+  claim every id, street in streets {
+    if street.touches(self) { result.has(id) }
+  }
+
+  if @is_in_town() { exits.lists[@index()] } else { [] }
+}
+
+// The street runs from one of these junctions to the other, in either direction.
+pub spec fn joins(id: StreetId, a: Junction, b: Junction) -> Bool {
+  street = streets.get(id) else return false
+  (street.from == a and street.to == b) or (street.from == b and street.to == a)
 }
 
 pub fn street_between(a: Junction, b: Junction) -> StreetId? {
+  claim if result is some(id) { joins(id, a, b) }
+  claim (result is none) == every id in 0..streets.size { not joins(id, a, b) }
+
   a.exits().first_where(id => streets[id].other_end(a) == b)
 }
 

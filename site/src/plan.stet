@@ -20,6 +20,11 @@ pub fn Plan.waves(self, course: Course) -> edit Waves {
 }
 
 pub fn Plan.streets(self, course: Course) -> List<StreetId> {
+  spec junctions = @routes.junctions(course)
+  claim never panics
+  claim result.size == junctions.size - 1
+  claim every k, street in result { city.joins(street, junctions[k], junctions[k + 1]) }
+
   route = @routes.junctions(course)
   List.filled_by(route.size - 1, k => {
     city.street_between(route[k], route[k + 1]) else panic("a route follows streets")

@@ -7,17 +7,51 @@ import ./track { Course }
 // That's about a half marathon.
 pub const most_junctions = 130
 
+// Only this module can make Routes, so no drag can break these.
 pub type Routes { long: List<Junction>, short: List<Junction> }
+  claim can_be_run(@long, :long) and can_be_run(@short, :short)
+  claim are_in_step(@long, @short)
+
+// A route follows streets from its own start to the finish, and never comes to a junction twice.
+pub spec fn can_be_run(route: [Junction], course: Course) -> Bool {
+  2 <= route.size <= most_junctions
+    and route[0] == city.start(course)
+    and route[route.size - 1] == city.finish
+    and route.all_distinct(junction => junction)
+    and every k in 1..route.size {
+      any id in 0..city.streets.size { city.joins(id, route[k - 1], route[k]) }
+    }
+}
+
+// Of any two things that both lists have, the same one comes first in each.
+pub spec fn are_in_step<T: Equal>(a: [T], b: [T]) -> Bool {
+  every later in 0..a.size {
+    every earlier in 0..later {
+      every k in 0..b.size {
+        every m in 0..b.size {
+          if a[earlier] == b[k] and a[later] == b[m] { k < m }
+        }
+      }
+    }
+  }
+}
 
 // Returns none unless both routes can be run, and can't lock each other in.
 pub fn Routes.of(long: List<Junction>, short: List<Junction>) -> Routes? {
+  claim (result is not none)
+    == (can_be_run(long, :long) and can_be_run(short, :short) and are_in_step(long, short))
+  claim if result is some(routes) {
+    routes.junctions(:long) == long and routes.junctions(:short) == short
+  }
+
   if not is_route(long, :long) or not is_route(short, :short) { return none }
   if not meet_in_order(long, short) { return none }
   Routes { long, short }
 }
 
-// A route follows streets from its own start to the finish, and never comes to a junction twice.
 fn is_route(route: [Junction], course: Course) -> Bool {
+  claim result == can_be_run(route, course)
+
   route.first() == city.start(course)
     and route.last() == city.finish
     and route.size <= most_junctions
@@ -28,7 +62,26 @@ fn is_route(route: [Junction], course: Course) -> Bool {
 // If the races came to their shared junctions in different orders, as they would by meeting head
 // on, each could end up queueing behind the other for ever.
 fn meet_in_order(long: [Junction], short: [Junction]) -> Bool {
-  long.filter(junction => short.has(junction)) == short.filter(junction => long.has(junction))
+  proved require short.all_distinct(junction => junction)
+  claim result == are_in_step(long, short)
+
+  var reached = -1
+  for done, junction in long {
+    invariant are_in_step(long[..done], short)
+    invariant every i in 0..done {
+      every k in 0..short.size {
+        if long[i] == short[k] { k <= reached }
+      }
+    }
+
+    invariant reached == -1 or (0 <= reached < short.size and long[..done].has(short[reached]))
+
+    position = short.find(junction) else continue
+    if position <= reached { return false }
+    reached = position
+  }
+
+  true
 }
 
 pub fn Routes.junctions(self, course: Course) -> [Junction] {
@@ -44,6 +97,10 @@ pub fn Routes.nearest(self, course: Course, place: Vec2) -> Size {
 // Pulls a route like a string, so that the junction at position `held` goes to `target`. It's
 // none if no safe route through the target is found.
 pub fn Routes.pulled(self, course: Course, held: Size, target: Junction) -> Routes? {
+  claim if result is some(routes) {
+    routes.junctions(course.other()) == @junctions(course.other())
+  }
+
   (route, other) = (@junctions(course), @junctions(course.other()))
   if route[held] == target { return self }
 
