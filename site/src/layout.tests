@@ -29,19 +29,53 @@ test "a stretch is as wide as the plan says that its street is" {
   expect narrow.all(stretch => (layout.sites[stretch].at - place(12, 5)).length() < 160)
 }
 
-test "races that only cross share the junction" {
+// The races cross at column 6 and row 3, and don't meet again until the finish.
+fn crossing_plan() -> Plan {
   long = through([(4, 12), (6, 12), (6, 2), (16, 2), (16, 5), (20, 5), (20, 9)])
   short = through([(4, 3), (9, 3), (9, 5), (15, 5), (15, 9), (20, 9)])
-  routes = Routes.of(long, short) else panic("they meet in order")
-  layout = Layout.of(Plan { ..Preset.first_draft.plan(), routes })
+  Plan {
+    ..Preset.first_draft.plan(),
+    routes: Routes.of(long, short) else panic("they meet in order"),
+  }
+}
+
+test "races that only cross share the junction" {
+  layout = Layout.of(crossing_plan())
   expect shared_sites(layout).map(site => site.at) == [place(6, 3), place(20, 9)]
+}
+
+fn paint(edit plan: Plan, from: (Int, Int), to: (Int, Int), width: Width) {
+  [a, b] = through([from, to]) else panic("they're a block apart")
+  plan.widths[city.street_between(a, b) else panic("a street joins them")] = width
+}
+
+fn width_at(plan: Plan, column: F32, row: F32) -> Width? {
+  layout = Layout.of(plan)
+  layout.track.widths[try layout.sites.find_where(site => site.at == place(column, row))]
+}
+
+test "a crossing is as wide as the widest of its four streets, whichever race uses that" {
+  var plan = crossing_plan()
+  plan.widths.fill(5)
+  paint(edit plan, (6, 3), each((5, 3), (7, 3), (6, 2), (6, 4)), 9)
+  expect width_at(plan, 6, 3) == 9
+}
+
+test "a street that neither race uses doesn't widen a corner, a start or the finish" {
+  var plan = crossing_plan()
+  plan.widths.fill(24)
+  for course in Course.all {
+    for street in plan.streets(course) { plan.widths[street] = 5 }
+  }
+
+  paint(edit plan, (6, 12), (6, 11), 7)
+  paint(edit plan, (19, 9), (20, 9), 6)
+  expect width_at(plan, 6, 12) == 7 and width_at(plan, 4, 12) == 5 and width_at(plan, 20, 9) == 6
 }
 
 data Pull { course: Course, held: u8, column: u8, row: u8 }
 
-test "however the routes are pulled, each course is an unbroken line from start to finish" (
-  pulls: [Pull; 4],
-) {
+fn pulled_plan(pulls: [Pull]) -> Plan {
   var plan = Preset.first_draft.plan()
   for pull in pulls {
     held = Int(pull.held) % plan.routes.junctions(pull.course).size
@@ -49,7 +83,13 @@ test "however the routes are pulled, each course is an unbroken line from start 
     plan.routes = plan.routes.pulled(pull.course, held, target) else continue
   }
 
-  layout = Layout.of(plan)
+  plan
+}
+
+test "however the routes are pulled, each course is an unbroken line from start to finish" (
+  pulls: [Pull; 4],
+) {
+  layout = Layout.of(pulled_plan(pulls))
   for course in Course.all {
     points = layout.track.stretches(course).map(stretch => layout.sites[stretch].at)
     expect points.first() == city.on_map(city.start(course).on_grid())
