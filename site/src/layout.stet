@@ -1,17 +1,14 @@
-// Cuts a plan's routes into the numbered stretches that the rules know.
+// Turns a plan's routes and widths into the numbered stretches that the rules know.
 import shading { Vec2 }
 import ./city { Junction, StreetId }
+import ./numbering { number_in_order }
+import ./pieces { Piece, pieces_keep_step, runs_along, steps_in }
 import ./plan { Plan }
 import ./ribbon { Marker }
-import ./track { Course, Stretch, Track, Width, stretch_length }
-
-pub const stretch_meters: F32 = F32(stretch_length) / 100
-
-// A junction is a stretch of its own, so races that only cross each other still have to share it.
-type Piece = junction(Junction) | along(street: StreetId, step: Int)
+import ./track { Course, Stretch, Track, Width }
 
 // Where a stretch is. At a junction, `street` is the widest that either race uses there.
-pub data Site { at: Vec2, street: StreetId, is_junction: Bool = false }
+pub data Site { piece: Piece, at: Vec2, street: StreetId }
 
 // `sites` has an item for each of the track's stretches.
 pub type Layout {
@@ -21,17 +18,10 @@ pub type Layout {
 }
 
 pub fn Layout.of(plan: Plan) -> Layout {
-  (long, short) = (pieces_of(plan, :long), pieces_of(plan, :short))
-  numbers = number_in_order(long, short)
-  used = plan.streets(:long) + plan.streets(:short)
-  sites = numbers.keys().map(piece => piece.site(used, plan.widths))
-  checked = Track.of(
-    sites.map(site => plan.widths[site.street]),
-    long.map(piece => numbers.get(piece) else panic("every piece has a number")),
-    short.map(piece => numbers.get(piece) else panic("every piece has a number")),
-  )
+  claim never panics
+  claim is_laid_out(plan, result.track, result.sites)
 
-  track = checked else panic("the routes meet in the same order")
+  (track, sites) = lay_track(plan)
   ribbons = Course.all.map(
     course => ribbon.markers(
       track.stretches(course).map(stretch => sites[stretch].at),
@@ -65,51 +55,81 @@ pub fn Layout.spot_at(self, place: Vec2, slack: F32) -> Spot? {
   found
 }
 
-fn steps_in(street: StreetId) -> Int {
-  (city.streets[street].length() / stretch_meters).round().to_int_clamped(2, 99)
+fn lay_track(plan: Plan) -> (Track, List<Site>) {
+  claim never panics
+  claim is_laid_out(plan, result.0, result.1)
+
+  (long_route, short_route) = (plan.routes.junctions(:long), plan.routes.junctions(:short))
+  (long_streets, short_streets) = (plan.streets(:long), plan.streets(:short))
+  (long, short) = (pieces.cut(long_route, long_streets), pieces.cut(short_route, short_streets))
+  proof pieces_keep_step(long, short, long_route, short_route)
+  numbered = number_in_order(long, short)
+
+  used = long_streets + short_streets
+  prove every piece in numbered.pieces { is_reached(piece, used) }
+  sites = numbered.pieces.map(piece => site_of(piece, used, plan.widths))
+  checked = Track.of(sites.map(site => plan.widths[site.street]), numbered.long, numbered.short)
+  prove numbered.long.map(stretch => sites[stretch].piece) == long
+  prove numbered.short.map(stretch => sites[stretch].piece) == short
+  (checked else panic("the numbers rise"), sites)
 }
 
-fn pieces_of(plan: Plan, course: Course) -> List<Piece> {
-  route = plan.routes.junctions(course)
-  var pieces = List<Piece>()
-  for k, street in plan.streets(course) {
-    pieces.push(:junction(route[k]))
-    (steps, is_forward) = (steps_in(street), city.streets[street].from == route[k])
-    for step in 1..steps {
-      pieces.push(:along(street, if is_forward { step } else { steps - step }))
-    }
-  }
+fn site_of(piece: Piece, used: [StreetId], widths: [Width]) -> Site {
+  proved require widths.size == city.streets.size and is_reached(piece, used)
+  claim never panics
+  claim result.piece == piece and sets_the_width(result.street, piece, used, widths)
 
-  pieces.push(:junction(city.finish))
-  pieces
-}
-
-// Follows the long course, and before each piece that's shared, catches up along the short one.
-fn number_in_order(long: [Piece], short: [Piece]) -> Map<Piece, Stretch> {
-  positions = Map.of(List.filled_by(short.size, k => k), k => (short[k], k))
-  var numbers = Map<Piece, Stretch>(), caught_up = 0
-  for piece in long {
-    if positions.get(piece) is some(position) {
-      for own in short[caught_up..position] { numbers[own] = Stretch(numbers.size) }
-      caught_up = position + 1
-    }
-
-    numbers[piece] = Stretch(numbers.size)
-  }
-
-  numbers
-}
-
-fn Piece.site(self, used: [StreetId], widths: [Width]) -> Site {
-  match self {
+  match piece {
     :along(street, step) => Site {
+      piece,
       at: city.streets[street].point(F32(step) / F32(steps_in(street))),
       street,
     }
     :junction(junction) => {
       widest = junction.exits().filter(street => used.has(street)).max_by(street => widths[street])
       street = widest else panic("a route comes here")
-      Site { at: city.on_map(junction.on_grid()), street, is_junction: true }
+      Site { piece, at: city.on_map(junction.on_grid()), street }
     }
   }
+}
+
+// ## The words for its claims
+
+// Each course's stretches run along its own route, piece by piece. No piece has two stretches, so
+// the races share a stretch wherever they share the ground. Each is as wide as the plan says.
+pub spec fn is_laid_out(plan: Plan, track: Track, sites: [Site]) -> Bool {
+  used = plan.streets(:long) + plan.streets(:short)
+  sites.size == track.widths.size
+    and (every course: Course {
+      runs_along(
+        track.stretches(course).map(stretch => sites[stretch].piece),
+        plan.routes.junctions(course),
+      )
+    })
+    and sites.all_distinct(site => site.piece)
+    and every stretch, site in sites {
+      sets_the_width(site.street, site.piece, used, plan.widths)
+        and track.widths[stretch] == plan.widths[site.street]
+    }
+}
+
+// Along a street, it's that street. At a junction, it's the widest of those that are `used` there.
+spec fn sets_the_width(street: StreetId, piece: Piece, used: [StreetId], widths: [Width]) -> Bool {
+  street < widths.size and match piece {
+    :along(own, _) => street == own
+    :junction(junction) => used.has(street) and ends_at(street, junction) and every other in used {
+      if other < widths.size and ends_at(other, junction) { widths[other] <= widths[street] }
+    }
+  }
+}
+
+spec fn is_reached(piece: Piece, used: [StreetId]) -> Bool {
+  match piece {
+    :along(street, _) => street < city.streets.size
+    :junction(junction) => used.any(street => ends_at(street, junction))
+  }
+}
+
+spec fn ends_at(street: StreetId, junction: Junction) -> Bool {
+  street < city.streets.size and city.streets[street].touches(junction)
 }

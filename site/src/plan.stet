@@ -6,10 +6,12 @@ import ./routes { Routes }
 import ./track { Course, Width }
 import ./waves { Gun, Slot, WaveSize, Waves, ticks_per_minute }
 
-// `widths` has an item for each of the city's streets.
+// There's one for each of the city's streets.
+type Widths = List<Width> where it.size == city.streets.size
+
 pub data Plan {
   routes: Routes,
-  widths: List<Width>,
+  widths: Widths,
   long_waves: Waves,
   short_waves: Waves,
   is_seeded: Bool = true,

@@ -2,7 +2,8 @@
 import icons { Icon }
 import shading { Vec2 }
 import ./city
-import ./layout { Spot, stretch_meters }
+import ./layout { Spot }
+import ./pieces { stretch_meters }
 import ./planner
 import ./ribbon
 import ./routes { Routes }
@@ -71,7 +72,7 @@ fn paint(from: Vec2, to: Vec2) {
   for dab in 1..=dabs {
     spot = planner.layout.spot_at(from.mix(to, F32(dab) / F32(dabs)), 30) else continue
     site = planner.layout.sites[spot.stretch]
-    if not site.is_junction { painted[site.street] = @brush }
+    if site.piece is :along(_, _) { painted[site.street] = @brush }
     hover(spot)
   }
 

@@ -37,6 +37,7 @@ fn is_course(stretches: [Stretch], stretch_count: Size) -> Bool {
 
 // Returns none if a course is empty, has a stretch with no width, or has numbers that don't rise.
 pub fn Track.of(widths: List<Width>, long: List<Stretch>, short: List<Stretch>) -> Track? {
+  claim (result is not none) == (is_course(long, widths.size) and is_course(short, widths.size))
   claim if result is some(track) {
     track.widths == widths and track.stretches(:long) == long and track.stretches(:short) == short
   }
