@@ -32,4 +32,15 @@ test "seeding puts the faster runners in the first wave" {
   expect (mean_pace(mixed, 1) - mean_pace(mixed, 0)).abs() < 5.0
 }
 
+test "uneven waves take the bibs in order, even when the slower one goes first" {
+  var waves = two_waves(:short)
+  waves.resize(0, 1100)
+  waves.set_gun(0, 90)
+  starters = Field.invent().line_up(:short, waves, 600, true)
+  (slower, faster) = (starters[..26_900], starters[26_900..])
+  expect faster.map(it => it.bib).sorted() == List.filled_by(1100, k => 32_001 + k)
+  expect faster.all(it => it.wave == 0) and slower.all(it => it.wave == 1)
+  expect slower[0].entrant.start == 1200 and faster[0].entrant.start == 2700
+}
+
 expect stride_of(400.0) == 500 and pace_of(500) == 400.0

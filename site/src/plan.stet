@@ -1,7 +1,7 @@
 // All that the organizer decides. The same plan always gives the same race.
 import random
 import ./city { StreetId }
-import ./field { Field, Starter }
+import ./field { Field, Starter, of_race, order_is_free, races_come_apart }
 import ./routes { Routes }
 import ./track { Course, Width }
 import ./waves { Gun, Slot, WaveSize, Waves, ticks_per_minute }
@@ -9,6 +9,7 @@ import ./waves { Gun, Slot, WaveSize, Waves, ticks_per_minute }
 // There's one for each of the city's streets.
 type Widths = List<Width> where it.size == city.streets.size
 
+// Each race's waves have places for that race's own entrants.
 pub data Plan {
   routes: Routes,
   widths: Widths,
@@ -16,6 +17,8 @@ pub data Plan {
   short_waves: Waves,
   is_seeded: Bool = true,
 }
+  where long_waves.entrants == field.entrants(:long)
+    and short_waves.entrants == field.entrants(:short)
 
 pub fn Plan.waves(self, course: Course) -> edit Waves {
   if course == :long { @long_waves } else { @short_waves }
@@ -54,13 +57,42 @@ pub fn Plan.slots(self, course: Course) -> List<Slot> {
 // Both races' runners, in the order in which they take their turns. That settles who gets the last
 // place in a stretch, so it's shuffled. In starting order, a queue would sort its runners by pace.
 pub fn Plan.line_up(self, field: Field) -> List<Starter> {
-  var rng = random.new(1)
-  var starters = Course.all.flat_map(course => {
-    field.line_up(course, @waves(course), @starts_per_minute(course), @is_seeded)
-  })
+  claim @is_line_up(result, field)
 
+  long = field.line_up(:long, @long_waves, @starts_per_minute(:long), @is_seeded)
+  short = field.line_up(:short, @short_waves, @starts_per_minute(:short), @is_seeded)
+  spec (long_alone, short_alone) = (long, short)
+  var rng = random.new(1), starters = long + short
   rng.shuffle(edit starters)
+  proof races_come_apart(starters, long_alone, short_alone)
+  proof order_is_free(
+    field,
+    of_race(starters, :long),
+    long_alone,
+    :long,
+    @long_waves,
+    @starts_per_minute(:long),
+    @is_seeded,
+  )
+  proof order_is_free(
+    field,
+    of_race(starters, :short),
+    short_alone,
+    :short,
+    @short_waves,
+    @starts_per_minute(:short),
+    @is_seeded,
+  )
   starters
+}
+
+// Each race has all of its entrants, lined up in its own waves and at its own first street's rate.
+pub spec fn Plan.is_line_up(self, starters: [Starter], field: Field) -> Bool {
+  (long, short) = (of_race(starters, :long), of_race(starters, :short))
+  (long_width, short_width) = (@widths[@streets(:long)[0]], @widths[@streets(:short)[0]])
+  (long.size, short.size) == (32_000, 28_000)
+    and field.is_line_up(long, :long, @long_waves, 40 * long_width, @is_seeded)
+    and field.is_line_up(short, :short, @short_waves, 40 * short_width, @is_seeded)
 }
 
 pub table Preset | title: Str {
