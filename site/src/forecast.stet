@@ -4,6 +4,7 @@ import ./chart { Chart }
 import ./field { Field }
 import ./forecaster { Forecaster }
 import ./layout { Layout }
+import ./morning { Morning }
 import ./plan { Plan }
 import ./planner
 import ./verdict { Verdict }
@@ -32,6 +33,9 @@ task forecast {
 }
 
 fn begin(plan: Plan) -> Forecaster {
+  // The worker starts from the very race that the map does.
+  claim result.race == Morning.of(plan, Field.invent()).race
+
   track = Layout.of(plan).track
   entrants = plan.line_up(Field.invent()).map(starter => starter.entrant)
   forecaster.begin(

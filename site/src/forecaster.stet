@@ -2,13 +2,16 @@
 // plain data.
 import ./chart { Chart }
 import ./race { Race }
-import ./runner { Entrant }
+import ./runner { Entrant, Runner }
 import ./track { Stretch, Track, Width }
 
 // Five minutes of the race.
 const columns_at_a_time = 15
 
-pub unique type Forecaster { race: Race }
+pub unique type Forecaster { pub readonly race: Race }
+  // It's never run past its end.
+  claim @race.clock == 0
+    or any runner in @race.runners { (runner.finish else @race.clock) == @race.clock }
 
 export fn begin(
   widths: List<Width>,
@@ -16,6 +19,12 @@ export fn begin(
   short: List<Stretch>,
   entrants: List<Entrant>,
 ) -> Forecaster {
+  claim result.race.track.widths == widths
+  claim result.race.track.stretches(:long) == long and result.race.track.stretches(:short) == short
+  claim result.race.runners
+    == entrants.map(it => Runner { course: it.course, stride: it.stride, start: it.start })
+  claim result.race.clock == 0
+
   track = Track.of(widths, long, short) else panic("these came from a track")
   Forecaster { race: Race.new(track, entrants) }
 }
@@ -27,10 +36,28 @@ pub data Outcome { stains: List<u32>, delays: List<u32>, last_finish: u32 }
 pub data Progress { piece: Chart, outcome: Outcome? }
 
 export fn Forecaster.run_on(edit self) -> Progress {
+  // An outcome is of a race that everyone has finished.
+  claim if result.outcome is some(outcome) {
+    outcome.stains == @race.stains
+      and outcome.delays == @race.runners.map(runner => runner.delay)
+      and (every runner in @race.runners {
+        runner.finish is some(tick) and tick <= outcome.last_finish
+      })
+      and (@race.runners.is_empty()
+        or any runner in @race.runners { runner.finish == outcome.last_finish })
+  }
+
+  // Until then, each call gets on with it.
+  claim if result.outcome is none { @race.clock == old @race.clock + 150 }
+
   var piece = Chart()
-  for _ in 0..columns_at_a_time {
+  for column in 0..columns_at_a_time {
+    invariant @race.clock == old @race.clock + 10 * column
+
     piece.add_column(@race)
-    for _ in 0..chart.ticks_per_column {
+    for step in 0..chart.ticks_per_column {
+      invariant @race.clock == old @race.clock + 10 * column + step
+
       if @race.is_over() { return Progress { piece, outcome: outcome_of(@race) } }
       @race.tick()
     }

@@ -1,8 +1,9 @@
 // One running of a plan.
 import ./field { Field, Starter }
-import ./layout { Layout }
+import ./layout { Layout, is_laid_out }
 import ./plan { Plan }
 import ./race { Race }
+import ./runner { Entrant }
 
 // `starters` is in the same order as the race's runners.
 pub type Morning {
@@ -11,8 +12,18 @@ pub type Morning {
   pub readonly starters: List<Starter>,
   pub readonly race: Race,
 }
+  // The race that's watched is always the plan's own, on its streets and with its starters.
+  claim is_laid_out(@plan, @race.track, @layout.sites) and identical(@race.track, @layout.track)
+  claim @race.runners.size == @starters.size
+  claim every i, runner in @race.runners {
+    @starters[i].entrant
+      == Entrant { course: runner.course, stride: runner.stride, start: runner.start }
+  }
 
 pub fn Morning.of(take plan: Plan, field: Field) -> Morning {
+  claim identical(result.plan, plan) and result.plan.is_line_up(result.starters, field)
+  claim result.race.clock == 0
+
   layout = Layout.of(plan)
   starters = plan.line_up(field)
   race = Race.new(layout.track, starters.map(starter => starter.entrant))
@@ -22,6 +33,8 @@ pub fn Morning.of(take plan: Plan, field: Field) -> Morning {
 // Runs the race toward a tick, by no more than `most_ticks`, and no further than its end. A race
 // can't be run backward, so for an earlier tick it starts again.
 pub fn Morning.seek(edit self, tick: Int, most_ticks: Int) {
+  claim identical(@plan, old @plan) and @starters == old @starters
+
   if tick < @race.clock {
     @race = Race.new(@layout.track, @starters.map(starter => starter.entrant))
   }

@@ -24,6 +24,9 @@ pub type Race {
   claim every runner in @runners { is_accounted_for(runner, @track, @clock) }
   // A finishing time is the free-running time plus the recorded delay, exactly.
   claim every runner in @runners { has_exact_time(runner, @track) }
+  claim every runner in @runners {
+    if runner.finish is some(tick) { 0 < tick <= @clock }
+  }
   // The pavement has one unit of stain for each tick that anyone has lost.
   claim @stains.sum() == @runners.sum(runner => runner.delay)
 

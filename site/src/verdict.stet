@@ -19,6 +19,19 @@ pub data Verdict {
 const most_troubles = 3
 
 pub fn Verdict.of(outcome: Outcome, sites: [Site]) -> Verdict {
+  require outcome.stains.size == sites.size
+  spec runners = outcome.delays.size
+  spec lost = outcome.delays.sum() * 2
+  spec never_held = outcome.delays.count(delay => delay == 0)
+
+  // A tick is two seconds, and both figures are rounded down.
+  claim result.mean_delay_seconds * runners <= lost < (result.mean_delay_seconds + 1) * runners
+  claim result.never_held_percent * runners
+    <= never_held * 100
+    < (result.never_held_percent + 1) * runners
+  claim result.last_finish == outcome.last_finish
+  claim are_the_worst(result.troubles, outcome.stains, sites)
+
   delays = outcome.delays
   Verdict {
     mean_delay_seconds: delays.sum() * seconds_per_tick / delays.size,
@@ -29,18 +42,71 @@ pub fn Verdict.of(outcome: Outcome, sites: [Site]) -> Verdict {
 }
 
 fn troubles_in(stains: [u32], sites: [Site]) -> List<Trouble> {
+  proved require stains.size == sites.size
+  claim are_the_worst(result, stains, sites)
+
   var by_street = Map<Text, Trouble>()
 
   // The worst stretch of a street comes first, and so gives the street its place.
-  for stretch in List.filled_by(stains.size, k => k).sorted_by(k => -Int(stains[k])) {
-    if stains[stretch] == 0 { break }
+  worst_first = List.filled_by(stains.size, k => k).sorted_by(k => -Int(stains[k]))
+  for done, stretch in worst_first {
+    invariant every street, trouble in by_street {
+      trouble.street == street
+        and trouble.lost_seconds > 0
+        and trouble.lost_seconds == lost_on(street, worst_first[..done], stains, sites)
+    }
+
+    invariant every street: Text {
+      by_street.has(street) or lost_on(street, worst_first[..done], stains, sites) == 0
+    }
+
+    if stains[stretch] == 0 { continue }
     street = city.streets[sites[stretch].street].name
     edit trouble =
       by_street.get_or_insert(street, Trouble { street, lost_seconds: 0, at: sites[stretch].at })
     trouble.lost_seconds += stains[stretch] * seconds_per_tick
   }
 
+  prove is_permutation(worst_first, range_list(0, stains.size))
+  prove every street: Text {
+    lost_on(street, worst_first, stains, sites)
+      == lost_on(street, range_list(0, stains.size), stains, sites)
+  }
+
   var worst = by_street.values().sorted_by(trouble => -trouble.lost_seconds)
+  prove worst.all_distinct(trouble => trouble.street)
+  prove every street, _ in by_street {
+    any trouble in worst { trouble.street == street }
+  }
+
   worst.truncate(most_troubles)
   worst
+}
+
+// ## The words for its claims
+
+// These are up to three streets, from the worst down, each with all the time that was lost on it.
+// A street is left out only if it lost none, or if three others lost at least as much.
+spec fn are_the_worst(troubles: [Trouble], stains: [u32], sites: [Site]) -> Bool {
+  all = range_list(0, stains.size)
+  troubles.size <= 3
+    and troubles.all_distinct(trouble => trouble.street)
+    and (every trouble in troubles {
+      trouble.lost_seconds > 0
+        and trouble.lost_seconds == lost_on(trouble.street, all, stains, sites)
+    })
+    and (every k in 1..troubles.size { troubles[k - 1].lost_seconds >= troubles[k].lost_seconds })
+    and every street: Text {
+      troubles.any(trouble => trouble.street == street)
+        or lost_on(street, all, stains, sites) <= (troubles.get(2)?.lost_seconds else 0)
+    }
+}
+
+// The seconds that were lost on those of the `stretches` that are on a street of this name.
+spec fn lost_on(name: Str, stretches: [Int], stains: [u32], sites: [Site]) -> Int {
+  stretches.sum(k => if name_at(k, sites) == name { (stains.get(k) else 0) * 2 } else { 0 })
+}
+
+spec fn name_at(stretch: Int, sites: [Site]) -> Str? {
+  city.streets.get((try sites.get(stretch)).street)?.name
 }

@@ -1,20 +1,61 @@
+import shading
 import ./field { Field }
+import ./forecaster { Forecaster }
 import ./layout { Layout }
 import ./plan { Plan, Preset }
+import ./runner { Entrant }
 import ./track { Course }
+
+fn outcome_of(take begun: Forecaster) -> Outcome {
+  var ahead = begun
+  loop {
+    if ahead.run_on().outcome is some(outcome) { return outcome }
+  }
+}
 
 fn verdict_on(plan: Plan) -> Verdict {
   layout = Layout.of(plan)
   (track, entrants) = (layout.track, plan.line_up(Field.invent()).map(starter => starter.entrant))
-  var ahead = forecaster.begin(
+  ahead = forecaster.begin(
     track.widths,
     copy track.stretches(:long),
     copy track.stretches(:short),
     entrants,
   )
-  loop {
-    if ahead.run_on().outcome is some(outcome) { return Verdict.of(outcome, layout.sites) }
+  Verdict.of(outcome_of(ahead), layout.sites)
+}
+
+// A stretch of the first street that has this name. `x` tells it from the street's other stretches.
+fn site_on(name: Str, x: F32) -> Site {
+  street = city.streets.find_where(it => it.name == name) else panic("the city has it")
+  Site { piece: :along(street, 1), at: shading.vec2(x, 0), street }
+}
+
+test "the figures of a small race are those that were worked out by hand" {
+  // The 30 runners come to a street with 20 places in the same tick. The short race's last 10 wait
+  // on Mill Lane for the two ticks that the others take to cross it, which is 40 seconds in all.
+  pack = Course.all.flat_map(course => List.filled(15, Entrant { course, stride: 500, start: 0 }))
+
+  // The walker has the course alone for 30 ticks, and finishes about when a piece of work ends.
+  finish = each(149, 150, 151)
+  walker = Entrant { course: :long, stride: 100, start: u32(finish - 30) }
+  ahead = forecaster.begin([24, 24, 4, 4], [0, 2, 3], [1, 2, 3], pack + [walker])
+  sites = ["Ropewalk", "Mill Lane", "Old Bridge", "High Street"].map(name => site_on(name, 0))
+  expect Verdict.of(outcome_of(ahead), sites) == Verdict {
+    mean_delay_seconds: 1,
+    never_held_percent: 67,
+    last_finish: finish,
+    troubles: [Trouble { street: "Mill Lane", lost_seconds: 40, at: shading.vec2(0, 0) }],
   }
+}
+
+test "streets are ranked by all that was lost on them, and shown at their worst stretch" {
+  names = ["Ropewalk", "Mill Lane", "Old Bridge", "Mill Lane", "High Street", "Mill Lane"]
+  sites = List.filled_by(names.size, k => site_on(names[k], F32(k)))
+  troubles = troubles_in([9, 3, 7, 5, 8, 4], sites)
+  expect troubles.map(it => (it.street, it.lost_seconds, it.at.x))
+    == [("Mill Lane", 24, 3), ("Ropewalk", 18, 0), ("High Street", 16, 4)]
+  expect troubles_in([0, 0, 0, 0, 0, 0], sites).is_empty()
 }
 
 test "everyone finishes, and spacing the waves out trades delay for a longer morning" {
