@@ -1,4 +1,6 @@
 import test_tabs { BrowserTab, TestColor, becomes_true, css, open_tab, role, wait }
+import ./model { model }
+import ./plan { Preset }
 import ./tabs {
   color_at, colors_along, drag, draw, is_asphalt, is_cool, is_grass, is_held, is_stain, is_warm,
   is_water, open_world, play_until, point_of,
@@ -215,6 +217,29 @@ test "a runner who is followed out of a jam finishes in their free time plus the
 
   tab.click("Stop following")
   expect tab.count(css(".followed")) == 0
+}
+
+test "after a change, the forecast's worst place is where the map's race loses that much time" {
+  set_time_limit(10m)
+  tab = open_world()
+  tab.type("Plan", "Everyone at once")
+  paint_first_street(tab, :long, 15)
+  var plan = Preset.mass_start.plan()
+  plan.widths[plan.streets(:long)[0]] = 15
+  modeled = model(plan)
+
+  tab.type("Time", "180")
+  wait(40s)
+  expect tab.texts(css(".results dd")).map(text => Text(text.cut(' ').0)) == modeled.figures()
+  expect tab.texts(css(".troubles button")) == modeled.troubles()
+  expect tab.texts(role(:timer)) == [modeled.figures()[2]]
+
+  worst = modeled.streets[0]
+  tab.click("Show {worst.street}")
+  tab.hover(css("#map"))
+  wait(200ms)
+  expect tab.texts(css(".note.stretch span"))[1]
+    == "{worst.on_worst_stretch / 3600} h lost here so far."
 }
 
 test "the clock runs at the chosen speed, and stops when it's paused" {

@@ -1,4 +1,6 @@
-import test_tabs { becomes_true, css, open_tab }
+import test_tabs { becomes_true, css, open_tab, wait }
+import ./model { model }
+import ./plan { Preset }
 
 with test_tabs
 
@@ -13,4 +15,19 @@ test "the forecast gives the plan's figures, and says how a change compares" {
   tab.type("Plan", "Well spaced")
   expect becomes_true(10s, () => tab.count(css(".results small")) == 1)
   expect tab.texts(css(".results dd")) == ["0:50 4:50 less", "51%", "11:08"]
+}
+
+test "each preset's figures are a plain model's, even if it's chosen in the middle of a forecast" {
+  set_time_limit(10m)
+  preset = each(Preset.all)
+  tab = open_tab("/")
+  tab.type("Plan", if preset == :mass_start { "Well spaced" } else { "Everyone at once" })
+  wait(100ms)
+  expect tab.attribute(css(".results"), "aria-busy") == "true"
+  tab.type("Plan", preset.title)
+  expect becomes_true(10s, () => tab.attribute(css(".results"), "aria-busy") == "false")
+
+  modeled = model(preset.plan())
+  expect tab.texts(css(".results dd")).map(text => Text(text.cut(' ').0)) == modeled.figures()
+  expect tab.texts(css(".troubles button")) == modeled.troubles()
 }

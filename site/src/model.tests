@@ -1,0 +1,72 @@
+// A plain model of a whole morning, for the forecast and the map to be compared with. It's given
+// the plan's track and starters, and shares no code with the race, the forecaster or the verdict.
+import ./city
+import ./field { Field }
+import ./layout { Layout }
+import ./plan { Plan }
+import ./track { Course }
+
+// Times are in seconds. `delays` is in the order of the starters, and `stains` of the stretches.
+// `streets` has the worst first.
+pub data Modeled { delays: List<Int>, stains: List<Int>, end: Int, streets: List<Loss> }
+
+pub data Loss { street: Text, in_all: Int = 0, on_worst_stretch: Int = 0 }
+
+data Person { way: Int, stride: Int, due: Int, gone: Int = 0, stretch: Int = -1, delay: Int = 0 }
+
+pub fn model(plan: Plan) -> Modeled {
+  layout = Layout.of(plan)
+  ways = Course.all.map(course => layout.track.stretches(course).map(it => Int(it)))
+  var vacancies = layout.track.widths.map(width => width * 5)
+  var stains = List.filled(vacancies.size, 0)
+  var people = plan.line_up(Field.invent()).map(it => Person {
+    way: Int(it.entrant.course),
+    stride: it.entrant.stride,
+    due: Int(it.entrant.start) * 2,
+  })
+
+  var now = 0, still_out = people.size
+  while still_out > 0 {
+    for edit person in people {
+      if person.due > now or person.gone >= ways[person.way].size * 1000 { continue }
+      next = ways[person.way].get((person.gone + person.stride) / 1000) else -1
+      if next >= 0 and next != person.stretch and vacancies[next] == 0 {
+        person.delay += 2
+        stains[if person.gone == 0 { next } else { person.stretch }] += 2
+        continue
+      }
+
+      if person.stretch >= 0 { vacancies[person.stretch] += 1 }
+      if next >= 0 { vacancies[next] -= 1 } else { still_out -= 1 }
+      person.stretch = next
+      person.gone += person.stride
+    }
+
+    now += 2
+  }
+
+  var losses = Map<Text, Loss>()
+  for stretch, seconds in stains {
+    street = city.streets[layout.sites[stretch].street].name
+    edit loss = losses.get_or_insert(street, Loss { street })
+    loss.in_all += seconds
+    loss.on_worst_stretch = max(loss.on_worst_stretch, seconds)
+  }
+
+  streets = losses.values().sorted_by(loss => -loss.in_all)
+  Modeled { delays: people.map(person => person.delay), stains, end: now, streets }
+}
+
+// The average delay, the share who are never held up and the last finish, as the page writes them.
+pub fn Modeled.figures(self) -> List<Text> {
+  mean = @delays.sum() / 60_000
+  [
+    "{mean / 60}:{(mean % 60).zero_pad(2)}",
+    "{@delays.count(delay => delay == 0) / 600}%",
+    "{8 + @end / 3600}:{(@end / 60 % 60).zero_pad(2)}",
+  ]
+}
+
+pub fn Modeled.troubles(self) -> List<Text> {
+  @streets[..3].map(loss => "{loss.street} {(loss.in_all / 3600).with_commas()} h lost")
+}
