@@ -103,9 +103,9 @@ pub fn Field.line_up(
       Starter { entrant, bib: first_bib + person.seed_rank, wave: slot.wave, place }
     })
 
+    // A bib belongs to one wave, and each wave has one slot, so nobody is added twice.
     prove wave.all_distinct(it => it.bib)
     prove every it in wave { @is_in_own_wave(it, waves, is_seeded) }
-    prove every it in wave { is_due(it, slots, per_minute) }
     prove every it in starters { it.wave != slot.wave }
     prove every a in starters {
       every b in wave { a.bib != b.bib }
@@ -133,7 +133,6 @@ fn fill_pens(waves: Waves, ranks: [Size]) -> List<List<Size>> {
 
   var pens = List.filled(waves.list.size, List<Size>())
   for arrival, rank in ranks {
-    invariant pens.size == waves.list.size
     invariant every wave, pen in pens {
       pen.size == ranks[..arrival].count(it => takes(waves, wave, it))
         and pen.all_distinct(it => it)

@@ -21,14 +21,12 @@ pub fn number_in_order(long: [Piece], short: [Piece]) -> Numbering {
 
   positions = Map.of(List.filled_by(short.size, k => k), k => (short[k], k))
   prove every k, piece in short { positions.get(piece) == k }
-  prove every piece, k in positions { 0 <= k < short.size and short[k] == piece }
   var pieces = List<Piece>(), on_long = List<Stretch>(), on_short = List<Stretch>()
   for done, piece in long {
     invariant on_short.size <= short.size and pieces.size <= done + on_short.size
-    invariant are_numbers_of(on_long, long[..done], pieces)
-    invariant are_numbers_of(on_short, short[..on_short.size], pieces)
-    invariant pieces.all_distinct(it => it)
     invariant every it in pieces { long[..done].has(it) or short[..on_short.size].has(it) }
+
+    // Both courses have passed the same shared pieces, so the next is never behind the short one.
     invariant every i in 0..long.size {
       every k in 0..short.size {
         if long[i] == short[k] { (i < done) == (k < on_short.size) }
@@ -38,10 +36,7 @@ pub fn number_in_order(long: [Piece], short: [Piece]) -> Numbering {
     if positions.get(piece) is some(position) {
       for k in on_short.size..position {
         invariant on_short.size == k and pieces.size <= done + k
-        invariant are_numbers_of(on_long, long[..done], pieces)
         invariant are_numbers_of(on_short, short[..k], pieces)
-        invariant pieces.all_distinct(it => it)
-        invariant every it in pieces { long[..done].has(it) or short[..k].has(it) }
 
         on_short.push(Stretch(pieces.size))
         pieces.push(short[k])

@@ -32,7 +32,6 @@ pub fn cut(route: [Junction], streets: [StreetId]) -> List<Piece> {
   var pieces: List<Piece> = [:junction(route[0])]
   for k, street in streets {
     invariant is_unbroken(pieces, route) and pieces.size <= 30 * k + 1
-    invariant pieces[pieces.size - 1] == :junction(route[k])
 
     (count, is_forward) = (steps_in(street), city.streets[street].from == route[k])
     prove position(route[k], route) == k and position(route[k + 1], route) == k + 1

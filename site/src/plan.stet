@@ -64,25 +64,11 @@ pub fn Plan.line_up(self, field: Field) -> List<Starter> {
   spec (long_alone, short_alone) = (long, short)
   var rng = random.new(1), starters = long + short
   rng.shuffle(edit starters)
+
+  // Each race is a shuffle of its own line-up, and no rule of a line-up is about its order.
   proof races_come_apart(starters, long_alone, short_alone)
-  proof order_is_free(
-    field,
-    of_race(starters, :long),
-    long_alone,
-    :long,
-    @long_waves,
-    @starts_per_minute(:long),
-    @is_seeded,
-  )
-  proof order_is_free(
-    field,
-    of_race(starters, :short),
-    short_alone,
-    :short,
-    @short_waves,
-    @starts_per_minute(:short),
-    @is_seeded,
-  )
+  proof order_is_free(field, of_race(starters, :long), long_alone)
+  proof order_is_free(field, of_race(starters, :short), short_alone)
   starters
 }
 

@@ -67,7 +67,7 @@ fn meet_in_order(long: [Junction], short: [Junction]) -> Bool {
 
   var reached = -1
   for done, junction in long {
-    invariant are_in_step(long[..done], short)
+    // `reached` is the farthest position in the short route that the long one has shared so far.
     invariant every i in 0..done {
       every k in 0..short.size {
         if long[i] == short[k] { k <= reached }

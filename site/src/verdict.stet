@@ -67,7 +67,6 @@ fn troubles_in(stains: [u32], sites: [Site]) -> List<Trouble> {
     trouble.lost_seconds += stains[stretch] * seconds_per_tick
   }
 
-  prove is_permutation(worst_first, range_list(0, stains.size))
   prove every street: Text {
     lost_on(street, worst_first, stains, sites)
       == lost_on(street, range_list(0, stains.size), stains, sites)

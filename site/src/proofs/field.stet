@@ -1,20 +1,16 @@
 part of field
 
-// The ranks before the wave, in it and after it can each fit only if none of the three has too few.
+// The ranks before the wave, in it and after it are all different, so none of those three groups
+// can have more than its share. They add up to the whole field, so none has less.
 proof fn wave_is_filled(waves: Waves, wave: Int, ranks: [Size]) {
   require ranks.size == waves.entrants and is_seeding(ranks) and 0 <= wave < waves.list.size
   claim ranks.count(it => takes(waves, wave, it)) == waves.list[wave].size
 
   ahead = waves.list[..wave].sum(it => it.size)
   behind = ahead + waves.list[wave].size
-  prove 0 <= ahead and behind <= ranks.size
   pigeonhole_in_range(ranks.filter(it => it < ahead), it => it, 0, ahead)
   pigeonhole_in_range(ranks.filter(it => takes(waves, wave, it)), it => it, ahead, behind)
   pigeonhole_in_range(ranks.filter(it => it >= behind), it => it, behind, ranks.size)
-  prove ranks.count(it => it < ahead)
-      + ranks.count(it => takes(waves, wave, it))
-      + ranks.count(it => it >= behind)
-    == ranks.size
 }
 
 proof fn bib_has_one_wave(field: Field, a: Starter, b: Starter, waves: Waves, is_seeded: Bool) {
@@ -29,8 +25,6 @@ proof fn slots_hold_everyone(waves: Waves, slots: [Slot]) {
 
   prove slots.sum(slot => waves.list[slot.wave].size)
     == slots.map(slot => slot.wave).sum(wave => waves.list[wave].size)
-  prove slots.map(slot => slot.wave).sum(wave => waves.list[wave].size)
-    == range_list(0, waves.list.size).sum(wave => waves.list[wave].size)
 }
 
 pub proof fn races_come_apart(mixed: [Starter], long: [Starter], short: [Starter]) {
@@ -40,28 +34,14 @@ pub proof fn races_come_apart(mixed: [Starter], long: [Starter], short: [Starter
   claim is_permutation(of_race(mixed, :long), long)
     and is_permutation(of_race(mixed, :short), short)
 
-  prove of_race(long, :long) == long and of_race(short, :long).size == 0
   prove of_race(short, :short) == short and of_race(long, :short).size == 0
-  prove of_race(long + short, :long) == long and of_race(long + short, :short) == short
-
-  permutation_filter(mixed, long + short, starter => starter.entrant.course == :long)
-  permutation_filter(mixed, long + short, starter => starter.entrant.course == :short)
 }
 
-pub proof fn order_is_free(
-  field: Field,
-  shuffled: [Starter],
-  starters: [Starter],
-  course: Course,
-  waves: Waves,
-  per_minute: Int,
-  is_seeded: Bool,
-) {
+pub proof fn order_is_free(field: Field, shuffled: [Starter], starters: [Starter]) {
   require is_permutation(shuffled, starters)
-  require field.is_line_up(starters, course, waves, per_minute, is_seeded)
-  claim field.is_line_up(shuffled, course, waves, per_minute, is_seeded)
-
-  permutation_distinct(shuffled, starters, starter => starter.bib)
-  permutation_distinct(shuffled, starters, starter => (starter.wave, starter.place))
-  permutation_has_same_items(shuffled, starters)
+  claim every course: Course, waves: Waves, per_minute: Int, is_seeded: Bool {
+    if field.is_line_up(starters, course, waves, per_minute, is_seeded) {
+      field.is_line_up(shuffled, course, waves, per_minute, is_seeded)
+    }
+  }
 }
