@@ -47,7 +47,14 @@ export fn Forecaster.run_on(edit self) -> Progress {
         or any runner in @race.runners { runner.finish == outcome.last_finish })
   }
 
-  // Until then, each call gets on with it.
+  // It's still the race that was begun.
+  claim identical(@race.track, old @race.track) and @race.runners.size == old @race.runners.size
+  claim every i, was in old @race.runners {
+    runner = @race.runners[i]
+    (runner.course, runner.stride, runner.start) == (was.course, was.stride, was.start)
+  }
+
+  // Until it's over, each call gets on with it.
   claim if result.outcome is none { @race.clock == old @race.clock + 150 }
 
   var piece = Chart()

@@ -43,7 +43,7 @@ fn Plan.starts_per_minute(self, course: Course) -> Int { @widths[@streets(course
 pub fn Plan.slots(self, course: Course) -> List<Slot> {
   spec width = @widths[@streets(course)[0]]
 
-  claim @waves(course).is_timetable(result, 40 * width)
+  claim (if course == :long { @long_waves } else { @short_waves }).is_timetable(result, 40 * width)
 
   // A slot lasts size ÷ (40 × width) minutes, rounded up to a whole tick.
   claim every slot in result {
