@@ -2,8 +2,8 @@ import test_tabs { BrowserTab, TestColor, becomes_true, css, open_tab, role, wai
 import ./model { model }
 import ./plan { Preset }
 import ./tabs {
-  color_at, colors_along, drag, draw, is_asphalt, is_cool, is_grass, is_held, is_stain, is_warm,
-  is_water, open_world, play_until, point_of,
+  color_at, colors_along, drag, draw, follow_runner_at, is_asphalt, is_cool, is_grass, is_held,
+  is_stain, is_warm, is_water, open_world, play_until, point_of, street_at,
 }
 import ./track { Course }
 
@@ -110,6 +110,38 @@ test "painting changes the width of every street that the brush passes" {
 
   expect paved[1..4].all(pixels => 1 <= pixels <= 4) and paved[0] > 12 and paved[4] > 12
   expect tab.is_visible("Long race, 9.5 km") and tab.is_enabled("Undo")
+}
+
+// Plays the race, zoomed in on a runner who is on Foundry Street and about to take Harbor Road.
+fn open_following() -> BrowserTab {
+  tab = open_world()
+  play_until(tab, "8:04")
+  follow_runner_at(tab, 6, 13)
+  for _ in 0..4 { tab.click("Zoom in") }
+  tab.click("Play")
+  wait(200ms)
+  tab
+}
+
+fn point_right_of_middle(tab: BrowserTab, pixels: F64) {
+  box = tab.bounding_box(css("#map"))
+  tab.point_at(css("#map"), box.width / 2.0 + pixels, box.height / 2.0)
+}
+
+test "a short stroke beside a runner who is followed doesn't paint the streets that they go on to" {
+  set_time_limit(6m)
+  tab = open_following()
+  tab.click("Paint widths")
+  tab.type("Width", "4")
+  point_right_of_middle(tab, 0.0)
+  tab.pointer_down()
+  point_right_of_middle(tab, 12.0)
+  wait(3s)
+  point_right_of_middle(tab, 13.0)
+  tab.pointer_up()
+
+  tab.click("Show all")
+  expect tab.is_enabled("Undo") and street_at(tab, 9.5, 14) == "Harbor Road, 18 m wide"
 }
 
 // The chart's color at a minute of the morning, and a share of the way along a course.
@@ -359,12 +391,7 @@ test "the keys play, undo and cancel a drag" {
 test "Escape cancels a wave's drag without losing the runner who is followed" {
   set_time_limit(6m)
   tab = open_world()
-  (x, y) = point_of(tab, 3.2, 12)
-  tab.point_at(css("#map"), x, y)
-  tab.pointer_down()
-  tab.pointer_up()
-  wait(200ms)
-
+  follow_runner_at(tab, 3.2, 12)
   tab.hover(css(".start-line.long .wave", text: "A"))
   tab.pointer_down()
   tab.press("escape")

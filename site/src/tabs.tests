@@ -47,6 +47,22 @@ pub fn drag(tab: BrowserTab, from: (F32, F32), to: (F32, F32)) {
   tab.point_at(css("#map"), to_x, to_y)
 }
 
+pub fn follow_runner_at(tab: BrowserTab, column: F32, row: F32) {
+  (x, y) = point_of(tab, column, row)
+  tab.point_at(css("#map"), x, y)
+  tab.pointer_down()
+  tab.pointer_up()
+  wait(200ms)
+}
+
+// What the page says of the street at a place on the grid, such as "Old Bridge, 14 m wide".
+pub fn street_at(tab: BrowserTab, column: F32, row: F32) -> Text {
+  (x, y) = point_of(tab, column, row)
+  tab.point_at(css("#map"), x, y)
+  wait(200ms)
+  tab.texts(css(".note.stretch b")).join("")
+}
+
 pub fn color_at(tab: BrowserTab, column: F32, row: F32) -> TestColor {
   (x, y) = point_of(tab, column, row)
   tab.color_at(css("#map"), x, y)
