@@ -144,6 +144,25 @@ test "a short stroke beside a runner who is followed doesn't paint the streets t
   expect tab.is_enabled("Undo") and street_at(tab, 9.5, 14) == "Harbor Road, 18 m wide"
 }
 
+test "the map holds still under any drag, and then goes back to the runner who is followed" {
+  set_time_limit(6m)
+  tab = open_following()
+  tab.click(each("Drag routes", "Paint widths"))
+  point_right_of_middle(tab, 0.0)
+  tab.pointer_down()
+  landmark = css(".place", text: "Finish")
+  pressed = tab.bounding_box(landmark)
+  for pixels in [0.0, 12.0] {
+    point_right_of_middle(tab, pixels)
+    wait(500ms)
+    expect tab.bounding_box(landmark) == pressed
+  }
+
+  tab.pointer_up()
+  wait(500ms)
+  expect tab.bounding_box(landmark) != pressed and tab.count(css(".followed")) == 1
+}
+
 // The chart's color at a minute of the morning, and a share of the way along a course.
 fn chart_color(tab: BrowserTab, course: Course, minute: F64, share: F64) -> TestColor {
   box = tab.bounding_box(css("#chart"))

@@ -1,4 +1,4 @@
-import test_tabs { BrowserTab, css, open_tab }
+import test_tabs { BrowserTab, becomes_true, css, open_tab }
 
 with test_tabs
 
@@ -77,4 +77,19 @@ test "Ctrl+Shift+Z cancels a wave's drag, and only redoes once that's over" {
 
   tab.press("ctrl+shift+z")
   expect tab.value("Plan") == "well_spaced"
+}
+
+test "the timeline holds still under a drag, and then makes room for a longer forecast" {
+  set_time_limit(6m)
+  tab = open_tab("/")
+  tab.type("Plan", "Well spaced")
+  drag_wave(tab, 26.0, 100.0)
+  landmark = css(".hour", text: "9:00")
+  pressed = tab.bounding_box(landmark)
+  expect tab.attribute(css(".results"), "aria-busy") == "true"
+  expect becomes_true(10s, () => tab.attribute(css(".results"), "aria-busy") == "false")
+  expect tab.bounding_box(landmark) == pressed
+
+  tab.pointer_up()
+  expect gun(tab) == "9:40" and tab.bounding_box(landmark).x < pressed.x
 }
