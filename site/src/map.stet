@@ -31,7 +31,10 @@ pub fn look_at(place: Vec2) {
   @shown.look_at(place, 4.0)
 }
 
-pub fn center_on(place: Vec2) { @shown.look_at(place, @shown.zoom.scale) }
+// The map holds still under a drag, or the streets that slid past the pointer would be changed.
+pub fn center_on(place: Vec2) {
+  if not tools.is_dragging { @shown.look_at(place, @shown.zoom.scale) }
+}
 
 fn zoom_by(scale: F64) {
   @shown.follow(Motion { x: @shown.width / 2.0, y: @shown.height / 2.0, scale })

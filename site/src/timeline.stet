@@ -13,8 +13,13 @@ const half_hour = 30 * ticks_per_minute
 pub var canvas: HTMLCanvasElement? = none
 
 // The ticks from one end of the timeline to the other. It keeps its length until a new forecast is
-// done, and is always long enough for the latest gun.
-pub live span = max(@latest_finish.ceil_div(half_hour), 6) * half_hour
+// done and no wave is being dragged, and is always long enough for the latest gun.
+pub live span = match planner.dragged {
+  some(:start_line(_)) => @span_when_pressed
+  else => max(@latest_finish.ceil_div(half_hour), 6) * half_hour
+}
+
+var span_when_pressed = 0
 
 live latest_finish = (forecast.verdict else forecast.earlier)?.last_finish else 0
 
@@ -64,6 +69,7 @@ view StartLine(course: Course) {
     if ticks_from(slot, tick) > @span / 100 { return }
     wave_editor.choose(course, slot.wave)
     (@wave, @held_at) = (slot.wave, tick - slot.from)
+    @span_when_pressed = @span
     planner.begin_drag(:start_line(event.id))
   }
 
