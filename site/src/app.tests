@@ -112,6 +112,37 @@ test "painting changes the width of every street that the brush passes" {
   expect tab.is_visible("Long race, 9.5 km") and tab.is_enabled("Undo")
 }
 
+test "a stroke that's a little off the middle of a course leaves the other race's street alone" {
+  set_time_limit(6m)
+  tab = open_world()
+  tab.click("Paint widths")
+  tab.type("Width", "4")
+  drag(tab, (8.5, 4.9), (9, 4.9))
+  (x, y) = point_of(tab, 10.5, 4.9)
+  tab.point_at(css("#map"), x, y)
+  tab.pointer_up()
+  expect street_at(tab, 9.5, 5) == "High Street, 4 m wide"
+  expect street_at(tab, 9, 4.5) == "College Avenue, 18 m wide"
+}
+
+test "a finger that's near enough to begin a stroke is near enough to go on with it" {
+  set_time_limit(6m)
+  tab = open_world()
+  tab.resize(390, 800)
+  wait(200ms)
+  tab.click("Paint widths")
+  tab.type("Width", "4")
+  ((x, y), (to_x, to_y)) = (point_of(tab, 17.5, 1), point_of(tab, 19.5, 1))
+  tab.finger_down(css("#map"), x, y - 10.0)
+  tab.finger_move(css("#map"), to_x, to_y - 10.0)
+  tab.finger_up()
+
+  tab.resize(1280, 800)
+  wait(200ms)
+  expect [16.5, 17.5, 18.5, 19.5, 20.5].map(column => street_at(tab, F32(column), 1))
+    == [18, 4, 4, 4, 18].map(width => "Orchard Road, {width} m wide")
+}
+
 // Plays the race, zoomed in on a runner who is on Foundry Street and about to take Harbor Road.
 fn open_following() -> BrowserTab {
   tab = open_world()
