@@ -1,9 +1,9 @@
 // What dragging on a course does to the plan.
 import icons { Icon }
 import shading { Vec2 }
+import ./brush { streets_under }
 import ./city
 import ./layout { Spot }
-import ./pieces { stretch_meters }
 import ./planner
 import ./ribbon
 import ./routes { Routes }
@@ -43,14 +43,14 @@ pub fn begin(spot: Spot) {
   hover(spot)
   match @tool {
     :route => @drag = :pull(spot.course, routes.nearest(spot.course, spot.at), routes)
-    :width => paint(spot.at, spot.at)
+    :width => paint(spot.at, spot.at, 30)
   }
 }
 
 pub fn drag_to(place: Vec2) {
   match copy @drag else return {
     :pull(course, held, routes) => pull(routes, course, held, place)
-    :paint(last) => paint(last, place)
+    :paint(last) => paint(last, place, 30)
   }
 }
 
@@ -65,17 +65,13 @@ fn pull(routes: Routes, course: Course, held: Size, place: Vec2) {
   if pulled is some(safe) { planner.sketch(:map, (edit it) => it.routes = safe) }
 }
 
-// A quick stroke has few events, so this paints the whole line between two of them.
-fn paint(from: Vec2, to: Vec2) {
+fn paint(from: Vec2, to: Vec2, slack: F32) {
   var painted = planner.draft.widths
-  dabs = ((to - from).length() / (4 * stretch_meters)).to_int_clamped(1, 200)
-  for dab in 1..=dabs {
-    spot = planner.layout.spot_at(from.mix(to, F32(dab) / F32(dabs)), 30) else continue
-    site = planner.layout.sites[spot.stretch]
-    if site.piece is :along(_, _) { painted[site.street] = @brush }
-    hover(spot)
+  for street in streets_under(planner.draft, planner.layout, from, to, slack) {
+    painted[street] = @brush
   }
 
+  if planner.layout.spot_at(to, slack) is some(spot) { hover(spot) }
   @drag = :paint(to)
   if painted != planner.draft.widths { planner.sketch(:map, (edit it) => it.widths = painted) }
 }

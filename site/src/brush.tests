@@ -1,0 +1,71 @@
+import random
+import shading { vec2 }
+import ./plan { Preset }
+import ./ribbon
+import ./track { Course, Width }
+
+// Its routes have been pulled about, so that they merge, part and cross in many ways.
+fn tangled_plan(seed: Int) -> Plan {
+  var rng = random.new(seed), plan = Preset.first_draft.plan()
+  for _ in 0..8 {
+    course = Course.all[rng.below(2)]
+    held = rng.below(plan.routes.junctions(course).size)
+    pull = vec2(F32(rng.below(7) - 3), F32(rng.below(7) - 3))
+    target = city.on_map(plan.routes.junctions(course)[held].on_grid() + pull)
+    plan.routes = plan.routes.pulled(course, held, city.nearest_junction(target)) else continue
+  }
+
+  for edit width in plan.widths { width = Width(4 + rng.below(21)) }
+  plan
+}
+
+// The streets that are painted by a stroke from point to point, in order of their ids.
+fn painted_by(points: [Vec2], plan: Plan, layout: Layout, slack: F32) -> List<StreetId> {
+  var painted = List<StreetId>()
+  for k in 0..points.size {
+    for street in streets_under(plan, layout, points[max(k - 1, 0)], points[k], slack) {
+      if not painted.has(street) { painted.push(street) }
+    }
+  }
+
+  painted.sorted()
+}
+
+// With the whole map in view, a pixel is about four meters.
+type Wobble = Int where -15 <= it <= 15
+
+// The stretches from one of the pointer's events to the next.
+type Haste = Int where 1 <= it <= 5
+
+test "a stroke along a course paints all of its streets, and none that only the other race uses" (
+  seed: u16,
+  course: Course,
+  wobble: Wobble,
+  haste: Haste,
+) {
+  set_time_limit(2m)
+  plan = tangled_plan(seed)
+  layout = Layout.of(plan)
+  points = layout.markers(course)
+    .chunks(haste)
+    .map(markers => markers[0].at + markers[0].side.normalize_or_zero() * F32(wobble))
+
+  expect painted_by(points, plan, layout, 30) == plan.streets(course).sorted()
+}
+
+test "a dab paints a street from within its slack of the curb, and not from farther off" (
+  width: Width,
+  slack: u8,
+) {
+  var plan = Preset.first_draft.plan()
+  plan.widths.fill(width)
+  layout = Layout.of(plan)
+
+  // There's no other course to the south of Harbor Road.
+  spot = layout.spot_at(city.on_map(vec2(8.5, 14)), 0) else panic("the long race goes there")
+  curb = F32(width) * ribbon.widening / 2
+  (near, far) = (curb + F32(slack) * 0.9 - 3, curb + F32(slack) * 1.1 + 3)
+  expect painted_by([spot.at + vec2(0, near)], plan, layout, F32(slack))
+    == [layout.sites[spot.stretch].street]
+  expect painted_by([spot.at + vec2(0, far)], plan, layout, F32(slack)).is_empty()
+}
