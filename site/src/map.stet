@@ -40,10 +40,13 @@ fn zoom_by(scale: F64) {
   @shown.follow(Motion { x: @shown.width / 2.0, y: @shown.height / 2.0, scale })
 }
 
-// The stretch under the pointer, or near enough. A finger gets more slack.
+// How many meters off a course is near enough to be on it. A finger gets more than a mouse.
+fn slack(event: PointerEvent) -> F32 {
+  @shown.meters_per_pixel() * (if event.touch { 16 } else { 8 })
+}
+
 fn spot_under(event: PointerEvent) -> Spot? {
-  slack = @shown.meters_per_pixel() * (if event.touch { 16 } else { 8 })
-  planner.layout.spot_at(@shown.place_at(event.x, event.y), slack)
+  planner.layout.spot_at(@shown.place_at(event.x, event.y), slack(event))
 }
 
 fn hover(spot: Spot?) {
@@ -67,7 +70,7 @@ fn move(event: PointerEvent) {
   if @pointers.count() == 0 { hover(spot_under(event)) }
   motion = @pointers.move(event) else return
   if tools.is_dragging {
-    tools.drag_to(@shown.place_at(motion.x, motion.y))
+    tools.drag_to(@shown.place_at(motion.x, motion.y), slack(event))
   } else {
     if motion.pointer_count == 1 { follower.stop() }
     @shown.follow(motion)

@@ -17,6 +17,9 @@ table Tool | title: Str     | hint: Str {
 var tool = Tool.route
 var brush: Width = 24
 
+// However far the map is zoomed in, a stroke may stray this many meters past the curb.
+const least_slack: F32 = 30
+
 // `held` is a position in the course's route, as it was in `routes` when the drag began.
 type Drag = pull(course: Course, held: Size, routes: Routes) | paint(last: Vec2)
 
@@ -43,14 +46,15 @@ pub fn begin(spot: Spot) {
   hover(spot)
   match @tool {
     :route => @drag = :pull(spot.course, routes.nearest(spot.course, spot.at), routes)
-    :width => paint(spot.at, spot.at, 30)
+    :width => paint(spot.at, spot.at, least_slack)
   }
 }
 
-pub fn drag_to(place: Vec2) {
+// `slack` is how many meters from a course a press would still find it.
+pub fn drag_to(place: Vec2, slack: F32) {
   match copy @drag else return {
     :pull(course, held, routes) => pull(routes, course, held, place)
-    :paint(last) => paint(last, place, 30)
+    :paint(last) => paint(last, place, max(slack, least_slack))
   }
 }
 
