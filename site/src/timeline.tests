@@ -93,3 +93,20 @@ test "the timeline holds still under a drag, and then makes room for a longer fo
   tab.pointer_up()
   expect gun(tab) == "9:40" and tab.bounding_box(landmark).x < pressed.x
 }
+
+test "a wave that waits for the line keeps its gun if it's pressed, or dragged a little earlier" {
+  set_time_limit(6m)
+  tab = open_tab("/")
+  tab.click("Wave D")
+  tab.type("Gun", "3")
+  tab.click("Wave A")
+  tab.type("Gun", "2")
+  expect tab.texts(css(".waves small")) == ["It waits for the wave in front until 8:06."]
+
+  for to in [7.1, 6.0] {
+    drag_wave(tab, 7.0, to)
+    tab.pointer_up()
+    expect gun(tab) == "8:02"
+    expect tab.texts(css(".start-line.long .wave")) == ["B", "A", "D", "C", "E"]
+  }
+}
