@@ -5,7 +5,7 @@ import ./planner
 import ./playback
 import ./track { Course }
 import ./wave_editor
-import ./waves { Slot, latest_gun, ticks_per_minute }
+import ./waves { Gun, Slot, ticks_per_minute }
 import ./words
 
 const half_hour = 30 * ticks_per_minute
@@ -51,11 +51,12 @@ pub view Timeline() {
   </div>
 }
 
+// A wave as it was when a pointer took hold of it, at the tick `pressed`.
+data Hold { slot: Slot, gun: Gun, pressed: Int }
+
 // The strip under a race's chart, along which its waves are dragged.
 view StartLine(course: Course) {
-  // The wave that the pointer last took hold of, and how many ticks into it.
-  var wave: Size = 0
-  var held_at = 0
+  var hold: Hold? = none
 
   live slots = planner.draft.slots(course)
 
@@ -64,19 +65,19 @@ view StartLine(course: Course) {
   }
 
   fn take_hold(event: PointerEvent) {
-    tick = tick_under(event)
-    slot = @slots.min_by(it => ticks_from(it, tick)) else return
-    if ticks_from(slot, tick) > @span / 100 { return }
+    pressed = tick_under(event)
+    slot = planner.settled.slots(course).min_by(it => ticks_from(it, pressed)) else return
+    if ticks_from(slot, pressed) > @span / 100 { return }
     wave_editor.choose(course, slot.wave)
-    (@wave, @held_at) = (slot.wave, tick - slot.from)
+    @hold = Hold { slot, gun: planner.settled.waves(course).list[slot.wave].gun, pressed }
     @span_when_pressed = @span
     planner.begin_drag(:start_line(event.id))
   }
 
   fn slide(event: PointerEvent) {
-    minute = (tick_under(event) - @held_at + ticks_per_minute / 2) / ticks_per_minute
-    gun = minute.clamp(0, latest_gun)
-    planner.sketch(:start_line(event.id), (edit it) => it.waves(course).set_gun(@wave, gun))
+    Hold { slot, gun, pressed } = @hold else return
+    moved = waves.gun_after_drag(gun, slot.from, tick_under(event) - pressed)
+    planner.sketch(:start_line(event.id), (edit it) => it.waves(course).set_gun(slot.wave, moved))
   }
 
   <div

@@ -108,6 +108,23 @@ pub proof fn line_is_never_rushed(slot: Slot, front: Size, back: Size, per_minut
   }
 }
 
+// The gun for a wave that has been dragged by `ticks` along the timeline. The wave was drawn at the
+// tick when it `goes`, which is after its `gun` if it has to wait for the line.
+pub fn gun_after_drag(gun: Gun, goes: Int, ticks: Int) -> Gun {
+  require goes >= gun * ticks_per_minute
+
+  // A gun never moves against the drag, and less than half a minute doesn't move it at all.
+  claim if ticks < 15 { result <= gun }
+  claim if ticks > -15 { result >= gun }
+
+  // A wave that's dragged later, or to before its gun, gets the minute where it's dropped.
+  spec dropped = (goes + ticks).clamp(0, 120 * 30)
+  claim if ticks >= 15 or dropped < gun * 30 { (result * 30 - dropped).abs() <= 15 }
+  claim if ticks < 15 and dropped >= gun * 30 { result == gun }
+
+  ((goes + ticks + ticks_per_minute / 2) / ticks_per_minute).clamp(0, latest_gun)
+}
+
 // Each wave's turn at a line that lets `per_minute` runners through, from the earliest to the
 // latest. A wave goes at its gun, or as soon after that as the wave in front has cleared the line.
 pub fn Waves.slots(self, per_minute: Int) -> List<Slot> {
