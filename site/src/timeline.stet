@@ -51,8 +51,11 @@ pub view Timeline() {
   </div>
 }
 
-// A wave as it was when a pointer took hold of it, at the tick `pressed`.
-data Hold { slot: Slot, gun: Gun, pressed: Int }
+// A wave as it was when a pointer took hold of it, `x` pixels along its start line.
+data Hold { slot: Slot, gun: Gun, x: F64 }
+
+// A press may slip by this many pixels and still only choose its wave.
+const most_slip = 2.0
 
 // The strip under a race's chart, along which its waves are dragged.
 view StartLine(course: Course) {
@@ -60,23 +63,22 @@ view StartLine(course: Course) {
 
   live slots = planner.draft.slots(course)
 
-  fn tick_under(event: PointerEvent) -> Int {
-    (event.x / event.width * F64(@span)).to_int_clamped()
-  }
+  fn ticks_in(pixels: F64, width: F64) -> Int { (pixels / width * F64(@span)).to_int_clamped() }
 
   fn take_hold(event: PointerEvent) {
-    pressed = tick_under(event)
+    pressed = ticks_in(event.x, event.width)
     slot = planner.settled.slots(course).min_by(it => ticks_from(it, pressed)) else return
     if ticks_from(slot, pressed) > @span / 100 { return }
     wave_editor.choose(course, slot.wave)
-    @hold = Hold { slot, gun: planner.settled.waves(course).list[slot.wave].gun, pressed }
+    @hold = Hold { slot, gun: planner.settled.waves(course).list[slot.wave].gun, x: event.x }
     @span_when_pressed = @span
     planner.begin_drag(:start_line(event.id))
   }
 
   fn slide(event: PointerEvent) {
-    Hold { slot, gun, pressed } = @hold else return
-    moved = waves.gun_after_drag(gun, slot.from, tick_under(event) - pressed)
+    Hold { slot, gun, x } = @hold else return
+    ticks = if (event.x - x).abs() > most_slip { ticks_in(event.x - x, event.width) } else { 0 }
+    moved = waves.gun_after_drag(gun, slot.from, ticks)
     planner.sketch(:start_line(event.id), (edit it) => it.waves(course).set_gun(slot.wave, moved))
   }
 

@@ -110,3 +110,12 @@ test "a wave that waits for the line keeps its gun if it's pressed, or dragged a
     expect tab.texts(css(".start-line.long .wave")) == ["B", "A", "D", "C", "E"]
   }
 }
+
+test "a press that slips by two pixels only chooses its wave, even where that's a minute" {
+  set_time_limit(6m)
+  tab = open_tab("/")
+  tab.resize(390, 800)
+  drag_wave(tab, 11.0, each(10.1, 11.9))
+  tab.pointer_up()
+  expect gun(tab) == "8:11" and tab.is_disabled("Undo")
+}

@@ -122,7 +122,9 @@ pub fn gun_after_drag(gun: Gun, goes: Int, ticks: Int) -> Gun {
   claim if ticks >= 15 or dropped < gun * 30 { (result * 30 - dropped).abs() <= 15 }
   claim if ticks < 15 and dropped >= gun * 30 { result == gun }
 
-  ((goes + ticks + ticks_per_minute / 2) / ticks_per_minute).clamp(0, latest_gun)
+  half_minute = ticks_per_minute / 2
+  nearest = ((goes + ticks + half_minute) / ticks_per_minute).clamp(0, latest_gun)
+  if ticks >= half_minute { nearest } else { min(nearest, gun) }
 }
 
 // Each wave's turn at a line that lets `per_minute` runners through, from the earliest to the
