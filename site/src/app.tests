@@ -253,6 +253,23 @@ test "the tally falls by 40 a minute for each meter of a narrowed start line" {
   expect tab.texts(css(".tally li"))[0] == "{waiting} to start"
 }
 
+test "runners whom a jam keeps from the start line are held up, and flash white in their pen" {
+  set_time_limit(6m)
+  tab = open_world()
+  tab.click("Paint widths")
+  tab.type("Width", "4")
+  drag(tab, (5.4, 12), (5.6, 12))
+  tab.pointer_up()
+  tab.type("Time", "10")
+  wait(3s)
+
+  // A long wave of 6,400 has been due by 8:10, and six minutes of a short one at 960 a minute.
+  expect tab.texts(role(:timer)) == ["8:10"]
+  expect tab.texts(css(".tally li"))[0] == "47,840 to start"
+  draw(tab)
+  expect colors_along(tab, 3.3, 12, 3.7, 12).any(is_held) and is_warm(color_at(tab, 2, 12))
+}
+
 test "the timeline and the sidebar show the wait behind a narrowed start line" {
   set_time_limit(6m)
   tab = open_world()
