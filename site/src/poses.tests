@@ -23,3 +23,22 @@ test "those who will start sooner stand nearer the gate, and finishers rest in o
     for k in 1..group.size { expect group[k - 1].1 < group[k].1 }
   }
 }
+
+test "wherever a jam is, those who are held up are those who have just lost a tick" {
+  set_time_limit(4m)
+  var plan = Preset.mass_start.plan()
+  plan.widths[plan.streets(each(Course.all))[each(1, 4)]] = 4
+  var morning = Morning.of(plan, Field.invent())
+  for tick in [1, 60, 200] {
+    morning.seek(tick - 1, tick)
+    delays = morning.race.runners.map(runner => runner.delay)
+    morning.seek(tick, 1)
+    for i, pose in of(morning) {
+      runner = morning.race.runners[i]
+      expect (pose.doing == :held) == (runner.delay > delays[i])
+      expect (pose.doing == :waiting) == (runner.start >= tick)
+    }
+  }
+
+  expect tally(of(morning))[Int(Doing.held)] > 500
+}
