@@ -38,6 +38,7 @@ pub data Figure { at: Vec2, heading: Vec2 }
 pub fn Look.figure(self, pose: Pose, lag: F32, markers: [Marker]) -> Figure {
   match pose.doing {
     :waiting => in_start_pen(self, pose.distance)
+    :held if pose.is_in_pen => in_start_pen(self, pose.distance)
     :running => on_course(self, pose.distance - @stride * lag, markers)
     :held => on_course(self, pose.distance, markers)
     :resting => in_finish_park(self, pose.distance)

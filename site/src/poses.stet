@@ -11,9 +11,10 @@ pub table Doing | label: Str {
   resting       | "finished"
 }
 
-// `distance` is in stretches along the course. For someone who is waiting or resting, it's in
-// blocks from the front of the start pen or the middle of the finish park.
-pub data Pose { doing: Doing, distance: F32 }
+// `distance` is in stretches along the course. For someone who is in the start pen or resting, it's
+// in blocks from the front of the pen or the middle of the finish park. A full street can hold a
+// runner up in the pen.
+pub data Pose { doing: Doing, distance: F32, is_in_pen: Bool = false }
 
 pub fn of(morning: Morning) -> List<Pose> {
   pens = Course.all.map(course => corrals(morning, course))
@@ -27,7 +28,8 @@ pub fn of(morning: Morning) -> List<Pose> {
     } else if runner.distance == 0 {
       starter = morning.starters[i]
       distance = pens[Int(runner.course)][starter.wave].distance(starter.place)
-      poses.push(Pose { doing: :waiting, distance })
+      doing = if runner.is_held { Doing.held } else { Doing.waiting }
+      poses.push(Pose { doing, distance, is_in_pen: true })
     } else {
       doing = if runner.is_held { Doing.held } else { Doing.running }
       poses.push(Pose { doing, distance: F32(runner.distance) / F32(stretch_length) })
