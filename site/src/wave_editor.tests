@@ -90,3 +90,34 @@ test "pressing a disabled slider doesn't begin a drag" {
   tab.press("ctrl+z")
   expect tab.value("Plan") == "first_draft"
 }
+
+test "beginning a drag of one slider cancels the drag of the other for good" {
+  set_time_limit(6m)
+  tab = open_tab("/")
+  box = tab.bounding_box("Gun")
+  tab.finger_down("Gun", box.width * 0.2, box.height / 2.0)
+  tab.finger_move("Gun", box.width * 0.5, box.height / 2.0)
+  tab.point_at("Runners", box.width * 0.5, box.height / 2.0)
+  tab.pointer_down()
+  tab.finger_move("Gun", box.width, box.height / 2.0)
+  tab.finger_up()
+  tab.point_at("Runners", box.width, box.height / 2.0)
+  tab.pointer_up()
+  expect tab.texts(css("output")) == ["8:22", "11,800"]
+
+  tab.click("Undo")
+  expect tab.value("Plan") == "first_draft"
+}
+
+test "a slider's drag doesn't go on to a wave that's chosen in the middle of it" {
+  set_time_limit(6m)
+  tab = open_tab("/")
+  box = tab.bounding_box("Gun")
+  tab.point_at("Gun", box.width * 0.2, box.height / 2.0)
+  tab.pointer_down()
+  tab.point_at("Gun", box.width * 0.5, box.height / 2.0)
+  tab.tap(each("Wave B", "Short race"))
+  tab.point_at("Gun", box.width * 0.8, box.height / 2.0)
+  tab.pointer_up()
+  expect tab.value("Plan") == "first_draft" and tab.is_disabled("Undo")
+}
