@@ -116,6 +116,36 @@ test "a stray touch during a drag doesn't keep any of it" {
   }
 }
 
+test "a drag that another has replaced can't change the plan, or end the new one" {
+  set_time_limit(10m)
+  (tab, first) = open_midway(each(Handle.all))
+  for handle in [Handle.route, Handle.long_wave, Handle.short_wave, Handle.gun, Handle.runners] {
+    Sweep { target, points } = sweep_of(tab, handle)
+    first.begin(tab)
+    tab.finger_down(target, points[0].0, points[0].1)
+    tab.finger_move(target, points[2].0, points[2].1)
+    first.end(tab)
+    tab.cancel_touch()
+    expect_untouched(tab)
+    if tab.is_enabled("Show all") { tab.click("Show all") }
+  }
+}
+
+test "another button of the mouse neither begins a drag nor ends one" {
+  set_time_limit(6m)
+  handle = each(Handle.all)
+  (tab, sweep) = open_midway(handle)
+  (from, to) = (sweep.points[0], sweep.points[2])
+  for is_kept in [false, true] {
+    tab.finger_down(sweep.target, from.0, from.1)
+    tab.finger_move(sweep.target, to.0, to.1)
+    sweep.point(tab, 0)
+    tab.right_click(sweep.target)
+    if is_kept { tab.finger_up() } else { tab.cancel_touch() }
+    if is_kept { expect tab.value("Plan") == "" } else { expect_untouched(tab) }
+  }
+}
+
 test "a change that's made during a drag takes the drag's place" {
   set_time_limit(6m)
   (tab, sweep) = open_midway(each(Handle.all))
