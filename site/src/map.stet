@@ -80,7 +80,7 @@ fn move(event: PointerEvent) {
 fn lift(event: PointerEvent) {
   is_tap = @pointers.lift(event)
   if is_tap and not tools.is_painting { follower.pick(@shown.place_at(event.x, event.y)) }
-  tools.finish()
+  if @pointers.count() == 0 { tools.finish() }
 }
 
 fn cancel(event: PointerEvent) {

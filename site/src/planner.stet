@@ -9,8 +9,9 @@ pub var settled = Preset.first_draft.plan()
 // The plan with any drag that's under way. The race only starts again once the drag is over.
 pub var draft = Preset.first_draft.plan()
 
-// Where a drag is made. A start line names the pointer, so that a stray touch can't move or end it.
-pub type Surface = map | start_line(pointer: Int) | slider
+// Where a drag is made, and by which pointer, so that no other can move or end it. The map keeps
+// track of its own pointers, and a slider that's moved by a key has none.
+pub type Surface = map | start_line(pointer: Int) | slider(pointer: Int?)
 
 // There's only ever one drag under way.
 pub var dragged: Surface? = none

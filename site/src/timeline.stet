@@ -84,7 +84,7 @@ view StartLine(course: Course) {
 
   <div
     class="start-line {course.name}"
-    on.pointerdown={take_hold(event)}
+    on.pointerdown={if event.button == 0 { take_hold(event) }}
     on.pointermove={slide(event)}
     on.pointerup={planner.finish_drag(:start_line(event.id))}
     on.pointercancel={planner.cancel_drag()}

@@ -1,7 +1,7 @@
 // The controls that divide each race into waves.
 import icons { Icon }
 import widgets/tabs
-import ./planner
+import ./planner { Surface }
 import ./track { Course }
 import ./waves { Gun, WaveSize, Waves, latest_gun, least_size, ticks_per_minute }
 import ./words
@@ -14,12 +14,16 @@ live field = planner.draft.waves(@course)
 // The wave that was chosen may have gone since, by an undo.
 pub live chosen: Size = min(@wanted, @field.list.size - 1)
 
-pub fn choose(of: Course, index: Size) { (@course, @wanted) = (of, index) }
+// A slider that's being dragged would otherwise go on to change this wave too.
+pub fn choose(of: Course, index: Size) {
+  if planner.dragged is some(:slider(_)) { planner.cancel_drag() }
+  (@course, @wanted) = (of, index)
+}
 
 fn commit(change: fn(edit Waves)) { planner.commit((edit it) => change(edit it.waves(@course))) }
 
-fn sketch(change: fn(edit Waves)) {
-  planner.sketch(:slider, (edit it) => change(edit it.waves(@course)))
+fn sketch(surface: Surface, change: fn(edit Waves)) {
+  planner.sketch(surface, (edit it) => change(edit it.waves(@course)))
 }
 
 pub view WaveEditor() {
@@ -80,7 +84,7 @@ view ChosenWave() {
       min="0"
       max={latest_gun}
       setting={@wave.gun}
-      on.slide={sketch((edit it) => it.set_gun(@chosen, value))}
+      on.slide={sketch(value.surface, (edit it) => it.set_gun(@chosen, value.to))}
     />
     <output>{words.time_of_day(@gun)}</output>
   </div>
@@ -93,7 +97,7 @@ view ChosenWave() {
       step="100"
       is_disabled={@field.list.size == 1}
       setting={@wave.size}
-      on.slide={sketch((edit it) => it.resize(@chosen, value))}
+      on.slide={sketch(value.surface, (edit it) => it.resize(@chosen, value.to))}
     />
     <output>{@wave.size.with_commas()}</output>
   </div>
@@ -118,27 +122,30 @@ view ChosenWave() {
   </div>
 }
 
-// A slider whose moves are a drag to the planner. `on.slide` should sketch the new value.
-view Slider(setting: Int, is_disabled: Bool = false, on.slide: Int, ...input) {
-  // The pointer may still be down after its drag is cancelled.
-  var is_held = false
+data Slide { surface: Surface, to: Int }
 
-  fn take_hold() {
-    @is_held = true
-    planner.begin_drag(:slider)
+// A slider whose moves are a drag to the planner. `on.slide` should sketch the new value.
+view Slider(setting: Int, is_disabled: Bool = false, on.slide: Slide, ...input) {
+  // Those that are down on it, with the latest last. One may still be after its drag is cancelled.
+  var pointers = List<Int>()
+
+  fn take_hold(pointer: Int) {
+    @pointers.push(pointer)
+    planner.begin_drag(:slider(pointer))
   }
 
-  fn let_go() {
-    @is_held = false
-    planner.finish_drag(:slider)
+  fn let_go(pointer: Int) {
+    @pointers.retain(other => other != pointer)
+    planner.finish_drag(:slider(pointer))
   }
 
   // Each press of a key is a whole drag.
   fn slide(to: Int) {
-    if @is_held { return on.slide(to) }
-    take_hold()
-    on.slide(to)
-    let_go()
+    surface = Surface.slider(@pointers.last())
+    if not @pointers.is_empty() { return on.slide(Slide { surface, to }) }
+    planner.begin_drag(surface)
+    on.slide(Slide { surface, to })
+    planner.finish_drag(surface)
   }
 
   <input
@@ -147,11 +154,11 @@ view Slider(setting: Int, is_disabled: Bool = false, on.slide: Int, ...input) {
     disabled={is_disabled}
     value={setting}
     on.input={slide(value)}
-    on.pointerdown={if event.button == 0 and not is_disabled { take_hold() }}
-    on.pointerup={let_go()}
+    on.pointerdown={if event.button == 0 and not is_disabled { take_hold(event.id) }}
+    on.pointerup={let_go(event.id)}
     on.pointercancel={
       planner.cancel_drag()
-      let_go()
+      let_go(event.id)
     }
   />
 }
