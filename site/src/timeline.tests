@@ -119,3 +119,19 @@ test "a press that slips by two pixels only chooses its wave, even where that's 
   tab.pointer_up()
   expect gun(tab) == "8:11" and tab.is_disabled("Undo")
 }
+
+// Clicks the chart this many minutes after 8:00, going by the hours that are marked on it.
+fn click_chart(tab: BrowserTab, minutes: Int) {
+  hour = tab.bounding_box(css(".hour", text: "9:00")).x - tab.bounding_box("Time").x
+  tab.point_at("Time", F64(minutes) * hour / 60.0, 20.0)
+  tab.pointer_down()
+  tab.pointer_up()
+}
+
+test "on a phone, a click on the chart at 8:10 goes to 8:10" {
+  set_time_limit(6m)
+  tab = open_tab("/")
+  tab.resize(390, 800)
+  click_chart(tab, 10)
+  expect tab.value("Time") == "10"
+}
