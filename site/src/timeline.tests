@@ -135,3 +135,13 @@ test "on a phone, a click on the chart at 8:10 goes to 8:10" {
   click_chart(tab, 10)
   expect tab.value("Time") == "10"
 }
+
+test "a click anywhere on the chart goes to that minute, even just beside the playhead" {
+  set_time_limit(6m)
+  tab = open_tab("/")
+  tab.resize(each(390, 860, 1280), 800)
+  for minutes in [1, 2, 30, 31, 29, 90, 150, 179] {
+    click_chart(tab, minutes)
+    expect tab.value("Time") == "{minutes}"
+  }
+}
