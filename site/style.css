@@ -114,7 +114,11 @@ main > footer { grid-area: time; padding: 8px 12px; border-top: 1px solid var(--
 /* The chart has a band for each race, and the bottom 27% of each is its start line. */
 .timeline { position: relative; height: 136px; margin: 8px 0 14px; user-select: none }
 .timeline > :is(canvas, input) { position: absolute; inset: 0; width: 100%; height: 100%; margin: 0 }
-.timeline > input { opacity: 0; cursor: pointer }
+
+/* The slider over the chart is unseen, and its thumb has no width, so that its minutes are the chart's. */
+.timeline > input { appearance: none; padding: 0; border: 0; opacity: 0; cursor: pointer }
+.timeline > input::-webkit-slider-thumb { appearance: none; width: 0; border: 0 }
+.timeline > input::-moz-range-thumb { width: 0; border: 0 }
 .timeline:has(> input:focus-visible) .playhead { outline: 2px solid var(--ring) }
 .hour { position: absolute; top: 0; bottom: -17px; display: flex; align-items: end; padding-left: 4px; border-left: 1px solid #ffffff14; font-size: 11px; color: var(--muted-foreground) }
 .playhead { position: absolute; top: -4px; bottom: -4px; z-index: 1; width: 2px; margin-left: -1px; background: white; pointer-events: none }

@@ -145,3 +145,14 @@ test "a click anywhere on the chart goes to that minute, even just beside the pl
     expect tab.value("Time") == "{minutes}"
   }
 }
+
+test "a finger slides the playhead along the chart" {
+  set_time_limit(6m)
+  tab = open_tab("/")
+  tab.resize(390, 800)
+  minute = tab.bounding_box("Time").width / 180.0
+  tab.finger_down("Time", 10.0 * minute, 20.0)
+  tab.finger_move("Time", 60.0 * minute, 20.0)
+  tab.finger_up()
+  expect tab.value("Time") == "60"
+}
