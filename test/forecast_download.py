@@ -70,7 +70,7 @@ def try_without(missing):
             server.shutdown()
 
 
-late_files = [name for name in os.listdir(f"{site}/assets") if name.startswith("worker")]
+late_files = [name for name in os.listdir(f"{site}/assets") if not name.startswith("main")]
 assert late_files, "the site has no worker"
 for name in late_files:
     try_without(name)
