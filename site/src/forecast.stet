@@ -15,16 +15,28 @@ pub var charted = Chart()
 // It's none while the plan is still being worked out.
 pub var verdict: Verdict? = none
 
-// The verdict on the plan before this one.
+// The last verdict that was reached before this plan's.
 pub var earlier: Verdict? = none
 
+// Whether the worker couldn't be downloaded the last time that it was needed.
+pub var is_missing = false
+
+var retries = 0
+
 task forecast {
-  restart on planner.settled
+  restart on planner.settled, @retries
 
   if @verdict is not none { @earlier = @verdict.take() }
   @charted = Chart()
   plan = planner.settled
-  var ahead = await worker.keep(() => begin(plan)) else return
+  var ahead = await worker.keep(() => begin(plan)) else {
+    @is_missing = true
+    await sleep(5s)
+    @retries += 1
+    return
+  }
+
+  @is_missing = false
   while @verdict is none {
     progress = await ahead.run((edit it) => it.run_on())
     @charted.append(progress.piece)

@@ -8,8 +8,14 @@ pub view Results() {
   // The old figures stay, dimmed, until there are new ones.
   live shown = forecast.verdict else forecast.earlier
 
-  <section class="results" aria-label="Forecast" aria-busy={forecast.verdict is none}>
-    if @shown is some(verdict) {
+  <section
+    class="results"
+    aria-label="Forecast"
+    aria-busy={forecast.verdict is none and not forecast.is_missing}
+  >
+    if forecast.is_missing {
+      <p role="alert">"The forecast couldn't be loaded. Trying again…"</p>
+    } else if @shown is some(verdict) {
       <Figures verdict={verdict}/>
       <Troubles verdict={verdict}/>
     } else {
