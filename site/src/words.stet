@@ -20,9 +20,16 @@ pub fn duration(seconds: Int) -> Text {
   }
 }
 
-// The time that many runners have lost between them.
+// The time that many runners have lost between them. It's rounded up to a minute below ten hours,
+// and down to an hour from there on.
 pub fn runner_time(seconds: Int) -> Text {
-  if seconds < 3600 { "{seconds.ceil_div(60)} min" } else { "{(seconds / 3600).with_commas()} h" }
+  if seconds >= 10 * 3600 { return "{(seconds / 3600).with_commas()} h" }
+  minutes = seconds.ceil_div(60)
+  match (minutes / 60, minutes % 60) {
+    (0, rest) => "{rest} min"
+    (hours, 0) => "{hours} h"
+    (hours, rest) => "{hours} h {rest} min"
+  }
 }
 
 expect duration(8) == "0:08" and duration(3599) == "59:59" and duration(3725) == "1:02:05"
