@@ -455,6 +455,37 @@ test "the keys play, undo and cancel a drag" {
   expect tab.value("Plan") == "first_draft"
 }
 
+test "a pull that a key has cancelled doesn't turn into a pan" {
+  set_time_limit(6m)
+  tab = open_world()
+  tab.click("Zoom in")
+  (landmark, map) = (css(".place", text: "Finish"), css("#map"))
+  before = tab.bounding_box(landmark)
+
+  // The course runs just under its signpost.
+  (signpost, frame) = (tab.bounding_box(css(".kilometer.short", text: "2")), tab.bounding_box(map))
+  (x, y) = (signpost.x - frame.x, signpost.y - frame.y + 30.0)
+  for key in ["escape", "ctrl+z", "ctrl+shift+z"] {
+    tab.point_at(map, x, y)
+    tab.pointer_down()
+    tab.point_at(map, x, y - 60.0)
+    expect tab.count(css(".handle")) == 1
+    tab.press(key)
+    tab.point_at(map, x + 150.0, y - 60.0)
+    tab.pointer_up()
+    wait(200ms)
+    expect tab.bounding_box(landmark) == before and tab.count(css(".followed")) == 0
+    expect tab.value("Plan") == "first_draft" and tab.is_disabled("Undo")
+  }
+
+  tab.point_at(map, 20.0, 300.0)
+  tab.pointer_down()
+  tab.point_at(map, 50.0, 320.0)
+  tab.pointer_up()
+  moved = tab.bounding_box(landmark)
+  expect ((moved.x - before.x).round(), (moved.y - before.y).round()) == (30.0, 20.0)
+}
+
 test "Escape cancels a wave's drag without losing the runner who is followed" {
   set_time_limit(6m)
   tab = open_world()
