@@ -81,9 +81,6 @@ test "any drag that a key cancels leaves the plan, Undo and Redo as they were" {
     tab.press(key)
     sweep.end(tab)
     expect_untouched(tab)
-
-    // Once a drag on the map is cancelled, the pointer pans it.
-    if tab.is_enabled("Show all") { tab.click("Show all") }
   }
 
   // The same drag is one step if it's left to finish.

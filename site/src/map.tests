@@ -1,0 +1,81 @@
+import test_tabs { BoundingBox, BrowserTab, css, wait }
+import ./tabs { follow_runner_at, open_world, play_until, point_of }
+
+with test_tabs
+
+// Everything that cancels a drag and leaves its pointer down, alone on the map.
+type Interruption = escape | undo_key | redo_key | change | other_drag
+
+fn interrupt(tab: BrowserTab, interruption: Interruption) {
+  match interruption {
+    :escape => tab.press("escape")
+    :undo_key => tab.press("ctrl+z")
+    :redo_key => tab.press("ctrl+shift+z")
+    :change => for _ in 0..2 { tab.press_in("Fill the waves by pace", "space") }
+    :other_drag => tab.tap(css(".start-line.long .wave", text: "A"))
+  }
+}
+
+// It moves whenever the map does.
+fn landmark(tab: BrowserTab) -> BoundingBox { tab.bounding_box(css(".place", text: "Finish")) }
+
+test "however a drag is cancelled, its pointer neither moves the map nor picks a runner" {
+  set_time_limit(10m)
+  tab = open_world()
+  play_until(tab, "8:02")
+  tab.click(each("Drag routes", "Paint widths"))
+
+  // The wheel zooms about this point, which is among the runners.
+  (x, y) = point_of(tab, 5, 12)
+  tab.point_at(css("#map"), x, y)
+  tab.scroll_by(css("#map"), 0.0, -400.0)
+  before = landmark(tab)
+  for interruption in Interruption.all {
+    for pixels in [0.0, 60.0] {
+      tab.point_at(css("#map"), x, y)
+      tab.pointer_down()
+      tab.point_at(css("#map"), x, y - pixels)
+      interrupt(tab, interruption)
+      tab.point_at(css("#map"), x + pixels, y - pixels)
+      tab.pointer_up()
+      wait(200ms)
+      expect landmark(tab) == before and tab.count(css(".followed")) == 0
+      expect tab.value("Plan") == "first_draft"
+    }
+  }
+
+  tab.click("Drag routes")
+  follow_runner_at(tab, 5, 12)
+  expect tab.count(css(".followed")) == 1
+}
+
+test "a finger whose drag was cancelled can join in a pinch, but does nothing alone" {
+  set_time_limit(6m)
+  tab = open_world()
+  (x, y) = point_of(tab, 12, 5)
+  tab.finger_down(css("#map"), x, y)
+  tab.press_in(css("#map"), "escape")
+  tab.finger_down(css("#map"), x + 50.0, y, finger: 2)
+  tab.finger_move(css("#map"), x + 150.0, y, finger: 2)
+  tab.finger_up(2)
+  expect tab.is_enabled("Zoom out")
+
+  pinched = landmark(tab)
+  tab.finger_move(css("#map"), x + 40.0, y)
+  tab.finger_up()
+  expect landmark(tab) == pinched and tab.is_disabled("Undo")
+}
+
+test "a finger that's left from a pinch moves the map, even if it came down on a course" {
+  set_time_limit(6m)
+  tab = open_world()
+  (x, y) = point_of(tab, 12, 5)
+  tab.finger_down(css("#map"), x, y)
+  tab.finger_down(css("#map"), x + 50.0, y, finger: 2)
+  tab.finger_move(css("#map"), x + 150.0, y, finger: 2)
+  tab.finger_up(2)
+
+  pinched = landmark(tab)
+  tab.finger_move(css("#map"), x + 40.0, y)
+  expect (landmark(tab).x - pinched.x).round() == 40.0
+}
