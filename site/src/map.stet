@@ -17,6 +17,11 @@ pub var shown = Viewport {}
 
 var pointers = gestures.Pointers.new()
 
+// The pointer that has taken hold of a course. It may still be down after its drag is cancelled.
+var holder: Int? = none
+
+fn was_cancelled(event: PointerEvent) -> Bool { @holder == event.id and not tools.is_dragging }
+
 // Keeps up with the canvas's size, which changes with the window's.
 pub fn measure(element: HTMLCanvasElement) {
   graphics.resize_to_display(element)
@@ -59,9 +64,13 @@ fn press(event: PointerEvent) {
   if event.button != 0 { return }
   @pointers.press(event)
   inspector.hover(none)
+
+  // A pointer is free again once its drag becomes a pinch, or it's pressed anew.
+  if tools.is_dragging or @holder == event.id { @holder = none }
   if @pointers.count() > 1 {
     tools.cancel()
   } else if spot_under(event) is some(spot) {
+    @holder = event.id
     tools.begin(spot)
   }
 }
@@ -71,14 +80,16 @@ fn move(event: PointerEvent) {
   motion = @pointers.move(event) else return
   if tools.is_dragging {
     tools.drag_to(@shown.place_at(motion.x, motion.y), slack(event))
-  } else {
-    if motion.pointer_count == 1 { follower.stop() }
+  } else if motion.pointer_count > 1 {
+    @shown.follow(motion)
+  } else if not was_cancelled(event) {
+    follower.stop()
     @shown.follow(motion)
   }
 }
 
 fn lift(event: PointerEvent) {
-  is_tap = @pointers.lift(event)
+  is_tap = @pointers.lift(event) and not was_cancelled(event)
   if is_tap and not tools.is_painting { follower.pick(@shown.place_at(event.x, event.y)) }
   if @pointers.count() == 0 { tools.finish() }
 }

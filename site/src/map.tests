@@ -19,16 +19,22 @@ fn interrupt(tab: BrowserTab, interruption: Interruption) {
 // It moves whenever the map does.
 fn landmark(tab: BrowserTab) -> BoundingBox { tab.bounding_box(css(".place", text: "Finish")) }
 
+// Returns the point of the map where they stand, which is on their course.
+fn zoom_in_on_runner(tab: BrowserTab) -> (F64, F64) {
+  play_until(tab, "8:02")
+  follow_runner_at(tab, 5, 12)
+  tab.click("Zoom in")
+  wait(200ms)
+  (ring, frame) = (tab.bounding_box(css(".followed")), tab.bounding_box(css("#map")))
+  tab.click("Stop following")
+  (ring.x + ring.width / 2.0 - frame.x, ring.y + ring.height / 2.0 - frame.y)
+}
+
 test "however a drag is cancelled, its pointer neither moves the map nor picks a runner" {
   set_time_limit(10m)
   tab = open_world()
-  play_until(tab, "8:02")
+  (x, y) = zoom_in_on_runner(tab)
   tab.click(each("Drag routes", "Paint widths"))
-
-  // The wheel zooms about this point, which is among the runners.
-  (x, y) = point_of(tab, 5, 12)
-  tab.point_at(css("#map"), x, y)
-  tab.scroll_by(css("#map"), 0.0, -400.0)
   before = landmark(tab)
   for interruption in Interruption.all {
     for pixels in [0.0, 60.0] {
@@ -44,8 +50,12 @@ test "however a drag is cancelled, its pointer neither moves the map nor picks a
     }
   }
 
+  // A tap there does pick one.
   tab.click("Drag routes")
-  follow_runner_at(tab, 5, 12)
+  tab.point_at(css("#map"), x, y)
+  tab.pointer_down()
+  tab.pointer_up()
+  wait(200ms)
   expect tab.count(css(".followed")) == 1
 }
 
