@@ -88,7 +88,7 @@ aside h1 { font-size: 20px }
 .followed { width: 22px; height: 22px; border: 2px solid white; border-radius: 50%; box-shadow: 0 0 0 2px black, inset 0 0 0 2px black }
 .brush { aspect-ratio: 1; border: 2px solid white; border-radius: 50%; background: #ffffff30 }
 .handle.refused { border-style: dotted; background: none }
-.handle span { position: absolute; bottom: 28px; left: 50%; translate: -50%; padding: 2px 8px; border-radius: 4px; color: white; background: #8c1d2c }
+.handle span { position: absolute; bottom: 28px; left: 50%; padding: 2px 8px; border-radius: 4px; color: white; background: #8c1d2c }
 
 .note { position: absolute; display: grid; gap: 2px; padding: 8px 12px; border: 1px solid var(--border); border-radius: 8px; background: #10141fe8; font-variant-numeric: tabular-nums }
 .note span { color: var(--muted-foreground) }

@@ -12,7 +12,9 @@ fn tangled_plan(seed: Int) -> Plan {
     held = rng.below(plan.routes.junctions(course).size)
     pull = vec2(F32(rng.below(7) - 3), F32(rng.below(7) - 3))
     target = city.on_map(plan.routes.junctions(course)[held].on_grid() + pull)
-    plan.routes = plan.routes.pulled(course, held, city.nearest_junction(target)) else continue
+    plan.routes = plan.routes.pulled(course, held, city.nearest_junction(target)) catch _ {
+      continue
+    }
   }
 
   for edit width in plan.widths { width = Width(4 + rng.below(21)) }

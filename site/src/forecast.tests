@@ -8,8 +8,7 @@ fn own_plan() -> Plan {
   var plan = Preset.slowest_first.plan()
   held =
     plan.routes.junctions(:short).find(Junction { column: 10, row: 5 }) else panic("it's there")
-  plan.routes =
-    plan.routes.pulled(:short, held, Junction { column: 11, row: 2 }) else panic("it's clear")
+  plan.routes = plan.routes.pulled(:short, held, Junction { column: 11, row: 2 })
   plan.widths[plan.streets(:long)[0]] = 17
   plan.widths[plan.streets(:long)[6]] = 9
   plan.waves(:long).resize(0, 9100)

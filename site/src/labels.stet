@@ -5,6 +5,7 @@ import ./follower
 import ./map
 import ./planner
 import ./ribbon
+import ./routes { Refusal }
 import ./tools { Cursor }
 import ./track { Course, stretch_length }
 import ./words
@@ -23,13 +24,27 @@ pub view Labels() {
 view ToolCursor(cursor: Cursor) {
   match cursor {
     :grip(at, course) => <Pin at={at}><div class="handle {course.name}"></div></Pin>
-    :refusal(at) => <Pin at={at}>
-      <div class="handle refused"><span role="status">"No safe way through here"</span></div>
-    </Pin>
+    :refusal(at, why) => <RefusedPull at={at} why={why}/>
     :brush(at, meters) => <Pin at={at}>
       <div class="brush" style.width="{meters / map.shown.meters_per_pixel()}px"></div>
     </Pin>
   }
+}
+
+table explain(why: Refusal) -> Str {
+  :too_long => "That would make the course too long"
+  :not_safe => "No safe way found. Try pulling from elsewhere."
+}
+
+// The ring is as far along its words as it is across the map, so that neither edge cuts them off.
+view RefusedPull(at: Vec2, why: Refusal) {
+  live percent_across = map.shown.point_of(at).0 / map.shown.width * 100.0
+
+  <Pin at={at}>
+    <div class="handle refused">
+      <span role="status" style.translate="{-@percent_across}%">{explain(why)}</span>
+    </div>
+  </Pin>
 }
 
 view CourseLabels(course: Course) {

@@ -35,7 +35,7 @@ fn crossing_plan() -> Plan {
   short = through([(4, 3), (9, 3), (9, 5), (15, 5), (15, 9), (20, 9)])
   Plan {
     ..Preset.first_draft.plan(),
-    routes: Routes.of(long, short) else panic("they meet in order"),
+    routes: Routes.of(long, short) catch _ { panic("they meet in order") },
   }
 }
 
@@ -80,7 +80,7 @@ fn pulled_plan(pulls: [Pull]) -> Plan {
   for pull in pulls {
     held = Int(pull.held) % plan.routes.junctions(pull.course).size
     target = city.nearest_junction(place(F32(pull.column % 25), F32(pull.row % 16)))
-    plan.routes = plan.routes.pulled(pull.course, held, target) else continue
+    plan.routes = plan.routes.pulled(pull.course, held, target) catch _ { continue }
   }
 
   plan

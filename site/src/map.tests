@@ -1,5 +1,5 @@
 import test_tabs { BoundingBox, BrowserTab, css, wait }
-import ./tabs { follow_runner_at, open_world, play_until, point_of }
+import ./tabs { drag, follow_runner_at, open_world, play_until, point_of }
 
 with test_tabs
 
@@ -88,4 +88,43 @@ test "a finger that's left from a pinch moves the map, even if it came down on a
   pinched = landmark(tab)
   tab.finger_move(css("#map"), x + 40.0, y)
   expect (landmark(tab).x - pinched.x).round() == 40.0
+}
+
+test "a refused pull says why, and leaves the plan alone" {
+  set_time_limit(6m)
+  tab = open_world()
+  drag(tab, (16, 11), (16, 10))
+  expect tab.texts(css(".refused")) == ["No safe way found. Try pulling from elsewhere."]
+  tab.pointer_up()
+  expect tab.value("Plan") == "first_draft" and tab.is_disabled("Undo")
+
+  // These give the long race 113 junctions.
+  drag(tab, (5, 12), (13, 1))
+  tab.pointer_up()
+  drag(tab, (10, 2), (4, 15))
+  tab.pointer_up()
+  lengths = tab.texts(css(".place"))
+  drag(tab, (17, 0), (16, 14))
+  expect tab.texts(css(".refused")) == ["That would make the course too long"]
+  tab.pointer_up()
+  expect tab.texts(css(".place")) == lengths
+
+  for _ in 0..2 { tab.click("Undo") }
+  expect tab.value("Plan") == "first_draft"
+}
+
+test "a refusal's words fit on a phone's map, even at its edges" {
+  set_time_limit(6m)
+  tab = open_world()
+  tab.resize(390, 800)
+  wait(200ms)
+
+  // Each pulls the long race onto its own far end.
+  pulls: List<((F32, F32), (F32, F32))> = [((19, 1), (4, 12)), ((5, 12), (20, 9))]
+  for (from, to) in pulls {
+    drag(tab, from, to)
+    words = tab.bounding_box(css(".refused span"))
+    expect 0.0 <= words.x and words.x + words.width <= tab.bounding_box(css("#map")).width
+    tab.pointer_up()
+  }
 }

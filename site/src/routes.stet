@@ -9,12 +9,20 @@ pub const most_junctions = 130
 
 // Only this module can make Routes, so no drag can break these.
 pub type Routes { long: List<Junction>, short: List<Junction> }
-  claim can_be_run(@long, :long) and can_be_run(@short, :short)
-  claim are_in_step(@long, @short)
+  claim are_safe(@long, @short)
+  claim @long.size <= most_junctions and @short.size <= most_junctions
+
+// Routes are only called too long if that's their one fault.
+pub type Refusal = not_safe | too_long
+
+// Both routes can be run, and can't lock each other in.
+pub spec fn are_safe(long: [Junction], short: [Junction]) -> Bool {
+  can_be_run(long, :long) and can_be_run(short, :short) and are_in_step(long, short)
+}
 
 // A route follows streets from its own start to the finish, and never comes to a junction twice.
 pub spec fn can_be_run(route: [Junction], course: Course) -> Bool {
-  2 <= route.size <= most_junctions
+  route.size >= 2
     and route[0] == city.start(course)
     and route[route.size - 1] == city.finish
     and route.all_distinct(junction => junction)
@@ -36,16 +44,16 @@ pub spec fn are_in_step<T: Equal>(a: [T], b: [T]) -> Bool {
   }
 }
 
-// Returns none unless both routes can be run, and can't lock each other in.
-pub fn Routes.of(long: List<Junction>, short: List<Junction>) -> Routes? {
-  claim (result is not none)
-    == (can_be_run(long, :long) and can_be_run(short, :short) and are_in_step(long, short))
-  claim if result is some(routes) {
-    routes.junctions(:long) == long and routes.junctions(:short) == short
+pub fn Routes.of(long: List<Junction>, short: List<Junction>) -> Routes {
+  claim (fails :not_safe) == not are_safe(long, short)
+  claim (fails :too_long) == (are_safe(long, short) and max(long.size, short.size) > 130)
+  claim if succeeds {
+    result.junctions(:long) == long and result.junctions(:short) == short
   }
 
-  if not is_route(long, :long) or not is_route(short, :short) { return none }
-  if not meet_in_order(long, short) { return none }
+  if not is_route(long, :long) or not is_route(short, :short) { fail Refusal.not_safe }
+  if not meet_in_order(long, short) { fail Refusal.not_safe }
+  if long.size > most_junctions or short.size > most_junctions { fail Refusal.too_long }
   Routes { long, short }
 }
 
@@ -54,7 +62,6 @@ fn is_route(route: [Junction], course: Course) -> Bool {
 
   route.first() == city.start(course)
     and route.last() == city.finish
-    and route.size <= most_junctions
     and Set.of(route).size == route.size
     and every i in 1..route.size { city.street_between(route[i - 1], route[i]) is not none }
 }
@@ -94,11 +101,11 @@ pub fn Routes.nearest(self, course: Course, place: Vec2) -> Size {
   List.filled_by(distances.size, k => k).min_by(k => distances[k]) else panic("a route has a start")
 }
 
-// Pulls a route like a string, so that the junction at position `held` goes to `target`. It's
-// none if no safe route through the target is found.
-pub fn Routes.pulled(self, course: Course, held: Size, target: Junction) -> Routes? {
-  claim if result is some(routes) {
-    routes.junctions(course.other()) == @junctions(course.other())
+// Pulls a route like a string, so that the junction at position `held` goes to `target`. It fails
+// if it finds no route through the target that's both safe and short enough.
+pub fn Routes.pulled(self, course: Course, held: Size, target: Junction) -> Routes {
+  claim if succeeds {
+    result.junctions(course.other()) == @junctions(course.other())
   }
 
   (route, other) = (@junctions(course), @junctions(course.other()))
@@ -106,7 +113,7 @@ pub fn Routes.pulled(self, course: Course, held: Size, target: Junction) -> Rout
 
   // A longer pull takes more of the route with it, which makes a bend and not a spike.
   blocks = (route[held].on_grid() - target.on_grid()).length().round().to_int_clamped(1, 99)
-  var safe = List<Routes>()
+  var found = List<List<Junction>>()
   for reach in blocks..blocks + 6 {
     (before, after) =
       (route[..max(held - reach, 0) + 1], route[min(held + reach, route.size - 1)..])
@@ -114,11 +121,36 @@ pub fn Routes.pulled(self, course: Course, held: Size, target: Junction) -> Rout
     // The first half of a detour can wall off the second, so it's also tried from the other end.
     backward = detour(after.reversed(), target, before.reversed(), other.reversed())
     for proposed in [detour(before, target, after, other), backward?.reversed()] {
-      if proposed is some(changed) and @with_route(course, changed) is some(it) { safe.push(it) }
+      if proposed is some(changed) { found.push(changed) }
     }
   }
 
-  safe.min_by(it => awkwardness(it.junctions(course), route))
+  @with_best(course, found)
+}
+
+// Gives the course the least awkward of these routes that it may take.
+fn Routes.with_best(self, course: Course, found: [List<Junction>]) -> Routes {
+  claim succeeds == any route in found { @is_safe_for(course, route) and route.size <= 130 }
+  claim (fails :not_safe) == not any route in found { @is_safe_for(course, route) }
+
+  var allowed = List<Routes>(), refusal = Refusal.not_safe
+  for done, route in found {
+    invariant (refusal == :too_long)
+      == any tried in found[..done] { @is_safe_for(course, tried) and tried.size > 130 }
+
+    changed = @with_route(course, route) catch fault {
+      if fault == :too_long { refusal = fault }
+      continue
+    }
+
+    allowed.push(changed)
+  }
+
+  allowed.min_by(it => awkwardness(it.junctions(course), @junctions(course))) else fail refusal
+}
+
+spec fn Routes.is_safe_for(self, course: Course, route: [Junction]) -> Bool {
+  if course == :long { are_safe(route, @short) } else { are_safe(@long, route) }
 }
 
 // A good detour has few new junctions, and few turns.
@@ -132,7 +164,7 @@ fn awkwardness(changed: [Junction], route: [Junction]) -> Int {
   turns + changed.count(junction => not route.has(junction))
 }
 
-fn Routes.with_route(self, course: Course, route: List<Junction>) -> Routes? {
+fn Routes.with_route(self, course: Course, route: List<Junction>) -> Routes {
   if course == :long { Routes.of(route, @short) } else { Routes.of(@long, route) }
 }
 
@@ -184,5 +216,5 @@ pub fn Routes.usual() -> Routes {
     (4, 3), (6, 3), (6, 1), (9, 1), (9, 5), (15, 5), (15, 10), (17, 10), (17, 8), (19, 6), (20, 6),
     (20, 9),
   ])
-  Routes.of(long, short) else panic("the usual routes are safe")
+  Routes.of(long, short) catch _ { panic("the usual routes are safe") }
 }

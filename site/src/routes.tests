@@ -1,28 +1,28 @@
 fn at(column: Int, row: Int) -> Junction { Junction { column, row } }
 
-fn pull(routes: Routes, course: Course, from: Junction, to: Junction) -> Routes? {
+fn pull(routes: Routes, course: Course, from: Junction, to: Junction) -> Routes {
   routes.pulled(course, routes.junctions(course).find(from) else panic("it's on the route"), to)
 }
 
 test "a short pull moves one side of a bend, and leaves the rest of both routes alone" {
   usual = Routes.usual()
-  pulled = pull(usual, :long, at(6, 14), at(7, 13)) else panic("the way is clear")
+  pulled = pull(usual, :long, at(6, 14), at(7, 13))
   expect pulled.long[..6] == through([(4, 12), (7, 12), (7, 14)])
   expect pulled.long[6..] == usual.long[6..] and pulled.short == usual.short
 }
 
 test "a pull doesn't go the long way round to get back" {
-  pulled = pull(Routes.usual(), :long, at(6, 14), at(4, 15)) else panic("the way is clear")
+  pulled = pull(Routes.usual(), :long, at(6, 14), at(4, 15))
   expect pulled.long.has(at(4, 15)) and pulled.long.size <= Routes.usual().long.size + 2
 }
 
 test "a pull doesn't zigzag to keep the old streets" {
-  pulled = pull(Routes.usual(), :short, at(10, 5), at(11, 2)) else panic("the way is clear")
+  pulled = pull(Routes.usual(), :short, at(10, 5), at(11, 2))
   expect pulled.short[..17] == through([(4, 3), (6, 3), (6, 1), (11, 1), (11, 5), (15, 5)])
 }
 
 test "the short race can be pulled onto a bridge of its own" {
-  pulled = pull(Routes.usual(), :short, at(11, 5), at(13, 2)) else panic("the way is clear")
+  pulled = pull(Routes.usual(), :short, at(11, 5), at(13, 2))
   expect pulled.short.has(at(11, 2)) and pulled.short.has(at(13, 2))
   expect not pulled.short.has(at(11, 5))
 }
@@ -30,15 +30,34 @@ test "the short race can be pulled onto a bridge of its own" {
 test "a route is refused if it jumps, crosses itself, ends early or meets the other head on" {
   long = through([(4, 12), (6, 12), (6, 11), (16, 11), (16, 9), (20, 9)])
   short = through([(4, 3), (6, 3), (6, 5), (20, 5), (20, 9)])
-  expect Routes.of(long, short) is not none
-  expect Routes.of(long[..3] + long[4..], short) is none
-  expect Routes.of(long[..long.size - 1], short) is none
-  expect Routes.of(short, long) is none
-  expect Routes.of(long, through([(4, 3), (7, 3), (7, 2), (6, 2), (6, 5), (20, 5), (20, 9)]))
-    is none
+  expect Routes.of(long, short) succeeds
+  expect Routes.of(long[..3] + long[4..], short) fails :not_safe
+  expect Routes.of(long[..long.size - 1], short) fails :not_safe
+  expect Routes.of(short, long) fails :not_safe
+  expect Routes.of(long, through([
+    (4, 3), (7, 3), (7, 2), (6, 2), (6, 5), (20, 5), (20, 9),
+  ])) fails :not_safe
 
   head_on = through([(4, 3), (11, 3), (11, 11), (9, 11), (9, 14), (23, 14), (23, 9), (20, 9)])
-  expect Routes.of(long, head_on) is none
+  expect Routes.of(long, head_on) fails :not_safe
+}
+
+// A long route that winds to and fro, by way of `corner` where it comes to Regent Parade.
+fn winding(corner: (Int, Int)) -> List<Junction> {
+  through([
+    (4, 12), (4, 15), (0, 15), (0, 6), (11, 6), (11, 7), (1, 7), (1, 8), (7, 8), (7, 9), (5, 9),
+    corner, (6, 10), (6, 14), (13, 14), (13, 15), (24, 15), (24, 0), (13, 0), (13, 1), (23, 1),
+    (23, 14), (22, 14), (22, 9), (20, 9),
+  ])
+}
+
+test "a route is too long at 131 junctions, unless it has another fault too" {
+  short = Routes.usual().short
+  (longest, cornered) = (winding((6, 10)), winding((5, 10)))
+  expect (longest.size, cornered.size) == (130, 131)
+  expect Routes.of(longest, short) succeeds
+  expect Routes.of(cornered, short) fails :too_long
+  expect Routes.of(cornered[..3] + cornered[1..], short) fails :not_safe
 }
 
 test "nearly every pull of a few blocks finds a route, which goes through the target" {
@@ -50,7 +69,7 @@ test "nearly every pull of a few blocks finds a route, which goes through the ta
         offset = city.on_map(junction.on_grid() + shading.direction(F32(turn) * 1.57 + 0.3) * 2)
         target = city.nearest_junction(offset)
         tried += 1
-        pulled = usual.pulled(course, held, target) else continue
+        pulled = usual.pulled(course, held, target) catch _ { continue }
         expect pulled.junctions(course).has(target)
         found += 1
       }

@@ -6,7 +6,7 @@ import ./city
 import ./layout { Spot }
 import ./planner
 import ./ribbon
-import ./routes { Routes }
+import ./routes { Refusal, Routes }
 import ./track { Course, Width }
 
 table Tool | title: Str     | hint: Str {
@@ -29,7 +29,10 @@ pub live is_dragging = planner.dragged == :map
 pub live is_painting = @drag is some(:paint(_))
 
 // A mark on the map that shows what a drag would change, or is changing.
-pub type Cursor = grip(at: Vec2, course: Course) | refusal(at: Vec2) | brush(at: Vec2, meters: F32)
+pub type Cursor =
+  | grip(at: Vec2, course: Course)
+  | refusal(at: Vec2, why: Refusal)
+  | brush(at: Vec2, meters: F32)
 
 pub var cursor: Cursor? = none
 
@@ -58,15 +61,19 @@ pub fn drag_to(place: Vec2, slack: F32) {
   }
 }
 
-// Where there's no safe route, the last one that was found stays.
+// Where a pull is refused, the last route that was allowed stays.
 fn pull(routes: Routes, course: Course, held: Size, place: Vec2) {
   target = city.nearest_junction(place)
   at = city.on_map(target.on_grid())
-  if @cursor == :grip(at, course) or @cursor == :refusal(at) { return }
+  if @cursor is some(:grip(tried, _) | :refusal(tried, _)) and tried == at { return }
 
-  pulled = routes.pulled(course, held, target)
-  @cursor = if pulled is none { :refusal(at) } else { :grip(at, course) }
-  if pulled is some(safe) { planner.sketch(:map, (edit it) => it.routes = safe) }
+  pulled = routes.pulled(course, held, target) catch why {
+    @cursor = :refusal(at, why)
+    return
+  }
+
+  @cursor = :grip(at, course)
+  planner.sketch(:map, (edit it) => it.routes = pulled)
 }
 
 fn paint(from: Vec2, to: Vec2, slack: F32) {
