@@ -61,7 +61,7 @@ pub const finish = Junction { column: 20, row: 9 }
 // One block's length of a street. `width` is how much of it runners get, until the plan changes it.
 pub data Street { from: Junction, to: Junction, name: Text, width: Width }
 
-// A street's position in `streets`.
+// A street's position in `streets`. Kept plans list their widths by it, so it mustn't change.
 pub type StreetId = Size
 
 pub const streets: List<Street> = lay_streets()

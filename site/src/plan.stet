@@ -1,4 +1,5 @@
 // All that the organizer decides. The same plan always gives the same race.
+import json { Json }
 import random
 import ./city { StreetId }
 import ./field { Field, Starter, of_race, order_is_free, races_come_apart }
@@ -19,6 +20,11 @@ pub data Plan {
 }
   where long_waves.entrants == field.entrants(:long)
     and short_waves.entrants == field.entrants(:short)
+
+// Reading a plan tests every `where` and claim on it and on its parts.
+pub Plan is Json { is_saved = true }
+
+pub proof fn reads_back(plan: Plan) { claim json.try_decode<Plan>(json.encode(plan)) == plan }
 
 pub fn Plan.waves(self, course: Course) -> edit Waves {
   if course == :long { @long_waves } else { @short_waves }

@@ -12,6 +12,19 @@ pub type Routes { long: List<Junction>, short: List<Junction> }
   claim are_safe(@long, @short)
   claim @long.size <= most_junctions and @short.size <= most_junctions
 
+// Routes that are read from storage go through Routes.of, as those that are dragged do.
+pub Routes is StandIn {
+  is_lossless = true
+
+  fn stand_in(self) -> Unchecked { Unchecked { long: @long, short: @short } }
+
+  fn from_stand_in(take value: Unchecked) -> Routes? {
+    Routes.of(value.long, value.short) catch _ { return none }
+  }
+}
+
+pub data Unchecked { long: List<Junction>, short: List<Junction> }
+
 // Routes are only called too long if that's their one fault.
 pub type Refusal = not_safe | too_long
 

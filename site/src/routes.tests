@@ -43,7 +43,7 @@ test "a route is refused if it jumps, crosses itself, ends early or meets the ot
 }
 
 // A long route that winds to and fro, by way of `corner` where it comes to Regent Parade.
-fn winding(corner: (Int, Int)) -> List<Junction> {
+pub fn winding(corner: (Int, Int)) -> List<Junction> {
   through([
     (4, 12), (4, 15), (0, 15), (0, 6), (11, 6), (11, 7), (1, 7), (1, 8), (7, 8), (7, 9), (5, 9),
     corner, (6, 10), (6, 14), (13, 14), (13, 15), (24, 15), (24, 0), (13, 0), (13, 1), (23, 1),

@@ -1,4 +1,5 @@
 // How one race's field is divided into waves, and when each wave crosses the start line.
+import json { Json }
 import ./runner { seconds_per_tick }
 
 pub const most_waves = 6
@@ -18,6 +19,8 @@ pub type Waves { pub readonly entrants: WaveSize, pub readonly list: List<Wave> 
   claim 1 <= @list.size <= most_waves
   // However the waves are changed, they have a place for every entrant and no more.
   claim @list.sum(wave => wave.size) == @entrants
+
+pub Waves is Json
 
 pub fn Waves.mass_start(entrants: WaveSize) -> Waves {
   Waves { entrants, list: [Wave { size: entrants, gun: 0 }] }
