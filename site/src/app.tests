@@ -93,7 +93,8 @@ test "a route can't be dragged to where the races could lock each other in" {
   drag(tab, (16, 10), (15, 12))
   expect tab.is_visible("No safe way found. Try pulling from elsewhere.")
   tab.pointer_up()
-  expect tab.is_disabled("Undo") and not tab.is_visible("No safe way found. Try pulling from elsewhere.")
+  expect tab.is_disabled("Undo")
+    and not tab.is_visible("No safe way found. Try pulling from elsewhere.")
 }
 
 test "painting changes the width of every street that the brush passes" {

@@ -1,13 +1,14 @@
 // The plan, as the organizer changes it.
 import extra/undo
+import ./keeper
 import ./layout { Layout }
-import ./plan { Plan, Preset }
+import ./plan { Plan }
 
 // The plan that's being run.
-pub var settled = Preset.first_draft.plan()
+pub var settled = keeper.kept
 
 // The plan with any drag that's under way. The race only starts again once the drag is over.
-pub var draft = Preset.first_draft.plan()
+pub var draft = keeper.kept
 
 // Where a drag is made, and by which pointer, so that no other can move or end it. The map keeps
 // track of its own pointers, and a slider that's moved by a key has none.
@@ -17,6 +18,9 @@ pub type Surface = map | start_line(pointer: Int) | slider(pointer: Int?)
 pub var dragged: Surface? = none
 
 tested claim @dragged is not none or @draft == @settled
+
+// A reload would give back the plan that's being run, or else the page says that it won't.
+tested claim keeper.was_refused or keeper.kept == @settled
 
 pub live is_dragging = @dragged is not none
 pub live layout = Layout.of(@draft)
@@ -62,14 +66,15 @@ fn settle() {
   if @draft == @settled { return }
   @history.record(@settled)
   @settled = @draft
+  keeper.keep(@settled)
 }
 
 pub fn go_back() {
-  @history.undo(edit @settled)
+  if @history.undo(edit @settled) { keeper.keep(@settled) }
   cancel_drag()
 }
 
 pub fn go_forward() {
-  @history.redo(edit @settled)
+  if @history.redo(edit @settled) { keeper.keep(@settled) }
   cancel_drag()
 }

@@ -158,3 +158,24 @@ test "a change that's made during a drag takes the drag's place" {
   sweep.end(tab)
   expect tab.value("Plan") == "well_spaced"
 }
+
+test "any drag is kept once it's finished, and not while it's under way or if it's cancelled" {
+  set_time_limit(6m)
+  (tab, sweep) = open_midway(each(Handle.all))
+  before = tab.stored(:local, keeper.key)
+  sweep.begin(tab)
+  expect tab.stored(:local, keeper.key) == before
+  tab.press("escape")
+  sweep.end(tab)
+  expect tab.stored(:local, keeper.key) == before
+
+  sweep.begin(tab)
+  tab.reload()
+  tab.pointer_up()
+  expect tab.value("Plan") == "well_spaced"
+
+  sweep.begin(tab)
+  sweep.end(tab)
+  tab.reload()
+  expect tab.value("Plan") == ""
+}

@@ -1,5 +1,6 @@
 // The panel beside the map.
 import icons { Icon }
+import ./keeper
 import ./plan { Preset }
 import ./planner
 import ./results { Results }
@@ -13,6 +14,11 @@ pub view Sidebar() {
       <p>"Two races, 60,000 runners and one Sunday morning. How little time can they lose?"</p>
     </hgroup>
     <PlanPicker/>
+    if keeper.was_refused {
+      <p class="alert warning" role="alert">"Your plan couldn't be saved in this browser."</p>
+    } else if keeper.is_unreadable {
+      <p class="alert warning" role="alert">"Your saved plan couldn't be read."</p>
+    }
     <Results/>
     <WaveEditor/>
     <Legend/>

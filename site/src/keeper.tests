@@ -1,0 +1,99 @@
+import test_tabs { BrowserTab, becomes_true, css, open_tab, role, wait }
+import ./plan { bad_plans }
+import ./tabs { drag, open_world, street_at }
+
+with test_tabs
+
+const unreadable = "Your saved plan couldn't be read."
+const refused = "Your plan couldn't be saved in this browser."
+
+// Waits for the forecast, and gives its figures and its streets without the change since the last.
+fn forecast_in(tab: BrowserTab) -> List<Text> {
+  expect becomes_true(10s, () => tab.attribute(css(".results"), "aria-busy") == "false")
+  tab.texts(css(".results dd")).map(text => Text(text.cut(' ').0))
+    + tab.texts(css(".troubles button"))
+}
+
+fn has_no_history(tab: BrowserTab) -> Bool { tab.is_disabled("Undo") and tab.is_disabled("Redo") }
+
+test "a reload gives back both routes, the widths, the waves and the seeding" {
+  set_time_limit(10m)
+  tab = open_world()
+  expect tab.value("Plan") == "first_draft" and tab.count(role(:alert)) == 0
+  tab.type("Plan", "Well spaced")
+  drag(tab, (6, 14), (4, 15))
+  tab.pointer_up()
+  drag(tab, (7, 1), (7, 0))
+  tab.pointer_up()
+  tab.click("Paint widths")
+  tab.type("Width", "20")
+  drag(tab, (11.8, 5), (12.2, 5))
+  tab.pointer_up()
+  tab.click("Split in two")
+  tab.click("Fill the waves by pace")
+  (figures, lengths) = (forecast_in(tab), tab.texts(css(".place.start")))
+  expect lengths[0] != "Long race, 9.5 km" and lengths[1] != "Short race, 5.0 km"
+
+  tab.reload()
+  tab.click("Back to the start")
+  tab.click("Pause")
+  expect forecast_in(tab) == figures and tab.texts(css(".place.start")) == lengths
+  expect street_at(tab, 12, 5) == "Old Bridge, 20 m wide"
+  expect tab.count(css(".field-bar .wave")) == 6 and not tab.is_checked("Fill the waves by pace")
+  expect tab.value("Plan") == "" and tab.has_text("Plan", "Your own plan") and has_no_history(tab)
+}
+
+test "Undo and Redo are kept, and a drag that's under way isn't" {
+  set_time_limit(6m)
+  tab = open_tab("/")
+  tab.type("Plan", "Slowest first")
+  tab.type("Plan", "Well spaced")
+  tab.click("Undo")
+  tab.hover(css(".start-line.long .wave", text: "A"))
+  tab.pointer_down()
+  tab.hover(css(".start-line.long"))
+  expect tab.value("Gun") != "44"
+  tab.reload()
+  tab.pointer_up()
+  expect tab.value("Plan") == "slowest_first" and tab.value("Gun") == "44" and has_no_history(tab)
+
+  tab.type("Plan", "Everyone at once")
+  tab.click("Undo")
+  tab.click("Redo")
+  tab.reload()
+  expect tab.value("Plan") == "mass_start"
+}
+
+test "whatever is wrong with what was kept, the first draft opens and says so until a change" {
+  set_time_limit(10m)
+  tab = open_tab("/")
+  for text in bad_plans() {
+    tab.store(:local, key, text, is_heard: false)
+    tab.reload()
+    expect tab.value("Plan") == "first_draft" and tab.texts(role(:alert)) == [unreadable]
+    expect forecast_in(tab)[0] == "5:40"
+
+    tab.type("Plan", "Well spaced")
+    expect tab.count(role(:alert)) == 0
+    tab.reload()
+    expect tab.value("Plan") == "well_spaced" and tab.count(role(:alert)) == 0
+  }
+}
+
+test "while the browser won't keep the plan, the page says so and works as ever" {
+  set_time_limit(6m)
+  tab = open_tab("/")
+  tab.store(:local, key, each(none, some("not a plan")))
+  tab.reload()
+  tab.set_storage_full(true)
+  tab.type("Plan", "Well spaced")
+  expect tab.texts(role(:alert)) == [refused] and forecast_in(tab)[0] == "0:50"
+  tab.click("Undo")
+  expect tab.texts(role(:alert)) == [refused] and tab.value("Plan") == "first_draft"
+
+  tab.set_storage_full(false)
+  tab.click("Redo")
+  expect tab.count(role(:alert)) == 0
+  tab.reload()
+  expect tab.value("Plan") == "well_spaced"
+}
