@@ -20,3 +20,11 @@ pub fn keep(plan: Plan) {
   @was_refused = not Storage.set(:local, key, written)
   if not @was_refused { @text = written }
 }
+
+// Returns whether another tab has changed it.
+pub fn read_again() -> Bool {
+  latest = Storage.get(:local, key)
+  if latest == @text { return false }
+  (@text, @was_refused) = (latest, false)
+  true
+}

@@ -97,3 +97,49 @@ test "while the browser won't keep the plan, the page says so and works as ever"
   tab.reload()
   expect tab.value("Plan") == "well_spaced"
 }
+
+test "a change in either tab shows in the other" {
+  set_time_limit(6m)
+  (first, second) = (open_world(), open_tab("/"))
+  first.click("Paint widths")
+  drag(first, (11.8, 5), (12.2, 5))
+  first.pointer_up()
+  expect second.value("Plan") == "" and first.is_enabled("Undo")
+
+  second.type("Plan", "Well spaced")
+  expect first.value("Plan") == "well_spaced" and forecast_in(first)[0] == "0:50"
+  expect has_no_history(first) and street_at(first, 12, 5) == "Old Bridge, 14 m wide"
+
+  second.click("Undo")
+  expect street_at(first, 12, 5) == "Old Bridge, 24 m wide"
+}
+
+test "a tab that was asleep catches up, and keeps its Undo if it missed nothing" {
+  set_time_limit(6m)
+  tab = open_tab("/")
+  tab.type("Plan", "Well spaced")
+  tab.hide()
+  tab.show()
+  expect tab.is_enabled("Undo")
+
+  tab.hide()
+  tab.store(:local, key, json.encode(Preset.mass_start.plan()), is_heard: false)
+  tab.show()
+  expect tab.value("Plan") == "mass_start" and has_no_history(tab)
+}
+
+test "a tab that couldn't read or keep its plan still follows another" {
+  set_time_limit(6m)
+  (tab, other) = (open_tab("/"), open_tab("/"))
+  tab.store(:local, key, "not a plan")
+  expect tab.texts(role(:alert)) == [unreadable]
+  other.type("Plan", "Slowest first")
+  expect tab.value("Plan") == "slowest_first" and tab.count(role(:alert)) == 0
+
+  tab.set_storage_full(true)
+  tab.type("Plan", "Well spaced")
+  expect tab.texts(role(:alert)) == [refused]
+  tab.set_storage_full(false)
+  other.type("Plan", "Everyone at once")
+  expect tab.value("Plan") == "mass_start" and tab.count(role(:alert)) == 0
+}

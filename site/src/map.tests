@@ -1,10 +1,13 @@
+import json
 import test_tabs { BoundingBox, BrowserTab, css, wait }
+import ./keeper
+import ./plan { Preset }
 import ./tabs { drag, follow_runner_at, open_world, play_until, point_of }
 
 with test_tabs
 
 // Everything that cancels a drag and leaves its pointer down, alone on the map.
-type Interruption = escape | undo_key | redo_key | change | other_drag
+type Interruption = escape | undo_key | redo_key | change | other_drag | other_tab
 
 fn interrupt(tab: BrowserTab, interruption: Interruption) {
   match interruption {
@@ -13,6 +16,9 @@ fn interrupt(tab: BrowserTab, interruption: Interruption) {
     :redo_key => tab.press("ctrl+shift+z")
     :change => for _ in 0..2 { tab.press_in("Fill the waves by pace", "space") }
     :other_drag => tab.tap(css(".start-line.long .wave", text: "A"))
+    :other_tab => for preset in [Preset.well_spaced, Preset.first_draft] {
+      tab.store(:local, keeper.key, json.encode(preset.plan()))
+    }
   }
 }
 
@@ -41,7 +47,9 @@ test "however a drag is cancelled, its pointer neither moves the map nor picks a
       tab.point_at(css("#map"), x, y)
       tab.pointer_down()
       tab.point_at(css("#map"), x, y - pixels)
+      expect tab.count(css(".handle, .brush")) == 1
       interrupt(tab, interruption)
+      expect tab.count(css(".handle, .brush")) == 0
       tab.point_at(css("#map"), x + pixels, y - pixels)
       tab.pointer_up()
       wait(200ms)

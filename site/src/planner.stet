@@ -1,4 +1,6 @@
 // The plan, as the organizer changes it.
+import storage
+import tab as this_tab
 import extra/undo
 import ./keeper
 import ./layout { Layout }
@@ -29,6 +31,23 @@ var history = undo.History<Plan>.new()
 
 pub live can_undo = @history.can_undo()
 pub live can_redo = @history.can_redo()
+
+live other_tabs = storage.watch(keeper.key, on.outside_change: follow_other_tab())
+
+// A tab hears of no changes while it's frozen, or in the browser's Back and Forward cache.
+task catch_up {
+  run while this_tab.visible
+
+  follow_other_tab()
+}
+
+// Undo is emptied, since it would erase the other tab's work.
+fn follow_other_tab() {
+  if not keeper.read_again() { return }
+  @settled = keeper.kept
+  @history.clear()
+  cancel_drag()
+}
 
 // Another drag or change cancels the one that's under way, so that half a drag is never kept.
 pub fn begin_drag(surface: Surface) {

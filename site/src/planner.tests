@@ -179,3 +179,14 @@ test "any drag is kept once it's finished, and not while it's under way or if it
   tab.reload()
   expect tab.value("Plan") == ""
 }
+
+test "a change in another tab cancels any drag, and empties Undo and Redo" {
+  set_time_limit(6m)
+  (tab, sweep) = open_midway(each(Handle.all))
+  other = open_tab("/")
+  sweep.begin(tab)
+  other.type("Plan", "Slowest first")
+  sweep.end(tab)
+  expect tab.value("Plan") == "slowest_first" and other.value("Plan") == "slowest_first"
+  expect tab.is_disabled("Undo") and tab.is_disabled("Redo") and other.is_enabled("Undo")
+}

@@ -34,10 +34,13 @@ pub type Cursor =
   | refusal(at: Vec2, why: Refusal)
   | brush(at: Vec2, meters: F32)
 
-pub var cursor: Cursor? = none
+var mark: Cursor? = none
+
+// A drag's mark goes as soon as anything cancels it, though its pointer may still be down.
+pub live cursor = if @drag is none or @is_dragging { @mark } else { none }
 
 pub fn hover(spot: Spot?) {
-  @cursor = spot.map(it => match @tool {
+  @mark = spot.map(it => match @tool {
     :route => Cursor.grip(it.at, it.course)
     :width => Cursor.brush(it.at, F32(@brush) * ribbon.widening)
   })
@@ -65,14 +68,14 @@ pub fn drag_to(place: Vec2, slack: F32) {
 fn pull(routes: Routes, course: Course, held: Size, place: Vec2) {
   target = city.nearest_junction(place)
   at = city.on_map(target.on_grid())
-  if @cursor is some(:grip(tried, _) | :refusal(tried, _)) and tried == at { return }
+  if @mark is some(:grip(tried, _) | :refusal(tried, _)) and tried == at { return }
 
   pulled = routes.pulled(course, held, target) catch why {
-    @cursor = :refusal(at, why)
+    @mark = :refusal(at, why)
     return
   }
 
-  @cursor = :grip(at, course)
+  @mark = :grip(at, course)
   planner.sketch(:map, (edit it) => it.routes = pulled)
 }
 
@@ -89,10 +92,10 @@ fn paint(from: Vec2, to: Vec2, slack: F32) {
 
 pub fn finish() {
   planner.finish_drag(:map)
-  (@drag, @cursor) = (none, none)
+  (@drag, @mark) = (none, none)
 }
 
-// Cancels any drag, wherever it began, and takes its mark off the map.
+// Cancels any drag, wherever it began.
 pub fn cancel() {
   planner.cancel_drag()
   finish()
