@@ -34,7 +34,7 @@ aside h1 { font-size: 20px }
 .picker { display: flex; gap: 6px }
 .picker select { flex: 1 }
 
-.results { min-height: 172px; margin: 0; padding: 0; transition: opacity 0.2s }
+.results { min-height: 210px; margin: 0; padding: 0; transition: opacity 0.2s }
 .results[aria-busy=true] { opacity: 0.45 }
 .results dl { display: grid; grid-template-columns: 1fr auto; gap: 0 12px; margin: 0 0 8px }
 .results dt { font-size: 12px; color: var(--muted-foreground) }

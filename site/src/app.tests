@@ -205,7 +205,7 @@ fn chart_color(tab: BrowserTab, course: Course, minute: F64, share: F64) -> Test
 test "the chart shows each race's waves and jams before they've been watched" {
   set_time_limit(6m)
   tab = open_world()
-  expect becomes_true(10s, () => tab.count(css(".results dd")) == 3)
+  expect becomes_true(10s, () => tab.count(css(".results dd")) == 5)
   draw(tab)
   expect is_warm(chart_color(tab, :long, 15.0, 0.03))
     and is_cool(chart_color(tab, :short, 8.0, 0.03))
@@ -278,7 +278,7 @@ test "the timeline and the sidebar show the wait behind a narrowed start line" {
   tab.click("Wave D")
   expect tab.texts(css(".waves small")) == ["It waits for the wave in front until 8:32."]
 
-  expect becomes_true(10s, () => tab.count(css(".results dd")) == 3)
+  expect becomes_true(10s, () => tab.count(css(".results dd")) == 5)
   left = tab.bounding_box(css(".start-line.long")).x
   minute = (tab.bounding_box(css(".hour", text: "9:00")).x - left) / 60.0
   wave = tab.bounding_box(css(".start-line.long .wave", text: "D"))

@@ -37,23 +37,30 @@ task forecast {
   }
 
   @is_missing = false
+  waits = await ahead.run((edit it) => copy it.waits)
   while @verdict is none {
-    progress = await ahead.run((edit it) => it.run_on())
+    progress = await ahead.run((edit it) => it.forecaster.run_on())
     @charted.append(progress.piece)
-    @verdict = progress.outcome.map(outcome => Verdict.of(outcome, Layout.of(plan).sites))
+    @verdict = progress.outcome.map(outcome => Verdict.of(outcome, waits, Layout.of(plan).sites))
   }
 }
 
-fn begin(plan: Plan) -> Forecaster {
-  // The worker starts from the very race that the map does.
-  claim result.race == Morning.of(plan, Field.invent()).race
+// What the worker holds. The runners' waits are in ticks, and are known before the race is run.
+type Ahead { forecaster: Forecaster, waits: List<Int> }
 
-  track = Layout.of(plan).track
-  entrants = plan.line_up(Field.invent()).map(starter => starter.entrant)
-  forecaster.begin(
-    track.widths,
-    copy track.stretches(:long),
-    copy track.stretches(:short),
-    entrants,
-  )
+fn begin(plan: Plan) -> Ahead {
+  // The worker starts from the very race that the map does, and has the wait of everyone in it.
+  claim result.forecaster.race == Morning.of(plan, Field.invent()).race
+  claim result.waits == Morning.of(plan, Field.invent()).starters.map(it => plan.wait_of(it))
+
+  (track, starters) = (Layout.of(plan).track, plan.line_up(Field.invent()))
+  Ahead {
+    forecaster: forecaster.begin(
+      track.widths,
+      copy track.stretches(:long),
+      copy track.stretches(:short),
+      starters.map(starter => starter.entrant),
+    ),
+    waits: starters.map(starter => plan.wait_of(starter)),
+  }
 }

@@ -20,7 +20,7 @@ fn own_plan() -> Plan {
 fn outcome_for(plan: Plan) -> Outcome {
   var ahead = begin(plan)
   loop {
-    if ahead.run_on().outcome is some(outcome) { return outcome }
+    if ahead.forecaster.run_on().outcome is some(outcome) { return outcome }
   }
 }
 
@@ -33,6 +33,7 @@ test "the forecast, the map's race and a plain model agree on every runner and e
   expect modeled.delays.count(delay => delay > 0) > 10_000
   expect seconds(outcome.delays) == modeled.delays and seconds(outcome.stains) == modeled.stains
   expect outcome.last_finish * 2 == modeled.end
+  expect begin(plan).waits.map(ticks => ticks * 2) == modeled.waits
 
   // The viewer goes back once, and then asks for a time that's long after the end.
   var morning = Morning.of(plan, Field.invent())

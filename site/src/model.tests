@@ -6,13 +6,28 @@ import ./layout { Layout }
 import ./plan { Plan }
 import ./track { Course }
 
-// Times are in seconds. `delays` is in the order of the starters, and `stains` of the stretches.
-// `streets` has the worst first.
-pub data Modeled { delays: List<Int>, stains: List<Int>, end: Int, streets: List<Loss> }
+// Times are in seconds. `waits` and `delays` are in the order of the starters, and `stains` of the
+// stretches. `streets` has the worst first.
+pub data Modeled {
+  waits: List<Int>,
+  delays: List<Int>,
+  stains: List<Int>,
+  end: Int,
+  streets: List<Loss>,
+}
 
 pub data Loss { street: Text, in_all: Int = 0, on_worst_stretch: Int = 0 }
 
-data Person { way: Int, stride: Int, due: Int, gone: Int = 0, stretch: Int = -1, delay: Int = 0 }
+data Person {
+  way: Int,
+  stride: Int,
+  gun: Int,
+  due: Int,
+  wait: Int = 0,
+  gone: Int = 0,
+  stretch: Int = -1,
+  delay: Int = 0,
+}
 
 pub fn model(plan: Plan) -> Modeled {
   layout = Layout.of(plan)
@@ -22,12 +37,14 @@ pub fn model(plan: Plan) -> Modeled {
   var people = plan.line_up(Field.invent()).map(it => Person {
     way: Int(it.entrant.course),
     stride: it.entrant.stride,
+    gun: plan.waves(it.entrant.course).list[it.wave].gun * 60,
     due: Int(it.entrant.start) * 2,
   })
 
   var now = 0, still_out = people.size
   while still_out > 0 {
     for edit person in people {
+      if person.gun <= now < person.due { person.wait += 2 }
       if person.due > now or person.gone >= ways[person.way].size * 1000 { continue }
       next = ways[person.way].get((person.gone + person.stride) / 1000) else -1
       if next >= 0 and next != person.stretch and vacancies[next] == 0 {
@@ -54,19 +71,44 @@ pub fn model(plan: Plan) -> Modeled {
   }
 
   streets = losses.values().sorted_by(loss => -loss.in_all)
-  Modeled { delays: people.map(person => person.delay), stains, end: now, streets }
+  Modeled {
+    waits: people.map(person => person.wait),
+    delays: people.map(person => person.delay),
+    stains,
+    end: now,
+    streets,
+  }
 }
 
-// The average delay, the share who are never held up and the last finish, as the page writes them.
+// The forecast's five figures, as the page writes them.
 pub fn Modeled.figures(self) -> List<Text> {
-  mean = @delays.sum() / 60_000
   [
-    "{mean / 60}:{(mean % 60).zero_pad(2)}",
+    stopwatch(@delays.sum() / 60_000),
     "{@delays.count(delay => delay == 0) / 600}%",
     "{8 + @end / 3600}:{(@end / 60 % 60).zero_pad(2)}",
+    stopwatch(@waits.sum() / 60_000),
+    stopwatch(@waits.sorted()[59_999]),
   ]
 }
 
+fn stopwatch(seconds: Int) -> Text {
+  minutes = if seconds < 3600 {
+    "{seconds / 60}"
+  } else {
+    "{seconds / 3600}:{(seconds / 60 % 60).zero_pad(2)}"
+  }
+
+  "{minutes}:{(seconds % 60).zero_pad(2)}"
+}
+
 pub fn Modeled.troubles(self) -> List<Text> {
-  @streets[..3].map(loss => "{loss.street} {(loss.in_all / 3600).with_commas()} h lost")
+  @streets[..3].map(loss => "{loss.street} {hours_and_minutes(loss.in_all)} lost")
+}
+
+fn hours_and_minutes(seconds: Int) -> Text {
+  minutes = if seconds < 36_000 { (seconds + 59) / 60 } else { seconds / 3600 * 60 }
+  var parts = List<Text>()
+  if minutes >= 60 { parts.push("{(minutes / 60).with_commas()} h") }
+  if minutes % 60 > 0 { parts.push("{minutes % 60} min") }
+  parts.join(" ")
 }

@@ -30,6 +30,20 @@ pub fn Morning.of(take plan: Plan, field: Field) -> Morning {
   Morning { plan, layout, starters, race }
 }
 
+// Nobody is due before their gun, and the time from it to their finish is their wait plus their
+// free-running time plus their delay, exactly.
+pub proof fn time_adds_up(morning: Morning, field: Field, i: Size) {
+  require morning.plan.is_line_up(morning.starters, field) and i < morning.starters.size
+
+  spec (starter, runner) = (morning.starters[i], morning.race.runners[i])
+  spec wait = morning.plan.wait_of(starter)
+  claim wait >= 0
+  claim if runner.finish is some(finish) {
+    finish - morning.plan.gun_for(starter)
+      == wait + runner.free_time(morning.race.track) + runner.delay
+  }
+}
+
 // Runs the race toward a tick, by no more than `most_ticks`, and no further than its end. A race
 // can't be run backward, so for an earlier tick it starts again.
 pub fn Morning.seek(edit self, tick: Int, most_ticks: Int) {

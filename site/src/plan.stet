@@ -87,6 +87,19 @@ pub spec fn Plan.is_line_up(self, starters: [Starter], field: Field) -> Bool {
     and field.is_line_up(short, :short, @short_waves, 40 * short_width, @is_seeded)
 }
 
+// The ticks from a starter's own wave's gun until they're due at the line.
+pub fn Plan.wait_of(self, starter: Starter) -> Int {
+  claim result == starter.entrant.start - @gun_for(starter)
+
+  starter.entrant.start - @waves(starter.entrant.course).list[starter.wave].gun * ticks_per_minute
+}
+
+// The tick of the gun for a starter's own wave.
+pub spec fn Plan.gun_for(self, starter: Starter) -> Int {
+  (if starter.entrant.course == :long { @long_waves } else { @short_waves }).list[starter.wave].gun
+    * 30
+}
+
 pub table Preset | title: Str {
   first_draft    | "First draft"
   mass_start     | "Everyone at once"

@@ -43,6 +43,8 @@ view Figures(verdict: Verdict) {
     </div>
     <div><dt>"Never held up"</dt><dd>"{verdict.never_held_percent}%"</dd></div>
     <div><dt>"Last finisher"</dt><dd>{words.time_of_day(verdict.last_finish)}</dd></div>
+    <div><dt>"Average wait to start"</dt><dd>{words.duration(verdict.mean_wait_seconds)}</dd></div>
+    <div><dt>"Longest wait"</dt><dd>{words.duration(verdict.longest_wait_seconds)}</dd></div>
   </dl>
 }
 

@@ -13,22 +13,31 @@ pub data Verdict {
   mean_delay_seconds: Int,
   never_held_percent: Int,
   last_finish: Int,
+  mean_wait_seconds: Int,
+  longest_wait_seconds: Int,
   troubles: List<Trouble>,
 }
 
 const most_troubles = 3
 
-pub fn Verdict.of(outcome: Outcome, sites: [Site]) -> Verdict {
+// `waits` has the ticks that each runner waited to start.
+pub fn Verdict.of(outcome: Outcome, waits: [Int], sites: [Site]) -> Verdict {
   require outcome.stains.size == sites.size
   spec runners = outcome.delays.size
   spec lost = outcome.delays.sum() * 2
   spec never_held = outcome.delays.count(delay => delay == 0)
 
-  // A tick is two seconds, and both figures are rounded down.
+  // A tick is two seconds, and these figures are rounded down.
   claim result.mean_delay_seconds * runners <= lost < (result.mean_delay_seconds + 1) * runners
   claim result.never_held_percent * runners
     <= never_held * 100
     < (result.never_held_percent + 1) * runners
+  claim result.mean_wait_seconds * waits.size
+    <= waits.sum() * 2
+    < (result.mean_wait_seconds + 1) * waits.size
+
+  claim every wait in waits { wait * 2 <= result.longest_wait_seconds }
+  claim any wait in waits { wait * 2 == result.longest_wait_seconds }
   claim result.last_finish == outcome.last_finish
   claim are_the_worst(result.troubles, outcome.stains, sites)
 
@@ -37,6 +46,8 @@ pub fn Verdict.of(outcome: Outcome, sites: [Site]) -> Verdict {
     mean_delay_seconds: delays.sum() * seconds_per_tick / delays.size,
     never_held_percent: delays.count(delay => delay == 0) * 100 / delays.size,
     last_finish: outcome.last_finish,
+    mean_wait_seconds: (waits.sum() * seconds_per_tick).floor_div(waits.size),
+    longest_wait_seconds: (waits.max() else panic("a race has runners")) * seconds_per_tick,
     troubles: troubles_in(outcome.stains, sites),
   }
 }

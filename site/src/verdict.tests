@@ -15,14 +15,14 @@ fn outcome_of(take begun: Forecaster) -> Outcome {
 
 fn verdict_on(plan: Plan) -> Verdict {
   layout = Layout.of(plan)
-  (track, entrants) = (layout.track, plan.line_up(Field.invent()).map(starter => starter.entrant))
+  (track, starters) = (layout.track, plan.line_up(Field.invent()))
   ahead = forecaster.begin(
     track.widths,
     copy track.stretches(:long),
     copy track.stretches(:short),
-    entrants,
+    starters.map(starter => starter.entrant),
   )
-  Verdict.of(outcome_of(ahead), layout.sites)
+  Verdict.of(outcome_of(ahead), starters.map(starter => plan.wait_of(starter)), layout.sites)
 }
 
 // A stretch of the first street that has this name. `x` tells it from the street's other stretches.
@@ -41,10 +41,15 @@ test "the figures of a small race are those that were worked out by hand" {
   walker = Entrant { course: :long, stride: 100, start: u32(finish - 30) }
   ahead = forecaster.begin([24, 24, 4, 4], [0, 2, 3], [1, 2, 3], pack + [walker])
   sites = ["Ropewalk", "Mill Lane", "Old Bridge", "High Street"].map(name => site_on(name, 0))
-  expect Verdict.of(outcome_of(ahead), sites) == Verdict {
+
+  // That's 180 seconds between 31, or 5.8 each.
+  waits = [0, 61] + List.filled(29, 1)
+  expect Verdict.of(outcome_of(ahead), waits, sites) == Verdict {
     mean_delay_seconds: 1,
     never_held_percent: 67,
     last_finish: finish,
+    mean_wait_seconds: 5,
+    longest_wait_seconds: 122,
     troubles: [Trouble { street: "Mill Lane", lost_seconds: 40, at: shading.vec2(0, 0) }],
   }
 }
