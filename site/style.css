@@ -33,6 +33,7 @@ aside {
 aside h1 { font-size: 20px }
 .picker { display: flex; gap: 6px }
 .picker select { flex: 1 }
+aside .alert { margin: 0 }
 
 .results { min-height: 210px; margin: 0; padding: 0; transition: opacity 0.2s }
 .results[aria-busy=true] { opacity: 0.45 }
