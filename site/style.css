@@ -97,7 +97,7 @@ aside .alert { margin: 0 }
 .note.runner b { color: var(--race) }
 .note dl { display: grid; grid-template-columns: 1fr auto; margin: 4px 0 0 }
 .note dd { margin: 0; text-align: right }
-.note .lost { color: var(--stain) }
+.note :is(.lost, .cause) { color: var(--stain) }
 .note :is(dt, dd):last-of-type { border-top: 1px solid var(--input); font-weight: 600 }
 .note.stretch { left: 10px; bottom: 10px; pointer-events: none }
 

@@ -4,7 +4,9 @@ import ./city
 import ./layout { Spot }
 import ./morning { Morning }
 import ./poses { Doing }
+import ./queues
 import ./runner { seconds_per_tick }
+import ./track { Stretch }
 import ./words
 import ./world { World }
 
@@ -26,7 +28,15 @@ pub view Tally() {
 
 // ## A stretch
 
-data Reading { street: Text, width: Int, load: Int, capacity: Int, lost_seconds: Int }
+// `queue_for` is the street at the head of the queue, if anyone here has just lost a tick.
+data Reading {
+  street: Text,
+  width: Int,
+  load: Int,
+  capacity: Int,
+  lost_seconds: Int,
+  queue_for: Text?,
+}
 
 var hovered: Vec2? = none
 var reading: Reading? = none
@@ -35,13 +45,19 @@ pub fn hover(spot: Spot?) { @hovered = spot?.at }
 
 fn read_stretch(morning: Morning, place: Vec2) -> Reading? {
   stretch = (try morning.layout.spot_at(place, 0)).stretch
+  head = queues.heads(morning.race)[stretch]
   Reading {
-    street: city.streets[morning.layout.sites[stretch].street].name,
+    street: street_of(stretch, morning),
     width: morning.race.track.widths[stretch],
     load: morning.race.loads[stretch],
     capacity: morning.race.track.capacity(stretch),
     lost_seconds: morning.race.stains[stretch] * seconds_per_tick,
+    queue_for: if head != stretch { street_of(head, morning) } else { none },
   }
+}
+
+fn street_of(stretch: Stretch, morning: Morning) -> Text {
+  city.streets[morning.layout.sites[stretch].street].name
 }
 
 pub view StretchCard() {
@@ -53,5 +69,6 @@ pub view StretchCard() {
     if here.lost_seconds > 0 {
       <span>"{words.runner_time(here.lost_seconds)} lost here so far."</span>
     }
+    if here.queue_for is some(street) { <span class="cause">"This queue is for {street}."</span> }
   </div>
 }

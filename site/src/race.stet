@@ -4,15 +4,17 @@ import ./runner { Entrant, Runner }
 import ./track { Track }
 import ./turns {
   crowd, field_at_turn, has_a_turn, has_exact_time, has_free_runner, held_on, is_accounted_for,
-  is_fair_turn, is_free, keeps_to_course, queue_has_a_head, room,
+  is_fair_turn, is_free, is_queueing, keeps_to_course, queue_has_a_head, room,
 }
 
 // `loads` has the number of runners on each stretch, and `stains` the ticks that were lost there.
+// `held` has the indexes of the runners who lost the latest tick.
 pub type Race {
   pub readonly track: Track,
   pub readonly runners: List<Runner>,
   pub readonly loads: List<u32>,
   pub readonly stains: List<u32>,
+  pub readonly held: List<Size> = [],
   pub readonly clock: u32 = 0,
 }
   claim @loads.size == @track.widths.size and @stains.size == @track.widths.size
@@ -29,6 +31,10 @@ pub type Race {
   }
   // The pavement has one unit of stain for each tick that anyone has lost.
   claim @stains.sum() == @runners.sum(runner => runner.delay)
+  claim @held == range_list(0, @runners.size).filter(i => @runners[i].is_held)
+  claim every runner in @runners {
+    if runner.is_held { is_queueing(runner, @track, @clock) }
+  }
 
 pub fn Race.new(take track: Track, entrants: [Entrant]) -> Race {
   claim result.clock == 0 and identical(result.track, track)
@@ -50,6 +56,11 @@ pub fn Race.tick(edit self) {
   // A runner slows only when the space ahead is full.
   claim every i in 0..before.size {
     is_fair_turn(before[i], @runners[i], field_at_turn(before, @runners, i), @track, old @clock)
+  }
+
+  // Those who are held are exactly those who have just lost a tick.
+  claim every i in 0..before.size {
+    @runners[i].delay == before[i].delay + Int(@runners[i].is_held)
   }
 
   // Nobody leaves their own course, skips a stretch of it, or goes back to one.
@@ -75,6 +86,7 @@ pub fn Race.tick(edit self) {
     if has_a_turn(before[i], @clock) { queue_has_a_head(before, @track, @clock, i) }
   }
 
+  @held.clear()
   for i in 0..@runners.size {
     invariant @runners.size == before.size and @runners[i..] == before[i..]
     invariant every k in 0..i {
@@ -101,6 +113,7 @@ pub fn Race.tick(edit self) {
 
     if @runners[i].is_racing(@clock) {
       take_turn(edit @runners[i], @track, @clock, edit @loads, edit @stains)
+      if @runners[i].is_held { @held.push(i) }
     }
   }
 

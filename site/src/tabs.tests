@@ -63,6 +63,12 @@ pub fn street_at(tab: BrowserTab, column: F32, row: F32) -> Text {
   tab.texts(css(".note.stretch b")).join("")
 }
 
+// What the card for a place on the grid says of its queue.
+pub fn queue_at(tab: BrowserTab, column: F32, row: F32) -> List<Text> {
+  expect street_at(tab, column, row) != ""
+  tab.texts(css(".note.stretch .cause"))
+}
+
 pub fn color_at(tab: BrowserTab, column: F32, row: F32) -> TestColor {
   (x, y) = point_of(tab, column, row)
   tab.color_at(css("#map"), x, y)

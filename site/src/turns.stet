@@ -82,6 +82,12 @@ pub spec fn is_blocked(runner: Runner, field: [Runner], track: Track) -> Bool {
   standing(runner, track) != next and crowd(field, track, next) == room(track, next)
 }
 
+// The runner is racing, and their next stride would take them into another stretch.
+pub spec fn is_queueing(runner: Runner, track: Track, clock: Int) -> Bool {
+  next = heading(runner, track) else return false
+  has_a_turn(runner, clock) and next > (standing(runner, track) else -1)
+}
+
 // A runner who is racing takes one full stride, unless they're blocked, which costs them a tick.
 pub spec fn is_fair_turn(
   before: Runner,
