@@ -66,6 +66,20 @@ pub type StreetId = Size
 
 pub const streets: List<Street> = lay_streets()
 
+// Every street's name, once each and in alphabetical order.
+pub const names: Names = Set.of(streets.map(street => street.name)).keys().sorted()
+
+type Names = List<Text> where every k in 1..it.size { it[k - 1] < it[k] }
+
+// A name's position in `names`.
+pub type NameId = Size
+
+pub fn name_id(street: StreetId) -> NameId {
+  claim result < names.size and names[result] == streets[street].name
+
+  names.find(streets[street].name) else panic("every name is listed")
+}
+
 const row_names: [Str; rows] = [
   "North Wall", "Orchard Road", "Mill Lane", "Observatory Way", "Bell Street", "High Street",
   "Glovers Row", "Linden Street", "Market Road", "Meadow Street", "Chapel Street", "Union Avenue",

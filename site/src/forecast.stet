@@ -1,6 +1,7 @@
 // Runs the plan's whole morning in a worker, well ahead of the race that's being watched.
 import worker
 import ./chart { Chart }
+import ./city
 import ./field { Field }
 import ./forecaster { Forecaster }
 import ./layout { Layout }
@@ -8,6 +9,7 @@ import ./morning { Morning }
 import ./plan { Plan }
 import ./planner
 import ./verdict { Verdict }
+import ./waves
 
 // It grows as the worker gets on.
 pub var charted = Chart()
@@ -53,13 +55,22 @@ fn begin(plan: Plan) -> Ahead {
   claim result.forecaster.race == Morning.of(plan, Field.invent()).race
   claim result.waits == Morning.of(plan, Field.invent()).starters.map(it => plan.wait_of(it))
 
-  (track, starters) = (Layout.of(plan).track, plan.line_up(Field.invent()))
+  // It charges each stretch's own street, for each runner's own wave.
+  claim result.forecaster.ledger.streets.map(id => city.names[id])
+    == Layout.of(plan).sites.map(site => city.streets[site.street].name)
+  claim result.forecaster.ledger.waves
+    == Morning.of(plan, Field.invent()).starters.map(it => waves.id_of(it.entrant.course, it.wave))
+
+  layout = Layout.of(plan)
+  (track, starters) = (layout.track, plan.line_up(Field.invent()))
   Ahead {
     forecaster: forecaster.begin(
       track.widths,
       copy track.stretches(:long),
       copy track.stretches(:short),
       starters.map(starter => starter.entrant),
+      layout.sites.map(site => city.name_id(site.street)),
+      starters.map(starter => waves.id_of(starter.entrant.course, starter.wave)),
     ),
     waits: starters.map(starter => plan.wait_of(starter)),
   }

@@ -1,6 +1,7 @@
 import ./city { Junction }
 import ./forecaster { Outcome }
-import ./model { model }
+import ./ledger { Ledger }
+import ./model { Modeled, model }
 import ./plan { Preset }
 
 // It differs from every preset in a route, a width, a wave's size, a gun and its seeding.
@@ -26,6 +27,32 @@ fn outcome_for(plan: Plan) -> Outcome {
 
 fn seconds(ticks: [u32]) -> List<Int> { ticks.map(it => Int(it) * 2) }
 
+// The ledger has the model's charges and no others, by stretch, by tick and by wave.
+fn expect_charged(ledger: Ledger, modeled: Modeled) {
+  var by_stretch = List.filled(modeled.stains.size, 0)
+  var by_tick = List.filled(city.names.size, List.filled(modeled.end / 2, 0))
+  var by_wave = List.filled(12, List.filled(city.names.size, 0))
+  for charge in modeled.charges {
+    street = city.names.find(charge.street) else panic("it's listed")
+    by_stretch[charge.stretch] += charge.seconds
+    by_tick[street][charge.time / 2] += charge.seconds
+    by_wave[charge.way * 6 + charge.wave][street] += charge.seconds
+  }
+
+  expect seconds(ledger.by_stretch) == by_stretch
+  expect ledger.by_tick.map(charges => seconds(charges)) == by_tick
+  expect ledger.by_wave.map(charges => seconds(charges)) == by_wave
+}
+
+test "the first draft's streets are charged everyone's delay, to the second" {
+  set_time_limit(10m)
+  outcome = outcome_for(Preset.first_draft.plan())
+  charges = outcome.ledger.by_tick.map(ticks => seconds(ticks).sum())
+  named = ["Old Bridge", "Abbey Lane", "Glovers Row"].filter_map(name => city.names.find(name))
+  expect named.map(street => charges[street]) == [13_321_072, 6_552_862, 316_862]
+  expect charges.sum() == 20_447_986 and seconds(outcome.delays).sum() == 20_447_986
+}
+
 test "the forecast, the map's race and a plain model agree on every runner and every stretch" {
   set_time_limit(10m)
   plan = own_plan()
@@ -34,6 +61,7 @@ test "the forecast, the map's race and a plain model agree on every runner and e
   expect seconds(outcome.delays) == modeled.delays and seconds(outcome.stains) == modeled.stains
   expect outcome.last_finish * 2 == modeled.end
   expect begin(plan).waits.map(ticks => ticks * 2) == modeled.waits
+  expect_charged(outcome.ledger, modeled)
 
   // The viewer goes back once, and then asks for a time that's long after the end.
   var morning = Morning.of(plan, Field.invent())

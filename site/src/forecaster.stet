@@ -1,36 +1,48 @@
 // Runs a whole race, a piece at a time. It's built as Wasm for speed, so it takes and gives only
 // plain data.
 import ./chart { Chart }
+import ./city { NameId }
+import ./ledger { Ledger }
 import ./race { Race }
 import ./runner { Entrant, Runner }
 import ./track { Stretch, Track, Width }
+import ./waves { WaveId }
 
 // Five minutes of the race.
 const columns_at_a_time = 15
 
-pub unique type Forecaster { pub readonly race: Race }
+pub unique type Forecaster { pub readonly race: Race, pub readonly ledger: Ledger }
   // It's never run past its end.
   claim @race.clock == 0
     or any runner in @race.runners { (runner.finish else @race.clock) == @race.clock }
+  // Every tick has been charged, once.
+  claim @ledger.by_tick.all(charges => charges.size == @race.clock)
+  claim @ledger.adds_up(@race.runners.map(runner => runner.delay))
 
+// `streets` has each stretch's street, and `waves` each entrant's wave.
 export fn begin(
   widths: List<Width>,
   long: List<Stretch>,
   short: List<Stretch>,
   entrants: List<Entrant>,
+  streets: List<NameId>,
+  waves: List<WaveId>,
 ) -> Forecaster {
+  require streets.size == widths.size and waves.size == entrants.size
   claim result.race.track.widths == widths
   claim result.race.track.stretches(:long) == long and result.race.track.stretches(:short) == short
   claim result.race.runners
     == entrants.map(it => Runner { course: it.course, stride: it.stride, start: it.start })
   claim result.race.clock == 0
+  claim result.ledger.streets == streets and result.ledger.waves == waves
 
   track = Track.of(widths, long, short) else panic("these came from a track")
-  Forecaster { race: Race.new(track, entrants) }
+  Forecaster { race: Race.new(track, entrants), ledger: Ledger(streets, waves) }
 }
 
-// The ticks that were lost on each stretch and by each runner, and the tick of the last finish.
-pub data Outcome { stains: List<u32>, delays: List<u32>, last_finish: u32 }
+// The ticks that were lost on each stretch and by each runner, the tick of the last finish, and
+// what the lost ticks were charged to.
+pub data Outcome { stains: List<u32>, delays: List<u32>, last_finish: u32, ledger: Ledger }
 
 // The next piece of the chart, and the outcome if that's the last.
 pub data Progress { piece: Chart, outcome: Outcome? }
@@ -47,8 +59,13 @@ export fn Forecaster.run_on(edit self) -> Progress {
         or any runner in @race.runners { runner.finish == outcome.last_finish })
   }
 
+  claim if result.outcome is some(outcome) {
+    outcome.ledger == @ledger and outcome.ledger.adds_up(outcome.delays)
+  }
+
   // It's still the race that was begun.
   claim identical(@race.track, old @race.track) and @race.runners.size == old @race.runners.size
+  claim @ledger.streets == old @ledger.streets and @ledger.waves == old @ledger.waves
   claim every i, was in old @race.runners {
     runner = @race.runners[i]
     (runner.course, runner.stride, runner.start) == (was.course, was.stride, was.start)
@@ -65,18 +82,23 @@ export fn Forecaster.run_on(edit self) -> Progress {
     for step in 0..chart.ticks_per_column {
       invariant @race.clock == old @race.clock + 10 * column + step
 
-      if @race.is_over() { return Progress { piece, outcome: outcome_of(@race) } }
+      if @race.is_over() {
+        return Progress { piece, outcome: outcome_of(@race, @ledger) }
+      }
+
       @race.tick()
+      @ledger.charge(@race)
     }
   }
 
   Progress { piece, outcome: none }
 }
 
-fn outcome_of(race: Race) -> Outcome {
+fn outcome_of(race: Race, ledger: Ledger) -> Outcome {
   Outcome {
     stains: race.stains,
     delays: race.runners.map(runner => runner.delay),
     last_finish: race.clock,
+    ledger,
   }
 }

@@ -1,5 +1,6 @@
 // A plain model of a whole morning, for the forecast and the map to be compared with. It's given
-// the plan's track and starters, and shares no code with the race, the forecaster or the verdict.
+// the plan's track and starters, and shares no code with the race, the tracing, the forecaster or
+// the verdict.
 import ./city
 import ./field { Field }
 import ./layout { Layout }
@@ -7,19 +8,24 @@ import ./plan { Plan }
 import ./track { Course }
 
 // Times are in seconds. `waits` and `delays` are in the order of the starters, and `stains` of the
-// stretches. `streets` has the worst first.
+// stretches. `streets` has the worst first. `charges` is in order of time.
 pub data Modeled {
   waits: List<Int>,
   delays: List<Int>,
   stains: List<Int>,
   end: Int,
   streets: List<Loss>,
+  charges: List<Charge>,
 }
+
+// What one wave lost to one head, in the tick that began at `time`.
+pub data Charge { time: Int, stretch: Int, street: Text, way: Int, wave: Int, seconds: Int }
 
 pub data Loss { street: Text, in_all: Int = 0, on_worst_stretch: Int = 0 }
 
 data Person {
   way: Int,
+  wave: Int,
   stride: Int,
   gun: Int,
   due: Int,
@@ -29,6 +35,40 @@ data Person {
   delay: Int = 0,
 }
 
+// Someone who lost a tick, because they couldn't enter the stretch `wanted`.
+data Loser { way: Int, wave: Int, stretch: Int, wanted: Int }
+
+// Walks up each queue a stretch at a time, as the ticket tells it.
+fn trace(losers: [Loser], time: Int, layout: Layout) -> List<Charge> {
+  count = layout.sites.size
+  var held = List.filled(count, [0, 0]), wanted = List.filled(count, [-1, -1])
+  var waiting_for = List.filled(count, [0; 12])
+  for loser in losers {
+    waiting_for[loser.wanted][loser.way * 6 + loser.wave] += 1
+    if loser.stretch < 0 { continue }
+    held[loser.stretch][loser.way] += 1
+    wanted[loser.stretch][loser.way] = loser.wanted
+  }
+
+  var found = Map<(Int, Int), Int>()
+  for first in Set.of(losers.map(loser => loser.wanted)) {
+    var at = first
+    while held[at][0] + held[at][1] > 0 {
+      at = wanted[at][if held[at][1] > held[at][0] { 1 } else { 0 }]
+    }
+
+    for group, runners in waiting_for[first] {
+      if runners > 0 { found.get_or_insert((at, group), 0) += runners * 2 }
+    }
+  }
+
+  found.map((key, seconds) => {
+    (stretch, group) = key
+    street = city.streets[layout.sites[stretch].street].name
+    Charge { time, stretch, street, way: group / 6, wave: group % 6, seconds }
+  })
+}
+
 pub fn model(plan: Plan) -> Modeled {
   layout = Layout.of(plan)
   ways = Course.all.map(course => layout.track.stretches(course).map(it => Int(it)))
@@ -36,13 +76,15 @@ pub fn model(plan: Plan) -> Modeled {
   var stains = List.filled(vacancies.size, 0)
   var people = plan.line_up(Field.invent()).map(it => Person {
     way: Int(it.entrant.course),
+    wave: it.wave,
     stride: it.entrant.stride,
     gun: plan.waves(it.entrant.course).list[it.wave].gun * 60,
     due: Int(it.entrant.start) * 2,
   })
 
-  var now = 0, still_out = people.size
+  var now = 0, still_out = people.size, charges = List<Charge>()
   while still_out > 0 {
+    var losers = List<Loser>()
     for edit person in people {
       if person.gun <= now < person.due { person.wait += 2 }
       if person.due > now or person.gone >= ways[person.way].size * 1000 { continue }
@@ -50,6 +92,13 @@ pub fn model(plan: Plan) -> Modeled {
       if next >= 0 and next != person.stretch and vacancies[next] == 0 {
         person.delay += 2
         stains[if person.gone == 0 { next } else { person.stretch }] += 2
+        losers.push(Loser {
+          way: person.way,
+          wave: person.wave,
+          stretch: person.stretch,
+          wanted: next,
+        })
+
         continue
       }
 
@@ -59,6 +108,7 @@ pub fn model(plan: Plan) -> Modeled {
       person.gone += person.stride
     }
 
+    if not losers.is_empty() { charges += trace(losers, now, layout) }
     now += 2
   }
 
@@ -77,6 +127,7 @@ pub fn model(plan: Plan) -> Modeled {
     stains,
     end: now,
     streets,
+    charges,
   }
 }
 

@@ -5,6 +5,7 @@ import ./layout { Layout }
 import ./plan { Plan, Preset }
 import ./runner { Entrant }
 import ./track { Course }
+import ./waves
 
 fn outcome_of(take begun: Forecaster) -> Outcome {
   var ahead = begun
@@ -21,6 +22,8 @@ fn verdict_on(plan: Plan) -> Verdict {
     copy track.stretches(:long),
     copy track.stretches(:short),
     starters.map(starter => starter.entrant),
+    layout.sites.map(site => city.name_id(site.street)),
+    starters.map(starter => waves.id_of(starter.entrant.course, starter.wave)),
   )
   Verdict.of(outcome_of(ahead), starters.map(starter => plan.wait_of(starter)), layout.sites)
 }
@@ -39,8 +42,15 @@ test "the figures of a small race are those that were worked out by hand" {
   // The walker has the course alone for 30 ticks, and finishes about when a piece of work ends.
   finish = each(149, 150, 151)
   walker = Entrant { course: :long, stride: 100, start: u32(finish - 30) }
-  ahead = forecaster.begin([24, 24, 4, 4], [0, 2, 3], [1, 2, 3], pack + [walker])
   sites = ["Ropewalk", "Mill Lane", "Old Bridge", "High Street"].map(name => site_on(name, 0))
+  ahead = forecaster.begin(
+    [24, 24, 4, 4],
+    [0, 2, 3],
+    [1, 2, 3],
+    pack + [walker],
+    sites.map(site => city.name_id(site.street)),
+    (pack + [walker]).map(entrant => waves.id_of(entrant.course, 0)),
+  )
 
   // That's 180 seconds between 31, or 5.8 each.
   waits = [0, 61] + List.filled(29, 1)

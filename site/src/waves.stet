@@ -1,6 +1,7 @@
 // How one race's field is divided into waves, and when each wave crosses the start line.
 import json { Json }
 import ./runner { seconds_per_tick }
+import ./track { Course }
 
 pub const most_waves = 6
 pub const least_size = 1000
@@ -181,6 +182,18 @@ spec fn Waves.is_in_time(self, slot: Slot, per_minute: Int) -> Bool {
 // How far through the field, from 0 to 100, a wave's middle runner is seeded.
 pub fn Waves.percentile(self, index: Size) -> Int {
   (@list[..index].sum(wave => wave.size) + @list[index].size / 2) * 100 / @entrants
+}
+
+pub const wave_ids = 2 * most_waves
+
+// It tells a wave from every other, in either race.
+pub type WaveId = Int where 0 <= it < wave_ids
+
+pub fn id_of(course: Course, index: Size) -> WaveId {
+  require index < most_waves
+  claim result / 6 == Int(course) and result % 6 == index
+
+  WaveId(Int(course) * most_waves + index)
 }
 
 pub fn letter(index: Size) -> Text { "{Char(u8('A' + index))}" }

@@ -1,0 +1,92 @@
+// Charges each lost tick to the head of its queue. A street here is all the blocks of one name.
+import ./city { NameId }
+import ./queues { blocked_by, head_from }
+import ./race { Race }
+import ./runner { Runner }
+import ./turns { heading }
+import ./waves { WaveId, wave_ids }
+
+// `streets` has each stretch's street, and `waves` each runner's wave. The charges are in ticks:
+// `by_tick[street]` has one for each tick so far, and `by_wave[wave]` one for each street.
+pub data Ledger {
+  streets: List<NameId>,
+  waves: List<WaveId>,
+  by_stretch: List<u32>,
+  by_tick: List<List<u32>>,
+  by_wave: List<List<u32>>,
+}
+  where by_stretch.size == streets.size
+    and by_tick.size == city.names.size
+    and by_wave.size == wave_ids
+    and by_wave.all(charges => charges.size == city.names.size)
+
+pub fn Ledger.new(take streets: List<NameId>, take waves: List<WaveId>) -> Ledger {
+  claim result.streets == streets and result.waves == waves
+
+  Ledger {
+    by_stretch: List.filled(streets.size, u32(0)),
+    by_tick: List.filled(city.names.size, List<u32>()),
+    by_wave: List.filled(wave_ids, List.filled(city.names.size, u32(0))),
+    streets,
+    waves,
+  }
+}
+
+// Charges the tick that the race has just run.
+pub fn Ledger.charge(edit self, race: Race) {
+  require @streets.size == race.track.widths.size and @waves.size == race.runners.size
+  claim @streets == old @streets and @waves == old @waves
+
+  // Each runner who lost it adds one to the stretch that they're traced to, to its street, and to
+  // that street for their own wave. Nothing else is charged.
+  claim every stretch, charge in @by_stretch {
+    charge == (old @by_stretch)[stretch] + race.held.count(i => traced(i, race) == stretch)
+  }
+
+  claim every street, charges in @by_tick {
+    was = (old @by_tick)[street]
+    charges.size == was.size + 1
+      and charges[..was.size] == was
+      and charges[was.size] == race.held.count(i => @streets[traced(i, race)] == street)
+  }
+
+  claim every wave, charges in @by_wave {
+    every street, charge in charges {
+      charge
+        == (old @by_wave)[wave][street]
+          + race.held.count(i => @waves[i] == wave and @streets[traced(i, race)] == street)
+    }
+  }
+
+  heads = queues.heads(race)
+  var this_tick = List.filled(city.names.size, u32(0))
+  for index in race.held {
+    head = heads[blocked_by(race.runners[index], race)]
+    street = @streets[head]
+    @by_stretch[head] += 1
+    this_tick[street] += 1
+    @by_wave[@waves[index]][street] += 1
+  }
+
+  for street, charge in this_tick { @by_tick[street].push(charge) }
+}
+
+// ## The words for its claims
+
+// The streets' charges add up to everyone's delay exactly, and so do each wave's to that wave's.
+pub spec fn Ledger.adds_up(self, delays: [u32]) -> Bool {
+  delays.size == @waves.size
+    and @by_tick.sum(charges => charges.sum()) == delays.sum()
+    and every wave, charges in @by_wave { charges.sum() == delay_of(wave, @waves, delays) }
+}
+
+pub spec fn delay_of(wave: Int, waves: [WaveId], delays: [u32]) -> Int {
+  range_list(0, waves.size).sum(i => if waves[i] == wave { delays.get(i) else 0 } else { 0 })
+}
+
+// The head that a held runner is traced to, beginning at the stretch that they couldn't enter.
+spec fn traced(index: Int, race: Race) -> Int {
+  runner = race.runners.get(index) else return -1
+  next = heading(runner, race.track) else return -1
+  head_from(next, race)
+}
