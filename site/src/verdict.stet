@@ -1,5 +1,6 @@
 // How a finished race went, in the few figures that an organizer would ask for.
 import shading { Vec2 }
+import ./causes { Bottleneck, are_the_bottlenecks }
 import ./city
 import ./forecaster { Outcome }
 import ./layout { Site }
@@ -8,7 +9,7 @@ import ./runner { seconds_per_tick }
 // A named street where time was lost, and the place on it where most was.
 pub data Trouble { key street: Text, lost_seconds: Int, at: Vec2 }
 
-// `troubles` has the worst streets first.
+// `troubles` and `bottlenecks` have the worst streets first.
 pub data Verdict {
   mean_delay_seconds: Int,
   never_held_percent: Int,
@@ -16,6 +17,7 @@ pub data Verdict {
   mean_wait_seconds: Int,
   longest_wait_seconds: Int,
   troubles: List<Trouble>,
+  bottlenecks: List<Bottleneck>,
 }
 
 const most_troubles = 3
@@ -40,6 +42,7 @@ pub fn Verdict.of(outcome: Outcome, waits: [Int], sites: [Site]) -> Verdict {
   claim any wait in waits { wait * 2 == result.longest_wait_seconds }
   claim result.last_finish == outcome.last_finish
   claim are_the_worst(result.troubles, outcome.stains, sites)
+  claim are_the_bottlenecks(result.bottlenecks, outcome.ledger, sites)
 
   delays = outcome.delays
   Verdict {
@@ -49,6 +52,7 @@ pub fn Verdict.of(outcome: Outcome, waits: [Int], sites: [Site]) -> Verdict {
     mean_wait_seconds: (waits.sum() * seconds_per_tick).floor_div(waits.size),
     longest_wait_seconds: (waits.max() else panic("a race has runners")) * seconds_per_tick,
     troubles: troubles_in(outcome.stains, sites),
+    bottlenecks: causes.bottlenecks_in(outcome.ledger, sites),
   }
 }
 

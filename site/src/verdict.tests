@@ -61,6 +61,16 @@ test "the figures of a small race are those that were worked out by hand" {
     mean_wait_seconds: 5,
     longest_wait_seconds: 122,
     troubles: [Trouble { street: "Mill Lane", lost_seconds: 40, at: shading.vec2(0, 0) }],
+    bottlenecks: [
+      Bottleneck {
+        street: "Old Bridge",
+        charged_seconds: 40,
+        from: 1,
+        to: 2,
+        peak: 1,
+        at: shading.vec2(0, 0),
+      },
+    ],
   }
 }
 
@@ -87,9 +97,14 @@ test "a pinched street loses most time in the queue that leads up to it" {
 
   // This is Harbor Road, from column 8 to column 9.
   plan.widths[plan.streets(:long)[6]] = 4
-  worst = verdict_on(plan).troubles[0]
+  verdict = verdict_on(plan)
+  worst = verdict.troubles[0]
   expect worst.street == "Harbor Road"
   expect city.on_grid(worst.at).x < 8.1 and city.on_grid(worst.at).y > 11.9
+
+  // Its bottleneck is the pinch itself.
+  pinch = city.on_grid(verdict.bottlenecks[0].at)
+  expect 8 < pinch.x < 9 and (pinch.y - 14).abs() < 0.01
 }
 
 test "everyone finishes even if every street is as narrow as it can be" {

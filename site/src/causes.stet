@@ -1,0 +1,122 @@
+// What a finished race's charges come to: which streets caused its jams, when, and for whom.
+import shading { Vec2 }
+import ./city { NameId }
+import ./layout { Site }
+import ./ledger { Ledger, delay_of }
+import ./runner { seconds_per_tick }
+import ./waves { WaveId }
+
+// The street's running total first reaches 1% of its charge in the tick `from`, and 99% in `to`. It
+// was charged most in the tick `peak`, and on the stretch that's `at` this place.
+pub data Bottleneck {
+  key street: Text,
+  charged_seconds: Int,
+  from: Int,
+  to: Int,
+  peak: Int,
+  at: Vec2,
+}
+
+const most_bottlenecks = 3
+
+pub fn bottlenecks_in(ledger: Ledger, sites: [Site]) -> List<Bottleneck> {
+  require ledger.streets.size == sites.size
+  claim are_the_bottlenecks(result, ledger, sites)
+
+  worst = most_charged(ledger.by_tick.map(charges => charges.sum()), most_bottlenecks)
+  worst.map(street => Bottleneck.of(street, ledger, sites))
+}
+
+fn Bottleneck.of(street: NameId, ledger: Ledger, sites: [Site]) -> Bottleneck {
+  claim describes(result, street, ledger, sites)
+
+  ticks = ledger.by_tick[street]
+  own = List.filled_by(sites.size, k => k).filter(k => ledger.streets[k] == street)
+  stretch = own.max_by(k => ledger.by_stretch[k]) else panic("a charged street has a stretch")
+  Bottleneck {
+    street: city.names[street],
+    charged_seconds: ticks.sum() * seconds_per_tick,
+    from: tick_reaching(1, ticks),
+    to: tick_reaching(99, ticks),
+    peak: List.filled_by(ticks.size, k => k).max_by(k => ticks[k]) else panic("it was charged"),
+    at: sites[stretch].at,
+  }
+}
+
+// `charges` has one for each street. The sort is stable, so those that tie stay alphabetical.
+fn most_charged(charges: [Int], most: Size) -> List<NameId> {
+  proved require charges.size == city.names.size
+  claim are_most_charged(result, charges, most)
+
+  var streets = List.filled_by(charges.size, k => NameId(k)).filter(k => charges[k] > 0)
+  streets.sort_by(k => -charges[k])
+  streets.truncate(most)
+  streets
+}
+
+fn tick_reaching(percent: Int, charges: [u32]) -> Int {
+  claim first_reaches(result, percent, charges)
+
+  whole = charges.sum()
+  var so_far = 0
+  for tick, charge in charges {
+    so_far += charge
+    if so_far * 100 >= whole * percent { return tick }
+  }
+
+  panic("the last tick reaches the whole charge")
+}
+
+// ## The words for its claims
+
+pub spec fn are_the_bottlenecks(listed: [Bottleneck], ledger: Ledger, sites: [Site]) -> Bool {
+  any streets: List<NameId> {
+    are_most_charged(streets, ledger.by_tick.map(charges => charges.sum()), 3)
+      and listed.size == streets.size
+      and every k, street in streets { describes(listed[k], street, ledger, sites) }
+  }
+}
+
+// These streets were all charged something, and are in order. Another that was is left out only if
+// the list is full of those that go before it.
+spec fn are_most_charged(streets: [NameId], charges: [Int], most: Int) -> Bool {
+  streets.size <= most
+    and (every street in streets { street < charges.size and charges[street] > 0 })
+    and (every k in 1..streets.size { goes_before(streets[k - 1], streets[k], charges) })
+    and every other, charge in charges {
+      charge <= 0
+        or streets.any(street => street == other)
+        or (streets.size == most and streets.all(street => goes_before(street, other, charges)))
+    }
+}
+
+spec fn goes_before(a: Int, b: Int, charges: [Int]) -> Bool {
+  charges[a] > charges[b] or (charges[a] == charges[b] and city.names[a] < city.names[b])
+}
+
+spec fn describes(row: Bottleneck, street: Int, ledger: Ledger, sites: [Site]) -> Bool {
+  ticks = ledger.by_tick.get(street) else return false
+  row.street == city.names[street]
+    and row.charged_seconds == ticks.sum() * 2
+    and first_reaches(row.from, 1, ticks)
+    and first_reaches(row.to, 99, ticks)
+    and 0 <= row.peak < ticks.size
+    and (every tick, charge in ticks {
+      charge < ticks[row.peak] or (charge == ticks[row.peak] and tick >= row.peak)
+    })
+    and any stretch, site in sites {
+      identical(site.at, row.at) and is_most_charged_on(street, stretch, ledger)
+    }
+}
+
+spec fn first_reaches(tick: Int, percent: Int, charges: [u32]) -> Bool {
+  0 <= tick < charges.size
+    and charges[..tick + 1].sum() * 100 >= charges.sum() * percent
+    and (tick == 0 or charges[..tick].sum() * 100 < charges.sum() * percent)
+}
+
+spec fn is_most_charged_on(street: Int, stretch: Int, ledger: Ledger) -> Bool {
+  ledger.streets.get(stretch) == street and every other, charge in ledger.by_stretch {
+    ledger.streets[other] != street or charge <= ledger.by_stretch[stretch]
+  }
+}
