@@ -3,7 +3,7 @@ import ./model { model }
 import ./plan { Preset }
 import ./tabs {
   color_at, colors_along, drag, draw, follow_runner_at, is_asphalt, is_cool, is_grass, is_held,
-  is_stain, is_warm, is_water, open_world, play_until, point_of, street_at,
+  is_stain, is_warm, is_water, open_world, play_until, point_of, street_at, queues, bottlenecks,
 }
 import ./track { Course }
 
@@ -331,7 +331,7 @@ test "after a change, the forecast's worst place is where the map's race loses t
   tab.type("Time", "180")
   wait(40s)
   expect tab.texts(css(".results dd")).map(text => Text(text.cut(' ').0)) == modeled.figures()
-  expect tab.texts(css(".troubles button")) == modeled.troubles()
+  expect bottlenecks(tab) == modeled.bottlenecks() and queues(tab) == modeled.troubles()
   expect tab.texts(role(:timer)) == [modeled.figures()[2]]
 
   worst = modeled.streets[0]
@@ -417,7 +417,8 @@ test "the signposts stand by their kilometers, and move with the map" {
 test "choosing a troubled street shows it" {
   set_time_limit(6m)
   tab = open_world()
-  expect becomes_true(10s, () => tab.count(css(".troubles button")) == 3)
+  expect becomes_true(10s, () => tab.count(css(".results dd")) == 5)
+  expect queues(tab).size == 3
   tab.click("Show Castle Street")
   tab.hover(css("#map"))
   wait(200ms)

@@ -17,6 +17,9 @@ pub var charted = Chart()
 // It's none while the plan is still being worked out.
 pub var verdict: Verdict? = none
 
+// The verdict, for as long as it's of the plan that's on the screen.
+pub live advice = if planner.is_dragging { none } else { @verdict }
+
 // The last verdict that was reached before this plan's.
 pub var earlier: Verdict? = none
 

@@ -51,6 +51,12 @@ test "the first draft's streets are charged everyone's delay, to the second" {
   named = ["Old Bridge", "Abbey Lane", "Glovers Row"].filter_map(name => city.names.find(name))
   expect named.map(street => charges[street]) == [13_321_072, 6_552_862, 316_862]
   expect charges.sum() == 20_447_986 and seconds(outcome.delays).sum() == 20_447_986
+
+  // Old Bridge's worst tick ends within 8:51, and 11,390 lose it.
+  bridge = outcome.ledger.by_tick[named[0]]
+  peak = bridge.find(10_941) else panic("some tick has that charge")
+  expect bridge.max() == 10_941 and (peak + 1) / 30 == 51
+  expect outcome.ledger.by_tick.sum(ticks => ticks[peak]) == 11_390
 }
 
 test "the forecast, the map's race and a plain model agree on every runner and every stretch" {

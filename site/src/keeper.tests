@@ -1,6 +1,6 @@
 import test_tabs { BrowserTab, becomes_true, css, open_tab, role, wait }
 import ./plan { bad_plans }
-import ./tabs { drag, open_world, street_at }
+import ./tabs { bottlenecks, drag, open_world, queues, street_at }
 
 with test_tabs
 
@@ -10,8 +10,8 @@ const refused = "Your plan couldn't be saved in this browser."
 // Waits for the forecast, and gives its figures and its streets without the change since the last.
 fn forecast_in(tab: BrowserTab) -> List<Text> {
   expect becomes_true(10s, () => tab.attribute(css(".results"), "aria-busy") == "false")
-  tab.texts(css(".results dd")).map(text => Text(text.cut(' ').0))
-    + tab.texts(css(".troubles button"))
+  tab.click("Bottlenecks")
+  tab.texts(css(".results dd")).map(text => Text(text.cut(' ').0)) + bottlenecks(tab) + queues(tab)
 }
 
 fn has_no_history(tab: BrowserTab) -> Bool { tab.is_disabled("Undo") and tab.is_disabled("Redo") }

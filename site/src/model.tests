@@ -136,11 +136,13 @@ pub fn Modeled.figures(self) -> List<Text> {
   [
     stopwatch(@delays.sum() / 60_000),
     "{@delays.count(delay => delay == 0) / 600}%",
-    "{8 + @end / 3600}:{(@end / 60 % 60).zero_pad(2)}",
+    clock(@end),
     stopwatch(@waits.sum() / 60_000),
     stopwatch(@waits.sorted()[59_999]),
   ]
 }
+
+fn clock(seconds: Int) -> Text { "{8 + seconds / 3600}:{(seconds / 60 % 60).zero_pad(2)}" }
 
 fn stopwatch(seconds: Int) -> Text {
   minutes = if seconds < 3600 {
@@ -154,6 +156,28 @@ fn stopwatch(seconds: Int) -> Text {
 
 pub fn Modeled.troubles(self) -> List<Text> {
   @streets[..3].map(loss => "{loss.street} {hours_and_minutes(loss.in_all)} lost")
+}
+
+pub fn Modeled.bottlenecks(self) -> List<Text> {
+  ranked = by_street(@charges)
+  ranked[..min(ranked.size, 3)].map(((street, whole)) => {
+    var so_far = 0, times = List<Text>()
+    for charge in @charges {
+      if charge.street != street { continue }
+      so_far += charge.seconds
+      if times.size == 0 and so_far * 100 >= whole { times.push(clock(charge.time)) }
+      if times.size == 1 and (whole - so_far) * 100 <= whole { times.push(clock(charge.time)) }
+    }
+
+    "{street} {hours_and_minutes(whole)} caused {times[0]} to {times[1]}"
+  })
+}
+
+// Each street's seconds, from the most down.
+fn by_street(charges: [Charge]) -> List<(Text, Int)> {
+  var totals = Map<Text, Int>()
+  for charge in charges { totals.get_or_insert(charge.street, 0) += charge.seconds }
+  totals.map((street, seconds) => (street, seconds)).sorted_by(it => (-it.1, it.0[..]))
 }
 
 fn hours_and_minutes(seconds: Int) -> Text {

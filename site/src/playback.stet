@@ -39,6 +39,11 @@ pub fn report(morning: Morning) {
 
 pub fn jump_to(tick: Int) { (@time, @is_over) = (F64(max(tick, 0)), false) }
 
+pub fn pause_at(tick: Int) {
+  jump_to(tick)
+  @is_playing = false
+}
+
 pub fn start_again() {
   jump_to(0)
   @is_playing = true

@@ -1,8 +1,19 @@
 // The forecast's figures, in the sidebar.
+import widgets/tabs
+import ./causes { Bottleneck }
 import ./forecast
 import ./map
+import ./playback
 import ./verdict { Verdict }
 import ./words
+
+// Streets can be listed by the time that they cause to be lost, or by the time that's lost on them.
+table Listing | title: Str {
+  bottlenecks | "Bottlenecks"
+  queues      | "Queues"
+}
+
+var listing = Listing.bottlenecks
 
 pub view Results() {
   // The old figures stay, dimmed, until there are new ones.
@@ -17,7 +28,7 @@ pub view Results() {
       <p role="alert">"The forecast couldn't be loaded. Trying again…"</p>
     } else if @shown is some(verdict) {
       <Figures verdict={verdict}/>
-      <Troubles verdict={verdict}/>
+      <Streets verdict={verdict}/>
     } else {
       <p class="muted">"Running the whole morning ahead…"</p>
     }
@@ -46,6 +57,48 @@ view Figures(verdict: Verdict) {
     <div><dt>"Average wait to start"</dt><dd>{words.duration(verdict.mean_wait_seconds)}</dd></div>
     <div><dt>"Longest wait"</dt><dd>{words.duration(verdict.longest_wait_seconds)}</dd></div>
   </dl>
+}
+
+view Streets(verdict: Verdict) {
+  <tabs.Tabs
+    id="streets"
+    aria-label="List of streets"
+    items={Listing.all}
+    selected={@listing}
+    on.select={@listing = value}
+  >
+    view label(tab) { {tab.title} }
+  </tabs.Tabs>
+  <tabs.Panel id="streets">
+    match @listing {
+      :bottlenecks => <Bottlenecks listed={verdict.bottlenecks}/>
+      :queues => <Troubles verdict={verdict}/>
+    }
+  </tabs.Panel>
+}
+
+view Bottlenecks(listed: [Bottleneck]) {
+  <div class="bottlenecks">
+    if listed.is_empty() { <p class="muted">"Nobody is held up."</p> }
+    for row in listed {
+      <button
+        class="plain"
+        aria-label="Show {row.street}"
+        disabled={forecast.advice is none}
+        style.background-size="{row.charged_seconds * 100 / listed[0].charged_seconds}% 100%"
+        on.click={show_at_worst(row)}
+      >
+        {row.street}
+        <span>" {words.runner_time(row.charged_seconds)} caused"</span>
+        <span class="times">" {words.time_of_day(row.from)} to {words.time_of_day(row.to)}"</span>
+      </button>
+    }
+  </div>
+}
+
+fn show_at_worst(bottleneck: Bottleneck) {
+  map.look_at(bottleneck.at)
+  playback.pause_at(bottleneck.peak + 1)
 }
 
 view Troubles(verdict: Verdict) {

@@ -1,9 +1,12 @@
 import json
-import test_tabs { BrowserTab, becomes_true, css, open_blank_tab, open_tab, wait }
+import test_tabs { BrowserTab, becomes_true, css, open_blank_tab, open_tab, role, wait }
 import ./keeper
 import ./model { model }
-import ./plan { Preset }
-import ./track { Width }
+import ./plan { Plan, Preset }
+import ./tabs as helpers {
+  await_forecast, bottlenecks, drag, follow_runner_at, open_world, queue_at, queues,
+}
+import ./track { Course, Width }
 
 with test_tabs
 
@@ -13,7 +16,7 @@ test "the forecast gives the plan's figures, and says how a change compares" {
   expect becomes_true(10s, () => tab.count(css(".results dd")) == 5)
   expect tab.texts(css(".results dd")) == ["5:40", "18%", "10:36", "3:27", "7:16"]
   expect tab.texts(css(".results dt"))[3..] == ["Average wait to start", "Longest wait"]
-  expect tab.texts(css(".troubles button"))
+  expect queues(tab)
     == ["College Avenue 1,678 h lost", "High Street 1,484 h lost", "Castle Street 1,213 h lost"]
 
   tab.type("Plan", "Well spaced")
@@ -33,7 +36,8 @@ test "each preset's figures are a plain model's, even if it's chosen in the midd
 
   modeled = model(preset.plan())
   expect tab.texts(css(".results dd")).map(text => Text(text.cut(' ').0)) == modeled.figures()
-  expect tab.texts(css(".troubles button")) == modeled.troubles()
+  expect bottlenecks(tab) == modeled.bottlenecks()
+  expect queues(tab) == modeled.troubles()
 }
 
 test "the waits dim and change with the other figures" {
@@ -51,6 +55,10 @@ fn open_with_first_streets(preset: Preset, long: Width, short: Width) -> Browser
   var plan = preset.plan()
   plan.widths[plan.streets(:long)[0]] = long
   plan.widths[plan.streets(:short)[0]] = short
+  open_on(plan)
+}
+
+pub fn open_on(plan: Plan) -> BrowserTab {
   tab = open_blank_tab()
   tab.store(:local, keeper.key, json.encode(plan))
   tab.visit("/")
@@ -78,6 +86,107 @@ test "small losses are listed to the minute" {
   set_time_limit(6m)
   tab = open_with_first_streets(:mass_start, 7, 11)
   expect tab.texts(css(".results dd"))[3..] == ["45:18", "1:54:16"]
-  expect tab.texts(css(".troubles button"))
+  expect queues(tab)
     == ["Abbey Lane 2 h 47 min lost", "Glovers Row 1 h 18 min lost", "Coronation Drive 12 min lost"]
+}
+
+pub const first_bottlenecks: List<Text> = [
+  "Old Bridge 3,700 h caused 8:34 to 9:10",
+  "Abbey Lane 1,820 h caused 8:32 to 9:23",
+  "Glovers Row 88 h caused 8:39 to 9:29",
+]
+
+test "the page opens on the bottlenecks, and switching lists doesn't change the plan" {
+  set_time_limit(6m)
+  tab = open_tab("/")
+  await_forecast(tab)
+  expect bottlenecks(tab) == first_bottlenecks and tab.count(css(".troubles")) == 0
+  expect queues(tab)[0] == "College Avenue 1,678 h lost" and bottlenecks(tab).is_empty()
+  expect tab.is_disabled("Undo") and tab.stored(:local, keeper.key) is none
+
+  tab.click("Bottlenecks")
+  tab.type("Plan", "Well spaced")
+  expect bottlenecks(tab) == first_bottlenecks and tab.is_disabled("Show Old Bridge")
+  await_forecast(tab)
+  expect tab.is_enabled("Show Old Bridge")
+    and bottlenecks(tab) == [
+      "Old Bridge 432 h caused 8:39 to 9:03",
+      "Abbey Lane 355 h caused 8:22 to 9:13",
+      "High Street 20 h caused 8:50 to 9:04",
+    ]
+}
+
+// Clicks a bottleneck's row, and gives the number held up once the race has stopped.
+fn go_to_worst(tab: BrowserTab, street: Str, time: Str) -> Text {
+  tab.click("Show {street}")
+  expect becomes_true(30s, () => tab.texts(role(:timer)) == [time])
+  wait(1s)
+  expect tab.texts(role(:timer)) == [time] and tab.is_visible("Play")
+  tab.texts(css(".tally .held b"))[0]
+}
+
+test "clicking a bottleneck zooms to it, and pauses the race at its worst" {
+  set_time_limit(10m)
+  tab = open_world()
+  await_forecast(tab)
+  follow_runner_at(tab, 3.2, 12)
+  tab.click("Play")
+  expect tab.count(css(".followed")) == 1
+  expect go_to_worst(tab, "Old Bridge", "8:51") == "11,390" and tab.count(css(".followed")) == 0
+  tab.hover(css("#map"))
+  wait(200ms)
+  expect tab.texts(css(".note.stretch b")) == ["Old Bridge, 14 m wide"]
+
+  tab.click("Show all")
+  for row in [1.5, 2.5, 3.5, 4.5] {
+    expect queue_at(tab, 9, F32(row)) == ["This queue is for Old Bridge."]
+  }
+
+  expect queue_at(tab, 9.5, 14) == []
+  expect go_to_worst(tab, "Abbey Lane", "9:12") == "5,004"
+  tab.click("Show all")
+  expect queue_at(tab, 15, 8.5) == ["This queue is for Abbey Lane."]
+  expect go_to_worst(tab, "Old Bridge", "8:51") == "11,390"
+}
+
+fn paint(tab: BrowserTab, width: Int, from: (F32, F32), to: (F32, F32)) {
+  tab.click("Paint widths")
+  tab.type("Width", "{width}")
+  drag(tab, from, to)
+  tab.pointer_up()
+  await_forecast(tab)
+}
+
+test "widening a bottleneck can just move its jam further on" {
+  set_time_limit(6m)
+  tab = open_world()
+  paint(tab, 24, (11.8, 5), (12.2, 5))
+  expect tab.texts(css(".results dd"))[0].cut(' ').0 == "5:52"
+  expect bottlenecks(tab) == [
+    "Abbey Lane 4,306 h caused 8:33 to 9:20",
+    "High Street 971 h caused 8:32 to 9:14",
+    "Castle Street 348 h caused 8:45 to 8:49",
+  ]
+}
+
+test "a pinched street heads the list, with the time that's lost in the pen" {
+  set_time_limit(10m)
+  tab = open_world()
+  paint(tab, 4, (11.8, 5), (12.2, 5))
+  expect bottlenecks(tab)[0] == "Old Bridge 76,535 h caused 8:29 to 11:28"
+  expect bottlenecks(tab)[1].starts_with("Orchard Road 5 h 37 min caused ")
+
+  tab.click("Undo")
+  paint(tab, 4, (6, 12.4), (6, 12.6))
+  expect bottlenecks(tab)[0] == "Foundry Street 12,168 h caused 8:05 to 9:35"
+}
+
+test "a plan that holds nobody up says so" {
+  set_time_limit(6m)
+  var plan = Preset.mass_start.plan()
+  plan.widths.fill(24)
+  for course in Course.all { plan.widths[plan.streets(course)[0]] = 12 }
+  tab = open_on(plan)
+  expect tab.is_visible("Nobody is held up.") and bottlenecks(tab).is_empty()
+  expect queues(tab).is_empty() and not tab.is_visible("Nobody is held up.")
 }

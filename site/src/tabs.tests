@@ -19,6 +19,18 @@ pub fn open_world() -> BrowserTab {
   tab
 }
 
+pub fn await_forecast(tab: BrowserTab) {
+  expect becomes_true(30s, () => tab.attribute(css(".results"), "aria-busy") == "false")
+}
+
+pub fn bottlenecks(tab: BrowserTab) -> List<Text> { tab.texts(css(".bottlenecks button")) }
+
+// Switches to the list of queues, and reads it.
+pub fn queues(tab: BrowserTab) -> List<Text> {
+  tab.click("Queues")
+  tab.texts(css(".troubles button"))
+}
+
 // Plays the race until the clock shows this time, which has to be a later one.
 pub fn play_until(tab: BrowserTab, time: Str) {
   tab.click("120×")
