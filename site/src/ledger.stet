@@ -1,6 +1,6 @@
 // Charges each lost tick to the head of its queue. A street here is all the blocks of one name.
 import ./city { NameId }
-import ./queues { blocked_by, head_from }
+import ./queues { head_from }
 import ./race { Race }
 import ./runner { Runner }
 import ./turns { heading }
@@ -40,32 +40,34 @@ pub fn Ledger.charge(edit self, race: Race) {
   // Each runner who lost it adds one to the stretch that they're traced to, to its street, and to
   // that street for their own wave. Nothing else is charged.
   claim every stretch, charge in @by_stretch {
-    charge == (old @by_stretch)[stretch] + race.held.count(i => traced(i, race) == stretch)
+    charge
+      == (old @by_stretch)[stretch] + race.held.count(it => head_from(it.ahead, race) == stretch)
   }
 
   claim every street, charges in @by_tick {
     was = (old @by_tick)[street]
     charges.size == was.size + 1
       and charges[..was.size] == was
-      and charges[was.size] == race.held.count(i => @streets[traced(i, race)] == street)
+      and charges[was.size] == race.held.count(it => @streets[head_from(it.ahead, race)] == street)
   }
 
   claim every wave, charges in @by_wave {
     every street, charge in charges {
       charge
-        == (old @by_wave)[wave][street]
-          + race.held.count(i => @waves[i] == wave and @streets[traced(i, race)] == street)
+        == (old @by_wave)[wave][street] + race.held.count(
+          it => @waves[it.runner] == wave and @streets[head_from(it.ahead, race)] == street
+        )
     }
   }
 
   heads = queues.heads(race)
   var this_tick = List.filled(city.names.size, u32(0))
-  for index in race.held {
-    head = heads[blocked_by(race.runners[index], race)]
+  for holdup in race.held {
+    head = heads[holdup.ahead]
     street = @streets[head]
     @by_stretch[head] += 1
     this_tick[street] += 1
-    @by_wave[@waves[index]][street] += 1
+    @by_wave[@waves[holdup.runner]][street] += 1
   }
 
   for street, charge in this_tick { @by_tick[street].push(charge) }
@@ -82,11 +84,4 @@ pub spec fn Ledger.adds_up(self, delays: [u32]) -> Bool {
 
 pub spec fn delay_of(wave: Int, waves: [WaveId], delays: [u32]) -> Int {
   range_list(0, waves.size).sum(i => if waves[i] == wave { delays.get(i) else 0 } else { 0 })
-}
-
-// The head that a held runner is traced to, beginning at the stretch that they couldn't enter.
-spec fn traced(index: Int, race: Race) -> Int {
-  runner = race.runners.get(index) else return -1
-  next = heading(runner, race.track) else return -1
-  head_from(next, race)
 }

@@ -20,28 +20,23 @@ pub fn heads(race: Race) -> List<Size> {
   }
 
   count = race.track.widths.size
-  var long = List.filled(count, Queue {}), short = List.filled(count, Queue {})
-  for index in race.held {
-    runner = race.runners[index]
-    here = runner.stretch(race.track) else continue
-    edit queue = if runner.course == :long { long[here] } else { short[here] }
+  var queues = List.filled(count, [Queue {}; 2])
+  for holdup in race.held {
+    here = holdup.here else continue
+    edit queue = queues[here][Int(holdup.course)]
     queue.size += 1
-    queue.ahead = blocked_by(runner, race)
+    queue.ahead = holdup.ahead
   }
 
   // The numbers rise along each course, so the stretch ahead has always been traced already.
   var found = List.filled_by(count, stretch => Size(stretch))
   for stretch in reverse 0..count {
-    queue = if short[stretch].size > long[stretch].size { short[stretch] } else { long[stretch] }
+    [long, short] = queues[stretch]
+    queue = if short.size > long.size { short } else { long }
     if queue.size > 0 { found[stretch] = found[queue.ahead] }
   }
 
   found
-}
-
-// The stretch that a held runner couldn't enter.
-pub fn blocked_by(runner: Runner, race: Race) -> Stretch {
-  runner.stretch_ahead(race.track) else panic("only a full stretch holds a runner up")
 }
 
 // ## The words for its claims

@@ -27,5 +27,5 @@ test "someone who is held in a pen stands on no stretch" {
   track = Track.of([4, 4], [0, 1], [0, 1]) else panic("the numbers rise")
   var race = Race.new(track, pack(22, :long, 500, 0))
   race.tick()
-  expect race.held == [20, 21] and heads(race) == [0, 1]
+  expect race.held.map(it => it.runner) == [20, 21] and heads(race) == [0, 1]
 }

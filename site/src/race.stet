@@ -1,20 +1,20 @@
 // The rules of the race. Other modules can only start a Race and tick it, so these rules hold
 // whatever the rest of the page does.
-import ./runner { Entrant, Runner }
+import ./runner { Entrant, Holdup, Runner }
 import ./track { Track }
 import ./turns {
-  crowd, field_at_turn, has_a_turn, has_exact_time, has_free_runner, held_on, is_accounted_for,
-  is_fair_turn, is_free, is_queueing, keeps_to_course, queue_has_a_head, room,
+  crowd, field_at_turn, has_a_turn, has_exact_time, has_free_runner, held_on, holdups,
+  is_accounted_for, is_fair_turn, is_free, is_queueing, keeps_to_course, queue_has_a_head, room,
 }
 
 // `loads` has the number of runners on each stretch, and `stains` the ticks that were lost there.
-// `held` has the indexes of the runners who lost the latest tick.
+// `held` has those who lost the latest tick, so that tracing them needn't go through the field.
 pub type Race {
   pub readonly track: Track,
   pub readonly runners: List<Runner>,
   pub readonly loads: List<u32>,
   pub readonly stains: List<u32>,
-  pub readonly held: List<Size> = [],
+  pub readonly held: List<Holdup> = [],
   pub readonly clock: u32 = 0,
 }
   claim @loads.size == @track.widths.size and @stains.size == @track.widths.size
@@ -31,7 +31,7 @@ pub type Race {
   }
   // The pavement has one unit of stain for each tick that anyone has lost.
   claim @stains.sum() == @runners.sum(runner => runner.delay)
-  claim @held == range_list(0, @runners.size).filter(i => @runners[i].is_held)
+  claim @held == holdups(@runners, @runners.size, @track)
   claim every runner in @runners {
     if runner.is_held { is_queueing(runner, @track, @clock) }
   }
@@ -112,8 +112,7 @@ pub fn Race.tick(edit self) {
         and every k in 0..i { not is_free(before[k], before, @track, @clock) })
 
     if @runners[i].is_racing(@clock) {
-      take_turn(edit @runners[i], @track, @clock, edit @loads, edit @stains)
-      if @runners[i].is_held { @held.push(i) }
+      take_turn(edit @runners[i], i, @track, @clock, edit @loads, edit @stains, edit @held)
     }
   }
 
@@ -122,10 +121,12 @@ pub fn Race.tick(edit self) {
 
 fn take_turn(
   edit runner: Runner,
+  index: Size,
   track: Track,
   clock: u32,
   edit loads: List<u32>,
   edit stains: List<u32>,
+  edit held: List<Holdup>,
 ) {
   (here, ahead) = (runner.stretch(track), runner.stretch_ahead(track))
   if ahead != here {
@@ -134,6 +135,7 @@ fn take_turn(
       stains[here else next] += 1
       runner.delay += 1
       runner.is_held = true
+      held.push(Holdup { runner: index, course: runner.course, here, ahead: next })
       return
     }
 

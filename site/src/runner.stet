@@ -22,6 +22,10 @@ pub data Runner {
   finish: u32? = none,
 }
 
+// The runner with this index lost a tick, because the stretch `ahead` was full. `here` is the one
+// that they stand on, which is none in a pen.
+pub data Holdup { runner: Size, course: Course, here: Stretch?, ahead: Stretch }
+
 pub fn Entrant.lined_up(self) -> Runner {
   Runner { course: @course, stride: @stride, start: @start }
 }

@@ -1,6 +1,6 @@
 // The words that race.stet's claims are written in. Nothing here ever runs. It counts heads where
 // the race keeps tallies, and has its own measures, so that one slip can't hide in both.
-import ./runner { Runner }
+import ./runner { Holdup, Runner }
 import ./track { Course, Stretch, Track, most_stretches }
 
 // ## The course
@@ -131,6 +131,16 @@ pub spec fn held_on(
 ) -> Int {
   range_list(0, turns)
     .count(i => after[i].delay > before[i].delay and is_waiting_on(before[i], track, stretch))
+}
+
+// Those of the first `turns` runners who are held, with where they stand and what's in their way.
+pub spec fn holdups(runners: [Runner], turns: Int, track: Track) -> [Holdup] {
+  range_list(0, turns).filter(i => runners[i].is_held).map(i => Holdup {
+    runner: Size(i),
+    course: runners[i].course,
+    here: standing(runners[i], track),
+    ahead: heading(runners[i], track) else 0,
+  })
 }
 
 pub spec fn is_free(runner: Runner, field: [Runner], track: Track, clock: u32) -> Bool {
