@@ -88,6 +88,9 @@ aside .alert { margin: 0 }
 .place { font-size: 12px; font-weight: 600; text-shadow: 0 0 4px var(--night), 0 0 8px var(--night) }
 .place.start { translate: 0 -50% }
 .kilometer { width: 15px; border-radius: 8px; font-size: 10px; line-height: 15px; text-align: center; background: #0b0f19c0 }
+.mark { width: 14px; height: 14px; border: 2px solid white; border-radius: 50%; background: var(--stain); box-shadow: 0 0 0 2px var(--night) }
+.mark-name { position: absolute; translate: 6px -50%; padding: 0 6px; border: 1px solid var(--stain); border-radius: 4px; font-size: 12px; font-weight: 600; line-height: 16px; white-space: nowrap; color: white; background: #10141fe8 }
+.mark-name.on-left { translate: calc(-100% - 6px) -50% }
 
 .handle { width: 24px; height: 24px; border: 3px solid white; border-radius: 50%; background: color-mix(in srgb, var(--race) 45%, transparent); box-shadow: 0 0 8px black }
 .followed { width: 22px; height: 22px; border: 2px solid white; border-radius: 50%; box-shadow: 0 0 0 2px black, inset 0 0 0 2px black }

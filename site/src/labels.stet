@@ -3,6 +3,7 @@ import shading { Vec2, vec2 }
 import ./city
 import ./follower
 import ./map
+import ./marks { Marks }
 import ./planner
 import ./ribbon
 import ./routes { Refusal }
@@ -16,6 +17,7 @@ pub view Labels() {
   <div class="labels">
     for course in Course.all { <CourseLabels course={course}/> }
     <Pin at={city.on_map(city.finish.on_grid() + vec2(1.1, 0.3))} class="place">"Finish"</Pin>
+    <Marks/>
     if follower.followed is some(runner) { <Pin at={runner.at}><div class="followed"></div></Pin> }
     if tools.cursor is some(cursor) { <ToolCursor cursor={cursor}/> }
   </div>

@@ -15,6 +15,12 @@ table Listing | title: Str {
 
 var listing = Listing.bottlenecks
 
+// The bottlenecks that the map marks.
+pub live marked: List<Bottleneck> = match forecast.advice {
+  some(verdict) if @listing == :bottlenecks => verdict.bottlenecks
+  else => []
+}
+
 pub view Results() {
   // The old figures stay, dimmed, until there are new ones.
   live shown = forecast.verdict else forecast.earlier

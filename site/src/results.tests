@@ -4,7 +4,7 @@ import ./keeper
 import ./model { model }
 import ./plan { Plan, Preset }
 import ./tabs as helpers {
-  await_forecast, bottlenecks, drag, follow_runner_at, open_world, queue_at, queues,
+  await_forecast, bottlenecks, drag, follow_runner_at, marked, open_world, queue_at, queues,
 }
 import ./track { Course, Width }
 
@@ -188,5 +188,6 @@ test "a plan that holds nobody up says so" {
   for course in Course.all { plan.widths[plan.streets(course)[0]] = 12 }
   tab = open_on(plan)
   expect tab.is_visible("Nobody is held up.") and bottlenecks(tab).is_empty()
+  expect marked(tab).is_empty()
   expect queues(tab).is_empty() and not tab.is_visible("Nobody is held up.")
 }

@@ -25,6 +25,13 @@ pub fn await_forecast(tab: BrowserTab) {
 
 pub fn bottlenecks(tab: BrowserTab) -> List<Text> { tab.texts(css(".bottlenecks button")) }
 
+// The names of the streets that are marked on the map.
+pub fn marked(tab: BrowserTab) -> List<Text> {
+  names = tab.texts(css(".mark-name"))
+  expect tab.count(css(".mark")) == names.size
+  names
+}
+
 // Switches to the list of queues, and reads it.
 pub fn queues(tab: BrowserTab) -> List<Text> {
   tab.click("Queues")
