@@ -56,6 +56,10 @@ aside .alert { margin: 0 }
 .slider input { min-width: 0; accent-color: var(--race) }
 .slider output { text-align: right; font-variant-numeric: tabular-nums }
 
+/* These come and go during a drag. They keep their room, or a page that's scrolled to its end would slide. */
+.wave-notes { min-height: 54px; line-height: 18px }
+.wave-notes > * { display: block; margin: 0; line-height: inherit }
+
 /* A wave shows a small part of its race's colors, unless it has runners of every pace. */
 .wave { border-radius: 3px; color: var(--night); font-weight: 700; text-align: center; background: linear-gradient(to right, var(--paces)); background-size: 600% }
 .wave.mixed { background-size: 100% }

@@ -4,7 +4,7 @@ import ./city { NameId }
 import ./layout { Site }
 import ./ledger { Ledger, delay_of }
 import ./runner { seconds_per_tick }
-import ./waves { WaveId }
+import ./waves { wave_ids }
 
 // The street's running total first reaches 1% of its charge in the tick `from`, and 99% in `to`. It
 // was charged most in the tick `peak`, and on the stretch that's `at` this place.
@@ -40,6 +40,28 @@ fn Bottleneck.of(street: NameId, ledger: Ledger, sites: [Site]) -> Bottleneck {
     to: tick_reaching(99, ticks),
     peak: List.filled_by(ticks.size, k => k).max_by(k => ticks[k]) else panic("it was charged"),
     at: sites[stretch].at,
+  }
+}
+
+// How one wave fares. `cause` is the street that's charged most for it, unless it lost no time.
+pub data Fare { mean_delay_seconds: Int, cause: Text? }
+
+// There's one for each WaveId, which is none if the race has no such wave.
+pub fn fares_in(ledger: Ledger) -> List<Fare?> {
+  claim every delays: List<u32> {
+    if ledger.adds_up(delays) { are_the_fares(result, ledger, delays) }
+  }
+
+  List.filled_by(wave_ids, wave => Fare.of(wave, ledger))
+}
+
+fn Fare.of(wave: Int, ledger: Ledger) -> Fare? {
+  runners = ledger.waves.count(it => it == wave)
+  if runners == 0 { return none }
+  charges = ledger.by_wave[wave].map(charge => Int(charge))
+  Fare {
+    mean_delay_seconds: charges.sum() * seconds_per_tick / runners,
+    cause: most_charged(charges, 1).first().map(street => city.names[street]),
   }
 }
 
@@ -119,4 +141,26 @@ spec fn is_most_charged_on(street: Int, stretch: Int, ledger: Ledger) -> Bool {
   ledger.streets.get(stretch) == street and every other, charge in ledger.by_stretch {
     ledger.streets[other] != street or charge <= ledger.by_stretch[stretch]
   }
+}
+
+pub spec fn are_the_fares(fares: [Fare?], ledger: Ledger, delays: [u32]) -> Bool {
+  fares.size == 12 and every wave, fare in fares { is_fare_of(wave, fare, ledger, delays) }
+}
+
+// The average is of the wave's own runners' delays, rounded down to a second. There's a cause
+// exactly when one of them lost a tick, and it goes before every other street.
+spec fn is_fare_of(wave: Int, found: Fare?, ledger: Ledger, delays: [u32]) -> Bool {
+  runners = ledger.waves.count(it => it == wave)
+  fare = found else return runners == 0
+  lost = delay_of(wave, ledger.waves, delays) * 2
+  charges = ledger.by_wave[wave].map(charge => Int(charge))
+  fare.mean_delay_seconds * runners <= lost < (fare.mean_delay_seconds + 1) * runners
+    and match fare.cause {
+      none => lost == 0
+      some(name) => lost > 0 and any street in 0..charges.size {
+        city.names[street] == name and every other in 0..charges.size {
+          other == street or goes_before(street, other, charges)
+        }
+      }
+    }
 }

@@ -51,3 +51,15 @@ test "the earliest of tied ticks is a street's peak, and the first of tied stret
   expect bottlenecks_of([("Ropewalk", [2, 0]), ("Ropewalk", [0, 2])]).map(it => (it.peak, it.at.x))
     == [(0, 0)]
 }
+
+test "a wave's cause is the street that's charged most for it, or the first of those that tie" {
+  var ledger = Ledger([], [1, 1, 1, 7, 8, 8, 8])
+  for name in ["Ropewalk", "Mill Lane"] { ledger.by_wave[1][id_of(name)] = 5 }
+  ledger.by_wave[1][id_of("Abbey Lane")] = 3
+  ledger.by_wave[8][id_of("Ropewalk")] = 1
+  fares = fares_in(ledger)
+  expect fares[1] == Fare { mean_delay_seconds: 8, cause: "Mill Lane" }
+  expect fares[7] == Fare { mean_delay_seconds: 0, cause: none }
+  expect fares[8] == Fare { mean_delay_seconds: 0, cause: "Ropewalk" }
+  expect fares.count(fare => fare is none) == 9
+}

@@ -173,6 +173,13 @@ pub fn Modeled.bottlenecks(self) -> List<Text> {
   })
 }
 
+// What the sidebar says of a wave that has this many runners.
+pub fn Modeled.fare(self, course: Course, wave: Int, runners: Int) -> Text {
+  ranked = by_street(@charges.filter(charge => charge.way == Int(course) and charge.wave == wave))
+  worst = ranked.first() else return "Never held up."
+  "Average delay {stopwatch(ranked.sum(it => it.1) / runners)}. Biggest cause: {worst.0}."
+}
+
 // Each street's seconds, from the most down.
 fn by_street(charges: [Charge]) -> List<(Text, Int)> {
   var totals = Map<Text, Int>()

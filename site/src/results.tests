@@ -4,9 +4,11 @@ import ./keeper
 import ./model { model }
 import ./plan { Plan, Preset }
 import ./tabs as helpers {
-  await_forecast, bottlenecks, drag, follow_runner_at, marked, open_world, queue_at, queues,
+  await_forecast, bottlenecks, drag, fare_of, follow_runner_at, marked, open_world, queue_at,
+  queues,
 }
 import ./track { Course, Width }
+import ./waves
 
 with test_tabs
 
@@ -38,6 +40,11 @@ test "each preset's figures are a plain model's, even if it's chosen in the midd
   expect tab.texts(css(".results dd")).map(text => Text(text.cut(' ').0)) == modeled.figures()
   expect bottlenecks(tab) == modeled.bottlenecks()
   expect queues(tab) == modeled.troubles()
+  for course in Course.all {
+    for index, wave in preset.plan().waves(course).list {
+      expect fare_of(tab, course, waves.letter(index)) == [modeled.fare(course, index, wave.size)]
+    }
+  }
 }
 
 test "the waits dim and change with the other figures" {
@@ -167,6 +174,9 @@ test "widening a bottleneck can just move its jam further on" {
     "High Street 971 h caused 8:32 to 9:14",
     "Castle Street 348 h caused 8:45 to 8:49",
   ]
+
+  // Abbey Lane is only on the short course.
+  expect fare_of(tab, :long, "A") == ["Average delay 9:59. Biggest cause: Abbey Lane."]
 }
 
 test "a pinched street heads the list, with the time that's lost in the pen" {
@@ -189,5 +199,6 @@ test "a plan that holds nobody up says so" {
   tab = open_on(plan)
   expect tab.is_visible("Nobody is held up.") and bottlenecks(tab).is_empty()
   expect marked(tab).is_empty()
+  for course in Course.all { expect fare_of(tab, course, "A") == ["Never held up."] }
   expect queues(tab).is_empty() and not tab.is_visible("Nobody is held up.")
 }

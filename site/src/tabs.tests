@@ -2,6 +2,7 @@
 import shading { vec2 }
 import test_tabs { BrowserTab, TestColor, becomes_true, css, open_blank_tab, role, wait }
 import ./city
+import ./track { Course }
 import ./viewport { Viewport }
 
 // Opens the page with its clock stopped at 8:00. Drawing is slow on a test's GPU, so it's left off
@@ -30,6 +31,13 @@ pub fn marked(tab: BrowserTab) -> List<Text> {
   names = tab.texts(css(".mark-name"))
   expect tab.count(css(".mark")) == names.size
   names
+}
+
+// Chooses a wave, and reads how it fares.
+pub fn fare_of(tab: BrowserTab, course: Course, letter: Str) -> List<Text> {
+  tab.click(course.title)
+  tab.click("Wave {letter}")
+  tab.texts(css(".fare"))
 }
 
 // Switches to the list of queues, and reads it.

@@ -1,6 +1,6 @@
 // How a finished race went, in the few figures that an organizer would ask for.
 import shading { Vec2 }
-import ./causes { Bottleneck, are_the_bottlenecks }
+import ./causes { Bottleneck, Fare, are_the_bottlenecks, are_the_fares }
 import ./city
 import ./forecaster { Outcome }
 import ./layout { Site }
@@ -9,7 +9,7 @@ import ./runner { seconds_per_tick }
 // A named street where time was lost, and the place on it where most was.
 pub data Trouble { key street: Text, lost_seconds: Int, at: Vec2 }
 
-// `troubles` and `bottlenecks` have the worst streets first.
+// `troubles` and `bottlenecks` have the worst streets first, and `fares` is by WaveId.
 pub data Verdict {
   mean_delay_seconds: Int,
   never_held_percent: Int,
@@ -18,6 +18,7 @@ pub data Verdict {
   longest_wait_seconds: Int,
   troubles: List<Trouble>,
   bottlenecks: List<Bottleneck>,
+  fares: List<Fare?>,
 }
 
 const most_troubles = 3
@@ -43,6 +44,9 @@ pub fn Verdict.of(outcome: Outcome, waits: [Int], sites: [Site]) -> Verdict {
   claim result.last_finish == outcome.last_finish
   claim are_the_worst(result.troubles, outcome.stains, sites)
   claim are_the_bottlenecks(result.bottlenecks, outcome.ledger, sites)
+  claim if outcome.ledger.adds_up(outcome.delays) {
+    are_the_fares(result.fares, outcome.ledger, outcome.delays)
+  }
 
   delays = outcome.delays
   Verdict {
@@ -53,6 +57,7 @@ pub fn Verdict.of(outcome: Outcome, waits: [Int], sites: [Site]) -> Verdict {
     longest_wait_seconds: (waits.max() else panic("a race has runners")) * seconds_per_tick,
     troubles: troubles_in(outcome.stains, sites),
     bottlenecks: causes.bottlenecks_in(outcome.ledger, sites),
+    fares: causes.fares_in(outcome.ledger),
   }
 }
 

@@ -54,6 +54,9 @@ test "the figures of a small race are those that were worked out by hand" {
 
   // That's 180 seconds between 31, or 5.8 each.
   waits = [0, 61] + List.filled(29, 1)
+  var fares: List<Fare?> = List.filled(12, none)
+  fares[0] = Fare { mean_delay_seconds: 0, cause: none }
+  fares[6] = Fare { mean_delay_seconds: 2, cause: "Old Bridge" }
   expect Verdict.of(outcome_of(ahead), waits, sites) == Verdict {
     mean_delay_seconds: 1,
     never_held_percent: 67,
@@ -71,6 +74,7 @@ test "the figures of a small race are those that were worked out by hand" {
         at: shading.vec2(0, 0),
       },
     ],
+    fares,
   }
 }
 

@@ -1,6 +1,7 @@
 // The controls that divide each race into waves.
 import icons { Icon }
 import widgets/tabs
+import ./forecast
 import ./planner { Surface }
 import ./track { Course }
 import ./waves { Gun, WaveSize, Waves, latest_gun, least_size, ticks_per_minute }
@@ -101,9 +102,14 @@ view ChosenWave() {
     />
     <output>{@wave.size.with_commas()}</output>
   </div>
-  if @goes >= @gun + ticks_per_minute {
-    <small class="muted">"It waits for the wave in front until {words.time_of_day(@goes)}."</small>
-  }
+  <div class="wave-notes">
+    <WaveFare/>
+    if @goes >= @gun + ticks_per_minute {
+      <small class="muted">
+        "It waits for the wave in front until {words.time_of_day(@goes)}."
+      </small>
+    }
+  </div>
   <div class="row">
     <button
       class="small"
@@ -120,6 +126,19 @@ view ChosenWave() {
       <Icon name={icons.merge}/>"Join its neighbor"
     </button>
   </div>
+}
+
+view WaveFare() {
+  verdict = forecast.advice else return
+  fare = verdict.fares[waves.id_of(@course, @chosen)] else return
+
+  <p class="fare">
+    if fare.cause is some(street) {
+      "Average delay {words.duration(fare.mean_delay_seconds)}. Biggest cause: {street}."
+    } else {
+      "Never held up."
+    }
+  </p>
 }
 
 data Slide { surface: Surface, to: Int }

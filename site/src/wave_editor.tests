@@ -1,4 +1,5 @@
 import test_tabs { css, open_tab }
+import ./tabs as helpers { await_forecast, fare_of }
 
 with test_tabs
 
@@ -120,4 +121,18 @@ test "a slider's drag doesn't go on to a wave that's chosen in the middle of it"
   tab.point_at("Gun", box.width * 0.8, box.height / 2.0)
   tab.pointer_up()
   expect tab.value("Plan") == "first_draft" and tab.is_disabled("Undo")
+}
+
+test "the chosen wave has its average delay and its biggest cause" {
+  set_time_limit(6m)
+  tab = open_tab("/")
+  await_forecast(tab)
+  expect fare_of(tab, :long, "A") == ["Average delay 7:12. Biggest cause: Old Bridge."]
+  expect fare_of(tab, :long, "E") == ["Average delay 0:00. Biggest cause: Harbor Road."]
+  expect fare_of(tab, :short, "A") == ["Average delay 16:06. Biggest cause: Old Bridge."]
+  expect fare_of(tab, :short, "C") == ["Average delay 1:20. Biggest cause: Abbey Lane."]
+
+  tab.type("Plan", "Well spaced")
+  await_forecast(tab)
+  expect fare_of(tab, :long, "C") == ["Never held up."]
 }
