@@ -35,9 +35,10 @@ aside h1 { font-size: 20px }
 .picker select { flex: 1 }
 aside .alert { margin: 0 }
 
-.results { min-height: 210px; margin: 0; padding: 0; transition: opacity 0.2s }
+/* It always has room for the tallest list, so that no forecast moves the sliders below it. */
+.results { flex: none; min-height: 306px; margin: 0; padding: 0; transition: opacity 0.2s }
 .results[aria-busy=true] { opacity: 0.45 }
-.results dl { display: grid; grid-template-columns: 1fr auto; gap: 0 12px; margin: 0 0 8px }
+.results dl { display: grid; grid-template-columns: 1fr auto; gap: 8px 12px; margin: 0 0 4px }
 .results dt { font-size: 12px; color: var(--muted-foreground) }
 .results dd { margin: 0; font-weight: 600; font-variant-numeric: tabular-nums }
 .results .headline { grid-row: span 2 }
@@ -116,7 +117,7 @@ aside .alert { margin: 0 }
 
 main > footer { grid-area: time; padding: 8px 12px; border-top: 1px solid var(--border); background: var(--panel) }
 
-.controls { display: flex; align-items: center; gap: 6px }
+.controls { display: flex; flex-wrap: wrap; align-items: center; gap: 6px }
 .tally { display: flex; gap: 4px; margin: 0 0 0 auto; padding: 0; list-style: none; color: var(--muted-foreground) }
 .tally li { margin: 0; white-space: nowrap }
 .tally b { display: inline-block; min-width: 3.8em; color: var(--foreground); font-variant-numeric: tabular-nums; text-align: right }
@@ -140,6 +141,11 @@ main > footer { grid-area: time; padding: 8px 12px; border-top: 1px solid var(--
 .start-line.short { bottom: 0 }
 .start-line span { float: right; padding-right: 6px; color: var(--race) }
 .start-line .wave { position: absolute; top: 1px; bottom: 1px; min-width: 9px; line-height: 16px; cursor: ew-resize }
+
+/* On a touch screen, text and tabs are larger. */
+@media (pointer: coarse) {
+  .results { min-height: 336px }
+}
 
 @media (max-width: 1120px) {
   .tally { gap: 10px; font-size: 12px }

@@ -8,7 +8,6 @@ pub view Marks() {
 
   for index, bottleneck in results.marked {
     name = @names[index]
-    <Pin at={bottleneck.at} class="mark">""</Pin>
     <div
       class="mark-name"
       class.on-left={name.is_on_left}
@@ -18,6 +17,9 @@ pub view Marks() {
       {bottleneck.street}
     </div>
   }
+
+  // These come last, so that no name covers one.
+  for bottleneck in results.marked { <Pin at={bottleneck.at} class="mark">""</Pin> }
 }
 
 // The room that's left for any street's name.

@@ -65,7 +65,7 @@ fn open_with_first_streets(preset: Preset, long: Width, short: Width) -> Browser
   open_on(plan)
 }
 
-pub fn open_on(plan: Plan) -> BrowserTab {
+fn open_on(plan: Plan) -> BrowserTab {
   tab = open_blank_tab()
   tab.store(:local, keeper.key, json.encode(plan))
   tab.visit("/")
@@ -191,12 +191,17 @@ test "a pinched street heads the list, with the time that's lost in the pen" {
   expect bottlenecks(tab)[0] == "Foundry Street 12,168 h caused 8:05 to 9:35"
 }
 
-test "a plan that holds nobody up says so" {
-  set_time_limit(6m)
+// Its starts are too narrow to fill any other street.
+pub fn unhindered() -> Plan {
   var plan = Preset.mass_start.plan()
   plan.widths.fill(24)
   for course in Course.all { plan.widths[plan.streets(course)[0]] = 12 }
-  tab = open_on(plan)
+  plan
+}
+
+test "a plan that holds nobody up says so" {
+  set_time_limit(6m)
+  tab = open_on(unhindered())
   expect tab.is_visible("Nobody is held up.") and bottlenecks(tab).is_empty()
   expect marked(tab).is_empty()
   for course in Course.all { expect fare_of(tab, course, "A") == ["Never held up."] }
