@@ -2,7 +2,7 @@
 import shading { Vec2 }
 import ./city { NameId }
 import ./layout { Site }
-import ./ledger { Ledger, delay_of }
+import ./ledger { Ledger }
 import ./runner { seconds_per_tick }
 import ./waves { wave_ids }
 
@@ -28,6 +28,7 @@ pub fn bottlenecks_in(ledger: Ledger, sites: [Site]) -> List<Bottleneck> {
 }
 
 fn Bottleneck.of(street: NameId, ledger: Ledger, sites: [Site]) -> Bottleneck {
+  proved require ledger.streets.size == sites.size
   claim describes(result, street, ledger, sites)
 
   ticks = ledger.by_tick[street]
@@ -48,14 +49,14 @@ pub data Fare { mean_delay_seconds: Int, cause: Text? }
 
 // There's one for each WaveId, which is none if the race has no such wave.
 pub fn fares_in(ledger: Ledger) -> List<Fare?> {
-  claim every delays: List<u32> {
-    if ledger.adds_up(delays) { are_the_fares(result, ledger, delays) }
-  }
+  claim are_the_fares(result, ledger)
 
   List.filled_by(wave_ids, wave => Fare.of(wave, ledger))
 }
 
 fn Fare.of(wave: Int, ledger: Ledger) -> Fare? {
+  claim is_fare_of(wave, result, ledger)
+
   runners = ledger.waves.count(it => it == wave)
   if runners == 0 { return none }
   charges = ledger.by_wave[wave].map(charge => Int(charge))
@@ -65,13 +66,19 @@ fn Fare.of(wave: Int, ledger: Ledger) -> Fare? {
   }
 }
 
-// `charges` has one for each street. The sort is stable, so those that tie stay alphabetical.
+// `charges` has one for each street. Their numbers are in alphabetical order, which settles ties.
 fn most_charged(charges: [Int], most: Size) -> List<NameId> {
   proved require charges.size == city.names.size
   claim are_most_charged(result, charges, most)
 
   var streets = List.filled_by(charges.size, k => NameId(k)).filter(k => charges[k] > 0)
-  streets.sort_by(k => -charges[k])
+  streets.sort_by(k => (-charges[k], k))
+  prove streets.all_distinct(street => street)
+  prove every street, charge in charges { charge <= 0 or streets.any(it => it == street) }
+  prove every later in 0..streets.size {
+    every earlier in 0..later { goes_before(streets[earlier], streets[later], charges) }
+  }
+
   streets.truncate(most)
   streets
 }
@@ -143,16 +150,17 @@ spec fn is_most_charged_on(street: Int, stretch: Int, ledger: Ledger) -> Bool {
   }
 }
 
-pub spec fn are_the_fares(fares: [Fare?], ledger: Ledger, delays: [u32]) -> Bool {
-  fares.size == 12 and every wave, fare in fares { is_fare_of(wave, fare, ledger, delays) }
+pub spec fn are_the_fares(fares: [Fare?], ledger: Ledger) -> Bool {
+  fares.size == 12 and every wave, fare in fares { is_fare_of(wave, fare, ledger) }
 }
 
-// The average is of the wave's own runners' delays, rounded down to a second. There's a cause
-// exactly when one of them lost a tick, and it goes before every other street.
-spec fn is_fare_of(wave: Int, found: Fare?, ledger: Ledger, delays: [u32]) -> Bool {
+// A wave's charges add up to its runners' delays (Ledger.adds_up), so this is their average,
+// rounded down. There's a cause exactly when one of them lost a tick, and it goes before every
+// other street.
+spec fn is_fare_of(wave: Int, found: Fare?, ledger: Ledger) -> Bool {
   runners = ledger.waves.count(it => it == wave)
   fare = found else return runners == 0
-  lost = delay_of(wave, ledger.waves, delays) * 2
+  lost = ledger.by_wave[wave].sum() * 2
   charges = ledger.by_wave[wave].map(charge => Int(charge))
   fare.mean_delay_seconds * runners <= lost < (fare.mean_delay_seconds + 1) * runners
     and match fare.cause {

@@ -69,7 +69,10 @@ pub const streets: List<Street> = lay_streets()
 // Every street's name, once each and in alphabetical order.
 pub const names: Names = Set.of(streets.map(street => street.name)).keys().sorted()
 
-type Names = List<Text> where every k in 1..it.size { it[k - 1] < it[k] }
+type Names = List<Text>
+  where every later in 0..it.size {
+    every earlier in 0..later { it[earlier] < it[later] }
+  }
 
 // A name's position in `names`.
 pub type NameId = Size

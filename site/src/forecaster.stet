@@ -2,7 +2,7 @@
 // plain data.
 import ./chart { Chart }
 import ./city { NameId }
-import ./ledger { Ledger }
+import ./ledger { Ledger, held_lost_a_tick }
 import ./race { Race }
 import ./runner { Entrant, Runner }
 import ./track { Stretch, Track, Width }
@@ -86,12 +86,33 @@ export fn Forecaster.run_on(edit self) -> Progress {
         return Progress { piece, outcome: outcome_of(@race, @ledger) }
       }
 
-      @race.tick()
-      @ledger.charge(@race)
+      tick_and_charge(edit @race, edit @ledger)
     }
   }
 
   Progress { piece, outcome: none }
+}
+
+fn tick_and_charge(edit race: Race, edit ledger: Ledger) {
+  proved require ledger.adds_up(race.runners.map(runner => runner.delay))
+  claim ledger.adds_up(race.runners.map(runner => runner.delay))
+  claim ledger.streets == old ledger.streets and ledger.waves == old ledger.waves
+  claim every street, charges in ledger.by_tick {
+    charges.size == (old ledger.by_tick)[street].size + 1
+  }
+
+  claim race.clock == old race.clock + 1 and identical(race.track, old race.track)
+  claim race.runners.size == old race.runners.size
+  claim every i, was in old race.runners {
+    runner = race.runners[i]
+    (runner.course, runner.stride, runner.start) == (was.course, was.stride, was.start)
+      and if was.finish is none { (runner.finish else race.clock) == race.clock }
+  }
+
+  spec before = race.runners
+  race.tick()
+  ledger.charge(race)
+  proof held_lost_a_tick(before, race, ledger.waves)
 }
 
 fn outcome_of(race: Race, ledger: Ledger) -> Outcome {

@@ -1,8 +1,7 @@
 // Traces each queue to the stretch at its head, which is what causes it.
 import ./race { Race }
-import ./runner { Runner }
+import ./runner { Holdup }
 import ./track { Course, Stretch, most_stretches }
-import ./turns { heading, standing }
 
 // One race's runners who are held on a stretch, and the stretch that they couldn't enter.
 data Queue { size: Int = 0, ahead: Stretch = 0 }
@@ -21,7 +20,12 @@ pub fn heads(race: Race) -> List<Size> {
 
   count = race.track.widths.size
   var queues = List.filled(count, [Queue {}; 2])
-  for holdup in race.held {
+  for done, holdup in race.held {
+    invariant every stretch, both in queues {
+      is_queue_of(both[0], held_on(stretch, :long, race.held[..done]))
+        and is_queue_of(both[1], held_on(stretch, :short, race.held[..done]))
+    }
+
     here = holdup.here else continue
     edit queue = queues[here][Int(holdup.course)]
     queue.size += 1
@@ -31,6 +35,16 @@ pub fn heads(race: Race) -> List<Size> {
   // The numbers rise along each course, so the stretch ahead has always been traced already.
   var found = List.filled_by(count, stretch => Size(stretch))
   for stretch in reverse 0..count {
+    invariant every k, head in found {
+      head == if k < stretch { k } else { head_from(k, race) }
+    }
+
+    invariant every k in stretch..count {
+      k <= found[k] < count
+        and (found[k] == k) == not has_queue(k, race)
+        and not has_queue(found[k], race)
+    }
+
     [long, short] = queues[stretch]
     queue = if short.size > long.size { short } else { long }
     if queue.size > 0 { found[stretch] = found[queue.ahead] }
@@ -45,20 +59,19 @@ pub fn heads(race: Race) -> List<Size> {
 pub spec fn head_from(stretch: Int, race: Race) -> Int {
   decreases most_stretches - stretch
 
-  (long, short) = (held_on(stretch, :long, race), held_on(stretch, :short, race))
+  (long, short) = (held_on(stretch, :long, race.held), held_on(stretch, :short, race.held))
   followed = if long.size >= short.size { long } else { short }
-  runner = followed.last() else return stretch
-  next = heading(runner, race.track) else return stretch
-  head_from(next, race)
+  holdup = followed.last() else return stretch
+  head_from(holdup.ahead, race)
 }
 
 // Someone in a pen stands on no stretch.
-spec fn held_on(stretch: Int, course: Course, race: Race) -> [Runner] {
-  race.runners.filter(
-    it => it.is_held and it.course == course and standing(it, race.track) == stretch
-  )
+spec fn held_on(stretch: Int, course: Course, held: [Holdup]) -> [Holdup] {
+  held.filter(it => it.here == stretch and it.course == course)
 }
 
-spec fn has_queue(stretch: Int, race: Race) -> Bool {
-  race.runners.any(it => it.is_held and standing(it, race.track) == stretch)
+spec fn has_queue(stretch: Int, race: Race) -> Bool { race.held.any(it => it.here == stretch) }
+
+spec fn is_queue_of(queue: Queue, held: [Holdup]) -> Bool {
+  queue.size == held.size and queue.ahead == (held.last()?.ahead else 0)
 }

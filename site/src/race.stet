@@ -4,7 +4,8 @@ import ./runner { Entrant, Holdup, Runner }
 import ./track { Track }
 import ./turns {
   crowd, field_at_turn, has_a_turn, has_exact_time, has_free_runner, held_on, holdups,
-  is_accounted_for, is_fair_turn, is_free, is_queueing, keeps_to_course, queue_has_a_head, room,
+  holdups_so_far, is_accounted_for, is_fair_turn, is_free, is_queueing, keeps_to_course,
+  queue_has_a_head, room,
 }
 
 // `loads` has the number of runners on each stretch, and `stains` the ticks that were lost there.
@@ -32,6 +33,9 @@ pub type Race {
   // The pavement has one unit of stain for each tick that anyone has lost.
   claim @stains.sum() == @runners.sum(runner => runner.delay)
   claim @held == holdups(@runners, @runners.size, @track)
+  claim every it in @held {
+    it.runner < @runners.size and (it.here else -1) < it.ahead < @track.widths.size
+  }
   claim every runner in @runners {
     if runner.is_held { is_queueing(runner, @track, @clock) }
   }
@@ -106,13 +110,17 @@ pub fn Race.tick(edit self) {
       @stains[stretch] == (old @stains)[stretch] + held_on(before, @runners, i, @track, stretch)
     }
 
+    invariant @held == holdups(@runners, i, @track)
+
     // Until someone moves, nothing changes, so the head of a queue still has room at their turn.
     invariant (any k in 0..i { @runners[k].distance > before[k].distance })
       or (@loads == old @loads
         and every k in 0..i { not is_free(before[k], before, @track, @clock) })
 
     if @runners[i].is_racing(@clock) {
+      spec so_far = @runners
       take_turn(edit @runners[i], i, @track, @clock, edit @loads, edit @stains, edit @held)
+      proof holdups_so_far(so_far, @runners, i, @track)
     }
   }
 

@@ -135,12 +135,30 @@ pub spec fn held_on(
 
 // Those of the first `turns` runners who are held, with where they stand and what's in their way.
 pub spec fn holdups(runners: [Runner], turns: Int, track: Track) -> [Holdup] {
-  range_list(0, turns).filter(i => runners[i].is_held).map(i => Holdup {
-    runner: Size(i),
-    course: runners[i].course,
-    here: standing(runners[i], track),
-    ahead: heading(runners[i], track) else 0,
-  })
+  range_list(0, turns).filter(i => runners[i].is_held).map(i => holdup_of(i, runners[i], track))
+}
+
+spec fn holdup_of(index: Int, runner: Runner, track: Track) -> Holdup {
+  Holdup {
+    runner: Size(index),
+    course: runner.course,
+    here: standing(runner, track),
+    ahead: heading(runner, track) else 0,
+  }
+}
+
+// A runner's turn leaves the earlier runners' holdups alone, and may add their own.
+pub proof fn holdups_so_far(before: [Runner], after: [Runner], i: Size, track: Track) {
+  require i < before.size and before.size == after.size
+  require every k in 0..i { before[k] == after[k] }
+  claim holdups(after, i + 1, track)
+    == holdups(before, i, track)
+      + if after[i].is_held { [holdup_of(i, after[i], track)] } else { [] }
+
+  prove range_list(0, i).filter(k => after[k].is_held)
+    == range_list(0, i).filter(k => before[k].is_held)
+  prove holdups(after, i, track) == holdups(before, i, track)
+  prove range_list(0, i + 1) == range_list(0, i) + [i]
 }
 
 pub spec fn is_free(runner: Runner, field: [Runner], track: Track, clock: u32) -> Bool {

@@ -44,9 +44,7 @@ pub fn Verdict.of(outcome: Outcome, waits: [Int], sites: [Site]) -> Verdict {
   claim result.last_finish == outcome.last_finish
   claim are_the_worst(result.troubles, outcome.stains, sites)
   claim are_the_bottlenecks(result.bottlenecks, outcome.ledger, sites)
-  claim if outcome.ledger.adds_up(outcome.delays) {
-    are_the_fares(result.fares, outcome.ledger, outcome.delays)
-  }
+  claim are_the_fares(result.fares, outcome.ledger)
 
   delays = outcome.delays
   Verdict {
