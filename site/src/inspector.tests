@@ -1,4 +1,4 @@
-import test_tabs { BrowserTab, css, wait }
+import test_tabs { wait }
 import ./tabs { open_world, queue_at }
 
 with test_tabs

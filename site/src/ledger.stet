@@ -3,7 +3,6 @@ import ./city { NameId }
 import ./queues { head_from }
 import ./race { Race }
 import ./runner { Runner }
-import ./turns { holdups }
 import ./waves { WaveId, wave_ids }
 
 // `streets` has each stretch's street, and `waves` each runner's wave. The charges are in ticks:
@@ -117,7 +116,7 @@ pub spec fn Ledger.adds_up(self, delays: [u32]) -> Bool {
 
 pub spec fn Ledger.total(self) -> Int { @by_tick.sum(charges => charges.sum()) }
 
-pub spec fn delay_of(wave: Int, waves: [WaveId], delays: [u32]) -> Int {
+spec fn delay_of(wave: Int, waves: [WaveId], delays: [u32]) -> Int {
   range_list(0, waves.size).sum(i => if waves[i] == wave { delays.get(i) else 0 } else { 0 })
 }
 

@@ -1,6 +1,6 @@
 // The sidebar's layout, and that its advice is never of another plan.
 import json
-import test_tabs { BrowserTab, becomes_true, css, open_blank_tab, open_tab, role, wait }
+import test_tabs { BrowserTab, becomes_true, css, open_blank_tab, role, wait }
 import ./results { first_bottlenecks, unhindered }
 import ./tabs { await_forecast, bottlenecks, drag, marked, open_world }
 
