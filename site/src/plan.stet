@@ -42,6 +42,22 @@ pub fn Plan.streets(self, course: Course) -> List<StreetId> {
   })
 }
 
+// It fails, and changes nothing, if the races could then lock each other in.
+pub fn Plan.restore_route(edit self, course: Course) {
+  spec usual = Routes.usual()
+  spec before = old @routes
+  claim succeeds == routes.are_in_step(usual.junctions(course), before.junctions(course.other()))
+  claim if succeeds { @routes.junctions(course) == usual.junctions(course) }
+
+  // None of the organizer's other work is lost.
+  claim @routes.junctions(course.other()) == before.junctions(course.other())
+  claim identical(self, Plan { ..old self, routes: @routes })
+  claim if fails { identical(self, old self) }
+
+  restored = @routes.with_usual(course)
+  @routes = restored
+}
+
 // The starters let 40 runners a minute through each meter of the first street. So narrowing it
 // thins the whole race out. At most widths that isn't a whole number of runners a tick.
 fn Plan.starts_per_minute(self, course: Course) -> Int { @widths[@streets(course)[0]] * 40 }

@@ -61,6 +61,14 @@ test "at every width, each wave goes at 40 a minute for each meter, spread evenl
   }
 }
 
+test "a race goes back to the route that it has in every preset, and nothing else changes" {
+  (preset, course) = (each(Preset.all).plan(), each(Course.all))
+  var plan = Plan { ..preset, routes: routes.pulled_apart().with_usual(course.other()) }
+  plan.widths.fill(7)
+  plan.restore_route(course)
+  expect plan == Plan { ..preset, widths: List.filled(city.streets.size, 7) }
+}
+
 // ## As text
 
 // It has a plan's shape, and none of its rules.

@@ -231,3 +231,20 @@ pub fn Routes.usual() -> Routes {
   ])
   Routes.of(long, short) catch _ { panic("the usual routes are safe") }
 }
+
+pub fn Routes.is_usual(self, course: Course) -> Bool {
+  @junctions(course) == Routes.usual().junctions(course)
+}
+
+// Puts one course back on its usual route. The other may since have been pulled across those
+// streets the wrong way, and then it fails.
+pub fn Routes.with_usual(self, course: Course) -> Routes {
+  spec usual = Routes.usual()
+  claim succeeds == are_in_step(usual.junctions(course), @junctions(course.other()))
+  claim if succeeds {
+    result.junctions(course) == usual.junctions(course)
+      and result.junctions(course.other()) == @junctions(course.other())
+  }
+
+  @with_route(course, Routes.usual().junctions(course))
+}

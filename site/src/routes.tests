@@ -78,3 +78,34 @@ test "nearly every pull of a few blocks finds a route, which goes through the ta
 
   expect found * 10 >= tried * 9
 }
+
+// The short race is pulled to Mill Bridge, and the long one to Abbey Lane.
+pub fn pulled_apart() -> Routes {
+  pull(pull(Routes.usual(), :short, at(9, 1), at(13, 2)), :long, at(16, 14), at(17, 15))
+}
+
+// The long race goes up College Avenue, which the short race has left, but usually comes down.
+pub fn against_usual_short() -> Routes {
+  pull(pull(Routes.usual(), :short, at(9, 1), at(13, 2)), :long, at(9, 5), at(9, 3))
+}
+
+// The short race goes up Coronation Drive, which the long race has left, but usually comes down.
+pub fn against_usual_long() -> Routes {
+  pull(pull(Routes.usual(), :long, at(16, 1), at(20, 5)), :short, at(19, 6), at(22, 3))
+}
+
+test "either course goes back to its usual route alone, and then the other can" {
+  (pulled, course) = (pulled_apart(), each(Course.all))
+  restored = pulled.with_usual(course)
+  expect not pulled.is_usual(course) and restored.is_usual(course)
+  expect restored.junctions(course.other()) == pulled.junctions(course.other())
+  expect not restored.is_usual(course.other())
+  expect restored.with_usual(course.other()) == Routes.usual()
+}
+
+test "a course can't go back while the other runs against its usual route" {
+  (pulled, course) =
+    each((against_usual_short(), Course.short), (against_usual_long(), Course.long))
+  expect pulled.with_usual(course) fails :not_safe
+  expect pulled.with_usual(course.other()).with_usual(course) == Routes.usual()
+}
