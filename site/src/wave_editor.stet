@@ -4,6 +4,7 @@ import widgets/tabs
 import ./forecast
 import ./planner { Surface }
 import ./track { Course }
+import ./usual_route { UsualRoute }
 import ./waves { Gun, WaveSize, Waves, latest_gun, least_size, ticks_per_minute }
 import ./words
 
@@ -41,6 +42,7 @@ pub view WaveEditor() {
     <tabs.Panel id="races">
       <FieldBar/>
       <ChosenWave/>
+      <UsualRoute course={@course}/>
     </tabs.Panel>
     <label>
       <input

@@ -1,0 +1,285 @@
+import json
+import test_tabs { BrowserTab, css, open_blank_tab, open_tab, role, wait }
+import ./keeper
+import ./plan { Plan, Preset }
+import ./routes { Routes, against_usual_long, against_usual_short, pulled_apart }
+import ./tabs { await_forecast, drag, fare_of, follow_runner_at, open_world, street_at }
+import ./track { Course }
+
+with test_tabs
+
+// Pulls the short race to the east end of Mill Bridge, or the long one to the end of Abbey Lane.
+fn pull(tab: BrowserTab, course: Course) {
+  tab.click("Drag routes")
+  if course == :short { drag(tab, (9, 1), (13, 2)) } else { drag(tab, (16, 14), (17, 15)) }
+  tab.pointer_up()
+}
+
+fn paint_bridge(tab: BrowserTab, row: F32, width: Int) {
+  tab.click("Paint widths")
+  tab.type("Width", "{width}")
+  drag(tab, (11.8, row), (12.2, row))
+  tab.pointer_up()
+}
+
+fn restore(tab: BrowserTab, course: Course) {
+  tab.click(course.title)
+  tab.click("Usual route")
+}
+
+// The races whose tabs have the button enabled.
+fn restorable(tab: BrowserTab) -> List<Course> {
+  Course.all.filter(course => {
+    tab.click(course.title)
+    tab.is_enabled("Usual route")
+  })
+}
+
+fn average_delay(tab: BrowserTab) -> Text {
+  await_forecast(tab)
+  tab.texts(css(".results dd"))[0].cut(' ').0
+}
+
+fn expect_figures(tab: BrowserTab, long: Str, short: Str, delay: Str) {
+  expect tab.texts(css(".place.start")) == ["Long race, {long} km", "Short race, {short} km"]
+  expect average_delay(tab) == delay
+}
+
+fn kept_plan(tab: BrowserTab) -> Plan {
+  json.decode<Plan>(tab.stored(:local, keeper.key) else panic("a plan is kept"))
+}
+
+// A plan with these routes, whose widths, waves and seeding are no preset's.
+fn own_plan(routes: Routes) -> Plan {
+  var plan = Plan { ..Preset.slowest_first.plan(), routes, is_seeded: false }
+  for id in 0..plan.widths.size { plan.widths[id] = 14 + id % 11 }
+  for course in Course.all { plan.waves(course).split(0) }
+  plan
+}
+
+fn open_on(plan: Plan) -> BrowserTab {
+  tab = open_blank_tab()
+  tab.store(:local, keeper.key, json.encode(plan))
+  tab.visit("/")
+  tab
+}
+
+test "it's disabled in every preset, even after a width is painted or a gun is moved" {
+  set_time_limit(6m)
+  tab = open_world()
+  for preset in Preset.all {
+    tab.type("Plan", preset.title)
+    expect restorable(tab) == []
+  }
+
+  paint_bridge(tab, 5, 24)
+  expect tab.value("Plan") == "" and restorable(tab) == []
+  tab.type("Gun", "65")
+  expect restorable(tab) == []
+}
+
+test "it takes back a pull, as one step to undo and redo" {
+  set_time_limit(6m)
+  tab = open_world()
+  pull(tab, :short)
+  expect_figures(tab, "9.5", "4.7", "4:53")
+  expect restorable(tab) == [:short]
+
+  tab.click("Usual route")
+  expect_figures(tab, "9.5", "5.0", "5:40")
+  expect tab.value("Plan") == "first_draft" and tab.is_disabled("Usual route")
+  tab.click("Undo")
+  expect_figures(tab, "9.5", "4.7", "4:53")
+  tab.click("Redo")
+  expect_figures(tab, "9.5", "5.0", "5:40")
+}
+
+test "the other race keeps its route, and the browser keeps the change" {
+  set_time_limit(6m)
+  tab = open_world()
+  for course in [Course.short, Course.long] { pull(tab, course) }
+  expect_figures(tab, "10.4", "4.7", "6:22")
+  restore(tab, :long)
+  expect_figures(tab, "9.5", "4.7", "4:53")
+
+  tab.click("Undo")
+  restore(tab, :short)
+  expect_figures(tab, "10.4", "5.0", "6:35")
+  tab.reload()
+  expect_figures(tab, "10.4", "5.0", "6:35")
+}
+
+test "the streets that a race leaves and comes back to keep their widths" {
+  set_time_limit(6m)
+  tab = open_world()
+  paint_bridge(tab, 5, 24)
+  pull(tab, :short)
+  paint_bridge(tab, 2, 20)
+  restore(tab, :short)
+  expect average_delay(tab) == "5:52" and street_at(tab, 12, 5) == "Old Bridge, 24 m wide"
+  expect tab.value("Plan") == "" and tab.has_text("Plan", "Your own plan")
+
+  pull(tab, :short)
+  expect street_at(tab, 12, 2) == "Mill Bridge, 20 m wide"
+}
+
+test "it works after a reload, keeps the chosen wave, and shows in another tab" {
+  set_time_limit(6m)
+  tab = open_world()
+  tab.type("Plan", "Well spaced")
+  pull(tab, :long)
+  tab.reload()
+  other = open_tab("/")
+  expect tab.is_disabled("Undo") and other.is_visible("Long race, 10.4 km")
+
+  tab.click("Wave C")
+  tab.click("Usual route")
+  expect tab.value("Plan") == "well_spaced" and average_delay(tab) == "0:50"
+  expect tab.texts(css(".field-bar [aria-pressed=true]")) == ["C"]
+  expect tab.texts(css(".fare")) == ["Never held up."]
+  expect other.value("Plan") == "well_spaced" and other.is_disabled("Usual route")
+}
+
+test "it cancels a wave's drag for good" {
+  set_time_limit(6m)
+  tab = open_world()
+  pull(tab, :long)
+  tab.hover(css(".start-line.long .wave", text: "A"))
+  tab.pointer_down()
+  tab.hover(css(".start-line.long"))
+  expect tab.texts(css(".slider output"))[0] != "8:22"
+
+  tab.press_in("Usual route", "enter")
+  expect tab.value("Plan") == "first_draft" and tab.texts(css(".slider output"))[0] == "8:22"
+  tab.point_at(css(".start-line.long"), 700.0, 9.0)
+  tab.pointer_up()
+  expect tab.value("Plan") == "first_draft" and tab.texts(css(".slider output"))[0] == "8:22"
+  tab.click("Undo")
+  expect_figures(tab, "10.4", "5.0", "6:35")
+}
+
+test "it cancels a pull of either race, and keeps none of it" {
+  set_time_limit(6m)
+  tab = open_world()
+  pull(tab, :long)
+  before = kept_plan(tab)
+  for (from, to) in [((F32(9), F32(1)), (F32(13), F32(2))), ((6, 14), (4, 15))] {
+    drag(tab, from, to)
+    expect tab.texts(css(".place.start")) != ["Long race, 10.4 km", "Short race, 5.0 km"]
+    tab.press_in("Usual route", "space")
+    tab.hover(css("#map"))
+    tab.pointer_up()
+    expect tab.value("Plan") == "first_draft"
+    tab.click("Undo")
+    expect kept_plan(tab) == before
+  }
+}
+
+test "only that race's route changes, and the keys alone do it and take it back exactly" {
+  set_time_limit(6m)
+  (before, course) = (own_plan(pulled_apart()), each(Course.all))
+  tab = open_on(before)
+  tab.click(course.title)
+  tab.focus("Join its neighbor")
+  tab.press("tab")
+  expect tab.is_focused("Usual route")
+
+  tab.press("enter")
+  after = kept_plan(tab)
+  expect after.routes.junctions(course) == Preset.first_draft.plan().routes.junctions(course)
+  expect after.routes.junctions(course.other()) == before.routes.junctions(course.other())
+  expect Plan { ..after, routes: before.routes } == before
+
+  // The button has the focus, and is now disabled.
+  tab.press("ctrl+z")
+  expect kept_plan(tab) == before and tab.is_disabled("Undo")
+}
+
+test "the map stays where it is, and a runner who is followed still is" {
+  set_time_limit(6m)
+  tab = open_world()
+  pull(tab, :long)
+  for _ in 0..2 { tab.click("Zoom in") }
+  landmark = css(".place", text: "Finish")
+  before = tab.bounding_box(landmark)
+  tab.click("Usual route")
+  await_forecast(tab)
+  expect tab.value("Plan") == "first_draft" and tab.bounding_box(landmark) == before
+
+  for button in ["Undo", "Show all"] { tab.click(button) }
+  follow_runner_at(tab, 3.2, 12)
+  runner = tab.texts(css(".note.runner b"))
+  tab.click("Usual route")
+  wait(500ms)
+  expect runner.size == 1 and tab.texts(css(".note.runner b")) == runner
+}
+
+fn refusal(other: Str) -> List<Text> {
+  ["On that route, the races could lock each other in. Change the {other} race's route first."]
+}
+
+test "it's refused, and says why, while the other race runs against the usual route" {
+  set_time_limit(6m)
+  (routes, course, other) = each(
+    (against_usual_short(), Course.short, "long"),
+    (against_usual_long(), Course.long, "short"),
+  )
+  tab = open_on(own_plan(routes))
+  tab.click("Fill the waves by pace")
+  tab.click("Undo")
+  tab.click(course.title)
+  expect tab.count(role(:alert)) == 0
+
+  tab.click("Usual route")
+  expect tab.texts(role(:alert)) == refusal(other)
+  expect kept_plan(tab) == own_plan(routes) and tab.is_disabled("Undo") and tab.is_enabled("Redo")
+  tab.click("Redo")
+  expect tab.texts(role(:alert)) == refusal(other)
+
+  tab.click(course.other().title)
+  expect tab.count(role(:alert)) == 0
+  tab.click("Usual route")
+  restore(tab, course)
+  expect kept_plan(tab).routes == Routes.usual() and tab.count(role(:alert)) == 0
+}
+
+test "a refusal cancels a drag, and is forgotten once a route changes" {
+  set_time_limit(6m)
+  tab = open_world()
+  pull(tab, :short)
+  drag(tab, (9, 5), (9, 3))
+  tab.pointer_up()
+  before = kept_plan(tab)
+  tab.hover(css(".start-line.short .wave", text: "A"))
+  tab.pointer_down()
+  tab.hover(css(".start-line.short"))
+  expect tab.value("Gun") != "28"
+  tab.press_in("Usual route", "enter")
+  tab.pointer_up()
+  expect tab.texts(role(:alert)) == refusal("long")
+  expect tab.value("Gun") == "28" and kept_plan(tab) == before
+
+  tab.click("Undo")
+  expect tab.count(role(:alert)) == 0
+  tab.click("Usual route")
+  expect tab.value("Plan") == "first_draft"
+}
+
+test "the button fits a phone, and its refusal comes into sight" {
+  set_time_limit(6m)
+  tab = open_blank_tab()
+  tab.add_touch_screen()
+  tab.resize(320, 640)
+  tab.store(:local, keeper.key, json.encode(own_plan(against_usual_long())))
+  tab.visit("/")
+  tab.hover("Usual route")
+  button = tab.bounding_box("Usual route")
+  expect button.y + button.height > 630.0
+
+  tab.tap("Usual route")
+  alert = tab.bounding_box(role(:alert))
+  expect tab.texts(role(:alert)) == refusal("short")
+  expect alert.y > 0.0 and (alert.y + alert.height).round() <= 640.0
+  expect not tab.overflows_horizontally(css("aside"))
+    and not tab.overflows_horizontally(css("html"))
+}
