@@ -34,6 +34,9 @@ pub fn measure(element: HTMLCanvasElement) {
 pub fn look_at(place: Vec2) {
   follower.stop()
   @shown.look_at(place, 4.0)
+
+  // In a narrow window it may be out of sight. But nothing should slide from under a drag.
+  if not planner.is_dragging { Window.scroll_into_view("map") }
 }
 
 // The map holds still under a drag, or the streets that slid past the pointer would be changed.

@@ -156,6 +156,81 @@ test "clicking a bottleneck zooms to it, and pauses the race at its worst" {
   expect go_to_worst(tab, "Old Bridge", "8:51") == "11,390"
 }
 
+// Scrolls a narrow window to its end, where the lists are in sight and the map isn't.
+fn scroll_past_map(tab: BrowserTab) {
+  tab.hover(css(".legend p"))
+  box = tab.bounding_box(css("#map"))
+  expect box.y + box.height <= 0.0
+}
+
+fn shows_whole_map(tab: BrowserTab, window_height: F64) -> Bool {
+  box = tab.bounding_box(css("#map"))
+  box.y >= 0.0 and box.y + box.height <= window_height
+}
+
+test "on a phone, tapping a row in either list brings the whole map into view" {
+  set_time_limit(10m)
+  tab = open_world()
+  tab.resize(360, 740)
+  await_forecast(tab)
+  scroll_past_map(tab)
+  tab.tap("Show Abbey Lane")
+  expect shows_whole_map(tab, 740.0) and tab.is_enabled("Zoom out")
+  expect becomes_true(30s, () => tab.texts(role(:timer)) == ["9:12"])
+  wait(1s)
+  expect tab.texts(role(:timer)) == ["9:12"] and tab.is_visible("Play")
+
+  // Abbey Lane's mark is the second, and is in the middle of the map.
+  (mark, frame) = (tab.bounding_boxes(css(".mark"))[1], tab.bounding_box(css("#map")))
+  expect (mark.x + mark.width / 2.0 - frame.x - frame.width / 2.0).abs() < 1.0
+  expect (mark.y + mark.height / 2.0 - frame.y - frame.height / 2.0).abs() < 1.0
+
+  scroll_past_map(tab)
+  tab.tap("Queues")
+  expect not shows_whole_map(tab, 740.0)
+  tab.tap("Show College Avenue")
+  expect shows_whole_map(tab, 740.0)
+}
+
+test "a map that's partly in view comes all the way, each time, but not during a drag" {
+  set_time_limit(6m)
+  tab = open_tab("/")
+  tab.resize(360, 740)
+  await_forecast(tab)
+  tab.click("Queues")
+  for _ in 0..2 {
+    tab.hover("Show College Avenue")
+    box = tab.bounding_box(css("#map"))
+    expect -box.height < box.y < 0.0
+    tab.press_in("Show College Avenue", "enter")
+    expect shows_whole_map(tab, 740.0)
+  }
+
+  tab.hover(css(".start-line.long .wave", text: "A"))
+  tab.pointer_down()
+  tab.focus("Show College Avenue")
+  timeline = tab.bounding_box(css(".timeline"))
+  tab.press("enter")
+  expect tab.bounding_box(css(".timeline")) == timeline and not shows_whole_map(tab, 740.0)
+}
+
+test "where the map is in view, choosing a row scrolls neither the page nor the sidebar" {
+  set_time_limit(6m)
+  tab = open_tab("/")
+  tab.resize(1280, 800)
+  await_forecast(tab)
+  for is_scrolled in [false, true] {
+    if is_scrolled { tab.hover(css(".legend p")) }
+    (frame, heading) = (tab.bounding_box(css("#map")), tab.bounding_box(css("h1")))
+    expect (heading.y < 0.0) == is_scrolled
+    for (list, street) in [("Bottlenecks", "Abbey Lane"), ("Queues", "College Avenue")] {
+      tab.click(list)
+      tab.click("Show {street}")
+      expect tab.bounding_box(css("#map")) == frame and tab.bounding_box(css("h1")) == heading
+    }
+  }
+}
+
 fn paint(tab: BrowserTab, width: Int, from: (F32, F32), to: (F32, F32)) {
   tab.click("Paint widths")
   tab.type("Width", "{width}")
