@@ -1,5 +1,8 @@
 import test_tabs { BrowserTab, css, wait }
-import ./tabs { await_forecast, marked, open_world, point_of }
+import ./city
+import ./plan { Plan, Preset }
+import ./routes
+import ./tabs { average_delay, await_forecast, kept_plan, marked, open_world, point_of }
 
 type Across = Int where 0 <= it <= 320
 type Down = Int where 0 <= it <= 80
@@ -15,9 +18,10 @@ test "names never cover each other, or go over a phone's edges" (points: [(Acros
   }
 }
 
-// The point of the map that's at the middle of the first mark.
-fn first_mark(tab: BrowserTab) -> (F64, F64) {
-  (mark, frame) = (tab.bounding_boxes(css(".mark"))[0], tab.bounding_box(css("#map")))
+// The point of the map that's at the middle of a street's mark.
+fn mark_of(tab: BrowserTab, street: Str) -> (F64, F64) {
+  index = marked(tab).find_where(name => name == street) else panic("it's marked")
+  (mark, frame) = (tab.bounding_boxes(css(".mark"))[index], tab.bounding_box(css("#map")))
   (mark.x + mark.width / 2.0 - frame.x, mark.y + mark.height / 2.0 - frame.y)
 }
 
@@ -27,7 +31,8 @@ test "the listed bottlenecks are marked where they are, but not while the queues
   tab = open_world()
   await_forecast(tab)
   expect marked(tab) == ["Old Bridge", "Abbey Lane", "Glovers Row"]
-  ((x, y), (west, east)) = (first_mark(tab), (point_of(tab, 11, 5), point_of(tab, 13, 5)))
+  ((x, y), (west, east)) =
+    (mark_of(tab, "Old Bridge"), (point_of(tab, 11, 5), point_of(tab, 13, 5)))
   expect west.0 < x < east.0 and (y - west.1).abs() < 8.0
 
   tab.click("Queues")
@@ -45,7 +50,7 @@ test "a course can be dragged or painted, and a runner picked, through a mark" w
   tab.type("Time", "30")
   wait(8s)
   await_forecast(tab)
-  (x, y) = first_mark(tab)
+  (x, y) = mark_of(tab, "Old Bridge")
   for tool in ["Paint widths", "Drag routes"] {
     tab.click(tool)
     tab.point_at(css("#map"), x, y)
@@ -58,4 +63,70 @@ test "a course can be dragged or painted, and a runner picked, through a mark" w
   }
 
   expect tab.count(css(".followed")) == 1
+}
+
+// A preset, with the block between these two junctions 24 m wide.
+fn widened(preset: Preset, from: (Int, Int), to: (Int, Int)) -> Plan {
+  [a, b] = routes.through([from, to]) else panic("they're a block apart")
+  var plan = preset.plan()
+  plan.widths[city.street_between(a, b) else panic("a street joins them")] = 24
+  plan
+}
+
+// Clicks a street's mark with the brush, and gives what the card said there beforehand.
+fn paint_mark(tab: BrowserTab, street: Str) -> List<Text> {
+  await_forecast(tab)
+  tab.click("Paint widths")
+  (x, y) = mark_of(tab, street)
+  tab.point_at(css("#map"), x, y)
+  wait(200ms)
+  card = tab.texts(css(".note.stretch b"))
+  tab.pointer_down()
+  tab.pointer_up()
+  card
+}
+
+test "the brush on Abbey Lane's mark widens Abbey Lane, and the card there names it"
+    with test_tabs {
+  set_time_limit(10m)
+  (preset, delay) =
+    each((Preset.first_draft, "5:31"), (Preset.mass_start, "7:46"), (Preset.well_spaced, "0:46"))
+  tab = open_world()
+  tab.type("Plan", preset.title)
+  expect paint_mark(tab, "Abbey Lane") == ["Abbey Lane, 8 m wide"]
+  expect kept_plan(tab) == widened(preset, (17, 10), (17, 9)) and average_delay(tab) == delay
+}
+
+test "the brush finds a mark's street after its row has zoomed there" with test_tabs {
+  set_time_limit(10m)
+  tab = open_world()
+  await_forecast(tab)
+  tab.click("Show Abbey Lane")
+  expect paint_mark(tab, "Abbey Lane") == ["Abbey Lane, 8 m wide"]
+  expect kept_plan(tab) == widened(:first_draft, (17, 10), (17, 9))
+}
+
+test "on a phone, a tap of the brush on a mark widens its street" with test_tabs {
+  set_time_limit(10m)
+  tab = open_world(has_touch_screen: true)
+  tab.resize(360, 740)
+  await_forecast(tab)
+  tab.tap("Paint widths")
+  (x, y) = mark_of(tab, "Abbey Lane")
+  tab.finger_down(css("#map"), x, y)
+  tab.finger_up()
+  expect kept_plan(tab) == widened(:first_draft, (17, 10), (17, 9)) and average_delay(tab) == "5:31"
+}
+
+test "the brush on a mark widens one block, even where the races merge or part" with test_tabs {
+  set_time_limit(10m)
+  (preset, street, from, to, delay) = each(
+    (Preset.well_spaced, "High Street", (9, 5), (10, 5), "0:51"),
+    (Preset.first_draft, "Old Bridge", (11, 5), (13, 5), "5:52"),
+    (Preset.first_draft, "Glovers Row", (19, 6), (20, 6), "5:35"),
+  )
+  tab = open_world()
+  tab.type("Plan", preset.title)
+  expect paint_mark(tab, street).map(card => Text(card.cut(',').0)) == [street]
+  expect kept_plan(tab) == widened(preset, from, to) and average_delay(tab) == delay
 }

@@ -1,15 +1,19 @@
 // Helpers for the tests that open the page.
+import json
 import shading { vec2 }
 import test_tabs { BrowserTab, TestColor, becomes_true, css, open_blank_tab, role, wait }
 import ./city
+import ./keeper
+import ./plan { Plan }
 import ./track { Course }
 import ./viewport { Viewport }
 
 // Opens the page with its clock stopped at 8:00. Drawing is slow on a test's GPU, so it's left off
 // until `draw` is called.
-pub fn open_world() -> BrowserTab {
+pub fn open_world(has_touch_screen: Bool = false) -> BrowserTab {
   tab = open_blank_tab()
   tab.add_gpu()
+  if has_touch_screen { tab.add_touch_screen() }
   tab.resize(1280, 800)
   tab.set_frame_rate(10)
   tab.set_gpu_drawing(false)
@@ -22,6 +26,15 @@ pub fn open_world() -> BrowserTab {
 
 pub fn await_forecast(tab: BrowserTab) {
   expect becomes_true(30s, () => tab.attribute(css(".results"), "aria-busy") == "false")
+}
+
+pub fn average_delay(tab: BrowserTab) -> Text {
+  await_forecast(tab)
+  tab.texts(css(".results dd"))[0].cut(' ').0
+}
+
+pub fn kept_plan(tab: BrowserTab) -> Plan {
+  json.decode<Plan>(tab.stored(:local, keeper.key) else panic("a plan is kept"))
 }
 
 pub fn bottlenecks(tab: BrowserTab) -> List<Text> { tab.texts(css(".bottlenecks button")) }

@@ -3,7 +3,9 @@ import test_tabs { BrowserTab, css, open_blank_tab, open_tab, role, wait }
 import ./keeper
 import ./plan { Plan, Preset }
 import ./routes { Routes, against_usual_long, against_usual_short, pulled_apart }
-import ./tabs { await_forecast, drag, fare_of, follow_runner_at, open_world, street_at }
+import ./tabs {
+  average_delay, await_forecast, drag, fare_of, follow_runner_at, kept_plan, open_world, street_at,
+}
 import ./track { Course }
 
 with test_tabs
@@ -35,18 +37,9 @@ fn restorable(tab: BrowserTab) -> List<Course> {
   })
 }
 
-fn average_delay(tab: BrowserTab) -> Text {
-  await_forecast(tab)
-  tab.texts(css(".results dd"))[0].cut(' ').0
-}
-
 fn expect_figures(tab: BrowserTab, long: Str, short: Str, delay: Str) {
   expect tab.texts(css(".place.start")) == ["Long race, {long} km", "Short race, {short} km"]
   expect average_delay(tab) == delay
-}
-
-fn kept_plan(tab: BrowserTab) -> Plan {
-  json.decode<Plan>(tab.stored(:local, keeper.key) else panic("a plan is kept"))
 }
 
 // A plan with these routes, whose widths, waves and seeding are no preset's.
