@@ -1,11 +1,13 @@
 import random
 import shading { vec2 }
+import ./causes
+import ./ledger { Ledger }
 import ./plan { Preset }
 import ./ribbon
 import ./track { Course, Width }
 
 // Its routes have been pulled about, so that they merge, part and cross in many ways.
-fn tangled_plan(seed: Int) -> Plan {
+pub fn tangled_plan(seed: Int) -> Plan {
   var rng = random.new(seed), plan = Preset.first_draft.plan()
   for _ in 0..8 {
     course = Course.all[rng.below(2)]
@@ -70,4 +72,39 @@ test "a dab paints a street from within its slack of the curb, and not from fart
   expect painted_by([spot.at + vec2(0, near)], plan, layout, F32(slack))
     == [layout.sites[spot.stretch].street]
   expect painted_by([spot.at + vec2(0, far)], plan, layout, F32(slack)).is_empty()
+}
+
+// Where the mark is if this stretch is the only one that was charged.
+fn mark_for(stretch: Size, layout: Layout) -> Vec2 {
+  site = layout.sites[stretch]
+  var ledger = Ledger([city.name_id(site.street)], [])
+  ledger.by_stretch[0] = 1
+  ledger.by_tick[city.name_id(site.street)].push(1)
+  causes.bottlenecks_in(ledger, [site])[0].at
+}
+
+// On a phone's map, the nearest pixel can be this many meters off each way.
+type Miss = Int where -6 <= it <= 6
+
+test "whichever stretch is charged, its mark is where the brush and the card find its block alone" (
+  seed: u16,
+  east: Miss,
+  south: Miss,
+) {
+  set_time_limit(2m)
+
+  // The hardest street to find is a narrow one beside a wide one.
+  var plan = tangled_plan(seed)
+  for edit width in plan.widths {
+    width = if width < 14 { 4 } else { 24 }
+  }
+
+  layout = Layout.of(plan)
+  for stretch in seed % 15..layout.sites.size by 15 {
+    block = layout.sites[stretch].street
+    pointer = mark_for(stretch, layout) + vec2(F32(east), F32(south))
+    spot = layout.spot_at(pointer, 30) else panic("a mark is on a course")
+    expect layout.sites[spot.stretch].street == block
+    for place in [spot.at, pointer] { expect painted_by([place], plan, layout, 30) == [block] }
+  }
 }
