@@ -4,6 +4,7 @@ import ./causes
 import ./ledger { Ledger }
 import ./plan { Preset }
 import ./ribbon
+import ./routes
 import ./track { Course, Width }
 
 // Its routes have been pulled about, so that they merge, part and cross in many ways.
@@ -80,11 +81,23 @@ fn mark_for(stretch: Size, layout: Layout) -> Vec2 {
   var ledger = Ledger([city.name_id(site.street)], [])
   ledger.by_stretch[0] = 1
   ledger.by_tick[city.name_id(site.street)].push(1)
-  causes.bottlenecks_in(ledger, [site])[0].at
+  causes.bottlenecks_in(ledger, [site])[0].place()
 }
 
 // On a phone's map, the nearest pixel can be this many meters off each way.
 type Miss = Int where -6 <= it <= 6
+
+fn expect_marks_hit(plan: Plan, first: Size, miss: Vec2) {
+  layout = Layout.of(plan)
+
+  // The shortest block has 15 stretches.
+  for stretch in first..layout.sites.size by 15 {
+    (block, pointer) = (layout.sites[stretch].street, mark_for(stretch, layout) + miss)
+    spot = layout.stretch_at(pointer, 30) else panic("a mark is on a course")
+    expect layout.sites[spot.stretch].street == block
+    for place in [spot.at, pointer] { expect painted_by([place], plan, layout, 30) == [block] }
+  }
+}
 
 test "whichever stretch is charged, its mark is where the brush and the card find its block alone" (
   seed: u16,
@@ -99,12 +112,16 @@ test "whichever stretch is charged, its mark is where the brush and the card fin
     width = if width < 14 { 4 } else { 24 }
   }
 
-  layout = Layout.of(plan)
-  for stretch in seed % 15..layout.sites.size by 15 {
-    block = layout.sites[stretch].street
-    pointer = mark_for(stretch, layout) + vec2(F32(east), F32(south))
-    spot = layout.spot_at(pointer, 30) else panic("a mark is on a course")
-    expect layout.sites[spot.stretch].street == block
-    for place in [spot.at, pointer] { expect painted_by([place], plan, layout, 30) == [block] }
+  expect_marks_hit(plan, seed % 15, vec2(F32(east), F32(south)))
+}
+
+test "a narrow block's mark is found even where a wide boulevard is drawn over it" {
+  set_time_limit(2m)
+  var plan = Preset.first_draft.plan()
+  plan.routes = routes.doubling_back()
+  for id, street in city.streets {
+    plan.widths[id] = if street.name is "Regent Parade" | "Coronation Drive" { 24 } else { 4 }
   }
+
+  expect_marks_hit(plan, 0, vec2(F32(each(-6, 0, 6)), F32(each(-6, 0, 6))))
 }

@@ -1,21 +1,24 @@
 // What a finished race's charges come to: which streets caused its jams, when, and for whom.
 import shading { Vec2 }
-import ./city { NameId }
+import ./city { NameId, StreetId }
 import ./layout { Site }
 import ./ledger { Ledger }
 import ./runner { seconds_per_tick }
 import ./waves { wave_ids }
 
 // The street's running total first reaches 1% of its charge in the tick `from`, and 99% in `to`. It
-// was charged most in the tick `peak`, and on the stretch that's `at` this place.
+// was charged most in the tick `peak`, and on a stretch of this `block` or a junction at its end.
 pub data Bottleneck {
   key street: Text,
   charged_seconds: Int,
   from: Int,
   to: Int,
   peak: Int,
-  at: Vec2,
+  block: StreetId,
 }
+
+// Where it's marked. Near an end of the block, the brush could paint another street, or none.
+pub fn Bottleneck.place(self) -> Vec2 { city.streets[@block].point(0.5) }
 
 const most_bottlenecks = 3
 
@@ -40,7 +43,7 @@ fn Bottleneck.of(street: NameId, ledger: Ledger, sites: [Site]) -> Bottleneck {
     from: tick_reaching(1, ticks),
     to: tick_reaching(99, ticks),
     peak: List.filled_by(ticks.size, k => k).max_by(k => ticks[k]) else panic("it was charged"),
-    at: sites[stretch].at,
+    block: sites[stretch].street,
   }
 }
 
@@ -134,7 +137,7 @@ spec fn describes(row: Bottleneck, street: Int, ledger: Ledger, sites: [Site]) -
       charge < ticks[row.peak] or (charge == ticks[row.peak] and tick >= row.peak)
     })
     and any stretch, site in sites {
-      identical(site.at, row.at) and is_most_charged_on(street, stretch, ledger)
+      site.street == row.block and is_most_charged_on(street, stretch, ledger)
     }
 }
 

@@ -2,7 +2,8 @@ import shading { vec2 }
 
 fn id_of(name: Str) -> NameId { city.names.find(name) else panic("the city has it") }
 
-// Each stretch has a street's name and its charge in each tick, and lies at its own number.
+// Each stretch has a street's name and its charge in each tick, and is on the block with its own
+// number.
 fn bottlenecks_of(stretches: [(Str, List<u32>)]) -> List<Bottleneck> {
   var ledger = Ledger(stretches.map(it => id_of(it.0)), [])
   for edit charges in ledger.by_tick { charges = List.filled(stretches[0].1.size, u32(0)) }
@@ -11,11 +12,8 @@ fn bottlenecks_of(stretches: [(Str, List<u32>)]) -> List<Bottleneck> {
     for tick, charge in charges { ledger.by_tick[id_of(name)][tick] += charge }
   }
 
-  sites = List.filled_by(stretches.size, k => Site {
-    piece: :along(0, 1),
-    at: vec2(F32(k), 0),
-    street: 0,
-  })
+  sites =
+    List.filled_by(stretches.size, k => Site { piece: :along(0, 1), at: vec2(0, 0), street: k })
 
   bottlenecks_in(ledger, sites)
 }
@@ -28,7 +26,7 @@ test "up to three streets are listed by all that they were charged, and ties go 
     ("Mill Lane", [5]),
     ("High Street", [7]),
   ])
-  expect listed.map(it => (it.street, it.charged_seconds, it.at.x))
+  expect listed.map(it => (it.street, it.charged_seconds, it.block))
     == [("Mill Lane", 16, 3), ("High Street", 14, 4), ("Old Bridge", 14, 2)]
   expect bottlenecks_of([("Ropewalk", [0, 1]), ("Mill Lane", [0, 0])]).size == 1
   expect bottlenecks_of([("Ropewalk", [0, 0])]).is_empty()
@@ -47,8 +45,8 @@ test "the earliest of tied ticks is a street's peak, and the first of tied stret
     ("Ropewalk", [1, 3, 1]),
     ("Ropewalk", [0, 2, 2]),
   ])
-  expect listed.map(it => (it.peak, it.at.x)) == [(1, 2)]
-  expect bottlenecks_of([("Ropewalk", [2, 0]), ("Ropewalk", [0, 2])]).map(it => (it.peak, it.at.x))
+  expect listed.map(it => (it.peak, it.block)) == [(1, 2)]
+  expect bottlenecks_of([("Ropewalk", [2, 0]), ("Ropewalk", [0, 2])]).map(it => (it.peak, it.block))
     == [(0, 0)]
 }
 

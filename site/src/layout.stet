@@ -55,6 +55,25 @@ pub fn Layout.spot_at(self, place: Vec2, slack: F32) -> Spot? {
   found
 }
 
+// A place that's within this many meters of a stretch's middle is taken to be aimed at it.
+const middle_reach: F32 = 15
+
+// The stretch to read or to paint. It's `spot_at`'s, except that a wide street can be drawn right
+// over a narrow one that leaves it at a slant, and the narrow one is still found by its middle.
+pub fn Layout.stretch_at(self, place: Vec2, slack: F32) -> Spot? {
+  var found = try @spot_at(place, slack), least = middle_reach
+  for course in Course.all {
+    for k, marker in @markers(course) {
+      distance = (place - marker.at).length()
+      if distance >= least { continue }
+      found = Spot { course, stretch: @track.stretches(course)[k], at: marker.at }
+      least = distance
+    }
+  }
+
+  found
+}
+
 fn lay_track(plan: Plan) -> (Track, List<Site>) {
   claim never panics
   claim is_laid_out(plan, result.0, result.1)

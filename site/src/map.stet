@@ -54,12 +54,17 @@ fn slack(event: PointerEvent) -> F32 {
 }
 
 fn spot_under(event: PointerEvent) -> Spot? {
-  planner.layout.spot_at(@shown.place_at(event.x, event.y), slack(event))
+  tools.spot_at(@shown.place_at(event.x, event.y), slack(event))
 }
 
-fn hover(spot: Spot?) {
-  tools.hover(spot)
-  inspector.hover(spot)
+fn hover(event: PointerEvent) {
+  tools.hover(spot_under(event))
+  inspector.hover(planner.layout.stretch_at(@shown.place_at(event.x, event.y), slack(event)))
+}
+
+fn leave() {
+  tools.hover(none)
+  inspector.hover(none)
 }
 
 // A drag that begins on a course changes it, and any other moves the map, as two fingers do.
@@ -79,7 +84,7 @@ fn press(event: PointerEvent) {
 }
 
 fn move(event: PointerEvent) {
-  if @pointers.count() == 0 { hover(spot_under(event)) }
+  if @pointers.count() == 0 { hover(event) }
   motion = @pointers.move(event) else return
   if tools.is_dragging {
     tools.drag_to(@shown.place_at(motion.x, motion.y), slack(event))
@@ -115,7 +120,7 @@ pub view CityMap() {
       on.pointermove={move(event)}
       on.pointerup={lift(event)}
       on.pointercancel={cancel(event)}
-      on.pointerleave={hover(none)}
+      on.pointerleave={leave()}
       on.wheel.prevent={@shown.follow(gestures.wheel(event, always_zooms: true))}
       on.keydown={
         if gestures.key(event, @shown.width, @shown.height) is some(motion) {

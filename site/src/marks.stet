@@ -4,7 +4,8 @@ import ./map
 import ./results
 
 pub view Marks() {
-  live names = place_names(results.marked.map(it => map.shown.point_of(it.at)), map.shown.width)
+  live names =
+    place_names(results.marked.map(it => map.shown.point_of(it.place())), map.shown.width)
 
   for index, bottleneck in results.marked {
     name = @names[index]
@@ -19,7 +20,7 @@ pub view Marks() {
   }
 
   // These come last, so that no name covers one.
-  for bottleneck in results.marked { <Pin at={bottleneck.at} class="mark">""</Pin> }
+  for bottleneck in results.marked { <Pin at={bottleneck.place()} class="mark">""</Pin> }
 }
 
 // The room that's left for any street's name.

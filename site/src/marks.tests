@@ -1,8 +1,10 @@
+import json
 import test_tabs { BrowserTab, css, wait }
 import ./city
+import ./keeper
 import ./plan { Plan, Preset }
 import ./routes
-import ./tabs { average_delay, await_forecast, kept_plan, marked, open_world, point_of }
+import ./tabs { average_delay, await_forecast, kept_plan, marked, open_world, point_of, street_at }
 
 type Across = Int where 0 <= it <= 320
 type Down = Int where 0 <= it <= 80
@@ -65,11 +67,15 @@ test "a course can be dragged or painted, and a runner picked, through a mark" w
   expect tab.count(css(".followed")) == 1
 }
 
+fn block_between(from: (Int, Int), to: (Int, Int)) -> city.StreetId {
+  [a, b] = routes.through([from, to]) else panic("they're a block apart")
+  city.street_between(a, b) else panic("a street joins them")
+}
+
 // A preset, with the block between these two junctions 24 m wide.
 fn widened(preset: Preset, from: (Int, Int), to: (Int, Int)) -> Plan {
-  [a, b] = routes.through([from, to]) else panic("they're a block apart")
   var plan = preset.plan()
-  plan.widths[city.street_between(a, b) else panic("a street joins them")] = 24
+  plan.widths[block_between(from, to)] = 24
   plan
 }
 
@@ -129,4 +135,17 @@ test "the brush on a mark widens one block, even where the races merge or part" 
   tab.type("Plan", preset.title)
   expect paint_mark(tab, street).map(card => Text(card.cut(',').0)) == [street]
   expect kept_plan(tab) == widened(preset, from, to) and average_delay(tab) == delay
+}
+
+test "the brush on a mark widens a narrow street that a wide boulevard is drawn over"
+    with test_tabs {
+  set_time_limit(10m)
+  var plan = Plan { ..Preset.well_spaced.plan(), routes: routes.doubling_back() }
+  plan.widths.fill(24)
+  plan.widths[block_between((21, 4), (22, 4))] = 4
+  tab = open_world()
+  tab.store(:local, keeper.key, json.encode(plan))
+  expect street_at(tab, 21.5, 4) == "Bell Street, 4 m wide"
+  expect paint_mark(tab, "Bell Street") == ["Bell Street, 4 m wide"]
+  expect kept_plan(tab).widths.all(width => width == 24)
 }

@@ -103,7 +103,7 @@ view Bottlenecks(listed: [Bottleneck]) {
 }
 
 fn show_at_worst(bottleneck: Bottleneck) {
-  map.look_at(bottleneck.at)
+  map.look_at(bottleneck.place())
   playback.pause_at(bottleneck.peak + 1)
 }
 

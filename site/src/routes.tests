@@ -94,6 +94,15 @@ pub fn against_usual_long() -> Routes {
   pull(pull(Routes.usual(), :long, at(16, 1), at(20, 5)), :short, at(19, 6), at(22, 3))
 }
 
+// The long race turns sharply off Regent Parade, and off Coronation Drive onto Bell Street.
+pub fn doubling_back() -> Routes {
+  long = through([
+    (4, 12), (4, 10), (6, 10), (5, 9), (5, 5), (16, 5), (16, 1), (22, 1), (22, 3), (21, 4),
+    (22, 4), (22, 6), (20, 6), (20, 9),
+  ])
+  Routes.of(long, Routes.usual().short) catch _ { panic("they meet in order") }
+}
+
 test "either course goes back to its usual route alone, and then the other can" {
   (pulled, course) = (pulled_apart(), each(Course.all))
   restored = pulled.with_usual(course)

@@ -39,6 +39,14 @@ var mark: Cursor? = none
 // A drag's mark goes as soon as anything cancels it, though its pointer may still be down.
 pub live cursor = if @drag is none or @is_dragging { @mark } else { none }
 
+// Where the tool would take hold.
+pub fn spot_at(place: Vec2, slack: F32) -> Spot? {
+  match @tool {
+    :route => planner.layout.spot_at(place, slack)
+    :width => planner.layout.stretch_at(place, slack)
+  }
+}
+
 pub fn hover(spot: Spot?) {
   @mark = spot.map(it => match @tool {
     :route => Cursor.grip(it.at, it.course)
@@ -85,7 +93,7 @@ fn paint(from: Vec2, to: Vec2, slack: F32) {
     painted[street] = @brush
   }
 
-  if planner.layout.spot_at(to, slack) is some(spot) { hover(spot) }
+  if spot_at(to, slack) is some(spot) { hover(spot) }
   @drag = :paint(to)
   if painted != planner.draft.widths { planner.sketch(:map, (edit it) => it.widths = painted) }
 }

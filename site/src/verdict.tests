@@ -71,7 +71,7 @@ test "the figures of a small race are those that were worked out by hand" {
         from: 1,
         to: 2,
         peak: 1,
-        at: shading.vec2(0, 0),
+        block: sites[2].street,
       },
     ],
     fares,
@@ -107,7 +107,7 @@ test "a pinched street loses most time in the queue that leads up to it" {
   expect city.on_grid(worst.at).x < 8.1 and city.on_grid(worst.at).y > 11.9
 
   // Its bottleneck is the pinch itself.
-  pinch = city.on_grid(verdict.bottlenecks[0].at)
+  pinch = city.on_grid(verdict.bottlenecks[0].place())
   expect 8 < pinch.x < 9 and (pinch.y - 14).abs() < 0.01
 }
 
