@@ -2,7 +2,7 @@ import json
 import test_tabs { BoundingBox, BrowserTab, css, wait }
 import ./keeper
 import ./plan { Preset }
-import ./tabs { drag, follow_runner_at, open_world, play_until, point_of }
+import ./tabs { average_delay, drag, follow_runner_at, open_world, play_until, point_of }
 
 with test_tabs
 
@@ -135,4 +135,44 @@ test "a refusal's words fit on a phone's map, even at its edges" {
     expect 0.0 <= words.x and words.x + words.width <= tab.bounding_box(css("#map")).width
     tab.pointer_up()
   }
+}
+
+fn lengths(tab: BrowserTab) -> List<Text> { tab.texts(css(".place.start")) }
+
+fn expect_first_draft(tab: BrowserTab) {
+  expect lengths(tab) == ["Long race, 9.5 km", "Short race, 5.0 km"]
+  expect tab.value("Plan") == "first_draft" and tab.is_disabled("Undo")
+}
+
+test "a slip along Abbey Lane or Coronation Drive changes nothing" {
+  set_time_limit(6m)
+  tab = open_world()
+  frame = tab.bounding_box(css("#map"))
+  tab.point_at(css("#map"), 953.0 - frame.x, 320.0 - frame.y)
+  tab.pointer_down()
+  tab.point_at(css("#map"), 953.0 - frame.x, 325.0 - frame.y)
+  expect tab.count(css(".handle.short")) == 1
+  tab.pointer_up()
+  expect_first_draft(tab)
+
+  slips: List<((F32, F32), (F32, F32))> = [((17, 8), (17, 9)), ((20.7, 4.3), (20.5, 4.5))]
+  for (from, to) in slips {
+    drag(tab, from, to)
+    expect tab.count(css(".handle")) == 1
+    tab.pointer_up()
+    expect_first_draft(tab)
+  }
+}
+
+test "a pull off the course still reroutes it, even by one block" {
+  set_time_limit(6m)
+  tab = open_world()
+  drag(tab, (15, 8), (14, 8))
+  tab.pointer_up()
+  expect lengths(tab)[1] == "Short race, 4.4 km" and average_delay(tab) == "8:06"
+
+  tab.click("Undo")
+  drag(tab, (16, 1), (20, 5))
+  tab.pointer_up()
+  expect lengths(tab) == ["Long race, 7.8 km", "Short race, 5.0 km"]
 }
