@@ -5,8 +5,9 @@ import ./brush { streets_under }
 import ./city
 import ./layout { Spot }
 import ./planner
+import ./pull { Pull }
 import ./ribbon
-import ./routes { Refusal, Routes }
+import ./routes { Refusal }
 import ./track { Course, Width }
 
 table Tool | title: Str     | hint: Str {
@@ -20,8 +21,7 @@ var brush: Width = 24
 // However far the map is zoomed in, a stroke may stray this many meters past the curb.
 const least_slack: F32 = 30
 
-// `held` is a position in the course's route, as it was in `routes` when the drag began.
-type Drag = pull(course: Course, held: Size, routes: Routes) | paint(last: Vec2)
+type Drag = pull(Pull) | paint(last: Vec2)
 
 var drag: Drag? = none
 
@@ -56,10 +56,9 @@ pub fn hover(spot: Spot?) {
 
 pub fn begin(spot: Spot) {
   planner.begin_drag(:map)
-  routes = planner.draft.routes
   hover(spot)
   match @tool {
-    :route => @drag = :pull(spot.course, routes.nearest(spot.course, spot.at), routes)
+    :route => @drag = :pull(Pull.begin(planner.draft.routes, planner.layout, spot))
     :width => paint(spot.at, spot.at, least_slack)
   }
 }
@@ -67,23 +66,23 @@ pub fn begin(spot: Spot) {
 // `slack` is how many meters from a course a press would still find it.
 pub fn drag_to(place: Vec2, slack: F32) {
   match copy @drag else return {
-    :pull(course, held, routes) => pull(routes, course, held, place)
+    :pull(begun) => pull_to(begun, place)
     :paint(last) => paint(last, place, max(slack, least_slack))
   }
 }
 
 // Where a pull is refused, the last route that was allowed stays.
-fn pull(routes: Routes, course: Course, held: Size, place: Vec2) {
-  target = city.nearest_junction(place)
+fn pull_to(begun: Pull, place: Vec2) {
+  target = begun.target(place)
   at = city.on_map(target.on_grid())
   if @mark is some(:grip(tried, _) | :refusal(tried, _)) and tried == at { return }
 
-  pulled = routes.pulled(course, held, target) catch why {
+  pulled = begun.routes_through(target) catch why {
     @mark = :refusal(at, why)
     return
   }
 
-  @mark = :grip(at, course)
+  @mark = :grip(at, begun.course)
   planner.sketch(:map, (edit it) => it.routes = pulled)
 }
 
