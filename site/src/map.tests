@@ -176,3 +176,22 @@ test "a pull off the course still reroutes it, even by one block" {
   tab.pointer_up()
   expect lengths(tab) == ["Long race, 7.8 km", "Short race, 5.0 km"]
 }
+
+test "a pull that comes back to its course gives back the route, and can go out again" {
+  set_time_limit(6m)
+  tab = open_world()
+  drag(tab, (20.7, 4.3), (20.5, 4.5))
+
+  // The first three have the same nearest junction, but only the second is over Coronation Drive.
+  places: List<(F32, F32, Bool)> = [
+    (20, 4, false), (20.42, 4.42, true), (20, 4, false), (24, 6, false), (20.5, 4.5, true),
+  ]
+  for (column, row, is_back) in places {
+    (x, y) = point_of(tab, column, row)
+    tab.point_at(css("#map"), x, y)
+    expect (lengths(tab)[0] == "Long race, 9.5 km") == is_back
+  }
+
+  tab.pointer_up()
+  expect_first_draft(tab)
+}

@@ -3,18 +3,63 @@ import shading { Vec2 }
 import ./city { Junction }
 import ./layout { Layout, Spot }
 import ./routes { Routes }
+import ./stroke { Stroke }
 import ./track { Course }
 
-// `routes` are as they were when it began, and `held` is a position in the course's route.
-pub type Pull { pub readonly course: Course, routes: Routes, held: Size }
+// It's all as it was when the pull began. `held` is a position in the course's route. `ends` are
+// those of the block where it took hold, and `pavement` covers that block and the next each way.
+pub type Pull {
+  pub readonly course: Course,
+  routes: Routes,
+  held: Size,
+  ends: List<Junction>,
+  pavement: List<Stroke>,
+}
 
 // `layout` is of a plan that has these routes.
 pub fn Pull.begin(routes: Routes, layout: Layout, spot: Spot) -> Pull {
-  Pull { course: spot.course, routes, held: routes.nearest(spot.course, spot.at) }
+  (route, stretches) = (routes.junctions(spot.course), layout.track.stretches(spot.course))
+  taken = stretches.find(spot.stretch) else panic("a spot is on its course")
+
+  // The position among those stretches of each of the route's junctions.
+  crossings = List
+    .filled_by(stretches.size, k => k)
+    .filter(k => layout.sites[stretches[k]].piece is :junction(_))
+
+  // A junction is part of the blocks on both sides of it.
+  first = max(crossings.count(k => k < taken) - 1, 0)
+  last = min(crossings.count(k => k <= taken), route.size - 1)
+  (from, to) = (crossings[max(first - 1, 0)], crossings[min(last + 1, route.size - 1)])
+  Pull {
+    course: spot.course,
+    held: routes.nearest(spot.course, spot.at),
+    ends: route[first..last + 1],
+    pavement: pavement_of(layout, spot.course, from, to),
+    routes,
+  }
 }
 
-// The junction that the route is pulled to while the pointer is at this place.
-pub fn Pull.target(self, place: Vec2) -> Junction { city.nearest_junction(place) }
+// The course as it's drawn between two of its stretches, and the corners that the drawing cuts off.
+fn pavement_of(layout: Layout, course: Course, from: Size, to: Size) -> List<Stroke> {
+  markers = layout.markers(course)
+  middles = layout.track.stretches(course).map(stretch => layout.sites[stretch].at)
+  var strokes = List<Stroke>()
+  for k in from..to {
+    radius = markers[k].side.length()
+    strokes.push(Stroke { from: markers[k].at, to: markers[k + 1].at, radius })
+    strokes.push(Stroke { from: middles[k], to: middles[k + 1], radius })
+  }
+
+  strokes
+}
+
+// The junction that the route is pulled to while the pointer is at this place. A pointer that has
+// only slipped along the course leaves the held one where it is.
+pub fn Pull.target(self, place: Vec2) -> Junction {
+  nearest = city.nearest_junction(place)
+  is_slip = @ends.has(nearest) or @pavement.any(stroke => stroke.depth(place) >= 0)
+  if is_slip { @routes.junctions(@course)[@held] } else { nearest }
+}
 
 pub fn Pull.routes_through(self, target: Junction) -> Routes {
   @routes.pulled(@course, @held, target)

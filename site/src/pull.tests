@@ -1,7 +1,7 @@
 import math { tau }
 import shading { direction }
 import ./brush { tangled_plan }
-import ./plan { Plan }
+import ./plan { Plan, Preset }
 import ./ribbon
 
 // A pull of the course, by a stretch between the junctions at `leg` and `leg + 1` of its route.
@@ -79,6 +79,22 @@ test "off those blocks it goes to the nearest junction, unless that's an end of 
       taken.expect_no_change(place)
     } else if middles.all(middle => (middle - place).length() > clear) {
       expect taken.pull.target(place) == nearest
+    }
+  }
+}
+
+test "a pull from a junction has hold of the blocks on both sides, even at a course's ends" {
+  plan = Preset.first_draft.plan()
+  (layout, course) = (Layout.of(plan), each(Course.all))
+  route = plan.routes.junctions(course)
+  for k, stretch in layout.track.stretches(course) {
+    :junction(junction) = layout.sites[stretch].piece else continue
+    pull =
+      Pull.begin(plan.routes, layout, Spot { course, stretch, at: layout.markers(course)[k].at })
+    held = route.find(junction) else panic("it goes there")
+    for position, other in route {
+      expect pull.target(city.on_map(other.on_grid()))
+        == if (position - held).abs() <= 2 { junction } else { other }
     }
   }
 }
