@@ -2,7 +2,10 @@ import json
 import test_tabs { BoundingBox, BrowserTab, css, wait }
 import ./keeper
 import ./plan { Preset }
-import ./tabs { average_delay, drag, follow_runner_at, open_world, play_until, point_of }
+import ./tabs {
+  average_delay, await_forecast, drag, follow_runner_at, kept_plan, open_world, play_until,
+  point_of,
+}
 
 with test_tabs
 
@@ -194,4 +197,27 @@ test "a pull that comes back to its course gives back the route, and can go out 
 
   tab.pointer_up()
   expect_first_draft(tab)
+}
+
+test "a key, the wheel and a row leave the map under a stroke, which paints just its own block" {
+  set_time_limit(6m)
+  tab = open_world()
+  await_forecast(tab)
+  for button in ["Queues", "Paint widths"] { tab.click(button) }
+  tab.type("Width", "4")
+  (before, (x, y)) = (landmark(tab), point_of(tab, 8.3, 14))
+  tab.point_at(css("#map"), x, y)
+  tab.pointer_down()
+  tab.point_at(css("#map"), x + 12.0, y)
+  tab.press("+")
+  expect landmark(tab) == before
+  tab.scroll_by(css("#map"), 0.0, -400.0)
+  tab.press_in("Show College Avenue", "enter")
+  expect landmark(tab) == before
+
+  tab.point_at(css("#map"), x + 13.0, y)
+  tab.pointer_up()
+  expect kept_plan(tab).widths.count(width => width == 4) == 1 and average_delay(tab) == "16:11"
+  tab.press_in(css("#map"), "+")
+  expect landmark(tab) != before and tab.is_enabled("Zoom out")
 }
