@@ -1,5 +1,5 @@
 import json
-import test_tabs { BoundingBox, BrowserTab, css, wait }
+import test_tabs { BoundingBox, BrowserTab, becomes_true, css, role, wait }
 import ./keeper
 import ./plan { Preset }
 import ./tabs {
@@ -220,4 +220,59 @@ test "a key, the wheel and a row leave the map under a stroke, which paints just
   expect kept_plan(tab).widths.count(width => width == 4) == 1 and average_delay(tab) == "16:11"
   tab.press_in(css("#map"), "+")
   expect landmark(tab) != before and tab.is_enabled("Zoom out")
+}
+
+// All that moves the map without a pointer on it.
+type Nudge = key(Text) | button(Text) | wheel_over(Text)
+
+fn nudges() -> List<Nudge> {
+  ["+", "-", "0", "left", "right", "up", "down"].map(key => Nudge.key(key))
+    + ["Zoom in", "Zoom out", "Show all", "Show College Avenue"].map(label => Nudge.button(label))
+    + [css("#map"), "Zoom in", "Time"].map(target => Nudge.wheel_over(target))
+}
+
+fn Nudge.make(self, tab: BrowserTab) {
+  match self {
+    :key(key) => tab.press_in(css("#map"), key)
+    :button(label) => tab.press_in(label, "enter")
+    :wheel_over(target) => tab.scroll_by(target, 0.0, 100.0)
+  }
+}
+
+test "nothing moves the map under either tool's drag, and the drag goes on" {
+  set_time_limit(10m)
+  (tool, width) = each(("Drag routes", 1280), ("Paint widths", 1280), ("Paint widths", 800))
+  tab = open_world()
+  await_forecast(tab)
+  for button in ["Queues", "Show College Avenue", tool] { tab.click(button) }
+
+  // The narrow page can scroll. Focusing its rows would do that, so they are left out there.
+  tab.resize(width, 800)
+  wait(200ms)
+  tab.hover(css("#map"))
+  before = landmark(tab)
+  tab.pointer_down()
+  for nudge in nudges().filter(it => width == 1280 or it is not :button("Show College Avenue")) {
+    nudge.make(tab)
+    wait(200ms)
+    expect landmark(tab) == before and tab.count(css(".handle, .brush")) == 1
+  }
+}
+
+test "the map keeps its size as the counts of runners grow" {
+  set_time_limit(10m)
+  tab = open_world(has_touch_screen: each(false, true))
+
+  // At about these widths, the counts may or may not fit beside the clock.
+  var frames = List<List<BoundingBox>>()
+  for (minute, time) in [("0", "8:00"), ("35", "8:35")] {
+    tab.type("Time", minute)
+    expect becomes_true(30s, () => tab.texts(role(:timer)) == [time])
+    frames.push(List.filled_by(4, k => {
+      tab.resize(880 + 40 * k, 700)
+      tab.bounding_box(css("#map"))
+    }))
+  }
+
+  expect frames[0] == frames[1]
 }
