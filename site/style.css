@@ -147,8 +147,9 @@ main > footer { grid-area: time; padding: 8px 12px; border-top: 1px solid var(--
   .results { min-height: 336px }
 }
 
+/* The counts have room for their longest, or they'd wrap as they grew and move the map. */
 @media (max-width: 1120px) {
-  .tally { gap: 10px; font-size: 12px }
+  .tally { flex-basis: 29em; justify-content: end; gap: 10px; font-size: 12px }
   .tally b { min-width: 0 }
 }
 

@@ -13,6 +13,7 @@ import ./planner
 import ./playback
 import ./sidebar { Sidebar }
 import ./timeline { Timeline }
+import ./tools
 import ./world { World }
 
 const config = site.Config { wasm: ["site/src/forecaster"] }
@@ -58,7 +59,12 @@ task play {
 }
 
 view Page() {
-  <main class="dark" on.keydown={keys.press(event)}>
+  // Beside the map, the wheel would scroll a narrow page, and the map with it, under a drag.
+  <main
+    class="dark"
+    on.keydown={keys.press(event)}
+    on.wheel={if tools.is_dragging { event.prevent_default() }}
+  >
     <Sidebar/>
     <CityMap/>
     <footer>

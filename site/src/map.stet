@@ -28,24 +28,29 @@ pub fn measure(element: HTMLCanvasElement) {
   (width, height) = (F64(max(element.client_width, 1)), F64(max(element.client_height, 1)))
   if (width, height) == (@shown.width, @shown.height) { return }
   @shown = Viewport { ..@shown, width, height }
-  zoom_by(1.0)
+  @shown.follow(zooming(1.0))
 }
+
+// Whatever pans or zooms the map does so here. It holds still under a drag, or the streets that
+// slid past the pointer would be changed.
+fn steer(change: fn(edit Viewport)) {
+  if not tools.is_dragging { change(edit @shown) }
+}
+
+fn follow(motion: Motion) { steer((edit it) => it.follow(motion)) }
 
 pub fn look_at(place: Vec2) {
   follower.stop()
-  @shown.look_at(place, 4.0)
+  steer((edit it) => it.look_at(place, 4.0))
 
   // In a narrow window it may be out of sight. But nothing should slide from under a drag.
   if not planner.is_dragging { Window.scroll_into_view("map") }
 }
 
-// The map holds still under a drag, or the streets that slid past the pointer would be changed.
-pub fn center_on(place: Vec2) {
-  if not tools.is_dragging { @shown.look_at(place, @shown.zoom.scale) }
-}
+pub fn center_on(place: Vec2) { steer((edit it) => it.look_at(place, it.zoom.scale)) }
 
-fn zoom_by(scale: F64) {
-  @shown.follow(Motion { x: @shown.width / 2.0, y: @shown.height / 2.0, scale })
+fn zooming(scale: F64) -> Motion {
+  Motion { x: @shown.width / 2.0, y: @shown.height / 2.0, scale }
 }
 
 // How many meters off a course is near enough to be on it. A finger gets more than a mouse.
@@ -89,10 +94,10 @@ fn move(event: PointerEvent) {
   if tools.is_dragging {
     tools.drag_to(@shown.place_at(motion.x, motion.y), slack(event))
   } else if motion.pointer_count > 1 {
-    @shown.follow(motion)
+    follow(motion)
   } else if not was_cancelled(event) {
     follower.stop()
-    @shown.follow(motion)
+    follow(motion)
   }
 }
 
@@ -105,6 +110,13 @@ fn lift(event: PointerEvent) {
 fn cancel(event: PointerEvent) {
   @pointers.cancel(event)
   tools.cancel()
+}
+
+fn press_key(event: KeyEvent) {
+  follow(gestures.key(event, @shown.width, @shown.height) else return)
+
+  // An arrow would also scroll a narrow page, and the map with it.
+  if tools.is_dragging { event.prevent_default() }
 }
 
 pub view CityMap() {
@@ -121,12 +133,8 @@ pub view CityMap() {
       on.pointerup={lift(event)}
       on.pointercancel={cancel(event)}
       on.pointerleave={leave()}
-      on.wheel.prevent={@shown.follow(gestures.wheel(event, always_zooms: true))}
-      on.keydown={
-        if gestures.key(event, @shown.width, @shown.height) is some(motion) {
-          @shown.follow(motion)
-        }
-      }
+      on.wheel.prevent={follow(gestures.wheel(event, always_zooms: true))}
+      on.keydown={press_key(event)}
     ></canvas>
     <Labels/>
     <tools.Toolbar/>
@@ -135,7 +143,7 @@ pub view CityMap() {
     <buttons.Buttons
       can_zoom_in={@shown.zoom.scale < most_zoom}
       can_zoom_out={@shown.zoom.scale > 1.0}
-      on.zoom={zoom_by(value)}
+      on.zoom={follow(zooming(value))}
     />
   </div>
 }
