@@ -1,4 +1,5 @@
 import test_tabs { BrowserTab, css, open_blank_tab }
+import ./tabs { follow_runner_at, open_world }
 
 with test_tabs
 
@@ -32,4 +33,19 @@ test "on a phone, the brush's width can be read and changed" {
   tab.finger_up()
   expect tab.texts(css(".toolbar output")) == ["4 m"]
   expect_in_full_view(tab)
+}
+
+test "the tools are in full view in any window from 320 wide, even beside a runner's card" {
+  set_time_limit(10m)
+  tab = open_world(has_touch_screen: each(false, true))
+  follow_runner_at(tab, 3.2, 12)
+  tab.click("Paint widths")
+  expect tab.count(css(".note.runner")) == 1
+
+  // The sidebar comes in at 861, and takes the map's room. The last are phones on their sides.
+  upright = [1920, 1280, 1120, 1024, 960, 900, 861, 860, 700, 560, 480, 440, 412, 375, 340, 320]
+  for (width, height) in upright.map(it => (it, 640)) + [(932, 430), (740, 360), (640, 360)] {
+    tab.resize(width, height)
+    expect_in_full_view(tab)
+  }
 }
