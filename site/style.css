@@ -80,12 +80,15 @@ aside .alert { margin: 0 }
 .map canvas { position: absolute; inset: 0; width: 100%; height: 100%; touch-action: none; outline: none }
 .map canvas.on-course { cursor: grab }
 
-.toolbar { position: absolute; top: 10px; left: 10px; right: 10px; display: flex; align-items: center; gap: 8px; white-space: nowrap; pointer-events: none }
+/* The toolbar has the room that a runner's card leaves. Its hint is cut short, and the rest wraps. */
+.overlay { position: absolute; inset: 10px; display: flex; align-items: start; gap: 8px; pointer-events: none }
+.toolbar { z-index: 1; flex: 1; display: flex; flex-wrap: wrap; align-items: center; gap: 2px 8px; white-space: nowrap }
 .toolbar .segmented { flex: none }
-.toolbar span { overflow: hidden; text-overflow: ellipsis }
+.toolbar .width { display: flex; align-items: center; gap: 8px }
+.toolbar span { flex: 1; width: 0; max-width: max-content; overflow: hidden; text-overflow: ellipsis }
 .toolbar :is(button, input) { pointer-events: auto }
 .toolbar :is(span, output) { padding: 3px 8px; border-radius: 6px; background: #10141fd0 }
-.toolbar input { flex: 0 0 min(120px, 18vw); min-width: 0 }
+.toolbar input { width: 120px }
 .toolbar output { flex: none; font-weight: 600 }
 
 .labels { position: absolute; inset: 0; pointer-events: none; user-select: none }
@@ -105,7 +108,7 @@ aside .alert { margin: 0 }
 
 .note { position: absolute; display: grid; gap: 2px; padding: 8px 12px; border: 1px solid var(--border); border-radius: 8px; background: #10141fe8; font-variant-numeric: tabular-nums }
 .note span { color: var(--muted-foreground) }
-.note.runner { top: 10px; right: 10px; padding-top: 4px }
+.note.runner { position: static; padding-top: 4px; pointer-events: auto }
 .note.runner b { color: var(--race) }
 .note dl { display: grid; grid-template-columns: 1fr auto; margin: 4px 0 0 }
 .note dd { margin: 0; text-align: right }
@@ -158,6 +161,6 @@ main > footer { grid-area: time; padding: 8px 12px; border-top: 1px solid var(--
   main { grid-template: "map" min(62dvh, 105vw) "time" auto "side" auto / minmax(0, 1fr); height: auto }
   aside { border-right: 0; border-top: 1px solid var(--border) }
   .tally { flex-basis: 100%; justify-content: space-between }
-  .note.runner { top: auto; right: auto; bottom: 10px; left: 10px; font-size: 12px }
+  .note.runner { position: absolute; bottom: 0; font-size: 12px }
   .note.stretch { display: none }
 }

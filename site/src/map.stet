@@ -137,9 +137,8 @@ pub view CityMap() {
       on.keydown={press_key(event)}
     ></canvas>
     <Labels/>
-    <tools.Toolbar/>
     <inspector.StretchCard/>
-    <follower.RunnerCard/>
+    <div class="overlay"><tools.Toolbar/><follower.RunnerCard/></div>
     <buttons.Buttons
       can_zoom_in={@shown.zoom.scale < most_zoom}
       can_zoom_out={@shown.zoom.scale > 1.0}

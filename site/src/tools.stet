@@ -119,8 +119,10 @@ pub view Toolbar() {
       }
     </div>
     if @tool == :width {
-      <input type="range" aria-label="Width" min="4" max="24" value={edit @brush}/>
-      <output>"{@brush} m"</output>
+      <div class="width">
+        <input type="range" aria-label="Width" min="4" max="24" value={edit @brush}/>
+        <output>"{@brush} m"</output>
+      </div>
     }
     <span class="muted wide-only">{@tool.hint}</span>
   </div>
