@@ -1,4 +1,5 @@
-import test_tabs { BrowserTab, becomes_true, css, open_tab }
+import test_tabs { BrowserTab, becomes_true, css, open_tab, role, wait }
+import ./tabs { await_forecast, open_world }
 
 with test_tabs
 
@@ -155,4 +156,28 @@ test "a finger slides the playhead along the chart" {
   tab.finger_move("Time", 60.0 * minute, 20.0)
   tab.finger_up()
   expect tab.value("Time") == "60"
+}
+
+// How far the page has been scrolled.
+fn scrolled(tab: BrowserTab) -> F64 { -tab.bounding_box(css("#map")).y }
+
+test "on a phone, a swipe up from the chart only scrolls, and a tap there goes to that time" {
+  set_time_limit(10m)
+  tab = open_world(has_touch_screen: true)
+  tab.resize(360, 740)
+  tab.type("Time", "31")
+  await_forecast(tab)
+  expect becomes_true(30s, () => tab.texts(role(:timer)) == ["8:31"])
+
+  x = tab.bounding_box("Time").width * 0.8
+  tab.finger_down("Time", x, 20.0)
+  tab.finger_move("Time", x, -180.0)
+  tab.finger_up()
+  wait(1s)
+  expect scrolled(tab) > 100.0 and tab.texts(role(:timer)) == ["8:31"] and tab.is_visible("Play")
+
+  tab.hover(css("#map"))
+  tab.finger_down("Time", x, 20.0)
+  tab.finger_up()
+  expect becomes_true(60s, () => tab.texts(role(:timer)) == ["10:24"]) and tab.is_visible("Play")
 }
