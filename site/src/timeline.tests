@@ -1,4 +1,4 @@
-import test_tabs { BrowserTab, becomes_true, css, open_tab, role, wait }
+import test_tabs { BrowserTab, becomes_true, css, open_blank_tab, open_tab, role, wait }
 import ./tabs { await_forecast, open_world }
 
 with test_tabs
@@ -180,4 +180,33 @@ test "on a phone, a swipe up from the chart only scrolls, and a tap there goes t
   tab.finger_down("Time", x, 20.0)
   tab.finger_up()
   expect becomes_true(60s, () => tab.texts(role(:timer)) == ["10:24"]) and tab.is_visible("Play")
+}
+
+test "at any slant, a finger on the chart scrolls the page or sets the time, and never both" {
+  set_time_limit(6m)
+  tab = open_blank_tab()
+  tab.add_touch_screen()
+  tab.resize(360, 740)
+  tab.visit("/")
+  await_forecast(tab)
+  if each(false, true) { tab.click("Pause") }
+  (was_playing, minute) = (tab.count("Pause") == 1, tab.bounding_box("Time").width / 180.0)
+
+  // A thumb may also roll sideways before it sets off. At 45 degrees, it's the browser's choice.
+  for roll in [0.0, 6.0] {
+    for (across, up) in [(0, 90), (40, 90), (-75, 90), (60, 60), (-60, 60), (75, 50), (-90, 0)] {
+      tab.type("Time", "31")
+      (x, before) = (100.0 * minute, scrolled(tab))
+      tab.finger_down("Time", x, 20.0)
+      tab.finger_move("Time", x + roll, 20.0)
+      tab.finger_move("Time", x + F64(across), 20.0 - F64(up))
+      tab.finger_up()
+
+      has_scrolled = scrolled(tab) != before
+      if up != across.abs() { expect has_scrolled == (up > across.abs()) }
+      wanted = if has_scrolled { 31.0 } else { (100.0 + F64(across) / minute).round() }
+      expect tab.value("Time").to_float() == wanted and (tab.count("Pause") == 1) == was_playing
+      tab.scroll_by(css("footer"), 0.0, -500.0)
+    }
+  }
 }
