@@ -39,16 +39,61 @@ pub view Timeline() {
       <div class="hour" style.left="{percent(tick)}%">{words.time_of_day(tick)}</div>
     }
     <div class="playhead" style.left="{percent(min(playback.reached, @span))}%"></div>
-    <input
-      type="range"
-      aria-label="Time"
-      min="0"
-      max={@span / ticks_per_minute}
-      value={playback.minute}
-      on.input={playback.jump_to(value * ticks_per_minute)}
-    />
+    <TimeSlider/>
     for course in Course.all { <StartLine course={course}/> }
   </div>
+}
+
+// A finger or a pen on the chart. An undecided one came down at (x, y) in the window, and has put
+// the slider at `minute`. The slider may go on following one that's scrolling the page.
+type Touch = undecided(x: F64, y: F64, minute: Int?) | scrolling
+
+// By the time that a finger has gone this many pixels, the browser has chosen whether to scroll.
+const scroll_slop = 16.0
+
+// A slider moves as soon as it's touched, but the race waits for a tap or a sideways drag.
+view TimeSlider() {
+  var touch: Touch? = none
+
+  fn press(event: PointerEvent) {
+    @touch = if event.touch or event.pen {
+      :undecided(event.client_x, event.client_y, none)
+    } else {
+      none
+    }
+  }
+
+  fn slide(minute: Int) {
+    match copy @touch {
+      none => playback.jump_to(minute * ticks_per_minute)
+      some(:undecided(x, y, _)) => @touch = :undecided(x, y, minute)
+      some(:scrolling) => {}
+    }
+  }
+
+  fn move(event: PointerEvent) {
+    some(:undecided(x, y, _)) = @touch else return
+    if (event.client_x - x).abs() > max((event.client_y - y).abs(), scroll_slop) { accept() }
+  }
+
+  fn accept() {
+    if @touch.take() is some(:undecided(_, _, some(minute))) { slide(minute) }
+  }
+
+  <input
+    type="range"
+    aria-label="Time"
+    min="0"
+    max={@span / ticks_per_minute}
+    value={playback.minute}
+    on.input={slide(value)}
+    on.pointerdown={press(event)}
+    on.pointermove={move(event)}
+    on.pointerup={accept()}
+    on.pointercancel={if @touch is not none { @touch = :scrolling }}
+    on.touchend={@touch = none}
+    on.touchcancel={@touch = none}
+  />
 }
 
 // A wave as it was when a pointer took hold of it, `x` pixels along its start line.

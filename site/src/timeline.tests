@@ -210,3 +210,20 @@ test "at any slant, a finger on the chart scrolls the page or sets the time, and
     }
   }
 }
+
+test "the mouse and the keys still slide the playhead, even after a swipe" {
+  set_time_limit(6m)
+  tab = open_tab("/")
+  tab.resize(390, 800)
+  minute = tab.bounding_box("Time").width / 180.0
+  tab.finger_down("Time", 100.0 * minute, 20.0)
+  tab.finger_move("Time", 100.0 * minute, -40.0)
+  tab.finger_up()
+  tab.press_in("Time", "right")
+  expect tab.value("Time") == "32"
+
+  tab.point_at("Time", 10.0 * minute, 20.0)
+  tab.pointer_down()
+  tab.point_at("Time", 60.0 * minute, 20.0)
+  expect tab.value("Time") == "60"
+}
