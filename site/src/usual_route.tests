@@ -276,3 +276,39 @@ test "the button fits a phone, and its refusal comes into sight" {
   expect not tab.overflows_horizontally(css("aside"))
     and not tab.overflows_horizontally(css("html"))
 }
+
+fn expect_no_refusal(tab: BrowserTab) {
+  expect tab.count(role(:alert)) == 0 and tab.count("Put both races back") == 0
+}
+
+test "when both races are refused, either tab puts both back, as one step" {
+  set_time_limit(10m)
+  tab = open_world()
+  paint_bridge(tab, 5, 24)
+  painted = kept_plan(tab)
+  pull(tab, :short)
+  pulls: List<((F32, F32), (F32, F32))> = [((9, 5), (9, 3)), ((16, 1), (20, 5)), ((19, 6), (22, 3))]
+  for (from, to) in pulls {
+    drag(tab, from, to)
+    tab.pointer_up()
+  }
+
+  tangled = kept_plan(tab)
+  for course in Course.all {
+    expect_figures(tab, "8.5", "6.0", "5:11")
+    tab.click(course.title)
+    expect_no_refusal(tab)
+    tab.click("Usual route")
+    expect tab.texts(role(:alert)) == ["On that route, the races could lock each other in."]
+    tab.click("Put both races back")
+    expect_figures(tab, "9.5", "5.0", "5:52")
+    expect kept_plan(tab) == painted and street_at(tab, 12, 5) == "Old Bridge, 24 m wide"
+    expect_no_refusal(tab)
+    tab.click("Undo")
+    expect kept_plan(tab) == tangled
+  }
+
+  tab.click("Redo")
+  tab.reload()
+  expect_figures(tab, "9.5", "5.0", "5:52")
+}
