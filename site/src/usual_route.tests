@@ -1,5 +1,6 @@
 import json
 import test_tabs { BrowserTab, css, open_blank_tab, open_tab, role, wait }
+import ./brush { tangled_plan }
 import ./keeper
 import ./plan { Plan, Preset }
 import ./routes { Routes, against_usual_long, against_usual_short, pulled_apart }
@@ -311,4 +312,35 @@ test "when both races are refused, either tab puts both back, as one step" {
   tab.click("Redo")
   tab.reload()
   expect_figures(tab, "9.5", "5.0", "5:52")
+}
+
+test "however the routes are tangled, a race's own tab puts it back, and one Undo takes that back" {
+  set_time_limit(10m)
+  tab = open_tab("/")
+  var refusals = 0
+  for routes in [against_usual_short(), against_usual_long()]
+      + List.filled_by(12, seed => tangled_plan(seed).routes) {
+    for course in Course.all.filter(it => not routes.is_usual(it)) {
+      before = own_plan(routes)
+      tab.store(:local, keeper.key, json.encode(before))
+      restore(tab, course)
+      is_refused = tab.count(role(:alert)) == 1
+      if is_refused {
+        expect kept_plan(tab) == before
+        tab.press("tab")
+        tab.press("enter")
+        refusals += 1
+      }
+
+      after = kept_plan(tab)
+      other = if is_refused { Routes.usual() } else { routes }
+      expect after.routes.is_usual(course) and Plan { ..after, routes } == before
+      expect after.routes.junctions(course.other()) == other.junctions(course.other())
+      expect_no_refusal(tab)
+      tab.press("ctrl+z")
+      expect kept_plan(tab) == before and tab.is_disabled("Undo")
+    }
+  }
+
+  expect refusals > 2
 }
