@@ -53,6 +53,7 @@ aside .alert { margin: 0 }
 .bottlenecks p { margin: 0; padding: 3px 8px }
 
 .waves, .waves [role=tabpanel] { display: grid; gap: 9px; margin: 0; padding: 0 }
+.refusal { display: grid; justify-items: start; gap: 9px }
 .slider { display: grid; grid-template-columns: 4.2em 1fr 3.4em; align-items: center; gap: 6px; margin: 0 }
 .slider input { min-width: 0; accent-color: var(--race) }
 .slider output { text-align: right; font-variant-numeric: tabular-nums }

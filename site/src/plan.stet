@@ -58,6 +58,15 @@ pub fn Plan.restore_route(edit self, course: Course) {
   @routes = restored
 }
 
+// The usual routes are safe together, so this is never refused.
+pub fn Plan.restore_both_routes(edit self) {
+  claim succeeds
+  claim every course: Course { @routes.junctions(course) == Routes.usual().junctions(course) }
+  claim identical(self, Plan { ..old self, routes: @routes })
+
+  @routes = Routes.usual()
+}
+
 // The starters let 40 runners a minute through each meter of the first street. So narrowing it
 // thins the whole race out. At most widths that isn't a whole number of runners a tick.
 fn Plan.starts_per_minute(self, course: Course) -> Int { @widths[@streets(course)[0]] * 40 }

@@ -1,4 +1,5 @@
-// The button that puts one race back on the route that it has in the presets.
+// The button that puts one race back on the route that it has in the presets, and the one that
+// puts both back if that's refused.
 import icons { Icon }
 import ./planner
 import ./track { Course }
@@ -27,9 +28,11 @@ pub view UsualRoute(course: Course) {
     </button>
   </div>
   if @was_refused {
-    <p id="refusal" class="alert warning" role="alert">
-      "On that route, the races could lock each other in. "
-      "Change the {course.other().name} race's route first."
-    </p>
+    <div id="refusal" class="refusal">
+      <p class="alert warning" role="alert">"On that route, the races could lock each other in."</p>
+      <button class="small" on.click={planner.commit((edit it) => it.restore_both_routes())}>
+        <Icon name={icons.route}/>"Put both races back"
+      </button>
+    </div>
   }
 }

@@ -208,30 +208,33 @@ test "the map stays where it is, and a runner who is followed still is" {
   expect runner.size == 1 and tab.texts(css(".note.runner b")) == runner
 }
 
-fn refusal(other: Str) -> List<Text> {
-  ["On that route, the races could lock each other in. Change the {other} race's route first."]
+fn expect_refusal(tab: BrowserTab) {
+  expect tab.texts(role(:alert)) == ["On that route, the races could lock each other in."]
+  expect tab.is_visible("Put both races back")
+}
+
+fn expect_no_refusal(tab: BrowserTab) {
+  expect tab.count(role(:alert)) == 0 and tab.count("Put both races back") == 0
 }
 
 test "it's refused, and says why, while the other race runs against the usual route" {
   set_time_limit(6m)
-  (routes, course, other) = each(
-    (against_usual_short(), Course.short, "long"),
-    (against_usual_long(), Course.long, "short"),
-  )
+  (routes, course) =
+    each((against_usual_short(), Course.short), (against_usual_long(), Course.long))
   tab = open_on(own_plan(routes))
   tab.click("Fill the waves by pace")
   tab.click("Undo")
   tab.click(course.title)
-  expect tab.count(role(:alert)) == 0
+  expect_no_refusal(tab)
 
   tab.click("Usual route")
-  expect tab.texts(role(:alert)) == refusal(other)
+  expect_refusal(tab)
   expect kept_plan(tab) == own_plan(routes) and tab.is_disabled("Undo") and tab.is_enabled("Redo")
   tab.click("Redo")
-  expect tab.texts(role(:alert)) == refusal(other)
+  expect_refusal(tab)
 
   tab.click(course.other().title)
-  expect tab.count(role(:alert)) == 0
+  expect_no_refusal(tab)
   tab.click("Usual route")
   restore(tab, course)
   expect kept_plan(tab).routes == Routes.usual() and tab.count(role(:alert)) == 0
@@ -250,11 +253,11 @@ test "a refusal cancels a drag, and is forgotten once a route changes" {
   expect tab.value("Gun") != "28"
   tab.press_in("Usual route", "enter")
   tab.pointer_up()
-  expect tab.texts(role(:alert)) == refusal("long")
+  expect_refusal(tab)
   expect tab.value("Gun") == "28" and kept_plan(tab) == before
 
   tab.click("Undo")
-  expect tab.count(role(:alert)) == 0
+  expect_no_refusal(tab)
   tab.click("Usual route")
   expect tab.value("Plan") == "first_draft"
 }
@@ -271,15 +274,13 @@ test "the button fits a phone, and its refusal comes into sight" {
   expect button.y + button.height > 630.0
 
   tab.tap("Usual route")
-  alert = tab.bounding_box(role(:alert))
-  expect tab.texts(role(:alert)) == refusal("short")
-  expect alert.y > 0.0 and (alert.y + alert.height).round() <= 640.0
+  expect_refusal(tab)
+  for part in [role(:alert), "Put both races back"].map(target => tab.bounding_box(target)) {
+    expect part.y > 0.0 and (part.y + part.height).round() <= 640.0
+  }
+
   expect not tab.overflows_horizontally(css("aside"))
     and not tab.overflows_horizontally(css("html"))
-}
-
-fn expect_no_refusal(tab: BrowserTab) {
-  expect tab.count(role(:alert)) == 0 and tab.count("Put both races back") == 0
 }
 
 test "when both races are refused, either tab puts both back, as one step" {
@@ -300,7 +301,7 @@ test "when both races are refused, either tab puts both back, as one step" {
     tab.click(course.title)
     expect_no_refusal(tab)
     tab.click("Usual route")
-    expect tab.texts(role(:alert)) == ["On that route, the races could lock each other in."]
+    expect_refusal(tab)
     tab.click("Put both races back")
     expect_figures(tab, "9.5", "5.0", "5:52")
     expect kept_plan(tab) == painted and street_at(tab, 12, 5) == "Old Bridge, 24 m wide"
@@ -343,4 +344,20 @@ test "however the routes are tangled, a race's own tab puts it back, and one Und
   }
 
   expect refusals > 2
+}
+
+test "putting both back cancels a drag, keeps the chosen wave, and shows in another tab" {
+  set_time_limit(6m)
+  before = own_plan(against_usual_long())
+  (tab, other) = (open_on(before), open_tab("/"))
+  tab.click("Usual route")
+  tab.hover(css(".start-line.long .wave", text: "C"))
+  tab.pointer_down()
+  tab.hover(css(".start-line.long"))
+  expect tab.value("Gun") != "33"
+
+  tab.press_in("Put both races back", "enter")
+  tab.pointer_up()
+  expect kept_plan(tab) == Plan { ..before, routes: Routes.usual() } and tab.value("Gun") == "33"
+  expect tab.texts(css(".field-bar [aria-pressed=true]")) == ["C"] and restorable(other) == []
 }
