@@ -27,7 +27,7 @@ pub fn bottlenecks_in(ledger: Ledger, sites: [Site]) -> List<Bottleneck> {
   claim are_the_bottlenecks(result, ledger, sites)
 
   worst = most_charged(ledger.by_tick.map(charges => charges.sum()), most_bottlenecks)
-  worst.map(street => Bottleneck.of(street, ledger, sites))
+  List.filled_by(worst.size, k => Bottleneck.of(worst[k], ledger, sites))
 }
 
 fn Bottleneck.of(street: NameId, ledger: Ledger, sites: [Site]) -> Bottleneck {
