@@ -19,12 +19,14 @@ pub type Pull {
 // `layout` is of a plan that has these routes.
 pub fn Pull.begin(routes: Routes, layout: Layout, spot: Spot) -> Pull {
   (route, stretches) = (routes.junctions(spot.course), layout.track.stretches(spot.course))
-  taken = stretches.find(spot.stretch) else panic("a spot is on its course")
+  (markers, positions) = (layout.markers(spot.course), List.filled_by(stretches.size, k => k))
+
+  // The spot is found again by its place, as it may be from a drag that this one has cancelled.
+  taken =
+    positions.min_by(k => (markers[k].at - spot.at).length()) else panic("a course has stretches")
 
   // The position among those stretches of each of the route's junctions.
-  crossings = List
-    .filled_by(stretches.size, k => k)
-    .filter(k => layout.sites[stretches[k]].piece is :junction(_))
+  crossings = positions.filter(k => layout.sites[stretches[k]].piece is :junction(_))
 
   // A junction is part of the blocks on both sides of it.
   first = max(crossings.count(k => k < taken) - 1, 0)

@@ -1,5 +1,5 @@
 import math { tau }
-import shading { direction }
+import shading { direction, vec2 }
 import ./brush { tangled_plan }
 import ./plan { Plan, Preset }
 import ./ribbon
@@ -97,4 +97,14 @@ test "a pull from a junction has hold of the blocks on both sides, even at a cou
         == if (position - held).abs() <= 2 { junction } else { other }
     }
   }
+}
+
+test "a pull can begin from a spot of a route that has since been taken back" {
+  plan = Preset.first_draft.plan()
+  longest = Routes.of(routes.winding((6, 10)), plan.routes.junctions(:short))
+  spot = Layout.of(Plan { ..plan, routes: longest }).spot_at(city.on_map(vec2(24, 7.5)), 0)
+    else panic("it winds along East Wall")
+
+  pull = Pull.begin(plan.routes, Layout.of(plan), spot)
+  expect pull.routes_through(pull.target(city.on_map(vec2(20, 8)))) == plan.routes
 }
