@@ -61,7 +61,10 @@ pub fn Plan.restore_route(edit self, course: Course) {
 // The usual routes are safe together, so this is never refused.
 pub fn Plan.restore_both_routes(edit self) {
   claim succeeds
-  claim every course: Course { @routes.junctions(course) == Routes.usual().junctions(course) }
+  claim every course: Course {
+    @routes.junctions(course) == Routes.usual().junctions(course)
+  }
+
   claim identical(self, Plan { ..old self, routes: @routes })
 
   @routes = Routes.usual()
