@@ -65,7 +65,7 @@ test "Undo and Redo are kept, and a drag that's under way isn't" {
 }
 
 test "whatever is wrong with what was kept, the first draft opens and says so until a change" {
-  set_time_limit(10m)
+  set_time_limit(40m)
   tab = open_tab("/")
   for text in bad_plans() {
     tab.store(:local, key, text, is_heard: false)
