@@ -1,7 +1,7 @@
 import test_tabs { BrowserTab, TestColor, becomes_true, css, open_tab, role, wait }
 import ./model { model }
 import ./plan { Preset }
-import ./tabs {
+import ./driver {
   color_at, colors_along, drag, draw, follow_runner_at, is_asphalt, is_cool, is_grass, is_held,
   is_stain, is_warm, is_water, open_world, play_until, point_of, street_at, queues, bottlenecks,
 }

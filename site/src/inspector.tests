@@ -1,5 +1,5 @@
 import test_tabs { wait }
-import ./tabs { open_world, queue_at }
+import ./driver { open_world, queue_at }
 
 with test_tabs
 

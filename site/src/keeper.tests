@@ -1,6 +1,6 @@
 import test_tabs { BrowserTab, becomes_true, css, open_tab, role, wait }
 import ./plan { bad_plans }
-import ./tabs { bottlenecks, drag, open_world, queues, street_at }
+import ./driver { bottlenecks, drag, open_world, queues, street_at }
 
 with test_tabs
 

@@ -2,7 +2,7 @@ import json
 import test_tabs { BoundingBox, BrowserTab, becomes_true, css, role, wait }
 import ./keeper
 import ./plan { Preset }
-import ./tabs {
+import ./driver {
   average_delay, await_forecast, drag, follow_runner_at, kept_plan, open_world, play_until,
   point_of,
 }

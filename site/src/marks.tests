@@ -4,7 +4,9 @@ import ./city
 import ./keeper
 import ./plan { Plan, Preset }
 import ./routes
-import ./tabs { average_delay, await_forecast, kept_plan, marked, open_world, point_of, street_at }
+import ./driver {
+  average_delay, await_forecast, kept_plan, marked, open_world, point_of, street_at,
+}
 
 type Across = Int where 0 <= it <= 320
 type Down = Int where 0 <= it <= 80

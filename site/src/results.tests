@@ -3,7 +3,7 @@ import test_tabs { BrowserTab, becomes_true, css, open_blank_tab, open_tab, role
 import ./keeper
 import ./model { model }
 import ./plan { Plan, Preset }
-import ./tabs as helpers {
+import ./driver {
   await_forecast, bottlenecks, drag, fare_of, follow_runner_at, marked, open_world, queue_at,
   queues,
 }

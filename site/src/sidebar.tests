@@ -2,7 +2,7 @@
 import json
 import test_tabs { BrowserTab, becomes_true, css, open_blank_tab, role, wait }
 import ./results { first_bottlenecks, unhindered }
-import ./tabs { await_forecast, bottlenecks, drag, marked, open_world }
+import ./driver { await_forecast, bottlenecks, drag, marked, open_world }
 
 with test_tabs
 

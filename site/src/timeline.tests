@@ -1,5 +1,5 @@
 import test_tabs { BrowserTab, becomes_true, css, open_blank_tab, open_tab, role, wait }
-import ./tabs { await_forecast, open_world }
+import ./driver { await_forecast, open_world }
 
 with test_tabs
 

@@ -1,5 +1,5 @@
 import test_tabs { BrowserTab, css, open_blank_tab }
-import ./tabs { follow_runner_at, open_world }
+import ./driver { follow_runner_at, open_world }
 
 with test_tabs
 

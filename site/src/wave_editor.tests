@@ -1,5 +1,5 @@
 import test_tabs { css, open_tab }
-import ./tabs as helpers { await_forecast, fare_of }
+import ./driver { await_forecast, fare_of }
 
 with test_tabs
 

@@ -1,4 +1,4 @@
-// Helpers for the tests that open the page.
+// Drives the page and reads it, for the tests that open it.
 import json
 import shading { vec2 }
 import test_tabs { BrowserTab, TestColor, becomes_true, css, open_blank_tab, role, wait }
