@@ -1,5 +1,4 @@
 // The page. It finds a GPU, and then brings the world up to date and draws it on each frame.
-import browser
 import gpu
 import site
 import widgets/tooltips

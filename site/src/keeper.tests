@@ -1,4 +1,4 @@
-import test_tabs { BrowserTab, becomes_true, css, open_tab, role, wait }
+import test_tabs { BrowserTab, becomes_true, css, open_tab, role }
 import ./plan { bad_plans }
 import ./driver { bottlenecks, drag, open_world, queues, street_at }
 

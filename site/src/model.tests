@@ -38,7 +38,7 @@ data Person {
 // Someone who lost a tick, because they couldn't enter the stretch `wanted`.
 data Loser { way: Int, wave: Int, stretch: Int, wanted: Int }
 
-// Walks up each queue a stretch at a time, as the ticket tells it.
+// Walks up each queue a stretch at a time, by the tracing rule in README.md.
 fn trace(losers: [Loser], time: Int, layout: Layout) -> List<Charge> {
   count = layout.sites.size
   var held = List.filled(count, [0, 0]), wanted = List.filled(count, [-1, -1])

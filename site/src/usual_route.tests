@@ -5,7 +5,7 @@ import ./keeper
 import ./plan { Plan, Preset }
 import ./routes { Routes, against_usual_long, against_usual_short, pulled_apart }
 import ./driver {
-  average_delay, await_forecast, drag, fare_of, follow_runner_at, kept_plan, open_world, street_at,
+  average_delay, await_forecast, drag, follow_runner_at, kept_plan, open_world, street_at,
 }
 import ./track { Course }
 

@@ -5,7 +5,7 @@ import ./forecast
 import ./planner { Surface }
 import ./track { Course }
 import ./usual_route { UsualRoute }
-import ./waves { Gun, WaveSize, Waves, latest_gun, least_size, ticks_per_minute }
+import ./waves { Waves, latest_gun, least_size, ticks_per_minute }
 import ./words
 
 pub var course = Course.long
