@@ -1,10 +1,10 @@
 import test_tabs { BrowserTab, TestColor, becomes_true, css, open_tab, role, wait }
+import ./driver {
+  bottlenecks, color_at, colors_along, drag, draw, follow_runner_at, is_asphalt, is_cool, is_grass,
+  is_held, is_stain, is_warm, is_water, open_world, play_until, point_of, queues, street_at,
+}
 import ./model { model }
 import ./plan { Preset }
-import ./driver {
-  color_at, colors_along, drag, draw, follow_runner_at, is_asphalt, is_cool, is_grass, is_held,
-  is_stain, is_warm, is_water, open_world, play_until, point_of, street_at, queues, bottlenecks,
-}
 import ./track { Course }
 
 with test_tabs

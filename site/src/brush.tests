@@ -1,28 +1,11 @@
-import random
 import shading { vec2 }
 import ./causes
 import ./ledger { Ledger }
 import ./plan { Preset }
 import ./ribbon
-import ./routes
+import ./sample_plans { tangled_plan }
+import ./sample_routes { doubling_back }
 import ./track { Course, Width }
-
-// Its routes have been pulled about, so that they merge, part and cross in many ways.
-pub fn tangled_plan(seed: Int) -> Plan {
-  var rng = random.new(seed), plan = Preset.first_draft.plan()
-  for _ in 0..8 {
-    course = Course.all[rng.below(2)]
-    held = rng.below(plan.routes.junctions(course).size)
-    pull = vec2(F32(rng.below(7) - 3), F32(rng.below(7) - 3))
-    target = city.on_map(plan.routes.junctions(course)[held].on_grid() + pull)
-    plan.routes = plan.routes.pulled(course, held, city.nearest_junction(target)) catch _ {
-      continue
-    }
-  }
-
-  for edit width in plan.widths { width = Width(4 + rng.below(21)) }
-  plan
-}
 
 // The streets that are painted by a stroke from point to point, in order of their ids.
 fn painted_by(points: [Vec2], plan: Plan, layout: Layout, slack: F32) -> List<StreetId> {
@@ -118,7 +101,7 @@ test "whichever stretch is charged, its mark is where the brush and the card fin
 test "a narrow block's mark is found even where a wide boulevard is drawn over it" {
   set_time_limit(2m)
   var plan = Preset.first_draft.plan()
-  plan.routes = routes.doubling_back()
+  plan.routes = doubling_back()
   for id, street in city.streets {
     plan.widths[id] = if street.name is "Regent Parade" | "Coronation Drive" { 24 } else { 4 }
   }

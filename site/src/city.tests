@@ -1,4 +1,4 @@
-fn at(column: Int, row: Int) -> Junction { Junction { column, row } }
+import ./sample_routes { at }
 
 test "a place on the map leads back to its place on the grid" {
   grid = vec2(F32(each(0..25)), F32(each(0..16))) + 0.3

@@ -1,22 +1,8 @@
-import ./city { Junction }
 import ./forecaster { Outcome }
 import ./ledger { Ledger }
 import ./model { Modeled, model }
 import ./plan { Preset }
-
-// It differs from every preset in a route, a width, a wave's size, a gun and its seeding.
-fn own_plan() -> Plan {
-  var plan = Preset.slowest_first.plan()
-  held =
-    plan.routes.junctions(:short).find(Junction { column: 10, row: 5 }) else panic("it's there")
-  plan.routes = plan.routes.pulled(:short, held, Junction { column: 11, row: 2 })
-  plan.widths[plan.streets(:long)[0]] = 17
-  plan.widths[plan.streets(:long)[6]] = 9
-  plan.waves(:long).resize(0, 9100)
-  plan.waves(:short).set_gun(0, 3)
-  plan.is_seeded = false
-  plan
-}
+import ./sample_plans { reworked_plan }
 
 fn outcome_for(plan: Plan) -> Outcome {
   var ahead = begin(plan)
@@ -61,7 +47,7 @@ test "the first draft's streets are charged everyone's delay, to the second" {
 
 test "the forecast, the map's race and a plain model agree on every runner and every stretch" {
   set_time_limit(10m)
-  plan = own_plan()
+  plan = reworked_plan()
   (outcome, modeled) = (outcome_for(plan), model(plan))
   expect modeled.delays.count(delay => delay > 0) > 10_000
   expect seconds(outcome.delays) == modeled.delays and seconds(outcome.stains) == modeled.stains

@@ -1,6 +1,6 @@
 import test_tabs { BrowserTab, becomes_true, css, open_tab, role }
-import ./plan { bad_plans }
 import ./driver { bottlenecks, drag, open_world, queues, street_at }
+import ./sample_plans { bad_plans }
 
 with test_tabs
 

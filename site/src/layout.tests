@@ -1,6 +1,7 @@
 import shading
 import ./plan { Preset }
 import ./routes { Routes, through }
+import ./sample_routes { block_between }
 
 fn shared_sites(layout: Layout) -> List<Site> {
   shared = layout.track.stretches(:long).filter(it => layout.track.stretches(:short).has(it))
@@ -44,11 +45,6 @@ test "races that only cross share the junction" {
   expect shared_sites(layout).map(site => site.at) == [place(6, 3), place(20, 9)]
 }
 
-fn paint(edit plan: Plan, from: (Int, Int), to: (Int, Int), width: Width) {
-  [a, b] = through([from, to]) else panic("they're a block apart")
-  plan.widths[city.street_between(a, b) else panic("a street joins them")] = width
-}
-
 fn width_at(plan: Plan, column: F32, row: F32) -> Width? {
   layout = Layout.of(plan)
   layout.track.widths[try layout.sites.find_where(site => site.at == place(column, row))]
@@ -57,7 +53,7 @@ fn width_at(plan: Plan, column: F32, row: F32) -> Width? {
 test "a crossing is as wide as the widest of its four streets, whichever race uses that" {
   var plan = crossing_plan()
   plan.widths.fill(5)
-  paint(edit plan, (6, 3), each((5, 3), (7, 3), (6, 2), (6, 4)), 9)
+  plan.widths[block_between((6, 3), each((5, 3), (7, 3), (6, 2), (6, 4)))] = 9
   expect width_at(plan, 6, 3) == 9
 }
 
@@ -68,8 +64,8 @@ test "a street that neither race uses doesn't widen a corner, a start or the fin
     for street in plan.streets(course) { plan.widths[street] = 5 }
   }
 
-  paint(edit plan, (6, 12), (6, 11), 7)
-  paint(edit plan, (19, 9), (20, 9), 6)
+  plan.widths[block_between((6, 12), (6, 11))] = 7
+  plan.widths[block_between((19, 9), (20, 9))] = 6
   expect width_at(plan, 6, 12) == 7 and width_at(plan, 4, 12) == 5 and width_at(plan, 20, 9) == 6
 }
 

@@ -1,11 +1,11 @@
 import json
 import test_tabs { BoundingBox, BrowserTab, becomes_true, css, role, wait }
-import ./keeper
-import ./plan { Preset }
 import ./driver {
   average_delay, await_forecast, drag, follow_runner_at, kept_plan, open_world, play_until,
   point_of,
 }
+import ./keeper
+import ./plan { Preset }
 
 with test_tabs
 

@@ -1,12 +1,11 @@
 import json
 import test_tabs { BrowserTab, css, wait }
-import ./city
-import ./keeper
-import ./plan { Plan, Preset }
-import ./routes
 import ./driver {
   average_delay, await_forecast, kept_plan, marked, open_world, point_of, street_at,
 }
+import ./keeper
+import ./plan { Plan, Preset }
+import ./sample_routes { block_between, doubling_back }
 
 type Across = Int where 0 <= it <= 320
 type Down = Int where 0 <= it <= 80
@@ -67,11 +66,6 @@ test "a course can be dragged or painted, and a runner picked, through a mark" w
   }
 
   expect tab.count(css(".followed")) == 1
-}
-
-fn block_between(from: (Int, Int), to: (Int, Int)) -> city.StreetId {
-  [a, b] = routes.through([from, to]) else panic("they're a block apart")
-  city.street_between(a, b) else panic("a street joins them")
 }
 
 // A preset, with the block between these two junctions 24 m wide.
@@ -142,7 +136,7 @@ test "the brush on a mark widens one block, even where the races merge or part" 
 test "the brush on a mark widens a narrow street that a wide boulevard is drawn over"
     with test_tabs {
   set_time_limit(10m)
-  var plan = Plan { ..Preset.well_spaced.plan(), routes: routes.doubling_back() }
+  var plan = Plan { ..Preset.well_spaced.plan(), routes: doubling_back() }
   plan.widths.fill(24)
   plan.widths[block_between((21, 4), (22, 4))] = 4
   tab = open_world()

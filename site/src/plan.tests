@@ -1,3 +1,6 @@
+import ./sample_plans { bad_plans, tampered, waves_of }
+import ./sample_routes { pulled_apart, winding }
+
 test "every preset starts all sixty thousand, and neither race has the first turns" {
   starters = each(Preset.all).plan().line_up(Field.invent())
   expect starters.size == 60_000
@@ -63,7 +66,7 @@ test "at every width, each wave goes at 40 a minute for each meter, spread evenl
 
 test "a race goes back to the route that it has in every preset, and nothing else changes" {
   (preset, course) = (each(Preset.all).plan(), each(Course.all))
-  var plan = Plan { ..preset, routes: routes.pulled_apart().with_usual(course.other()) }
+  var plan = Plan { ..preset, routes: pulled_apart().with_usual(course.other()) }
   plan.widths.fill(7)
   plan.restore_route(course)
   expect plan == Plan { ..preset, widths: List.filled(city.streets.size, 7) }
@@ -71,73 +74,13 @@ test "a race goes back to the route that it has in every preset, and nothing els
 
 // ## As text
 
-// It has a plan's shape, and none of its rules.
-data Written is Json {
-  routes: routes.Unchecked,
-  widths: List<Int>,
-  long_waves: WrittenWaves,
-  short_waves: WrittenWaves,
-  is_seeded: Bool,
-}
-
-data WrittenWaves { entrants: Int, list: List<WrittenWave> }
-data WrittenWave { size: Int, gun: Int = 0 }
-
-fn waves_of(sizes: [Int]) -> List<WrittenWave> { sizes.map(size => WrittenWave { size }) }
-
-// "Well spaced" as text, after a change by hand.
-fn tampered(change: fn(edit Written)) -> Text {
-  var written =
-    json.try_decode<Written>(json.encode(Preset.well_spaced.plan())) else panic("it has that shape")
-  change(edit written)
-  json.encode(written)
-}
-
-// Texts that aren't plans, and then at least one that breaks each of a plan's rules.
-pub fn bad_plans() -> List<Text> {
-  head_on =
-    routes.through([(4, 3), (11, 3), (11, 11), (9, 11), (9, 14), (23, 14), (23, 9), (20, 9)])
-  [
-    "not a plan",
-    "",
-    "null",
-    `{}`,
-    "[".repeat(100_000),
-    tampered((edit it) => it.is_seeded = false).first_bytes(3000),
-    tampered((edit it) => it.widths[40] = 3),
-    tampered((edit it) => it.widths[40] = 25),
-    tampered((edit it) => it.widths.truncate(it.widths.size - 1)),
-    tampered((edit it) => it.widths.push(12)),
-    tampered((edit it) => it.long_waves.list[0].size -= 1),
-    tampered((edit it) => it.short_waves.list[0].size += 1),
-    tampered((edit it) => it.long_waves = WrittenWaves {
-      entrants: 31_999,
-      list: waves_of([31_999]),
-    }),
-    tampered((edit it) => it.short_waves = it.long_waves),
-    tampered((edit it) => it.long_waves.list = []),
-    tampered((edit it) => it.long_waves.list = waves_of([999, 31_001])),
-    tampered((edit it) => it.short_waves.list = waves_of([4000; 7])),
-    tampered((edit it) => it.long_waves.list[0].gun = -1),
-    tampered((edit it) => it.long_waves.list[0].gun = 121),
-    tampered((edit it) => { _ = it.routes.long.remove(7) }),
-    tampered((edit it) => { _ = it.routes.short.remove(0) }),
-    tampered((edit it) => { _ = it.routes.short.pop() }),
-    tampered((edit it) => it.routes.long = []),
-    tampered((edit it) => it.routes.long[7].row = Int.max_value()),
-    tampered((edit it) => it.routes.long = it.routes.long[..3] + it.routes.long[1..]),
-    tampered((edit it) => it.routes.short = head_on),
-    tampered((edit it) => it.routes.long = routes.winding((5, 10))),
-  ]
-}
-
 test "a plan that breaks any rule can't be read" {
   for text in bad_plans() { expect json.try_decode<Plan>(text) is none }
 }
 
 test "a plan that's at every limit can be read" {
   text = tampered((edit it) => {
-    it.routes.long = routes.winding((6, 10))
+    it.routes.long = winding((6, 10))
     (it.widths[40], it.widths[41]) = (4, 24)
     it.long_waves.list = waves_of([1000, 1000, 1000, 1000, 1000, 27_000])
     it.long_waves.list[0].gun = 120

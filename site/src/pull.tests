@@ -1,8 +1,9 @@
 import math { tau }
 import shading { direction, vec2 }
-import ./brush { tangled_plan }
 import ./plan { Plan, Preset }
 import ./ribbon
+import ./sample_plans { tangled_plan }
+import ./sample_routes { winding }
 
 // A pull of the course, by a stretch between the junctions at `leg` and `leg + 1` of its route.
 data Taken { plan: Plan, layout: Layout, leg: Int, spot: Spot, pull: Pull }
@@ -101,7 +102,7 @@ test "a pull from a junction has hold of the blocks on both sides, even at a cou
 
 test "a pull can begin from a spot of a route that has since been taken back" {
   plan = Preset.first_draft.plan()
-  longest = Routes.of(routes.winding((6, 10)), plan.routes.junctions(:short))
+  longest = Routes.of(winding((6, 10)), plan.routes.junctions(:short))
   spot = Layout.of(Plan { ..plan, routes: longest }).spot_at(city.on_map(vec2(24, 7.5)), 0)
     else panic("it winds along East Wall")
 

@@ -1,12 +1,13 @@
 import json
 import test_tabs { BrowserTab, becomes_true, css, open_blank_tab, open_tab, role, wait }
-import ./keeper
-import ./model { model }
-import ./plan { Plan, Preset }
 import ./driver {
   await_forecast, bottlenecks, drag, fare_of, follow_runner_at, marked, open_world, queue_at,
   queues,
 }
+import ./keeper
+import ./model { model }
+import ./plan { Plan, Preset }
+import ./sample_plans { first_bottlenecks, unhindered_plan }
 import ./track { Course, Width }
 import ./waves
 
@@ -96,12 +97,6 @@ test "small losses are listed to the minute" {
   expect queues(tab)
     == ["Abbey Lane 2 h 47 min lost", "Glovers Row 1 h 18 min lost", "Coronation Drive 12 min lost"]
 }
-
-pub const first_bottlenecks: List<Text> = [
-  "Old Bridge 3,700 h caused 8:34 to 9:10",
-  "Abbey Lane 1,820 h caused 8:32 to 9:23",
-  "Glovers Row 88 h caused 8:39 to 9:29",
-]
 
 test "the page opens on the bottlenecks, and switching lists doesn't change the plan" {
   set_time_limit(6m)
@@ -266,17 +261,9 @@ test "a pinched street heads the list, with the time that's lost in the pen" {
   expect bottlenecks(tab)[0] == "Foundry Street 12,168 h caused 8:05 to 9:35"
 }
 
-// Its starts are too narrow to fill any other street.
-pub fn unhindered() -> Plan {
-  var plan = Preset.mass_start.plan()
-  plan.widths.fill(24)
-  for course in Course.all { plan.widths[plan.streets(course)[0]] = 12 }
-  plan
-}
-
 test "a plan that holds nobody up says so" {
   set_time_limit(6m)
-  tab = open_on(unhindered())
+  tab = open_on(unhindered_plan())
   expect tab.is_visible("Nobody is held up.") and bottlenecks(tab).is_empty()
   expect marked(tab).is_empty()
   for course in Course.all { expect fare_of(tab, course, "A") == ["Never held up."] }

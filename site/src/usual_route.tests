@@ -1,12 +1,13 @@
 import json
 import test_tabs { BrowserTab, css, open_blank_tab, open_tab, role, wait }
-import ./brush { tangled_plan }
-import ./keeper
-import ./plan { Plan, Preset }
-import ./routes { Routes, against_usual_long, against_usual_short, pulled_apart }
 import ./driver {
   average_delay, await_forecast, drag, follow_runner_at, kept_plan, open_world, street_at,
 }
+import ./keeper
+import ./plan { Plan, Preset }
+import ./routes { Routes }
+import ./sample_plans { plan_on, tangled_plan }
+import ./sample_routes { against_usual_long, against_usual_short, pulled_apart }
 import ./track { Course }
 
 with test_tabs
@@ -41,14 +42,6 @@ fn restorable(tab: BrowserTab) -> List<Course> {
 fn expect_figures(tab: BrowserTab, long: Str, short: Str, delay: Str) {
   expect tab.texts(css(".place.start")) == ["Long race, {long} km", "Short race, {short} km"]
   expect average_delay(tab) == delay
-}
-
-// A plan with these routes, whose widths, waves and seeding are no preset's.
-fn own_plan(routes: Routes) -> Plan {
-  var plan = Plan { ..Preset.slowest_first.plan(), routes, is_seeded: false }
-  for id in 0..plan.widths.size { plan.widths[id] = 14 + id % 11 }
-  for course in Course.all { plan.waves(course).split(0) }
-  plan
 }
 
 fn open_on(plan: Plan) -> BrowserTab {
@@ -171,7 +164,7 @@ test "it cancels a pull of either race, and keeps none of it" {
 
 test "only that race's route changes, and the keys alone do it and take it back exactly" {
   set_time_limit(6m)
-  (before, course) = (own_plan(pulled_apart()), each(Course.all))
+  (before, course) = (plan_on(pulled_apart()), each(Course.all))
   tab = open_on(before)
   tab.click(course.title)
   tab.focus("Join its neighbor")
@@ -221,7 +214,7 @@ test "it's refused, and says why, while the other race runs against the usual ro
   set_time_limit(6m)
   (routes, course) =
     each((against_usual_short(), Course.short), (against_usual_long(), Course.long))
-  tab = open_on(own_plan(routes))
+  tab = open_on(plan_on(routes))
   tab.click("Fill the waves by pace")
   tab.click("Undo")
   tab.click(course.title)
@@ -229,7 +222,7 @@ test "it's refused, and says why, while the other race runs against the usual ro
 
   tab.click("Usual route")
   expect_refusal(tab)
-  expect kept_plan(tab) == own_plan(routes) and tab.is_disabled("Undo") and tab.is_enabled("Redo")
+  expect kept_plan(tab) == plan_on(routes) and tab.is_disabled("Undo") and tab.is_enabled("Redo")
   tab.click("Redo")
   expect_refusal(tab)
 
@@ -267,7 +260,7 @@ test "the button fits a phone, and its refusal comes into sight" {
   tab = open_blank_tab()
   tab.add_touch_screen()
   tab.resize(320, 640)
-  tab.store(:local, keeper.key, json.encode(own_plan(against_usual_long())))
+  tab.store(:local, keeper.key, json.encode(plan_on(against_usual_long())))
   tab.visit("/")
   tab.hover("Usual route")
   button = tab.bounding_box("Usual route")
@@ -322,7 +315,7 @@ test "however the routes are tangled, a race's own tab puts it back, and one Und
   for routes in [against_usual_short(), against_usual_long()]
       + List.filled_by(12, seed => tangled_plan(seed).routes) {
     for course in Course.all.filter(it => not routes.is_usual(it)) {
-      before = own_plan(routes)
+      before = plan_on(routes)
       tab.store(:local, keeper.key, json.encode(before))
       restore(tab, course)
       is_refused = tab.count(role(:alert)) == 1
@@ -348,7 +341,7 @@ test "however the routes are tangled, a race's own tab puts it back, and one Und
 
 test "putting both back cancels a drag, keeps the chosen wave, and shows in another tab" {
   set_time_limit(6m)
-  before = own_plan(against_usual_long())
+  before = plan_on(against_usual_long())
   (tab, other) = (open_on(before), open_tab("/"))
   tab.click("Usual route")
   tab.hover(css(".start-line.long .wave", text: "C"))
