@@ -1,5 +1,4 @@
-import ./queues { jam_at_fork }
-import ./runner { Entrant }
+import ./sample_races { jam_at_fork, pack }
 import ./track { Track }
 
 test "a queue behind a fork is charged to the way that more are held for, or the long race's" {
@@ -19,8 +18,7 @@ test "a queue behind a fork is charged to the way that more are held for, or the
 test "time that's lost in a pen is charged to the first stretch, or to the head of its queue" {
   // Walkers fill the second stretch from the 10th tick to the 20th.
   track = Track.of([4, 4], [0, 1], [0, 1]) else panic("the numbers rise")
-  walkers = List.filled(20, Entrant { course: :long, stride: 100, start: 0 })
-  runners = List.filled(21, Entrant { course: :long, stride: 500, start: 12 })
+  (walkers, runners) = (pack(20, :long, 100, 0), pack(21, :long, 500, 12))
   var race = Race.new(track, walkers + runners), ledger = Ledger([7, 9], List.filled(41, 0))
   for _ in 0..14 {
     race.tick()

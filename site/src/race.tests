@@ -1,4 +1,4 @@
-import ./runner { Stride }
+import ./sample_races { pack }
 import ./track { Course, Stretch, Width }
 
 // Both courses begin apart, and then share stretches 2 and 3.
@@ -11,10 +11,6 @@ fn run_to_end(track: Track, entrants: [Entrant]) -> Race {
   var race = Race.new(track, entrants)
   while race.runners.any(runner => runner.finish is none) { race.tick() }
   race
-}
-
-fn pack(size: Size, course: Course, stride: Stride, start: u32) -> List<Entrant> {
-  List.filled(size, Entrant { course, stride, start })
 }
 
 test "a lone runner takes the free-running time, counted from their own start" {

@@ -3,7 +3,7 @@ import ./field { Field }
 import ./forecaster { Forecaster }
 import ./layout { Layout }
 import ./plan { Plan, Preset }
-import ./runner { Entrant }
+import ./sample_races { pack }
 import ./track { Course }
 import ./waves
 
@@ -37,19 +37,19 @@ fn site_on(name: Str, x: F32) -> Site {
 test "the figures of a small race are those that were worked out by hand" {
   // The 30 runners come to a street with 20 places in the same tick. The short race's last 10 wait
   // on Mill Lane for the two ticks that the others take to cross it, which is 40 seconds in all.
-  pack = Course.all.flat_map(course => List.filled(15, Entrant { course, stride: 500, start: 0 }))
+  runners = pack(15, :long, 500, 0) + pack(15, :short, 500, 0)
 
   // The walker has the course alone for 30 ticks, and finishes about when a piece of work ends.
   finish = each(149, 150, 151)
-  walker = Entrant { course: :long, stride: 100, start: u32(finish - 30) }
+  entrants = runners + pack(1, :long, 100, u32(finish - 30))
   sites = ["Ropewalk", "Mill Lane", "Old Bridge", "High Street"].map(name => site_on(name, 0))
   ahead = forecaster.begin(
     [24, 24, 4, 4],
     [0, 2, 3],
     [1, 2, 3],
-    pack + [walker],
+    entrants,
     sites.map(site => city.name_id(site.street)),
-    (pack + [walker]).map(entrant => waves.id_of(entrant.course, 0)),
+    entrants.map(entrant => waves.id_of(entrant.course, 0)),
   )
 
   // That's 180 seconds between 31, or 5.8 each.
