@@ -1,7 +1,8 @@
 import test_tabs { BrowserTab, TestColor, becomes_true, css, open_tab, role, wait }
 import ./driver {
-  bottlenecks, color_at, colors_along, drag, draw, follow_runner_at, is_asphalt, is_cool, is_grass,
-  is_held, is_stain, is_warm, is_water, open_world, play_until, point_of, queues, street_at,
+  await_forecast, bottlenecks, choose_brush, color_at, colors_along, distance_from, drag, draw,
+  figures, follow_runner_at, is_asphalt, is_cool, is_grass, is_held, is_stain, is_warm, is_water,
+  landmark, open_world, paint, play_until, point_of, queues, street_at,
 }
 import ./model { model }
 import ./plan { Preset }
@@ -100,10 +101,7 @@ test "a route can't be dragged to where the races could lock each other in" {
 test "painting changes the width of every street that the brush passes" {
   set_time_limit(6m)
   tab = open_world()
-  tab.click("Paint widths")
-  tab.type("Width", "4")
-  drag(tab, (7.5, 14), (9.5, 14))
-  tab.pointer_up()
+  paint(tab, 4, (7.5, 14), (9.5, 14))
   draw(tab)
   paved = [6.5, 7.5, 8.5, 9.5, 10.5].map(column => {
     colors_along(tab, F32(column), 13.7, F32(column), 14.3).count(is_asphalt)
@@ -116,8 +114,7 @@ test "painting changes the width of every street that the brush passes" {
 test "a stroke that's a little off the middle of a course leaves the other race's street alone" {
   set_time_limit(6m)
   tab = open_world()
-  tab.click("Paint widths")
-  tab.type("Width", "4")
+  choose_brush(tab, 4)
   drag(tab, (8.5, 4.9), (9, 4.9))
   (x, y) = point_of(tab, 10.5, 4.9)
   tab.point_at(css("#map"), x, y)
@@ -131,8 +128,7 @@ test "a finger that's near enough to begin a stroke is near enough to go on with
   tab = open_world()
   tab.resize(390, 800)
   wait(200ms)
-  tab.click("Paint widths")
-  tab.type("Width", "4")
+  choose_brush(tab, 4)
   ((x, y), (to_x, to_y)) = (point_of(tab, 17.5, 1), point_of(tab, 19.5, 1))
   tab.finger_down(css("#map"), x, y - 10.0)
   tab.finger_move(css("#map"), to_x, to_y - 10.0)
@@ -163,8 +159,7 @@ fn point_right_of_middle(tab: BrowserTab, pixels: F64) {
 test "a short stroke beside a runner who is followed doesn't paint the streets that they go on to" {
   set_time_limit(6m)
   tab = open_following()
-  tab.click("Paint widths")
-  tab.type("Width", "4")
+  choose_brush(tab, 4)
   point_right_of_middle(tab, 0.0)
   tab.pointer_down()
   point_right_of_middle(tab, 12.0)
@@ -182,17 +177,16 @@ test "the map holds still under any drag, and then goes back to the runner who i
   tab.click(each("Drag routes", "Paint widths"))
   point_right_of_middle(tab, 0.0)
   tab.pointer_down()
-  landmark = css(".place", text: "Finish")
-  pressed = tab.bounding_box(landmark)
+  pressed = landmark(tab)
   for pixels in [0.0, 12.0] {
     point_right_of_middle(tab, pixels)
     wait(500ms)
-    expect tab.bounding_box(landmark) == pressed
+    expect landmark(tab) == pressed
   }
 
   tab.pointer_up()
   wait(500ms)
-  expect tab.bounding_box(landmark) != pressed and tab.count(css(".followed")) == 1
+  expect landmark(tab) != pressed and tab.count(css(".followed")) == 1
 }
 
 // The chart's color at a minute of the morning, and a share of the way along a course.
@@ -205,7 +199,7 @@ fn chart_color(tab: BrowserTab, course: Course, minute: F64, share: F64) -> Test
 test "the chart shows each race's waves and jams before they've been watched" {
   set_time_limit(6m)
   tab = open_world()
-  expect becomes_true(10s, () => tab.count(css(".results dd")) == 5)
+  await_forecast(tab)
   draw(tab)
   expect is_warm(chart_color(tab, :long, 15.0, 0.03))
     and is_cool(chart_color(tab, :short, 8.0, 0.03))
@@ -234,20 +228,14 @@ test "the tally and the stretch under the pointer are read from the race" {
     and not tab.has_text(css(".note.stretch"), "hold 0 ")
 }
 
-fn paint_first_street(tab: BrowserTab, course: Course, width: Int) {
-  row: F32 = if course == :long { 12 } else { 3 }
-  tab.click("Paint widths")
-  tab.type("Width", "{width}")
-  drag(tab, (4.4, row), (4.6, row))
-  tab.pointer_up()
-}
-
 test "the tally falls by 40 a minute for each meter of a narrowed start line" {
   set_time_limit(6m)
-  (course, width, waiting) = each((Course.long, 5, "48,400"), (Course.short, 8, "47,200"))
+
+  // The long race starts in row 12, and the short one in row 3.
+  (row, width, waiting) = each((F32(12), 5, "48,400"), (F32(3), 8, "47,200"))
   tab = open_world()
   tab.type("Plan", "Everyone at once")
-  paint_first_street(tab, course, width)
+  paint(tab, width, (4.4, row), (4.6, row))
   tab.type("Time", "10")
   wait(3s)
   expect tab.texts(role(:timer)) == ["8:10"]
@@ -257,10 +245,7 @@ test "the tally falls by 40 a minute for each meter of a narrowed start line" {
 test "runners whom a jam keeps from the start line are held up, and flash white in their pen" {
   set_time_limit(6m)
   tab = open_world()
-  tab.click("Paint widths")
-  tab.type("Width", "4")
-  drag(tab, (5.4, 12), (5.6, 12))
-  tab.pointer_up()
+  paint(tab, 4, (5.4, 12), (5.6, 12))
   tab.type("Time", "10")
   wait(3s)
 
@@ -274,11 +259,11 @@ test "runners whom a jam keeps from the start line are held up, and flash white 
 test "the timeline and the sidebar show the wait behind a narrowed start line" {
   set_time_limit(6m)
   tab = open_world()
-  paint_first_street(tab, :long, 5)
+  paint(tab, 5, (4.4, 12), (4.6, 12))
   tab.click("Wave D")
   expect tab.texts(css(".waves small")) == ["It waits for the wave in front until 8:32."]
 
-  expect becomes_true(10s, () => tab.count(css(".results dd")) == 5)
+  await_forecast(tab)
   left = tab.bounding_box(css(".start-line.long")).x
   minute = (tab.bounding_box(css(".hour", text: "9:00")).x - left) / 60.0
   wave = tab.bounding_box(css(".start-line.long .wave", text: "D"))
@@ -298,12 +283,8 @@ test "a runner who is followed out of a jam finishes in their free time plus the
   set_time_limit(10m)
   tab = open_world()
   play_until(tab, "8:36")
-  (x, y) = point_of(tab, 9, 3)
-  tab.point_at(css("#map"), x, y)
-  tab.pointer_down()
-  tab.pointer_up()
-  wait(200ms)
-  expect distance_from(tab, css(".followed"), (x, y)) < 3.0
+  follow_runner_at(tab, 9, 3)
+  expect distance_from(tab, css(".followed"), point_of(tab, 9, 3)) < 3.0
   expect tab.count(css(".note.runner.short")) == 1 and tab.is_visible("At best")
 
   // The race that's watched ends when the forecast said that it would.
@@ -323,14 +304,14 @@ test "after a change, the forecast's worst place is where the map's race loses t
   set_time_limit(10m)
   tab = open_world()
   tab.type("Plan", "Everyone at once")
-  paint_first_street(tab, :long, 15)
+  paint(tab, 15, (4.4, 12), (4.6, 12))
   var plan = Preset.mass_start.plan()
   plan.widths[plan.streets(:long)[0]] = 15
   modeled = model(plan)
 
   tab.type("Time", "180")
   wait(40s)
-  expect tab.texts(css(".results dd")).map(text => Text(text.cut(' ').0)) == modeled.figures()
+  expect figures(tab) == modeled.figures()
   expect bottlenecks(tab) == modeled.bottlenecks() and queues(tab) == modeled.troubles()
   expect tab.texts(role(:timer)) == [modeled.figures()[2]]
 
@@ -390,12 +371,6 @@ test "the map zooms in and out" {
   expect not is_water(color_at(tab, 10, 7.5))
 }
 
-// How far the middle of an element is from a point of the map, in pixels.
-fn distance_from(tab: BrowserTab, target: Str, point: (F64, F64)) -> F64 {
-  (box, map) = (tab.bounding_box(target), tab.bounding_box(css("#map")))
-  (box.x + box.width / 2.0 - map.x - point.0).hypot(box.y + box.height / 2.0 - map.y - point.1)
-}
-
 test "the signposts stand by their kilometers, and move with the map" {
   set_time_limit(6m)
   tab = open_world()
@@ -417,7 +392,7 @@ test "the signposts stand by their kilometers, and move with the map" {
 test "choosing a troubled street shows it" {
   set_time_limit(6m)
   tab = open_world()
-  expect becomes_true(10s, () => tab.count(css(".results dd")) == 5)
+  await_forecast(tab)
   expect queues(tab).size == 3
   tab.click("Show Castle Street")
   tab.hover(css("#map"))
@@ -461,8 +436,8 @@ test "a pull that a key has cancelled doesn't turn into a pan" {
   set_time_limit(6m)
   tab = open_world()
   tab.click("Zoom in")
-  (landmark, map) = (css(".place", text: "Finish"), css("#map"))
-  before = tab.bounding_box(landmark)
+  map = css("#map")
+  before = landmark(tab)
 
   // The course runs just under its signpost.
   (signpost, frame) = (tab.bounding_box(css(".kilometer.short", text: "2")), tab.bounding_box(map))
@@ -476,7 +451,7 @@ test "a pull that a key has cancelled doesn't turn into a pan" {
     tab.point_at(map, x + 150.0, y - 60.0)
     tab.pointer_up()
     wait(200ms)
-    expect tab.bounding_box(landmark) == before and tab.count(css(".followed")) == 0
+    expect landmark(tab) == before and tab.count(css(".followed")) == 0
     expect tab.value("Plan") == "first_draft" and tab.is_disabled("Undo")
   }
 
@@ -484,7 +459,7 @@ test "a pull that a key has cancelled doesn't turn into a pan" {
   tab.pointer_down()
   tab.point_at(map, 50.0, 320.0)
   tab.pointer_up()
-  moved = tab.bounding_box(landmark)
+  moved = landmark(tab)
   expect ((moved.x - before.x).round(), (moved.y - before.y).round()) == (30.0, 20.0)
 }
 

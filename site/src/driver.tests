@@ -1,7 +1,9 @@
 // Drives the page and reads it, for the tests that open it.
 import json
 import shading { vec2 }
-import test_tabs { BrowserTab, TestColor, becomes_true, css, open_blank_tab, role, wait }
+import test_tabs {
+  BoundingBox, BrowserTab, TestColor, becomes_true, css, open_blank_tab, role, wait,
+}
 import ./city
 import ./keeper
 import ./plan { Plan }
@@ -24,18 +26,34 @@ pub fn open_world(has_touch_screen: Bool = false) -> BrowserTab {
   tab
 }
 
-pub fn await_forecast(tab: BrowserTab) {
-  expect becomes_true(30s, () => tab.attribute(css(".results"), "aria-busy") == "false")
+// Opens the page on a plan that the browser has kept. It has no GPU, which makes it much quicker.
+pub fn open_on(plan: Plan) -> BrowserTab {
+  tab = open_blank_tab()
+  store_plan(tab, plan)
+  tab.visit("/")
+  tab
 }
 
-pub fn average_delay(tab: BrowserTab) -> Text {
-  await_forecast(tab)
-  tab.texts(css(".results dd"))[0].cut(' ').0
-}
+// An open page takes this for a change in another tab.
+pub fn store_plan(tab: BrowserTab, plan: Plan) { tab.store(:local, keeper.key, json.encode(plan)) }
 
 pub fn kept_plan(tab: BrowserTab) -> Plan {
   json.decode<Plan>(tab.stored(:local, keeper.key) else panic("a plan is kept"))
 }
+
+// ## The forecast
+
+pub fn await_forecast(tab: BrowserTab) {
+  expect becomes_true(10s, () => tab.count(css(".results[aria-busy=false] dd")) == 5)
+}
+
+// Waits for the forecast, and gives its five figures without the change since the last.
+pub fn figures(tab: BrowserTab) -> List<Text> {
+  await_forecast(tab)
+  tab.texts(css(".results dd")).map(text => Text(text.cut(' ').0))
+}
+
+pub fn average_delay(tab: BrowserTab) -> Text { figures(tab)[0] }
 
 pub fn bottlenecks(tab: BrowserTab) -> List<Text> { tab.texts(css(".bottlenecks button")) }
 
@@ -59,6 +77,8 @@ pub fn queues(tab: BrowserTab) -> List<Text> {
   tab.texts(css(".troubles button"))
 }
 
+// ## The map
+
 // Plays the race until the clock shows this time, which has to be a later one.
 pub fn play_until(tab: BrowserTab, time: Str) {
   tab.click("120×")
@@ -79,6 +99,29 @@ pub fn point_of(tab: BrowserTab, column: F32, row: F32) -> (F64, F64) {
   Viewport { width: box.width, height: box.height }.point_of(city.on_map(vec2(column, row)))
 }
 
+// The point of the map's canvas that's under the middle of an element's box.
+pub fn middle_of(tab: BrowserTab, box: BoundingBox) -> (F64, F64) {
+  frame = tab.bounding_box(css("#map"))
+  (box.x + box.width / 2.0 - frame.x, box.y + box.height / 2.0 - frame.y)
+}
+
+// How far the middle of an element is from a point of the canvas, in pixels.
+pub fn distance_from(tab: BrowserTab, target: Str, point: (F64, F64)) -> F64 {
+  (x, y) = middle_of(tab, tab.bounding_box(target))
+  (x - point.0).hypot(y - point.1)
+}
+
+// The point of the canvas that's at the middle of a street's mark.
+pub fn mark_of(tab: BrowserTab, street: Str) -> (F64, F64) {
+  index = marked(tab).find_where(name => name == street) else panic("it's marked")
+  middle_of(tab, tab.bounding_boxes(css(".mark"))[index])
+}
+
+// It moves whenever the map does.
+pub fn landmark(tab: BrowserTab) -> BoundingBox { tab.bounding_box(css(".place", text: "Finish")) }
+
+pub fn lengths(tab: BrowserTab) -> List<Text> { tab.texts(css(".place.start")) }
+
 // Presses at one place on the grid, and drags to another without letting go.
 pub fn drag(tab: BrowserTab, from: (F32, F32), to: (F32, F32)) {
   ((x, y), (to_x, to_y)) = (point_of(tab, from.0, from.1), point_of(tab, to.0, to.1))
@@ -87,12 +130,28 @@ pub fn drag(tab: BrowserTab, from: (F32, F32), to: (F32, F32)) {
   tab.point_at(css("#map"), to_x, to_y)
 }
 
-pub fn follow_runner_at(tab: BrowserTab, column: F32, row: F32) {
-  (x, y) = point_of(tab, column, row)
-  tab.point_at(css("#map"), x, y)
+pub fn choose_brush(tab: BrowserTab, width: Int) {
+  tab.click("Paint widths")
+  tab.type("Width", "{width}")
+}
+
+// Makes a whole stroke from one place on the grid to another.
+pub fn paint(tab: BrowserTab, width: Int, from: (F32, F32), to: (F32, F32)) {
+  choose_brush(tab, width)
+  drag(tab, from, to)
+  tab.pointer_up()
+}
+
+// Clicks a point of the canvas, and gives the page a frame or two to answer.
+pub fn click_at(tab: BrowserTab, point: (F64, F64)) {
+  tab.point_at(css("#map"), point.0, point.1)
   tab.pointer_down()
   tab.pointer_up()
   wait(200ms)
+}
+
+pub fn follow_runner_at(tab: BrowserTab, column: F32, row: F32) {
+  click_at(tab, point_of(tab, column, row))
 }
 
 // What the page says of the street at a place on the grid, such as "Old Bridge, 14 m wide".

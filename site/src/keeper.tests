@@ -1,5 +1,5 @@
-import test_tabs { BrowserTab, becomes_true, css, open_tab, role }
-import ./driver { bottlenecks, drag, open_world, queues, street_at }
+import test_tabs { BrowserTab, css, open_tab, role }
+import ./driver { bottlenecks, drag, figures, lengths, open_world, paint, queues, street_at }
 import ./sample_plans { bad_plans }
 
 with test_tabs
@@ -9,9 +9,9 @@ const refused = "Your plan couldn't be saved in this browser."
 
 // Waits for the forecast, and gives its figures and its streets without the change since the last.
 fn forecast_in(tab: BrowserTab) -> List<Text> {
-  expect becomes_true(10s, () => tab.attribute(css(".results"), "aria-busy") == "false")
+  shown = figures(tab)
   tab.click("Bottlenecks")
-  tab.texts(css(".results dd")).map(text => Text(text.cut(' ').0)) + bottlenecks(tab) + queues(tab)
+  shown + bottlenecks(tab) + queues(tab)
 }
 
 fn has_no_history(tab: BrowserTab) -> Bool { tab.is_disabled("Undo") and tab.is_disabled("Redo") }
@@ -25,19 +25,16 @@ test "a reload gives back both routes, the widths, the waves and the seeding" {
   tab.pointer_up()
   drag(tab, (7, 1), (7, 0))
   tab.pointer_up()
-  tab.click("Paint widths")
-  tab.type("Width", "20")
-  drag(tab, (11.8, 5), (12.2, 5))
-  tab.pointer_up()
+  paint(tab, 20, (11.8, 5), (12.2, 5))
   tab.click("Split in two")
   tab.click("Fill the waves by pace")
-  (figures, lengths) = (forecast_in(tab), tab.texts(css(".place.start")))
-  expect lengths[0] != "Long race, 9.5 km" and lengths[1] != "Short race, 5.0 km"
+  (forecast, courses) = (forecast_in(tab), lengths(tab))
+  expect courses[0] != "Long race, 9.5 km" and courses[1] != "Short race, 5.0 km"
 
   tab.reload()
   tab.click("Back to the start")
   tab.click("Pause")
-  expect forecast_in(tab) == figures and tab.texts(css(".place.start")) == lengths
+  expect forecast_in(tab) == forecast and lengths(tab) == courses
   expect street_at(tab, 12, 5) == "Old Bridge, 20 m wide"
   expect tab.count(css(".field-bar .wave")) == 6 and not tab.is_checked("Fill the waves by pace")
   expect tab.value("Plan") == "" and tab.has_text("Plan", "Your own plan") and has_no_history(tab)
@@ -101,9 +98,7 @@ test "while the browser won't keep the plan, the page says so and works as ever"
 test "a change in either tab shows in the other" {
   set_time_limit(6m)
   (first, second) = (open_world(), open_tab("/"))
-  first.click("Paint widths")
-  drag(first, (11.8, 5), (12.2, 5))
-  first.pointer_up()
+  paint(first, 24, (11.8, 5), (12.2, 5))
   expect second.value("Plan") == "" and first.is_enabled("Undo")
 
   second.type("Plan", "Well spaced")

@@ -1,10 +1,8 @@
-import json
 import test_tabs { BoundingBox, BrowserTab, becomes_true, css, role, wait }
 import ./driver {
-  average_delay, await_forecast, drag, follow_runner_at, kept_plan, open_world, play_until,
-  point_of,
+  average_delay, await_forecast, choose_brush, click_at, drag, follow_runner_at, kept_plan,
+  landmark, lengths, middle_of, open_world, play_until, point_of, store_plan,
 }
-import ./keeper
 import ./plan { Preset }
 
 with test_tabs
@@ -20,13 +18,10 @@ fn interrupt(tab: BrowserTab, interruption: Interruption) {
     :change => for _ in 0..2 { tab.press_in("Fill the waves by pace", "space") }
     :other_drag => tab.tap(css(".start-line.long .wave", text: "A"))
     :other_tab => for preset in [Preset.well_spaced, Preset.first_draft] {
-      tab.store(:local, keeper.key, json.encode(preset.plan()))
+      store_plan(tab, preset.plan())
     }
   }
 }
-
-// It moves whenever the map does.
-fn landmark(tab: BrowserTab) -> BoundingBox { tab.bounding_box(css(".place", text: "Finish")) }
 
 // Returns the point of the map where they stand, which is on their course.
 fn zoom_in_on_runner(tab: BrowserTab) -> (F64, F64) {
@@ -34,9 +29,9 @@ fn zoom_in_on_runner(tab: BrowserTab) -> (F64, F64) {
   follow_runner_at(tab, 5, 12)
   tab.click("Zoom in")
   wait(200ms)
-  (ring, frame) = (tab.bounding_box(css(".followed")), tab.bounding_box(css("#map")))
+  point = middle_of(tab, tab.bounding_box(css(".followed")))
   tab.click("Stop following")
-  (ring.x + ring.width / 2.0 - frame.x, ring.y + ring.height / 2.0 - frame.y)
+  point
 }
 
 test "however a drag is cancelled, its pointer neither moves the map nor picks a runner" {
@@ -63,10 +58,7 @@ test "however a drag is cancelled, its pointer neither moves the map nor picks a
 
   // A tap there does pick one.
   tab.click("Drag routes")
-  tab.point_at(css("#map"), x, y)
-  tab.pointer_down()
-  tab.pointer_up()
-  wait(200ms)
+  click_at(tab, (x, y))
   expect tab.count(css(".followed")) == 1
 }
 
@@ -114,11 +106,11 @@ test "a refused pull says why, and leaves the plan alone" {
   tab.pointer_up()
   drag(tab, (10, 2), (4, 15))
   tab.pointer_up()
-  lengths = tab.texts(css(".place"))
+  places = tab.texts(css(".place"))
   drag(tab, (17, 0), (16, 14))
   expect tab.texts(css(".refused")) == ["That would make the course too long"]
   tab.pointer_up()
-  expect tab.texts(css(".place")) == lengths
+  expect tab.texts(css(".place")) == places
 
   for _ in 0..2 { tab.click("Undo") }
   expect tab.value("Plan") == "first_draft"
@@ -139,8 +131,6 @@ test "a refusal's words fit on a phone's map, even at its edges" {
     tab.pointer_up()
   }
 }
-
-fn lengths(tab: BrowserTab) -> List<Text> { tab.texts(css(".place.start")) }
 
 fn expect_first_draft(tab: BrowserTab) {
   expect lengths(tab) == ["Long race, 9.5 km", "Short race, 5.0 km"]
@@ -203,8 +193,8 @@ test "a key, the wheel and a row leave the map under a stroke, which paints just
   set_time_limit(6m)
   tab = open_world()
   await_forecast(tab)
-  for button in ["Queues", "Paint widths"] { tab.click(button) }
-  tab.type("Width", "4")
+  tab.click("Queues")
+  choose_brush(tab, 4)
   (before, (x, y)) = (landmark(tab), point_of(tab, 8.3, 14))
   tab.point_at(css("#map"), x, y)
   tab.pointer_down()

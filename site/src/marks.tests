@@ -1,9 +1,8 @@
-import json
 import test_tabs { BrowserTab, css, wait }
 import ./driver {
-  average_delay, await_forecast, kept_plan, marked, open_world, point_of, street_at,
+  average_delay, await_forecast, kept_plan, mark_of, marked, open_world, point_of, store_plan,
+  street_at,
 }
-import ./keeper
 import ./plan { Plan, Preset }
 import ./sample_routes { block_between, doubling_back }
 
@@ -19,13 +18,6 @@ test "names never cover each other, or go over a phone's edges" (points: [(Acros
         or (name.y - other.y).abs() >= name_height
     }
   }
-}
-
-// The point of the map that's at the middle of a street's mark.
-fn mark_of(tab: BrowserTab, street: Str) -> (F64, F64) {
-  index = marked(tab).find_where(name => name == street) else panic("it's marked")
-  (mark, frame) = (tab.bounding_boxes(css(".mark"))[index], tab.bounding_box(css("#map")))
-  (mark.x + mark.width / 2.0 - frame.x, mark.y + mark.height / 2.0 - frame.y)
 }
 
 test "the listed bottlenecks are marked where they are, but not while the queues are showing"
@@ -140,7 +132,7 @@ test "the brush on a mark widens a narrow street that a wide boulevard is drawn 
   plan.widths.fill(24)
   plan.widths[block_between((21, 4), (22, 4))] = 4
   tab = open_world()
-  tab.store(:local, keeper.key, json.encode(plan))
+  store_plan(tab, plan)
   expect street_at(tab, 21.5, 4) == "Bell Street, 4 m wide"
   expect paint_mark(tab, "Bell Street") == ["Bell Street, 4 m wide"]
   expect kept_plan(tab).widths.all(width => width == 24)

@@ -1,12 +1,11 @@
-import json
-import test_tabs { BrowserTab, becomes_true, css, open_blank_tab, open_tab, role, wait }
+import test_tabs { BrowserTab, becomes_true, css, open_tab, role, wait }
 import ./driver {
-  await_forecast, bottlenecks, drag, fare_of, follow_runner_at, marked, open_world, queue_at,
-  queues,
+  average_delay, await_forecast, bottlenecks, fare_of, figures, follow_runner_at, marked, middle_of,
+  open_on, open_world, paint, queue_at, queues,
 }
 import ./keeper
 import ./model { model }
-import ./plan { Plan, Preset }
+import ./plan { Preset }
 import ./sample_plans { first_bottlenecks, unhindered_plan }
 import ./track { Course, Width }
 import ./waves
@@ -16,14 +15,15 @@ with test_tabs
 test "the forecast gives the plan's figures, and says how a change compares" {
   set_time_limit(6m)
   tab = open_tab("/")
-  expect becomes_true(10s, () => tab.count(css(".results dd")) == 5)
+  await_forecast(tab)
   expect tab.texts(css(".results dd")) == ["5:40", "18%", "10:36", "3:27", "7:16"]
   expect tab.texts(css(".results dt"))[3..] == ["Average wait to start", "Longest wait"]
   expect queues(tab)
     == ["College Avenue 1,678 h lost", "High Street 1,484 h lost", "Castle Street 1,213 h lost"]
 
   tab.type("Plan", "Well spaced")
-  expect becomes_true(10s, () => tab.count(css(".results small")) == 1)
+  await_forecast(tab)
+  expect tab.count(css(".results small")) == 1
   expect tab.texts(css(".results dd")) == ["0:50 4:50 less", "51%", "11:08", "3:27", "7:16"]
 }
 
@@ -35,10 +35,9 @@ test "each preset's figures are a plain model's, even if it's chosen in the midd
   wait(100ms)
   expect tab.attribute(css(".results"), "aria-busy") == "true"
   tab.type("Plan", preset.title)
-  expect becomes_true(10s, () => tab.attribute(css(".results"), "aria-busy") == "false")
 
   modeled = model(preset.plan())
-  expect tab.texts(css(".results dd")).map(text => Text(text.cut(' ').0)) == modeled.figures()
+  expect figures(tab) == modeled.figures()
   expect bottlenecks(tab) == modeled.bottlenecks()
   expect queues(tab) == modeled.troubles()
   for course in Course.all {
@@ -63,14 +62,8 @@ fn open_with_first_streets(preset: Preset, long: Width, short: Width) -> Browser
   var plan = preset.plan()
   plan.widths[plan.streets(:long)[0]] = long
   plan.widths[plan.streets(:short)[0]] = short
-  open_on(plan)
-}
-
-fn open_on(plan: Plan) -> BrowserTab {
-  tab = open_blank_tab()
-  tab.store(:local, keeper.key, json.encode(plan))
-  tab.visit("/")
-  expect becomes_true(20s, () => tab.count(css(".results dd")) == 5)
+  tab = open_on(plan)
+  await_forecast(tab)
   tab
 }
 
@@ -176,9 +169,9 @@ test "on a phone, tapping a row in either list brings the whole map into view" {
   expect tab.texts(role(:timer)) == ["9:12"] and tab.is_visible("Play")
 
   // Abbey Lane's mark is the second, and is in the middle of the map.
-  (mark, frame) = (tab.bounding_boxes(css(".mark"))[1], tab.bounding_box(css("#map")))
-  expect (mark.x + mark.width / 2.0 - frame.x - frame.width / 2.0).abs() < 1.0
-  expect (mark.y + mark.height / 2.0 - frame.y - frame.height / 2.0).abs() < 1.0
+  (x, y) = middle_of(tab, tab.bounding_boxes(css(".mark"))[1])
+  frame = tab.bounding_box(css("#map"))
+  expect (x - frame.width / 2.0).abs() < 1.0 and (y - frame.height / 2.0).abs() < 1.0
 
   scroll_past_map(tab)
   tab.tap("Queues")
@@ -226,19 +219,11 @@ test "where the map is in view, choosing a row scrolls neither the page nor the 
   }
 }
 
-fn paint(tab: BrowserTab, width: Int, from: (F32, F32), to: (F32, F32)) {
-  tab.click("Paint widths")
-  tab.type("Width", "{width}")
-  drag(tab, from, to)
-  tab.pointer_up()
-  await_forecast(tab)
-}
-
 test "widening a bottleneck can just move its jam further on" {
   set_time_limit(6m)
   tab = open_world()
   paint(tab, 24, (11.8, 5), (12.2, 5))
-  expect tab.texts(css(".results dd"))[0].cut(' ').0 == "5:52"
+  expect average_delay(tab) == "5:52"
   expect bottlenecks(tab) == [
     "Abbey Lane 4,306 h caused 8:33 to 9:20",
     "High Street 971 h caused 8:32 to 9:14",
@@ -253,17 +238,20 @@ test "a pinched street heads the list, with the time that's lost in the pen" {
   set_time_limit(10m)
   tab = open_world()
   paint(tab, 4, (11.8, 5), (12.2, 5))
+  await_forecast(tab)
   expect bottlenecks(tab)[0] == "Old Bridge 76,535 h caused 8:29 to 11:28"
   expect bottlenecks(tab)[1].starts_with("Orchard Road 5 h 37 min caused ")
 
   tab.click("Undo")
   paint(tab, 4, (6, 12.4), (6, 12.6))
+  await_forecast(tab)
   expect bottlenecks(tab)[0] == "Foundry Street 12,168 h caused 8:05 to 9:35"
 }
 
 test "a plan that holds nobody up says so" {
   set_time_limit(6m)
   tab = open_on(unhindered_plan())
+  await_forecast(tab)
   expect tab.is_visible("Nobody is held up.") and bottlenecks(tab).is_empty()
   expect marked(tab).is_empty()
   for course in Course.all { expect fare_of(tab, course, "A") == ["Never held up."] }

@@ -1,7 +1,6 @@
 // The sidebar's layout, and that its advice is never of another plan.
-import json
 import test_tabs { BrowserTab, becomes_true, css, open_blank_tab, role, wait }
-import ./driver { await_forecast, bottlenecks, drag, marked, open_world }
+import ./driver { await_forecast, bottlenecks, drag, marked, open_world, store_plan }
 import ./sample_plans { first_bottlenecks, unhindered_plan }
 
 with test_tabs
@@ -106,7 +105,7 @@ test "no slider moves as the forecast and its notes come and go, even at the end
       }
 
       // Three rows become none.
-      tab.store(:local, keeper.key, json.encode(unhindered_plan()))
+      store_plan(tab, unhindered_plan())
       expect becomes_true(30s, () => tab.is_visible("Nobody is held up."))
     },
   )

@@ -1,5 +1,5 @@
 import test_tabs { BrowserTab, becomes_true, css, open_blank_tab, open_tab, role, wait }
-import ./driver { await_forecast, open_world }
+import ./driver { await_forecast, landmark, open_world }
 
 with test_tabs
 
@@ -88,7 +88,7 @@ test "the timeline holds still under a drag, and then makes room for a longer fo
   landmark = css(".hour", text: "9:00")
   pressed = tab.bounding_box(landmark)
   expect tab.attribute(css(".results"), "aria-busy") == "true"
-  expect becomes_true(10s, () => tab.attribute(css(".results"), "aria-busy") == "false")
+  await_forecast(tab)
   expect tab.bounding_box(landmark) == pressed
 
   tab.pointer_up()

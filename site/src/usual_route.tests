@@ -1,9 +1,8 @@
-import json
 import test_tabs { BrowserTab, css, open_blank_tab, open_tab, role, wait }
 import ./driver {
-  average_delay, await_forecast, drag, follow_runner_at, kept_plan, open_world, street_at,
+  average_delay, await_forecast, drag, follow_runner_at, kept_plan, landmark, lengths, open_on,
+  open_world, paint, store_plan, street_at,
 }
-import ./keeper
 import ./plan { Plan, Preset }
 import ./routes { Routes }
 import ./sample_plans { plan_on, tangled_plan }
@@ -16,13 +15,6 @@ with test_tabs
 fn pull(tab: BrowserTab, course: Course) {
   tab.click("Drag routes")
   if course == :short { drag(tab, (9, 1), (13, 2)) } else { drag(tab, (16, 14), (17, 15)) }
-  tab.pointer_up()
-}
-
-fn paint_bridge(tab: BrowserTab, row: F32, width: Int) {
-  tab.click("Paint widths")
-  tab.type("Width", "{width}")
-  drag(tab, (11.8, row), (12.2, row))
   tab.pointer_up()
 }
 
@@ -40,15 +32,8 @@ fn restorable(tab: BrowserTab) -> List<Course> {
 }
 
 fn expect_figures(tab: BrowserTab, long: Str, short: Str, delay: Str) {
-  expect tab.texts(css(".place.start")) == ["Long race, {long} km", "Short race, {short} km"]
+  expect lengths(tab) == ["Long race, {long} km", "Short race, {short} km"]
   expect average_delay(tab) == delay
-}
-
-fn open_on(plan: Plan) -> BrowserTab {
-  tab = open_blank_tab()
-  tab.store(:local, keeper.key, json.encode(plan))
-  tab.visit("/")
-  tab
 }
 
 test "it's disabled in every preset, even after a width is painted or a gun is moved" {
@@ -59,7 +44,7 @@ test "it's disabled in every preset, even after a width is painted or a gun is m
     expect restorable(tab) == []
   }
 
-  paint_bridge(tab, 5, 24)
+  paint(tab, 24, (11.8, 5), (12.2, 5))
   expect tab.value("Plan") == "" and restorable(tab) == []
   tab.type("Gun", "65")
   expect restorable(tab) == []
@@ -99,9 +84,9 @@ test "the other race keeps its route, and the browser keeps the change" {
 test "the streets that a race leaves and comes back to keep their widths" {
   set_time_limit(6m)
   tab = open_world()
-  paint_bridge(tab, 5, 24)
+  paint(tab, 24, (11.8, 5), (12.2, 5))
   pull(tab, :short)
-  paint_bridge(tab, 2, 20)
+  paint(tab, 20, (11.8, 2), (12.2, 2))
   restore(tab, :short)
   expect average_delay(tab) == "5:52" and street_at(tab, 12, 5) == "Old Bridge, 24 m wide"
   expect tab.value("Plan") == "" and tab.has_text("Plan", "Your own plan")
@@ -152,7 +137,7 @@ test "it cancels a pull of either race, and keeps none of it" {
   before = kept_plan(tab)
   for (from, to) in [((F32(9), F32(1)), (F32(13), F32(2))), ((6, 14), (4, 15))] {
     drag(tab, from, to)
-    expect tab.texts(css(".place.start")) != ["Long race, 10.4 km", "Short race, 5.0 km"]
+    expect lengths(tab) != ["Long race, 10.4 km", "Short race, 5.0 km"]
     tab.press_in("Usual route", "space")
     tab.hover(css("#map"))
     tab.pointer_up()
@@ -187,11 +172,10 @@ test "the map stays where it is, and a runner who is followed still is" {
   tab = open_world()
   pull(tab, :long)
   for _ in 0..2 { tab.click("Zoom in") }
-  landmark = css(".place", text: "Finish")
-  before = tab.bounding_box(landmark)
+  before = landmark(tab)
   tab.click("Usual route")
   await_forecast(tab)
-  expect tab.value("Plan") == "first_draft" and tab.bounding_box(landmark) == before
+  expect tab.value("Plan") == "first_draft" and landmark(tab) == before
 
   for button in ["Undo", "Show all"] { tab.click(button) }
   follow_runner_at(tab, 3.2, 12)
@@ -260,7 +244,7 @@ test "the button fits a phone, and its refusal comes into sight" {
   tab = open_blank_tab()
   tab.add_touch_screen()
   tab.resize(320, 640)
-  tab.store(:local, keeper.key, json.encode(plan_on(against_usual_long())))
+  store_plan(tab, plan_on(against_usual_long()))
   tab.visit("/")
   tab.hover("Usual route")
   button = tab.bounding_box("Usual route")
@@ -279,7 +263,7 @@ test "the button fits a phone, and its refusal comes into sight" {
 test "when both races are refused, either tab puts both back, as one step" {
   set_time_limit(10m)
   tab = open_world()
-  paint_bridge(tab, 5, 24)
+  paint(tab, 24, (11.8, 5), (12.2, 5))
   painted = kept_plan(tab)
   pull(tab, :short)
   pulls: List<((F32, F32), (F32, F32))> = [((9, 5), (9, 3)), ((16, 1), (20, 5)), ((19, 6), (22, 3))]
@@ -316,7 +300,7 @@ test "however the routes are tangled, a race's own tab puts it back, and one Und
       + List.filled_by(12, seed => tangled_plan(seed).routes) {
     for course in Course.all.filter(it => not routes.is_usual(it)) {
       before = plan_on(routes)
-      tab.store(:local, keeper.key, json.encode(before))
+      store_plan(tab, before)
       restore(tab, course)
       is_refused = tab.count(role(:alert)) == 1
       if is_refused {
