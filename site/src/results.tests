@@ -47,6 +47,29 @@ test "each preset's figures are a plain model's, even if it's chosen in the midd
   }
 }
 
+test "after a change, the forecast's worst place is where the map's race loses that much time" {
+  set_time_limit(10m)
+  tab = open_world()
+  tab.type("Plan", "Everyone at once")
+  paint(tab, 15, (4.4, 12), (4.6, 12))
+  var plan = Preset.mass_start.plan()
+  plan.widths[plan.streets(:long)[0]] = 15
+  modeled = model(plan)
+
+  tab.type("Time", "180")
+  wait(40s)
+  expect figures(tab) == modeled.figures()
+  expect bottlenecks(tab) == modeled.bottlenecks() and queues(tab) == modeled.troubles()
+  expect tab.texts(role(:timer)) == [modeled.figures()[2]]
+
+  worst = modeled.streets[0]
+  tab.click("Show {worst.street}")
+  tab.hover(css("#map"))
+  wait(200ms)
+  expect tab.texts(css(".note.stretch span"))[1]
+    == "{worst.on_worst_stretch / 3600} h lost here so far."
+}
+
 test "the waits dim and change with the other figures" {
   set_time_limit(6m)
   tab = open_with_first_streets(:first_draft, 24, 24)
@@ -142,6 +165,17 @@ test "clicking a bottleneck zooms to it, and pauses the race at its worst" {
   tab.click("Show all")
   expect queue_at(tab, 15, 8.5) == ["This queue is for Abbey Lane."]
   expect go_to_worst(tab, "Old Bridge", "8:51") == "11,390"
+}
+
+test "choosing a street from the queues shows it" {
+  set_time_limit(6m)
+  tab = open_world()
+  await_forecast(tab)
+  expect queues(tab).size == 3
+  tab.click("Show Castle Street")
+  tab.hover(css("#map"))
+  wait(200ms)
+  expect tab.texts(css(".note.stretch b")) == ["Castle Street, 16 m wide"]
 }
 
 // Scrolls a narrow window to its end, where the lists are in sight and the map isn't.

@@ -1,7 +1,9 @@
-import test_tabs { BrowserTab, becomes_true, css, open_blank_tab, open_tab, role, wait }
-import ./driver { await_forecast, landmark, open_world }
+import test_tabs { BrowserTab, TestColor, becomes_true, css, open_blank_tab, open_tab, role, wait }
+import ./driver { await_forecast, draw, is_cool, is_warm, landmark, open_world, paint }
 
 with test_tabs
+
+// ## The waves
 
 test "a wave is timed by dragging it along its start line" {
   set_time_limit(6m)
@@ -119,6 +121,52 @@ test "a press that slips by two pixels only chooses its wave, even where that's 
   drag_wave(tab, 11.0, each(10.1, 11.9))
   tab.pointer_up()
   expect gun(tab) == "8:11" and tab.is_disabled("Undo")
+}
+
+test "the timeline and the sidebar show the wait behind a narrowed start line" {
+  set_time_limit(6m)
+  tab = open_world()
+  paint(tab, 5, (4.4, 12), (4.6, 12))
+  tab.click("Wave D")
+  expect tab.texts(css(".waves small")) == ["It waits for the wave in front until 8:32."]
+
+  await_forecast(tab)
+  left = tab.bounding_box(css(".start-line.long")).x
+  minute = (tab.bounding_box(css(".hour", text: "9:00")).x - left) / 60.0
+  wave = tab.bounding_box(css(".start-line.long .wave", text: "D"))
+  expect ((wave.x - left) / minute).round() == 32.0 and (wave.width / minute).round() == 32.0
+}
+
+// ## The chart
+
+// The chart's color at a minute of the morning, and a share of the way along a course.
+fn chart_color(tab: BrowserTab, course: Course, minute: F64, share: F64) -> TestColor {
+  box = tab.bounding_box(css("#chart"))
+  bands = (if course == :long { 1.0 } else { 0.0 }) + 0.27 + share * 0.73
+  tab.color_at(css("#chart"), box.width * minute / 180.0, box.height * (1.0 - bands / 2.0))
+}
+
+test "the chart shows each race's waves and jams before they've been watched" {
+  set_time_limit(6m)
+  tab = open_world()
+  await_forecast(tab)
+  draw(tab)
+  expect is_warm(chart_color(tab, :long, 15.0, 0.03))
+    and is_cool(chart_color(tab, :short, 8.0, 0.03))
+  expect chart_color(tab, :long, 9.5, 0.01).r < 60 and chart_color(tab, :long, 15.0, 0.9).r < 20
+
+  jam = chart_color(tab, :short, 52.0, 0.32)
+  expect jam.r > jam.g + 40 and jam.b > jam.g + 20
+}
+
+test "the timeline moves the race forward and back" {
+  set_time_limit(6m)
+  tab = open_world()
+  tab.type("Time", "12")
+  expect becomes_true(10s, () => tab.texts(role(:timer)) == ["8:12"])
+  tab.type("Time", "5")
+  wait(3s)
+  expect tab.texts(role(:timer)) == ["8:05"]
 }
 
 // Clicks the chart this many minutes after 8:00, going by the hours that are marked on it.
