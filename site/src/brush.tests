@@ -1,5 +1,9 @@
 import shading { vec2 }
+import test_tabs { css, wait }
 import ./causes
+import ./driver {
+  choose_brush, colors_along, drag, draw, is_asphalt, open_world, paint, point_of, street_at,
+}
 import ./ledger { Ledger }
 import ./plan { Preset }
 import ./ribbon
@@ -107,4 +111,50 @@ test "a narrow block's mark is found even where a wide boulevard is drawn over i
   }
 
   expect_marks_hit(plan, 0, vec2(F32(each(-6, 0, 6)), F32(each(-6, 0, 6))))
+}
+
+// ## On the page
+
+test "painting changes the width of every street that the brush passes" with test_tabs {
+  set_time_limit(6m)
+  tab = open_world()
+  paint(tab, 4, (7.5, 14), (9.5, 14))
+  draw(tab)
+  paved = [6.5, 7.5, 8.5, 9.5, 10.5].map(column => {
+    colors_along(tab, F32(column), 13.7, F32(column), 14.3).count(is_asphalt)
+  })
+
+  expect paved[1..4].all(pixels => 1 <= pixels <= 4) and paved[0] > 12 and paved[4] > 12
+  expect tab.is_visible("Long race, 9.5 km") and tab.is_enabled("Undo")
+}
+
+test "a stroke that's a little off the middle of a course leaves the other race's street alone"
+    with test_tabs {
+  set_time_limit(6m)
+  tab = open_world()
+  choose_brush(tab, 4)
+  drag(tab, (8.5, 4.9), (9, 4.9))
+  (x, y) = point_of(tab, 10.5, 4.9)
+  tab.point_at(css("#map"), x, y)
+  tab.pointer_up()
+  expect street_at(tab, 9.5, 5) == "High Street, 4 m wide"
+  expect street_at(tab, 9, 4.5) == "College Avenue, 18 m wide"
+}
+
+test "a finger that's near enough to begin a stroke is near enough to go on with it"
+    with test_tabs {
+  set_time_limit(6m)
+  tab = open_world()
+  tab.resize(390, 800)
+  wait(200ms)
+  choose_brush(tab, 4)
+  ((x, y), (to_x, to_y)) = (point_of(tab, 17.5, 1), point_of(tab, 19.5, 1))
+  tab.finger_down(css("#map"), x, y - 10.0)
+  tab.finger_move(css("#map"), to_x, to_y - 10.0)
+  tab.finger_up()
+
+  tab.resize(1280, 800)
+  wait(200ms)
+  expect [16.5, 17.5, 18.5, 19.5, 20.5].map(column => street_at(tab, F32(column), 1))
+    == [18, 4, 4, 4, 18].map(width => "Orchard Road, {width} m wide")
 }

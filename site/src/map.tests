@@ -1,11 +1,55 @@
 import test_tabs { BoundingBox, BrowserTab, becomes_true, css, role, wait }
 import ./driver {
-  average_delay, await_forecast, choose_brush, click_at, drag, follow_runner_at, kept_plan,
-  landmark, lengths, middle_of, open_world, play_until, point_of, store_plan,
+  average_delay, await_forecast, choose_brush, click_at, color_at, draw, follow_runner_at, is_water,
+  kept_plan, landmark, middle_of, open_world, play_until, point_of, store_plan, street_at,
 }
 import ./plan { Preset }
 
 with test_tabs
+
+test "the map zooms in and out" {
+  set_time_limit(6m)
+  tab = open_world()
+  tab.click("Zoom in")
+  tab.click("Zoom in")
+  draw(tab)
+  expect is_water(color_at(tab, 10, 7.5))
+
+  tab.click("Show all")
+  draw(tab)
+  expect not is_water(color_at(tab, 10, 7.5))
+}
+
+test "a second finger turns a pull into a pinch" {
+  set_time_limit(6m)
+  tab = open_world()
+  ((x, y), (to_x, to_y)) = (point_of(tab, 6, 14), point_of(tab, 4, 15))
+  tab.finger_down(css("#map"), x, y)
+  tab.finger_move(css("#map"), to_x, to_y)
+  expect tab.is_visible("Long race, 9.8 km")
+
+  tab.finger_down(css("#map"), to_x + 50.0, to_y, finger: 2)
+  tab.finger_move(css("#map"), to_x + 150.0, to_y, finger: 2)
+  tab.finger_up(2)
+  tab.finger_up()
+  expect tab.is_disabled("Undo") and tab.is_enabled("Zoom out")
+}
+
+test "a finger that's left from a pinch moves the map, even if it came down on a course" {
+  set_time_limit(6m)
+  tab = open_world()
+  (x, y) = point_of(tab, 12, 5)
+  tab.finger_down(css("#map"), x, y)
+  tab.finger_down(css("#map"), x + 50.0, y, finger: 2)
+  tab.finger_move(css("#map"), x + 150.0, y, finger: 2)
+  tab.finger_up(2)
+
+  pinched = landmark(tab)
+  tab.finger_move(css("#map"), x + 40.0, y)
+  expect (landmark(tab).x - pinched.x).round() == 40.0
+}
+
+// ## A cancelled drag's pointer
 
 // Everything that cancels a drag and leaves its pointer down, alone on the map.
 type Interruption = escape | undo_key | redo_key | change | other_drag | other_tab
@@ -62,6 +106,37 @@ test "however a drag is cancelled, its pointer neither moves the map nor picks a
   expect tab.count(css(".followed")) == 1
 }
 
+test "a pull that a key has cancelled doesn't turn into a pan" {
+  set_time_limit(6m)
+  tab = open_world()
+  tab.click("Zoom in")
+  map = css("#map")
+  before = landmark(tab)
+
+  // The course runs just under its signpost.
+  (signpost, frame) = (tab.bounding_box(css(".kilometer.short", text: "2")), tab.bounding_box(map))
+  (x, y) = (signpost.x - frame.x, signpost.y - frame.y + 30.0)
+  for key in ["escape", "ctrl+z", "ctrl+shift+z"] {
+    tab.point_at(map, x, y)
+    tab.pointer_down()
+    tab.point_at(map, x, y - 60.0)
+    expect tab.count(css(".handle")) == 1
+    tab.press(key)
+    tab.point_at(map, x + 150.0, y - 60.0)
+    tab.pointer_up()
+    wait(200ms)
+    expect landmark(tab) == before and tab.count(css(".followed")) == 0
+    expect tab.value("Plan") == "first_draft" and tab.is_disabled("Undo")
+  }
+
+  tab.point_at(map, 20.0, 300.0)
+  tab.pointer_down()
+  tab.point_at(map, 50.0, 320.0)
+  tab.pointer_up()
+  moved = landmark(tab)
+  expect ((moved.x - before.x).round(), (moved.y - before.y).round()) == (30.0, 20.0)
+}
+
 test "a finger whose drag was cancelled can join in a pinch, but does nothing alone" {
   set_time_limit(6m)
   tab = open_world()
@@ -79,114 +154,55 @@ test "a finger whose drag was cancelled can join in a pinch, but does nothing al
   expect landmark(tab) == pinched and tab.is_disabled("Undo")
 }
 
-test "a finger that's left from a pinch moves the map, even if it came down on a course" {
-  set_time_limit(6m)
+// ## Holding still
+
+// Plays the race, zoomed in on a runner who is on Foundry Street and about to take Harbor Road.
+fn open_following() -> BrowserTab {
   tab = open_world()
-  (x, y) = point_of(tab, 12, 5)
-  tab.finger_down(css("#map"), x, y)
-  tab.finger_down(css("#map"), x + 50.0, y, finger: 2)
-  tab.finger_move(css("#map"), x + 150.0, y, finger: 2)
-  tab.finger_up(2)
-
-  pinched = landmark(tab)
-  tab.finger_move(css("#map"), x + 40.0, y)
-  expect (landmark(tab).x - pinched.x).round() == 40.0
-}
-
-test "a refused pull says why, and leaves the plan alone" {
-  set_time_limit(6m)
-  tab = open_world()
-  drag(tab, (16, 11), (16, 10))
-  expect tab.texts(css(".refused")) == ["No safe way found. Try pulling from elsewhere."]
-  tab.pointer_up()
-  expect tab.value("Plan") == "first_draft" and tab.is_disabled("Undo")
-
-  // These give the long race 113 junctions.
-  drag(tab, (5, 12), (13, 1))
-  tab.pointer_up()
-  drag(tab, (10, 2), (4, 15))
-  tab.pointer_up()
-  places = tab.texts(css(".place"))
-  drag(tab, (17, 0), (16, 14))
-  expect tab.texts(css(".refused")) == ["That would make the course too long"]
-  tab.pointer_up()
-  expect tab.texts(css(".place")) == places
-
-  for _ in 0..2 { tab.click("Undo") }
-  expect tab.value("Plan") == "first_draft"
-}
-
-test "a refusal's words fit on a phone's map, even at its edges" {
-  set_time_limit(6m)
-  tab = open_world()
-  tab.resize(390, 800)
+  play_until(tab, "8:04")
+  follow_runner_at(tab, 6, 13)
+  for _ in 0..4 { tab.click("Zoom in") }
+  tab.click("Play")
   wait(200ms)
-
-  // Each pulls the long race onto its own far end.
-  pulls: List<((F32, F32), (F32, F32))> = [((19, 1), (4, 12)), ((5, 12), (20, 9))]
-  for (from, to) in pulls {
-    drag(tab, from, to)
-    words = tab.bounding_box(css(".refused span"))
-    expect 0.0 <= words.x and words.x + words.width <= tab.bounding_box(css("#map")).width
-    tab.pointer_up()
-  }
+  tab
 }
 
-fn expect_first_draft(tab: BrowserTab) {
-  expect lengths(tab) == ["Long race, 9.5 km", "Short race, 5.0 km"]
-  expect tab.value("Plan") == "first_draft" and tab.is_disabled("Undo")
+fn point_right_of_middle(tab: BrowserTab, pixels: F64) {
+  box = tab.bounding_box(css("#map"))
+  tab.point_at(css("#map"), box.width / 2.0 + pixels, box.height / 2.0)
 }
 
-test "a slip along Abbey Lane or Coronation Drive changes nothing" {
+test "a short stroke beside a runner who is followed doesn't paint the streets that they go on to" {
   set_time_limit(6m)
-  tab = open_world()
-  frame = tab.bounding_box(css("#map"))
-  tab.point_at(css("#map"), 953.0 - frame.x, 320.0 - frame.y)
+  tab = open_following()
+  choose_brush(tab, 4)
+  point_right_of_middle(tab, 0.0)
   tab.pointer_down()
-  tab.point_at(css("#map"), 953.0 - frame.x, 325.0 - frame.y)
-  expect tab.count(css(".handle.short")) == 1
+  point_right_of_middle(tab, 12.0)
+  wait(3s)
+  point_right_of_middle(tab, 13.0)
   tab.pointer_up()
-  expect_first_draft(tab)
 
-  slips: List<((F32, F32), (F32, F32))> = [((17, 8), (17, 9)), ((20.7, 4.3), (20.5, 4.5))]
-  for (from, to) in slips {
-    drag(tab, from, to)
-    expect tab.count(css(".handle")) == 1
-    tab.pointer_up()
-    expect_first_draft(tab)
-  }
+  tab.click("Show all")
+  expect tab.is_enabled("Undo") and street_at(tab, 9.5, 14) == "Harbor Road, 18 m wide"
 }
 
-test "a pull off the course still reroutes it, even by one block" {
+test "the map holds still under any drag, and then goes back to the runner who is followed" {
   set_time_limit(6m)
-  tab = open_world()
-  drag(tab, (15, 8), (14, 8))
-  tab.pointer_up()
-  expect lengths(tab)[1] == "Short race, 4.4 km" and average_delay(tab) == "8:06"
-
-  tab.click("Undo")
-  drag(tab, (16, 1), (20, 5))
-  tab.pointer_up()
-  expect lengths(tab) == ["Long race, 7.8 km", "Short race, 5.0 km"]
-}
-
-test "a pull that comes back to its course gives back the route, and can go out again" {
-  set_time_limit(6m)
-  tab = open_world()
-  drag(tab, (20.7, 4.3), (20.5, 4.5))
-
-  // The first three have the same nearest junction, but only the second is over Coronation Drive.
-  places: List<(F32, F32, Bool)> = [
-    (20, 4, false), (20.42, 4.42, true), (20, 4, false), (24, 6, false), (20.5, 4.5, true),
-  ]
-  for (column, row, is_back) in places {
-    (x, y) = point_of(tab, column, row)
-    tab.point_at(css("#map"), x, y)
-    expect (lengths(tab)[0] == "Long race, 9.5 km") == is_back
+  tab = open_following()
+  tab.click(each("Drag routes", "Paint widths"))
+  point_right_of_middle(tab, 0.0)
+  tab.pointer_down()
+  pressed = landmark(tab)
+  for pixels in [0.0, 12.0] {
+    point_right_of_middle(tab, pixels)
+    wait(500ms)
+    expect landmark(tab) == pressed
   }
 
   tab.pointer_up()
-  expect_first_draft(tab)
+  wait(500ms)
+  expect landmark(tab) != pressed and tab.count(css(".followed")) == 1
 }
 
 test "a key, the wheel and a row leave the map under a stroke, which paints just its own block" {

@@ -1,5 +1,9 @@
 import math { tau }
 import shading { direction, vec2 }
+import test_tabs { BrowserTab, css, role, wait }
+import ./driver {
+  average_delay, colors_along, drag, draw, is_warm, lengths, open_world, play_until, point_of,
+}
 import ./plan { Plan, Preset }
 import ./ribbon
 import ./sample_plans { tangled_plan }
@@ -108,4 +112,115 @@ test "a pull can begin from a spot of a route that has since been taken back" {
 
   pull = Pull.begin(plan.routes, Layout.of(plan), spot)
   expect pull.routes_through(pull.target(city.on_map(vec2(20, 8)))) == plan.routes
+}
+
+// ## On the page
+
+test "dragging a route moves its pavement and its runners, and Undo brings it back" with test_tabs {
+  set_time_limit(6m)
+  tab = open_world()
+  play_until(tab, "8:06")
+  drag(tab, (6, 14), (4, 15))
+  tab.pointer_up()
+  wait(3s)
+  draw(tab)
+  expect tab.texts(css(".place")) == ["Long race, 9.8 km", "Short race, 5.0 km", "Finish"]
+  expect tab.texts(role(:timer)) == ["8:06"] and colors_along(tab, 4.4, 15, 4.7, 15).any(is_warm)
+
+  tab.click("Undo")
+  wait(3s)
+  draw(tab)
+  expect tab.is_visible("Long race, 9.5 km") and tab.value("Plan") == "first_draft"
+  expect not colors_along(tab, 4.4, 15, 4.7, 15).any(is_warm)
+}
+
+test "a pull off the course still reroutes it, even by one block" with test_tabs {
+  set_time_limit(6m)
+  tab = open_world()
+  drag(tab, (15, 8), (14, 8))
+  tab.pointer_up()
+  expect lengths(tab)[1] == "Short race, 4.4 km" and average_delay(tab) == "8:06"
+
+  tab.click("Undo")
+  drag(tab, (16, 1), (20, 5))
+  tab.pointer_up()
+  expect lengths(tab) == ["Long race, 7.8 km", "Short race, 5.0 km"]
+}
+
+fn expect_first_draft(tab: BrowserTab) {
+  expect lengths(tab) == ["Long race, 9.5 km", "Short race, 5.0 km"]
+  expect tab.value("Plan") == "first_draft" and tab.is_disabled("Undo")
+}
+
+test "a slip along Abbey Lane or Coronation Drive changes nothing" with test_tabs {
+  set_time_limit(6m)
+  tab = open_world()
+  frame = tab.bounding_box(css("#map"))
+  tab.point_at(css("#map"), 953.0 - frame.x, 320.0 - frame.y)
+  tab.pointer_down()
+  tab.point_at(css("#map"), 953.0 - frame.x, 325.0 - frame.y)
+  expect tab.count(css(".handle.short")) == 1
+  tab.pointer_up()
+  expect_first_draft(tab)
+
+  slips: List<((F32, F32), (F32, F32))> = [((17, 8), (17, 9)), ((20.7, 4.3), (20.5, 4.5))]
+  for (from, to) in slips {
+    drag(tab, from, to)
+    expect tab.count(css(".handle")) == 1
+    tab.pointer_up()
+    expect_first_draft(tab)
+  }
+}
+
+test "a pull that comes back to its course gives back the route, and can go out again"
+    with test_tabs {
+  set_time_limit(6m)
+  tab = open_world()
+  drag(tab, (20.7, 4.3), (20.5, 4.5))
+
+  // The first three have the same nearest junction, but only the second is over Coronation Drive.
+  places: List<(F32, F32, Bool)> = [
+    (20, 4, false), (20.42, 4.42, true), (20, 4, false), (24, 6, false), (20.5, 4.5, true),
+  ]
+  for (column, row, is_back) in places {
+    (x, y) = point_of(tab, column, row)
+    tab.point_at(css("#map"), x, y)
+    expect (lengths(tab)[0] == "Long race, 9.5 km") == is_back
+  }
+
+  tab.pointer_up()
+  expect_first_draft(tab)
+}
+
+test "a route can't be dragged to where the races could lock each other in" with test_tabs {
+  set_time_limit(6m)
+  tab = open_world()
+  drag(tab, (16, 10), (15, 12))
+  expect tab.is_visible("No safe way found. Try pulling from elsewhere.")
+  tab.pointer_up()
+  expect tab.is_disabled("Undo")
+    and not tab.is_visible("No safe way found. Try pulling from elsewhere.")
+}
+
+test "a refused pull says why, and leaves the plan alone" with test_tabs {
+  set_time_limit(6m)
+  tab = open_world()
+  drag(tab, (16, 11), (16, 10))
+  expect tab.texts(css(".refused")) == ["No safe way found. Try pulling from elsewhere."]
+  tab.pointer_up()
+  expect tab.value("Plan") == "first_draft" and tab.is_disabled("Undo")
+
+  // These give the long race 113 junctions.
+  drag(tab, (5, 12), (13, 1))
+  tab.pointer_up()
+  drag(tab, (10, 2), (4, 15))
+  tab.pointer_up()
+  places = tab.texts(css(".place"))
+  drag(tab, (17, 0), (16, 14))
+  expect tab.texts(css(".refused")) == ["That would make the course too long"]
+  tab.pointer_up()
+  expect tab.texts(css(".place")) == places
+
+  for _ in 0..2 { tab.click("Undo") }
+  expect tab.value("Plan") == "first_draft"
 }
