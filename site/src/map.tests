@@ -78,63 +78,47 @@ fn zoom_in_on_runner(tab: BrowserTab) -> (F64, F64) {
   point
 }
 
+// A drag from off the courses takes the map with it, there and back.
+fn expect_pans(tab: BrowserTab) {
+  before = landmark(tab)
+  tab.point_at(css("#map"), 50.0, 300.0)
+  tab.pointer_down()
+  tab.point_at(css("#map"), 20.0, 320.0)
+  moved = landmark(tab)
+  expect ((moved.x - before.x).round(), (moved.y - before.y).round()) == (-30.0, 20.0)
+  tab.point_at(css("#map"), 50.0, 300.0)
+  tab.pointer_up()
+}
+
 test "however a drag is cancelled, its pointer neither moves the map nor picks a runner" {
   set_time_limit(10m)
   tab = open_world()
   (x, y) = zoom_in_on_runner(tab)
   tab.click(each("Drag routes", "Paint widths"))
-  before = landmark(tab)
   for interruption in Interruption.all {
-    for pixels in [0.0, 60.0] {
+    before = landmark(tab)
+    for (right, up) in [(0.0, 0.0), (150.0, 60.0)] {
       tab.point_at(css("#map"), x, y)
       tab.pointer_down()
-      tab.point_at(css("#map"), x, y - pixels)
+      tab.point_at(css("#map"), x, y - up)
       expect tab.count(css(".handle, .brush")) == 1
       interrupt(tab, interruption)
       expect tab.count(css(".handle, .brush")) == 0
-      tab.point_at(css("#map"), x + pixels, y - pixels)
+      tab.point_at(css("#map"), x + right, y - up)
       tab.pointer_up()
       wait(200ms)
       expect landmark(tab) == before and tab.count(css(".followed")) == 0
       expect tab.value("Plan") == "first_draft"
+      if interruption is :escape | :undo_key | :redo_key { expect tab.is_disabled("Undo") }
     }
+
+    expect_pans(tab)
   }
 
   // A tap there does pick one.
   tab.click("Drag routes")
   click_at(tab, (x, y))
   expect tab.count(css(".followed")) == 1
-}
-
-test "a pull that a key has cancelled doesn't turn into a pan" {
-  set_time_limit(6m)
-  tab = open_world()
-  tab.click("Zoom in")
-  map = css("#map")
-  before = landmark(tab)
-
-  // The course runs just under its signpost.
-  (signpost, frame) = (tab.bounding_box(css(".kilometer.short", text: "2")), tab.bounding_box(map))
-  (x, y) = (signpost.x - frame.x, signpost.y - frame.y + 30.0)
-  for key in ["escape", "ctrl+z", "ctrl+shift+z"] {
-    tab.point_at(map, x, y)
-    tab.pointer_down()
-    tab.point_at(map, x, y - 60.0)
-    expect tab.count(css(".handle")) == 1
-    tab.press(key)
-    tab.point_at(map, x + 150.0, y - 60.0)
-    tab.pointer_up()
-    wait(200ms)
-    expect landmark(tab) == before and tab.count(css(".followed")) == 0
-    expect tab.value("Plan") == "first_draft" and tab.is_disabled("Undo")
-  }
-
-  tab.point_at(map, 20.0, 300.0)
-  tab.pointer_down()
-  tab.point_at(map, 50.0, 320.0)
-  tab.pointer_up()
-  moved = landmark(tab)
-  expect ((moved.x - before.x).round(), (moved.y - before.y).round()) == (30.0, 20.0)
 }
 
 test "a finger whose drag was cancelled can join in a pinch, but does nothing alone" {
