@@ -2,7 +2,8 @@ import shading { vec2 }
 import test_tabs { css, wait }
 import ./causes
 import ./driver {
-  choose_brush, colors_along, drag, draw, is_asphalt, open_world, paint, point_of, street_at,
+  await_clock, choose_brush, click_at, colors_along, drag, draw, is_asphalt, open_playing,
+  open_world, paint, point_of, street_at,
 }
 import ./ledger { Ledger }
 import ./plan { Preset }
@@ -157,4 +158,24 @@ test "a finger that's near enough to begin a stroke is near enough to go on with
   wait(200ms)
   expect [16.5, 17.5, 18.5, 19.5, 20.5].map(column => street_at(tab, F32(column), 1))
     == [18, 4, 4, 4, 18].map(width => "Orchard Road, {width} m wide")
+}
+
+test "a dab that changes no width picks no runner, and leaves Undo and Redo alone" with test_tabs {
+  set_time_limit(6m)
+  tab = open_playing()
+  await_clock(tab, "8:31")
+  tab.type("Plan", "Well spaced")
+  tab.click("Undo")
+  choose_brush(tab, 14)
+  await_clock(tab, "8:32")
+  click_at(tab, point_of(tab, 12, 5))
+  expect tab.count(css(".followed")) == 0
+  expect tab.value("Plan") == "first_draft" and tab.is_disabled("Undo")
+
+  // There are runners on the bridge, whom the other tool does pick.
+  tab.click("Drag routes")
+  click_at(tab, point_of(tab, 12, 5))
+  expect tab.count(css(".followed")) == 1
+  tab.click("Redo")
+  expect tab.value("Plan") == "well_spaced"
 }

@@ -10,9 +10,8 @@ import ./plan { Plan }
 import ./track { Course }
 import ./viewport { Viewport }
 
-// Opens the page with its clock stopped at 8:00. Drawing is slow on a test's GPU, so it's left off
-// until `draw` is called.
-pub fn open_world(has_touch_screen: Bool = false) -> BrowserTab {
+// Drawing is slow on a test's GPU, so it's left off until `draw` is called.
+pub fn open_playing(has_touch_screen: Bool = false) -> BrowserTab {
   tab = open_blank_tab()
   tab.add_gpu()
   if has_touch_screen { tab.add_touch_screen() }
@@ -20,6 +19,12 @@ pub fn open_world(has_touch_screen: Bool = false) -> BrowserTab {
   tab.set_frame_rate(10)
   tab.set_gpu_drawing(false)
   tab.visit("/")
+  tab
+}
+
+// Opens the page with its clock stopped at 8:00.
+pub fn open_world(has_touch_screen: Bool = false) -> BrowserTab {
+  tab = open_playing(has_touch_screen: has_touch_screen)
   tab.click("Back to the start")
   tab.click("Pause")
   wait(200ms)
@@ -77,15 +82,21 @@ pub fn queues(tab: BrowserTab) -> List<Text> {
   tab.texts(css(".troubles button"))
 }
 
-// ## The map
+// ## The clock
+
+pub fn await_clock(tab: BrowserTab, time: Str, within: Duration = 30s) {
+  expect becomes_true(within, () => tab.texts(role(:timer)) == [time])
+}
 
 // Plays the race until the clock shows this time, which has to be a later one.
 pub fn play_until(tab: BrowserTab, time: Str) {
   tab.click("120×")
   tab.click("Play")
-  expect becomes_true(2m, () => tab.texts(role(:timer)) == [time])
+  await_clock(tab, time, within: 2m)
   tab.click("Pause")
 }
+
+// ## The map
 
 pub fn draw(tab: BrowserTab) {
   tab.set_gpu_drawing(true)

@@ -1,4 +1,4 @@
-import test_tabs { css, role, wait }
+import test_tabs { BrowserTab, css, role, wait }
 import ./driver { distance_from, follow_runner_at, open_world, play_until, point_of }
 
 with test_tabs
@@ -31,4 +31,42 @@ test "a runner who is followed out of a jam finishes in their free time plus the
 
   tab.click("Stop following")
   expect tab.count(css(".followed")) == 0
+}
+
+// The card's number and wave, the runner's pace, and their free-running time.
+fn card(tab: BrowserTab) -> List<Text> {
+  wait(200ms)
+  tab.texts(css(".note.runner :is(b, span, dd:first-of-type)"))
+}
+
+test "the brush picks a runner in a pen, who is still the same person in another plan" {
+  set_time_limit(6m)
+  tab = open_world()
+  tab.click("Paint widths")
+  follow_runner_at(tab, 3.2, 12)
+  before = card(tab)
+  expect tab.is_disabled("Undo") and before.size == 3 and before[0].ends_with(", wave B")
+
+  tab.type("Plan", "Everyone at once")
+  expect card(tab) == before.map(line => line.replace("wave B", "wave A"))
+  tab.click("Undo")
+  expect card(tab) == before
+}
+
+test "a runner is still followed after a zoom, but not once the map is dragged" {
+  set_time_limit(6m)
+  tab = open_world()
+  follow_runner_at(tab, 3.2, 12)
+  tab.click("Zoom in")
+  tab.scroll_by(css("#map"), 0.0, -100.0)
+  wait(200ms)
+  expect tab.count(css(".followed")) == 1
+
+  tab.point_at(css("#map"), 50.0, 300.0)
+  tab.pointer_down()
+  tab.point_at(css("#map"), 20.0, 320.0)
+  tab.pointer_up()
+  wait(200ms)
+  expect tab.count(css(".followed")) == 0
+  expect tab.value("Plan") == "first_draft" and tab.is_disabled("Undo")
 }

@@ -1,7 +1,8 @@
-import test_tabs { BoundingBox, BrowserTab, becomes_true, css, role, wait }
+import test_tabs { BoundingBox, BrowserTab, css, wait }
 import ./driver {
-  average_delay, await_forecast, choose_brush, click_at, color_at, draw, follow_runner_at, is_water,
-  kept_plan, landmark, middle_of, open_world, play_until, point_of, store_plan, street_at,
+  average_delay, await_clock, await_forecast, choose_brush, click_at, color_at, draw,
+  follow_runner_at, is_water, kept_plan, landmark, middle_of, open_world, play_until, point_of,
+  store_plan, street_at,
 }
 import ./plan { Preset }
 
@@ -257,7 +258,7 @@ test "the map keeps its size as the counts of runners grow" {
   var frames = List<List<BoundingBox>>()
   for (minute, time) in [("0", "8:00"), ("35", "8:35")] {
     tab.type("Time", minute)
-    expect becomes_true(30s, () => tab.texts(role(:timer)) == [time])
+    await_clock(tab, time)
     frames.push(List.filled_by(4, k => {
       tab.resize(880 + 40 * k, 700)
       tab.bounding_box(css("#map"))

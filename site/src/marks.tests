@@ -1,7 +1,7 @@
 import test_tabs { BrowserTab, css, wait }
 import ./driver {
-  average_delay, await_forecast, kept_plan, mark_of, marked, open_world, point_of, store_plan,
-  street_at,
+  average_delay, await_forecast, bottlenecks, figures, kept_plan, mark_of, marked, open_world,
+  point_of, store_plan, street_at,
 }
 import ./plan { Plan, Preset }
 import ./sample_routes { block_between, doubling_back }
@@ -89,6 +89,27 @@ test "the brush on Abbey Lane's mark widens Abbey Lane, and the card there names
   tab.type("Plan", preset.title)
   expect paint_mark(tab, "Abbey Lane") == ["Abbey Lane, 8 m wide"]
   expect kept_plan(tab) == widened(preset, (17, 10), (17, 9)) and average_delay(tab) == delay
+}
+
+test "three clicks on the first bottleneck's mark follow the jam from street to street"
+    with test_tabs {
+  set_time_limit(10m)
+  tab = open_world()
+  expect average_delay(tab) == "5:40"
+
+  var plan = Preset.first_draft.plan()
+  for (from, to, delay) in [
+    ((11, 5), (13, 5), "5:52"),
+    ((17, 10), (17, 9), "4:41"),
+    ((17, 9), (17, 8), "4:17"),
+  ] {
+    _ = paint_mark(tab, marked(tab)[0])
+    plan.widths[block_between(from, to)] = 24
+    expect kept_plan(tab) == plan and average_delay(tab) == delay
+  }
+
+  expect figures(tab)[1] == "28%"
+  expect bottlenecks(tab)[0] == "Glovers Row 1,937 h caused 8:38 to 9:26"
 }
 
 test "the brush finds a mark's street after its row has zoomed there" with test_tabs {

@@ -2,7 +2,8 @@ import math { tau }
 import shading { direction, vec2 }
 import test_tabs { BrowserTab, css, role, wait }
 import ./driver {
-  average_delay, colors_along, drag, draw, is_warm, lengths, open_world, play_until, point_of,
+  average_delay, colors_along, drag, draw, is_warm, kept_plan, lengths, open_world, play_until,
+  point_of,
 }
 import ./plan { Plan, Preset }
 import ./ribbon
@@ -223,4 +224,19 @@ test "a refused pull says why, and leaves the plan alone" with test_tabs {
 
   for _ in 0..2 { tab.click("Undo") }
   expect tab.value("Plan") == "first_draft"
+}
+
+test "a pull is still a pull if the brush is chosen in the middle of it" with test_tabs {
+  set_time_limit(6m)
+  tab = open_world()
+  drag(tab, (9, 1), (11, 2))
+  tab.press_in("Paint widths", "enter")
+  (x, y) = point_of(tab, 13, 2)
+  tab.point_at(css("#map"), x, y)
+  tab.pointer_up()
+  expect lengths(tab)[1] == "Short race, 4.7 km" and average_delay(tab) == "4:53"
+  expect tab.is_visible("Width") and kept_plan(tab).widths == Preset.first_draft.plan().widths
+
+  tab.click("Undo")
+  expect_first_draft(tab)
 }

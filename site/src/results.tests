@@ -1,7 +1,7 @@
 import test_tabs { BrowserTab, becomes_true, css, open_tab, role, wait }
 import ./driver {
-  average_delay, await_forecast, bottlenecks, fare_of, figures, follow_runner_at, marked, middle_of,
-  open_on, open_world, paint, queue_at, queues,
+  average_delay, await_clock, await_forecast, bottlenecks, fare_of, figures, follow_runner_at,
+  marked, middle_of, open_on, open_world, paint, queue_at, queues,
 }
 import ./keeper
 import ./model { model }
@@ -137,7 +137,7 @@ test "the page opens on the bottlenecks, and switching lists doesn't change the 
 // Clicks a bottleneck's row, and gives the number held up once the race has stopped.
 fn go_to_worst(tab: BrowserTab, street: Str, time: Str) -> Text {
   tab.click("Show {street}")
-  expect becomes_true(30s, () => tab.texts(role(:timer)) == [time])
+  await_clock(tab, time)
   wait(1s)
   expect tab.texts(role(:timer)) == [time] and tab.is_visible("Play")
   tab.texts(css(".tally .held b"))[0]
@@ -198,7 +198,7 @@ test "on a phone, tapping a row in either list brings the whole map into view" {
   scroll_past_map(tab)
   tab.tap("Show Abbey Lane")
   expect shows_whole_map(tab, 740.0) and tab.is_enabled("Zoom out")
-  expect becomes_true(30s, () => tab.texts(role(:timer)) == ["9:12"])
+  await_clock(tab, "9:12")
   wait(1s)
   expect tab.texts(role(:timer)) == ["9:12"] and tab.is_visible("Play")
 

@@ -1,5 +1,5 @@
-import test_tabs { BrowserTab, TestColor, becomes_true, css, open_blank_tab, open_tab, role, wait }
-import ./driver { await_forecast, draw, is_cool, is_warm, landmark, open_world, paint }
+import test_tabs { BrowserTab, TestColor, css, open_blank_tab, open_tab, role, wait }
+import ./driver { await_clock, await_forecast, draw, is_cool, is_warm, landmark, open_world, paint }
 
 with test_tabs
 
@@ -163,7 +163,7 @@ test "the timeline moves the race forward and back" {
   set_time_limit(6m)
   tab = open_world()
   tab.type("Time", "12")
-  expect becomes_true(10s, () => tab.texts(role(:timer)) == ["8:12"])
+  await_clock(tab, "8:12", within: 10s)
   tab.type("Time", "5")
   wait(3s)
   expect tab.texts(role(:timer)) == ["8:05"]
@@ -215,7 +215,7 @@ test "on a phone, a swipe up from the chart only scrolls, and a tap there goes t
   tab.resize(360, 740)
   tab.type("Time", "31")
   await_forecast(tab)
-  expect becomes_true(30s, () => tab.texts(role(:timer)) == ["8:31"])
+  await_clock(tab, "8:31")
 
   x = tab.bounding_box("Time").width * 0.8
   tab.finger_down("Time", x, 20.0)
@@ -227,7 +227,8 @@ test "on a phone, a swipe up from the chart only scrolls, and a tap there goes t
   tab.hover(css("#map"))
   tab.finger_down("Time", x, 20.0)
   tab.finger_up()
-  expect becomes_true(60s, () => tab.texts(role(:timer)) == ["10:24"]) and tab.is_visible("Play")
+  await_clock(tab, "10:24", within: 60s)
+  expect tab.is_visible("Play")
 }
 
 test "at any slant, a finger on the chart scrolls the page or sets the time, and never both" {

@@ -1,5 +1,5 @@
 import test_tabs { css, open_tab }
-import ./driver { await_forecast, fare_of }
+import ./driver { await_forecast, fare_of, figures }
 
 with test_tabs
 
@@ -26,6 +26,20 @@ test "a wave can be timed, resized, split and joined, and each is one step to un
   tab.click("Redo")
   tab.click("Wave B")
   expect tab.texts(css("output")) == ["9:05", "7,000"]
+}
+
+test "a split keeps its wave chosen, and makes no gun after 10:00 and no seventh wave" {
+  set_time_limit(6m)
+  tab = open_tab("/")
+  tab.click("Wave E")
+  tab.type("Gun", "115")
+  tab.click("Split in two")
+  expect tab.texts(css(".field-bar [aria-pressed=true]")) == ["E"]
+  expect tab.texts(css("output")) == ["9:55", "3,400"] and tab.is_disabled("Split in two")
+
+  tab.click("Wave F")
+  expect tab.texts(css("output")) == ["10:00", "3,000"]
+  expect figures(tab) == ["5:40", "18%", "11:47", "3:17", "7:16"]
 }
 
 test "a wave says when it has to wait for the one in front" {
