@@ -12,7 +12,6 @@ import ./planner
 import ./playback
 import ./sidebar { Sidebar }
 import ./timeline { Timeline }
-import ./tools
 import ./world { World }
 
 const config = site.Config { wasm: ["site/src/forecaster"] }
@@ -62,7 +61,7 @@ view Page() {
   <main
     class="dark"
     on.keydown={keys.press(event)}
-    on.wheel={if tools.is_dragging { event.prevent_default() }}
+    on.wheel={if planner.course_drag is not none { event.prevent_default() }}
   >
     <Sidebar/>
     <CityMap/>

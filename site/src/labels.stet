@@ -1,13 +1,14 @@
 // The words and marks that lie over the map.
 import shading { Vec2, vec2 }
 import ./city
+import ./drags { Cursor }
 import ./follower
 import ./map
 import ./marks { Marks }
 import ./planner
 import ./ribbon
 import ./routes { Refusal }
-import ./tools { Cursor }
+import ./tools
 import ./track { Course, stretch_length }
 import ./words
 

@@ -17,10 +17,9 @@ pub var shown = Viewport {}
 
 var pointers = gestures.Pointers.new()
 
-// The pointer that has taken hold of a course. It may still be down after its drag is cancelled.
-var holder: Int? = none
-
-fn was_cancelled(event: PointerEvent) -> Bool { @holder == event.id and not tools.is_dragging }
+// Those of them that are free to pan the map or pick a runner. One that takes hold of a course
+// isn't, even once its drag is cancelled, unless it's a pinch that cancels it.
+var free_pointers = Set<Int>()
 
 // Keeps up with the canvas's size, which changes with the window's.
 pub fn measure(element: HTMLCanvasElement) {
@@ -34,7 +33,7 @@ pub fn measure(element: HTMLCanvasElement) {
 // Whatever pans or zooms the map does so here. It holds still under a drag, or the streets that
 // slid past the pointer would be changed.
 fn steer(change: fn(edit Viewport)) {
-  if not tools.is_dragging { change(edit @shown) }
+  if planner.course_drag is none { change(edit @shown) }
 }
 
 fn follow(motion: Motion) { steer((edit it) => it.follow(motion)) }
@@ -68,7 +67,7 @@ fn hover(event: PointerEvent) {
 }
 
 fn leave() {
-  tools.hover(none)
+  tools.hide_cursor()
   inspector.hover(none)
 }
 
@@ -76,39 +75,41 @@ fn leave() {
 fn press(event: PointerEvent) {
   if event.button != 0 { return }
   @pointers.press(event)
+  @free_pointers.add(event.id)
   inspector.hover(none)
-
-  // A pointer is free again once its drag becomes a pinch, or it's pressed anew.
-  if tools.is_dragging or @holder == event.id { @holder = none }
   if @pointers.count() > 1 {
+    if planner.course_drag is some(drag) { @free_pointers.add(drag.pointer) }
     tools.cancel()
   } else if spot_under(event) is some(spot) {
-    @holder = event.id
-    tools.begin(spot)
+    _ = @free_pointers.swap_remove(event.id)
+    tools.begin(event.id, spot)
   }
 }
 
 fn move(event: PointerEvent) {
   if @pointers.count() == 0 { hover(event) }
   motion = @pointers.move(event) else return
-  if tools.is_dragging {
+  if planner.course_drag is not none {
     tools.drag_to(@shown.place_at(motion.x, motion.y), slack(event))
   } else if motion.pointer_count > 1 {
     follow(motion)
-  } else if not was_cancelled(event) {
+  } else if @free_pointers.has(event.id) {
     follower.stop()
     follow(motion)
   }
 }
 
+// A tap picks a runner, even one who is on a course, unless it's a dab of the brush.
 fn lift(event: PointerEvent) {
-  is_tap = @pointers.lift(event) and not was_cancelled(event)
-  if is_tap and not tools.is_painting { follower.pick(@shown.place_at(event.x, event.y)) }
+  can_pick = @free_pointers.has(event.id) or planner.course_drag?.work is some(:pull(_))
+  if @pointers.lift(event) and can_pick { follower.pick(@shown.place_at(event.x, event.y)) }
+  _ = @free_pointers.swap_remove(event.id)
   if @pointers.count() == 0 { tools.finish() }
 }
 
 fn cancel(event: PointerEvent) {
   @pointers.cancel(event)
+  _ = @free_pointers.swap_remove(event.id)
   tools.cancel()
 }
 
@@ -116,7 +117,7 @@ fn press_key(event: KeyEvent) {
   follow(gestures.key(event, @shown.width, @shown.height) else return)
 
   // An arrow would also scroll a narrow page, and the map with it.
-  if tools.is_dragging { event.prevent_default() }
+  if planner.course_drag is not none { event.prevent_default() }
 }
 
 pub view CityMap() {

@@ -2,6 +2,7 @@
 import storage
 import tab as this_tab
 import extra/undo
+import ./drags { CourseDrag, Drag }
 import ./keeper
 import ./layout { Layout }
 import ./plan { Plan }
@@ -12,19 +13,15 @@ pub var settled = keeper.kept
 // The plan with any drag that's under way. The race only starts again once the drag is over.
 pub var draft = keeper.kept
 
-// Where a drag is made, and by which pointer, so that no other can move or end it. The map keeps
-// track of its own pointers, and a slider that's moved by a key has none.
-pub type Surface = map | start_line(pointer: Int) | slider(pointer: Int?)
+pub var drag: Drag? = none
 
-// There's only ever one drag under way.
-pub var dragged: Surface? = none
-
-tested claim @dragged is not none or @draft == @settled
+tested claim @drag is not none or @draft == @settled
 
 // A reload would give back the plan that's being run, or else the page says that it won't.
 tested claim keeper.was_refused or keeper.kept == @settled
 
-pub live is_dragging = @dragged is not none
+pub live is_dragging = @drag is not none
+pub live course_drag: CourseDrag? = if @drag is some(:course(it)) { it } else { none }
 pub live layout = Layout.of(@draft)
 
 var history = undo.History<Plan>.new()
@@ -50,23 +47,30 @@ fn follow_other_tab() {
 }
 
 // Another drag or change cancels the one that's under way, so that half a drag is never kept.
-pub fn begin_drag(surface: Surface) {
-  cancel_drag()
-  @dragged = surface
+pub fn begin_drag(begun: Drag) {
+  if @is_dragging { cancel_drag() }
+  @drag = begun
 }
 
 // A pointer may go on moving after its drag is cancelled, and that changes nothing.
-pub fn sketch(surface: Surface, change: fn(edit Plan)) {
-  if @dragged == surface { change_draft(change) }
+pub fn sketch(moved: Drag, change: fn(edit Plan)) {
+  if @drag == moved { change_draft(change) }
 }
 
-pub fn finish_drag(surface: Surface) {
-  if @dragged != surface { return }
-  @dragged = none
+// A drag on a course changes as it goes, along with the plan.
+pub fn sketch_course(change: fn(edit CourseDrag, edit Plan)) {
+  var moved = @course_drag else return
+  change_draft((edit plan) => change(edit moved, edit plan))
+  @drag = :course(moved)
+}
+
+pub fn finish_drag(ended: Drag) {
+  if @drag != ended { return }
+  @drag = none
   settle()
 }
 
-pub fn cancel_drag() { (@dragged, @draft) = (none, @settled) }
+pub fn cancel_drag() { (@drag, @draft) = (none, @settled) }
 
 // Makes a change at once, as one step.
 pub fn commit(change: fn(edit Plan)) {
@@ -78,7 +82,7 @@ pub fn commit(change: fn(edit Plan)) {
 fn change_draft(change: fn(edit Plan)) {
   var changed = @draft
   change(edit changed)
-  @draft = changed
+  if changed != @draft { @draft = changed }
 }
 
 fn settle() {

@@ -2,18 +2,23 @@
 import shading { Vec2 }
 import ./city { Junction }
 import ./layout { Layout, Spot }
-import ./routes { Routes }
+import ./routes { Refusal, Routes }
 import ./stroke { Stroke }
 import ./track { Course }
 
-// It's all as it was when the pull began. `held` is a position in the course's route. `ends` are
-// those of the block where it took hold, and `pavement` covers that block and the next each way.
+// A junction that the route was pulled to, and why that was refused, if it was.
+pub data Attempt { target: Junction, refusal: Refusal? = none }
+
+// All but `latest` is as it was when the pull began. `held` is a position in the course's route.
+// `ends` are those of the block where it took hold, and `pavement` covers that block and the next
+// each way.
 pub type Pull {
   pub readonly course: Course,
   routes: Routes,
   held: Size,
   ends: List<Junction>,
   pavement: List<Stroke>,
+  latest: Attempt? = none,
 }
 
 // `layout` is of a plan that has these routes.
@@ -55,14 +60,22 @@ fn pavement_of(layout: Layout, course: Course, from: Size, to: Size) -> List<Str
   strokes
 }
 
+// Follows the pointer, and searches for a route only when the target changes. Where the pull is
+// refused, `sketched` keeps the last routes that were allowed.
+pub fn Pull.move_to(edit self, place: Vec2, edit sketched: Routes) -> Attempt {
+  var attempt = Attempt { target: @target(place) }
+  if @latest is some(latest) and latest.target == attempt.target { return latest }
+  { sketched = @routes_through(attempt.target) } catch why { attempt.refusal = why }
+  @latest = attempt
+  attempt
+}
+
 // The junction that the route is pulled to while the pointer is at this place. A pointer that has
 // only slipped along the course leaves the held one where it is.
-pub fn Pull.target(self, place: Vec2) -> Junction {
+fn Pull.target(self, place: Vec2) -> Junction {
   nearest = city.nearest_junction(place)
   is_slip = @ends.has(nearest) or @pavement.any(stroke => stroke.depth(place) >= 0)
   if is_slip { @routes.junctions(@course)[@held] } else { nearest }
 }
 
-pub fn Pull.routes_through(self, target: Junction) -> Routes {
-  @routes.pulled(@course, @held, target)
-}
+fn Pull.routes_through(self, target: Junction) -> Routes { @routes.pulled(@course, @held, target) }

@@ -8,7 +8,7 @@ import ./driver {
 import ./plan { Plan, Preset }
 import ./ribbon
 import ./sample_plans { tangled_plan }
-import ./sample_routes { winding }
+import ./sample_routes { at, winding }
 
 // A pull of the course, by a stretch between the junctions at `leg` and `leg + 1` of its route.
 data Taken { plan: Plan, layout: Layout, leg: Int, spot: Spot, pull: Pull }
@@ -113,6 +113,27 @@ test "a pull can begin from a spot of a route that has since been taken back" {
 
   pull = Pull.begin(plan.routes, Layout.of(plan), spot)
   expect pull.routes_through(pull.target(city.on_map(vec2(20, 8)))) == plan.routes
+}
+
+test "a refused pull keeps the last routes that were allowed, and a search isn't made twice" {
+  plan = Preset.first_draft.plan()
+  layout = Layout.of(plan)
+  (held, allowed, refused) = (at(16, 11), at(17, 11), at(16, 10))
+  spot = layout.spot_at(city.on_map(held.on_grid()), 0) else panic("the long race goes there")
+  var pull = Pull.begin(plan.routes, layout, spot), sketched = copy plan.routes
+  expect pull.move_to(city.on_map(allowed.on_grid()), edit sketched) == Attempt { target: allowed }
+  found = sketched
+  expect found.junctions(:long).has(allowed) and found != plan.routes
+
+  // The routes that it's given would be replaced, if it searched again.
+  var untouched = copy plan.routes
+  _ = pull.move_to(city.on_map(allowed.on_grid()), edit untouched)
+  expect untouched == plan.routes
+
+  for _ in 0..2 {
+    attempt = pull.move_to(city.on_map(refused.on_grid()), edit sketched)
+    expect attempt == Attempt { target: refused, refusal: :not_safe } and sketched == found
+  }
 }
 
 // ## On the page

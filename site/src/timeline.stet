@@ -14,8 +14,8 @@ pub var canvas: HTMLCanvasElement? = none
 
 // The ticks from one end of the timeline to the other. It keeps its length until a new forecast is
 // done and no wave is being dragged, and is always long enough for the latest gun.
-pub live span = match planner.dragged {
-  some(:start_line(_)) => @span_when_pressed
+pub live span = match planner.drag {
+  some(:wave(_)) => @span_when_pressed
   else => max(@latest_finish.ceil_div(half_hour), 6) * half_hour
 }
 
@@ -117,21 +117,21 @@ view StartLine(course: Course) {
     wave_editor.choose(course, slot.wave)
     @hold = Hold { slot, gun: planner.settled.waves(course).list[slot.wave].gun, x: event.x }
     @span_when_pressed = @span
-    planner.begin_drag(:start_line(event.id))
+    planner.begin_drag(:wave(event.id))
   }
 
   fn slide(event: PointerEvent) {
     Hold { slot, gun, x } = @hold else return
     ticks = if (event.x - x).abs() > most_slip { ticks_in(event.x - x, event.width) } else { 0 }
     moved = waves.gun_after_drag(gun, slot.from, ticks)
-    planner.sketch(:start_line(event.id), (edit it) => it.waves(course).set_gun(slot.wave, moved))
+    planner.sketch(:wave(event.id), (edit it) => it.waves(course).set_gun(slot.wave, moved))
   }
 
   <div
     class="start-line {course.name}"
     on.pointerdown={if event.button == 0 { take_hold(event) }}
     on.pointermove={slide(event)}
-    on.pointerup={planner.finish_drag(:start_line(event.id))}
+    on.pointerup={planner.finish_drag(:wave(event.id))}
     on.pointercancel={planner.cancel_drag()}
   >
     <span class="wide-only">"{course.title}: drag a wave to time it"</span>

@@ -3,12 +3,13 @@ import icons { Icon }
 import shading { Vec2 }
 import ./brush { streets_under }
 import ./city
+import ./drags { CourseDrag, Cursor, Work }
 import ./layout { Spot }
+import ./plan { Plan }
 import ./planner
-import ./pull { Pull }
+import ./pull { Attempt, Pull }
 import ./ribbon
-import ./routes { Refusal }
-import ./track { Course, Width }
+import ./track { Width }
 
 table Tool | title: Str     | hint: Str {
   route    | "Drag routes"  | "Pull a course onto other streets, or tap a runner to follow them."
@@ -21,23 +22,10 @@ var brush: Width = 24
 // However far the map is zoomed in, a stroke may stray this many meters past the curb.
 const least_slack: F32 = 30
 
-type Drag = pull(Pull) | paint(last: Vec2)
+// What a press would take hold of, while no pointer is down on the map.
+var hovered: Cursor? = none
 
-var drag: Drag? = none
-
-pub live is_dragging = planner.dragged == :map
-pub live is_painting = @drag is some(:paint(_))
-
-// A mark on the map that shows what a drag would change, or is changing.
-pub type Cursor =
-  | grip(at: Vec2, course: Course)
-  | refusal(at: Vec2, why: Refusal)
-  | brush(at: Vec2, meters: F32)
-
-var mark: Cursor? = none
-
-// A drag's mark goes as soon as anything cancels it, though its pointer may still be down.
-pub live cursor = if @drag is none or @is_dragging { @mark } else { none }
+pub live cursor: Cursor? = if planner.course_drag is some(drag) { drag.cursor } else { @hovered }
 
 // Where the tool would take hold.
 pub fn spot_at(place: Vec2, slack: F32) -> Spot? {
@@ -47,65 +35,70 @@ pub fn spot_at(place: Vec2, slack: F32) -> Spot? {
   }
 }
 
-pub fn hover(spot: Spot?) {
-  @mark = spot.map(it => match @tool {
-    :route => Cursor.grip(it.at, it.course)
-    :width => Cursor.brush(it.at, F32(@brush) * ribbon.widening)
-  })
+fn cursor_on(spot: Spot) -> Cursor {
+  match @tool {
+    :route => :grip(spot.at, spot.course)
+    :width => :brush(spot.at, F32(@brush) * ribbon.widening)
+  }
 }
 
-pub fn begin(spot: Spot) {
-  planner.begin_drag(:map)
-  hover(spot)
-  match @tool {
-    :route => @drag = :pull(Pull.begin(planner.draft.routes, planner.layout, spot))
-    :width => paint(spot.at, spot.at, least_slack)
+pub fn hover(spot: Spot?) { @hovered = spot.map(it => cursor_on(it)) }
+
+// A pointer has left the map. A drag's cursor comes back with its next move.
+pub fn hide_cursor() {
+  @hovered = none
+  planner.sketch_course((edit drag, edit _) => drag.cursor = none)
+}
+
+pub fn begin(pointer: Int, spot: Spot) {
+  // A pull mustn't start from the routes of a drag that it replaces.
+  cancel()
+  work: Work = match @tool {
+    :route => :pull(Pull.begin(planner.draft.routes, planner.layout, spot))
+    :width => :stroke(spot.at)
   }
+
+  planner.begin_drag(:course(CourseDrag { pointer, work, cursor: cursor_on(spot) }))
+  if @tool == :width { drag_to(spot.at, least_slack) }
 }
 
 // `slack` is how many meters from a course a press would still find it.
 pub fn drag_to(place: Vec2, slack: F32) {
-  match copy @drag else return {
-    :pull(begun) => pull_to(begun, place)
-    :paint(last) => paint(last, place, max(slack, least_slack))
-  }
+  planner.sketch_course((edit drag, edit plan) => {
+    match edit drag.work {
+      :pull(begun) => drag.cursor = pull_to(edit begun, place, edit plan)
+      :stroke(reached) => {
+        drag.cursor = paint(reached, place, max(slack, least_slack), edit plan) else drag.cursor
+        reached = place
+      }
+    }
+  })
 }
 
-// Where a pull is refused, the last route that was allowed stays.
-fn pull_to(begun: Pull, place: Vec2) {
-  target = begun.target(place)
+fn pull_to(edit begun: Pull, place: Vec2, edit plan: Plan) -> Cursor {
+  Attempt { target, refusal } = begun.move_to(place, edit plan.routes)
   at = city.on_map(target.on_grid())
-  if @mark is some(:grip(tried, _) | :refusal(tried, _)) and tried == at { return }
-
-  pulled = begun.routes_through(target) catch why {
-    @mark = :refusal(at, why)
-    return
-  }
-
-  @mark = :grip(at, begun.course)
-  planner.sketch(:map, (edit it) => it.routes = pulled)
+  if refusal is some(why) { :refusal(at, why) } else { :grip(at, begun.course) }
 }
 
-fn paint(from: Vec2, to: Vec2, slack: F32) {
-  var painted = planner.draft.widths
-  for street in streets_under(planner.draft, planner.layout, from, to, slack) {
-    painted[street] = @brush
+// Gives the brush's cursor, unless the stroke has strayed from the courses.
+fn paint(from: Vec2, to: Vec2, slack: F32, edit plan: Plan) -> Cursor? {
+  for street in streets_under(plan, planner.layout, from, to, slack) {
+    plan.widths[street] = @brush
   }
 
-  if spot_at(to, slack) is some(spot) { hover(spot) }
-  @drag = :paint(to)
-  if painted != planner.draft.widths { planner.sketch(:map, (edit it) => it.widths = painted) }
+  spot_at(to, slack).map(spot => cursor_on(spot))
 }
 
 pub fn finish() {
-  planner.finish_drag(:map)
-  (@drag, @mark) = (none, none)
+  @hovered = none
+  if planner.course_drag is some(drag) { planner.finish_drag(:course(drag)) }
 }
 
 // Cancels any drag, wherever it began.
 pub fn cancel() {
+  @hovered = none
   planner.cancel_drag()
-  finish()
 }
 
 pub view Toolbar() {

@@ -1,8 +1,9 @@
 // The controls that divide each race into waves.
 import icons { Icon }
 import widgets/tabs
+import ./drags { Drag }
 import ./forecast
-import ./planner { Surface }
+import ./planner
 import ./track { Course }
 import ./usual_route { UsualRoute }
 import ./waves { Waves, latest_gun, least_size, ticks_per_minute }
@@ -18,14 +19,14 @@ pub live chosen: Size = min(@wanted, @field.list.size - 1)
 
 // A slider that's being dragged would otherwise go on to change this wave too.
 pub fn choose(of: Course, index: Size) {
-  if planner.dragged is some(:slider(_)) { planner.cancel_drag() }
+  if planner.drag is some(:slider(_)) { planner.cancel_drag() }
   (@course, @wanted) = (of, index)
 }
 
 fn commit(change: fn(edit Waves)) { planner.commit((edit it) => change(edit it.waves(@course))) }
 
-fn sketch(surface: Surface, change: fn(edit Waves)) {
-  planner.sketch(surface, (edit it) => change(edit it.waves(@course)))
+fn sketch(drag: Drag, change: fn(edit Waves)) {
+  planner.sketch(drag, (edit it) => change(edit it.waves(@course)))
 }
 
 pub view WaveEditor() {
@@ -87,7 +88,7 @@ view ChosenWave() {
       min="0"
       max={latest_gun}
       setting={@wave.gun}
-      on.slide={sketch(value.surface, (edit it) => it.set_gun(@chosen, value.to))}
+      on.slide={sketch(value.drag, (edit it) => it.set_gun(@chosen, value.to))}
     />
     <output>{words.time_of_day(@gun)}</output>
   </div>
@@ -100,7 +101,7 @@ view ChosenWave() {
       step="100"
       is_disabled={@field.list.size == 1}
       setting={@wave.size}
-      on.slide={sketch(value.surface, (edit it) => it.resize(@chosen, value.to))}
+      on.slide={sketch(value.drag, (edit it) => it.resize(@chosen, value.to))}
     />
     <output>{@wave.size.with_commas()}</output>
   </div>
@@ -143,7 +144,7 @@ view WaveFare() {
   </p>
 }
 
-data Slide { surface: Surface, to: Int }
+data Slide { drag: Drag, to: Int }
 
 // A slider whose moves are a drag to the planner. `on.slide` should sketch the new value.
 view Slider(setting: Int, is_disabled: Bool = false, on.slide: Slide, ...input) {
@@ -162,11 +163,11 @@ view Slider(setting: Int, is_disabled: Bool = false, on.slide: Slide, ...input) 
 
   // Each press of a key is a whole drag.
   fn slide(to: Int) {
-    surface = Surface.slider(@pointers.last())
-    if not @pointers.is_empty() { return on.slide(Slide { surface, to }) }
-    planner.begin_drag(surface)
-    on.slide(Slide { surface, to })
-    planner.finish_drag(surface)
+    drag = Drag.slider(@pointers.last())
+    if not @pointers.is_empty() { return on.slide(Slide { drag, to }) }
+    planner.begin_drag(drag)
+    on.slide(Slide { drag, to })
+    planner.finish_drag(drag)
   }
 
   <input
