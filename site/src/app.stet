@@ -11,6 +11,7 @@ import ./map { CityMap }
 import ./planner
 import ./playback
 import ./sidebar { Sidebar }
+import ./steering
 import ./timeline { Timeline }
 import ./world { World }
 
@@ -48,8 +49,8 @@ task play {
     playback.report(world.morning)
     inspector.report(world)
     follower.report(world)
-    map.measure(canvas)
-    world.draw(canvas, map.shown, F32(now / 1000.0))
+    steering.measure(canvas)
+    world.draw(canvas, steering.shown, F32(now / 1000.0))
 
     if picture.chart != forecast.charted { picture = Picture.of(forecast.charted) }
     if timeline.canvas is some(strip) { picture.draw(strip, timeline.span) }
@@ -57,11 +58,10 @@ task play {
 }
 
 view Page() {
-  // Beside the map, the wheel would scroll a narrow page, and the map with it, under a drag.
   <main
     class="dark"
     on.keydown={keys.press(event)}
-    on.wheel={if planner.course_drag is not none { event.prevent_default() }}
+    on.wheel={steering.stop_scrolling(event.handle)}
   >
     <Sidebar/>
     <CityMap/>

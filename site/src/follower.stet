@@ -3,8 +3,8 @@
 import icons { Icon }
 import shading { Vec2 }
 import ./field { Starter }
-import ./map
 import ./runner { Runner, seconds_per_tick }
+import ./steering
 import ./waves
 import ./words
 import ./world { World }
@@ -43,7 +43,7 @@ pub fn report(world: World) {
     free_time: runner.free_time(track),
   }
 
-  map.center_on(at)
+  steering.center_on(at)
 }
 
 fn find_again(world: World) -> Size? {

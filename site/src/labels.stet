@@ -3,11 +3,11 @@ import shading { Vec2, vec2 }
 import ./city
 import ./drags { Cursor }
 import ./follower
-import ./map
 import ./marks { Marks }
 import ./planner
 import ./ribbon
 import ./routes { Refusal }
+import ./steering
 import ./tools
 import ./track { Course, stretch_length }
 import ./words
@@ -29,7 +29,7 @@ view ToolCursor(cursor: Cursor) {
     :grip(at, course) => <Pin at={at}><div class="handle {course.name}"></div></Pin>
     :refusal(at, why) => <RefusedPull at={at} why={why}/>
     :brush(at, meters) => <Pin at={at}>
-      <div class="brush" style.width="{meters / map.shown.meters_per_pixel()}px"></div>
+      <div class="brush" style.width="{meters / steering.shown.meters_per_pixel()}px"></div>
     </Pin>
   }
 }
@@ -41,7 +41,7 @@ table explain(why: Refusal) -> Str {
 
 // The ring is as far along its words as it is across the map, so that neither edge cuts them off.
 view RefusedPull(at: Vec2, why: Refusal) {
-  live percent_across = map.shown.point_of(at).0 / map.shown.width * 100.0
+  live percent_across = steering.shown.point_of(at).0 / steering.shown.width * 100.0
 
   <Pin at={at}>
     <div class="handle refused">
@@ -67,13 +67,13 @@ view CourseLabels(course: Course) {
 // It stands a little way back from the race's own curb.
 fn signpost(course: Course, kilometer: Int) -> Vec2 {
   marker = planner.layout.markers(course)[kilometer * stretches_per_kilometer]
-  setback = marker.side.normalize_or_zero() * map.shown.meters_per_pixel() * 12
+  setback = marker.side.normalize_or_zero() * steering.shown.meters_per_pixel() * 12
   marker.at + (marker.side + setback) * ribbon.own_side(course)
 }
 
 // Centers its children on a place on the map.
 pub view Pin(at: Vec2, children: view(), ...div) {
-  live point = map.shown.point_of(at)
+  live point = steering.shown.point_of(at)
 
   <div class="pin" style.left="{@point.0}px" style.top="{@point.1}px" ...>children()</div>
 }

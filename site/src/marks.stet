@@ -1,11 +1,11 @@
 // The bottlenecks' marks on the map. Sizes are in CSS pixels.
 import ./labels { Pin }
-import ./map
 import ./results
+import ./steering
 
 pub view Marks() {
   live names =
-    place_names(results.marked.map(it => map.shown.point_of(it.place())), map.shown.width)
+    place_names(results.marked.map(it => steering.shown.point_of(it.place())), steering.shown.width)
 
   for index, bottleneck in results.marked {
     name = @names[index]

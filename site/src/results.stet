@@ -2,8 +2,8 @@
 import widgets/tabs
 import ./causes { Bottleneck }
 import ./forecast
-import ./map
 import ./playback
+import ./steering
 import ./verdict { Verdict }
 import ./words
 
@@ -103,7 +103,7 @@ view Bottlenecks(listed: [Bottleneck]) {
 }
 
 fn show_at_worst(bottleneck: Bottleneck) {
-  map.look_at(bottleneck.place())
+  steering.look_at(bottleneck.place())
   playback.pause_at(bottleneck.peak + 1)
 }
 
@@ -116,7 +116,7 @@ view Troubles(verdict: Verdict) {
         class="plain"
         aria-label="Show {trouble.street}"
         style.background-size="{trouble.lost_seconds * 100 / worst.lost_seconds}% 100%"
-        on.click={map.look_at(trouble.at)}
+        on.click={steering.look_at(trouble.at)}
       >
         {trouble.street}
         <span>" {words.runner_time(trouble.lost_seconds)} lost"</span>
