@@ -45,9 +45,9 @@ aside .alert { margin: 0 }
 .results .headline dd { font-size: 36px; line-height: 1.1; color: var(--stain) }
 .results small { display: block; font-size: 13px }
 .results [role=tabpanel] { margin: 0; padding: 6px 0 0 }
-.troubles, .bottlenecks { display: grid; gap: 3px }
-:is(.troubles, .bottlenecks) button { display: flex; justify-content: space-between; padding: 3px 8px; border-radius: 3px; background: linear-gradient(#62198c90, #62198c90) no-repeat }
-:is(.troubles, .bottlenecks) button:enabled:hover { background-color: var(--secondary) }
+.queues, .bottlenecks { display: grid; gap: 3px }
+:is(.queues, .bottlenecks) button { display: flex; justify-content: space-between; padding: 3px 8px; border-radius: 3px; background: linear-gradient(#62198c90, #62198c90) no-repeat }
+:is(.queues, .bottlenecks) button:enabled:hover { background-color: var(--secondary) }
 .bottlenecks button { flex-wrap: wrap; row-gap: 0; opacity: 1 }
 .bottlenecks .times { flex-basis: 100%; font-size: 12px; line-height: 1.2; color: var(--muted-foreground) }
 .bottlenecks p { margin: 0; padding: 3px 8px }

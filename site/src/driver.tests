@@ -79,7 +79,7 @@ pub fn fare_of(tab: BrowserTab, course: Course, letter: Str) -> List<Text> {
 // Switches to the list of queues, and reads it.
 pub fn queues(tab: BrowserTab) -> List<Text> {
   tab.click("Queues")
-  tab.texts(css(".troubles button"))
+  tab.texts(css(".queues button"))
 }
 
 // ## The clock

@@ -4,8 +4,8 @@ import ./city
 import ./layout { Spot }
 import ./morning { Morning }
 import ./poses { Doing }
-import ./queues
 import ./runner { seconds_per_tick }
+import ./tracing
 import ./track { Stretch }
 import ./words
 import ./world { World }
@@ -45,7 +45,7 @@ pub fn hover(spot: Spot?) { @hovered = spot?.at }
 
 fn read_stretch(morning: Morning, place: Vec2) -> Reading? {
   stretch = (try morning.layout.stretch_at(place, 0)).stretch
-  head = queues.heads(morning.race)[stretch]
+  head = tracing.heads(morning.race)[stretch]
   Reading {
     street: street_of(stretch, morning),
     width: morning.race.track.widths[stretch],

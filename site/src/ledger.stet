@@ -1,8 +1,8 @@
 // Charges each lost tick to the head of its queue. A street here is all the blocks of one name.
 import ./city { NameId }
-import ./queues { head_from }
 import ./race { Race }
 import ./runner { Runner }
+import ./tracing { head_from }
 import ./waves { WaveId, wave_ids }
 
 // `streets` has each stretch's street, and `waves` each runner's wave. The charges are in ticks:
@@ -65,7 +65,7 @@ pub fn Ledger.charge(edit self, race: Race) {
     charges.sum() == (old @by_wave)[wave].sum() + race.held.count(it => @waves[it.runner] == wave)
   }
 
-  heads = queues.heads(race)
+  heads = tracing.heads(race)
   var this_tick = List.filled(city.names.size, u32(0))
   for done, holdup in race.held {
     invariant this_tick.sum() == done

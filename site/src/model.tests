@@ -154,7 +154,7 @@ fn stopwatch(seconds: Int) -> Text {
   "{minutes}:{(seconds % 60).zero_pad(2)}"
 }
 
-pub fn Modeled.troubles(self) -> List<Text> {
+pub fn Modeled.queues(self) -> List<Text> {
   @streets[..3].map(loss => "{loss.street} {hours_and_minutes(loss.in_all)} lost")
 }
 

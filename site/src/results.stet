@@ -78,7 +78,7 @@ view Streets(verdict: Verdict) {
   <tabs.Panel id="streets">
     match @listing {
       :bottlenecks => <Bottlenecks listed={verdict.bottlenecks}/>
-      :queues => <Troubles verdict={verdict}/>
+      :queues => <Queues verdict={verdict}/>
     }
   </tabs.Panel>
 }
@@ -107,19 +107,19 @@ fn show_at_worst(bottleneck: Bottleneck) {
   playback.pause_at(bottleneck.peak + 1)
 }
 
-view Troubles(verdict: Verdict) {
-  worst = verdict.troubles.first() else return
+view Queues(verdict: Verdict) {
+  worst = verdict.queues.first() else return
 
-  <div class="troubles">
-    for trouble in verdict.troubles {
+  <div class="queues">
+    for queue in verdict.queues {
       <button
         class="plain"
-        aria-label="Show {trouble.street}"
-        style.background-size="{trouble.lost_seconds * 100 / worst.lost_seconds}% 100%"
-        on.click={steering.look_at(trouble.at)}
+        aria-label="Show {queue.street}"
+        style.background-size="{queue.lost_seconds * 100 / worst.lost_seconds}% 100%"
+        on.click={steering.look_at(queue.at)}
       >
-        {trouble.street}
-        <span>" {words.runner_time(trouble.lost_seconds)} lost"</span>
+        {queue.street}
+        <span>" {words.runner_time(queue.lost_seconds)} lost"</span>
       </button>
     }
   </div>

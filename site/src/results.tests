@@ -39,7 +39,7 @@ test "each preset's figures are a plain model's, even if it's chosen in the midd
   modeled = model(preset.plan())
   expect figures(tab) == modeled.figures()
   expect bottlenecks(tab) == modeled.bottlenecks()
-  expect queues(tab) == modeled.troubles()
+  expect queues(tab) == modeled.queues()
   for course in Course.all {
     for index, wave in preset.plan().waves(course).list {
       expect fare_of(tab, course, waves.letter(index)) == [modeled.fare(course, index, wave.size)]
@@ -59,7 +59,7 @@ test "after a change, the forecast's worst place is where the map's race loses t
   tab.type("Time", "180")
   wait(40s)
   expect figures(tab) == modeled.figures()
-  expect bottlenecks(tab) == modeled.bottlenecks() and queues(tab) == modeled.troubles()
+  expect bottlenecks(tab) == modeled.bottlenecks() and queues(tab) == modeled.queues()
   expect tab.texts(role(:timer)) == [modeled.figures()[2]]
 
   worst = modeled.streets[0]
@@ -118,7 +118,7 @@ test "the page opens on the bottlenecks, and switching lists doesn't change the 
   set_time_limit(6m)
   tab = open_tab("/")
   await_forecast(tab)
-  expect bottlenecks(tab) == first_bottlenecks and tab.count(css(".troubles")) == 0
+  expect bottlenecks(tab) == first_bottlenecks and tab.count(css(".queues")) == 0
   expect queues(tab)[0] == "College Avenue 1,678 h lost" and bottlenecks(tab).is_empty()
   expect tab.is_disabled("Undo") and tab.stored(:local, keeper.key) is none
 

@@ -7,21 +7,21 @@ import ./layout { Site }
 import ./runner { seconds_per_tick }
 
 // A named street where time was lost, and the place on it where most was.
-pub data Trouble { key street: Text, lost_seconds: Int, at: Vec2 }
+pub data Queue { key street: Text, lost_seconds: Int, at: Vec2 }
 
-// `troubles` and `bottlenecks` have the worst streets first, and `fares` is by WaveId.
+// `queues` and `bottlenecks` have the worst streets first, and `fares` is by WaveId.
 pub data Verdict {
   mean_delay_seconds: Int,
   never_held_percent: Int,
   last_finish: Int,
   mean_wait_seconds: Int,
   longest_wait_seconds: Int,
-  troubles: List<Trouble>,
+  queues: List<Queue>,
   bottlenecks: List<Bottleneck>,
   fares: List<Fare?>,
 }
 
-const most_troubles = 3
+const most_queues = 3
 
 // `waits` has the ticks that each runner waited to start.
 pub fn Verdict.of(outcome: Outcome, waits: [Int], sites: [Site]) -> Verdict {
@@ -42,7 +42,7 @@ pub fn Verdict.of(outcome: Outcome, waits: [Int], sites: [Site]) -> Verdict {
   claim every wait in waits { wait * 2 <= result.longest_wait_seconds }
   claim any wait in waits { wait * 2 == result.longest_wait_seconds }
   claim result.last_finish == outcome.last_finish
-  claim are_the_worst(result.troubles, outcome.stains, sites)
+  claim are_the_worst(result.queues, outcome.stains, sites)
   claim are_the_bottlenecks(result.bottlenecks, outcome.ledger, sites)
   claim are_the_fares(result.fares, outcome.ledger)
 
@@ -53,25 +53,25 @@ pub fn Verdict.of(outcome: Outcome, waits: [Int], sites: [Site]) -> Verdict {
     last_finish: outcome.last_finish,
     mean_wait_seconds: (waits.sum() * seconds_per_tick).floor_div(waits.size),
     longest_wait_seconds: (waits.max() else panic("a race has runners")) * seconds_per_tick,
-    troubles: troubles_in(outcome.stains, sites),
+    queues: queues_in(outcome.stains, sites),
     bottlenecks: causes.bottlenecks_in(outcome.ledger, sites),
     fares: causes.fares_in(outcome.ledger),
   }
 }
 
-fn troubles_in(stains: [u32], sites: [Site]) -> List<Trouble> {
+fn queues_in(stains: [u32], sites: [Site]) -> List<Queue> {
   proved require stains.size == sites.size
   claim are_the_worst(result, stains, sites)
 
-  var by_street = Map<Text, Trouble>()
+  var by_street = Map<Text, Queue>()
 
   // The worst stretch of a street comes first, and so gives the street its place.
   worst_first = List.filled_by(stains.size, k => k).sorted_by(k => -Int(stains[k]))
   for done, stretch in worst_first {
-    invariant every street, trouble in by_street {
-      trouble.street == street
-        and trouble.lost_seconds > 0
-        and trouble.lost_seconds == lost_on(street, worst_first[..done], stains, sites)
+    invariant every street, queue in by_street {
+      queue.street == street
+        and queue.lost_seconds > 0
+        and queue.lost_seconds == lost_on(street, worst_first[..done], stains, sites)
     }
 
     invariant every street: Text {
@@ -80,9 +80,9 @@ fn troubles_in(stains: [u32], sites: [Site]) -> List<Trouble> {
 
     if stains[stretch] == 0 { continue }
     street = city.streets[sites[stretch].street].name
-    edit trouble =
-      by_street.get_or_insert(street, Trouble { street, lost_seconds: 0, at: sites[stretch].at })
-    trouble.lost_seconds += stains[stretch] * seconds_per_tick
+    edit queue =
+      by_street.get_or_insert(street, Queue { street, lost_seconds: 0, at: sites[stretch].at })
+    queue.lost_seconds += stains[stretch] * seconds_per_tick
   }
 
   prove every street: Text {
@@ -90,13 +90,13 @@ fn troubles_in(stains: [u32], sites: [Site]) -> List<Trouble> {
       == lost_on(street, range_list(0, stains.size), stains, sites)
   }
 
-  var worst = by_street.values().sorted_by(trouble => -trouble.lost_seconds)
-  prove worst.all_distinct(trouble => trouble.street)
+  var worst = by_street.values().sorted_by(queue => -queue.lost_seconds)
+  prove worst.all_distinct(queue => queue.street)
   prove every street, _ in by_street {
-    any trouble in worst { trouble.street == street }
+    any queue in worst { queue.street == street }
   }
 
-  worst.truncate(most_troubles)
+  worst.truncate(most_queues)
   worst
 }
 
@@ -104,18 +104,17 @@ fn troubles_in(stains: [u32], sites: [Site]) -> List<Trouble> {
 
 // These are up to three streets, from the worst down, each with all the time that was lost on it.
 // A street is left out only if it lost none, or if three others lost at least as much.
-spec fn are_the_worst(troubles: [Trouble], stains: [u32], sites: [Site]) -> Bool {
+spec fn are_the_worst(queues: [Queue], stains: [u32], sites: [Site]) -> Bool {
   all = range_list(0, stains.size)
-  troubles.size <= 3
-    and troubles.all_distinct(trouble => trouble.street)
-    and (every trouble in troubles {
-      trouble.lost_seconds > 0
-        and trouble.lost_seconds == lost_on(trouble.street, all, stains, sites)
+  queues.size <= 3
+    and queues.all_distinct(queue => queue.street)
+    and (every queue in queues {
+      queue.lost_seconds > 0 and queue.lost_seconds == lost_on(queue.street, all, stains, sites)
     })
-    and (every k in 1..troubles.size { troubles[k - 1].lost_seconds >= troubles[k].lost_seconds })
+    and (every k in 1..queues.size { queues[k - 1].lost_seconds >= queues[k].lost_seconds })
     and every street: Text {
-      troubles.any(trouble => trouble.street == street)
-        or lost_on(street, all, stains, sites) <= (troubles.get(2)?.lost_seconds else 0)
+      queues.any(queue => queue.street == street)
+        or lost_on(street, all, stains, sites) <= (queues.get(2)?.lost_seconds else 0)
     }
 }
 

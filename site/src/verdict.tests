@@ -63,7 +63,7 @@ test "the figures of a small race are those that were worked out by hand" {
     last_finish: finish,
     mean_wait_seconds: 5,
     longest_wait_seconds: 122,
-    troubles: [Trouble { street: "Mill Lane", lost_seconds: 40, at: shading.vec2(0, 0) }],
+    queues: [Queue { street: "Mill Lane", lost_seconds: 40, at: shading.vec2(0, 0) }],
     bottlenecks: [
       Bottleneck {
         street: "Old Bridge",
@@ -81,10 +81,10 @@ test "the figures of a small race are those that were worked out by hand" {
 test "streets are ranked by all that was lost on them, and shown at their worst stretch" {
   names = ["Ropewalk", "Mill Lane", "Old Bridge", "Mill Lane", "High Street", "Mill Lane"]
   sites = List.filled_by(names.size, k => site_on(names[k], F32(k)))
-  troubles = troubles_in([9, 3, 7, 5, 8, 4], sites)
-  expect troubles.map(it => (it.street, it.lost_seconds, it.at.x))
+  queues = queues_in([9, 3, 7, 5, 8, 4], sites)
+  expect queues.map(it => (it.street, it.lost_seconds, it.at.x))
     == [("Mill Lane", 24, 3), ("Ropewalk", 18, 0), ("High Street", 16, 4)]
-  expect troubles_in([0, 0, 0, 0, 0, 0], sites).is_empty()
+  expect queues_in([0, 0, 0, 0, 0, 0], sites).is_empty()
 }
 
 test "everyone finishes, and spacing the waves out trades delay for a longer morning" {
@@ -102,7 +102,7 @@ test "a pinched street loses most time in the queue that leads up to it" {
   // This is Harbor Road, from column 8 to column 9.
   plan.widths[plan.streets(:long)[6]] = 4
   verdict = verdict_on(plan)
-  worst = verdict.troubles[0]
+  worst = verdict.queues[0]
   expect worst.street == "Harbor Road"
   expect city.on_grid(worst.at).x < 8.1 and city.on_grid(worst.at).y > 11.9
 

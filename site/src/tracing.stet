@@ -4,7 +4,7 @@ import ./runner { Holdup }
 import ./track { Course, Stretch, most_stretches }
 
 // One race's runners who are held on a stretch, and the stretch that they couldn't enter.
-data Queue { size: Int = 0, ahead: Stretch = 0 }
+data Held { size: Int = 0, ahead: Stretch = 0 }
 
 // For each stretch, the head that it's traced to after the latest tick.
 pub fn heads(race: Race) -> List<Size> {
@@ -18,36 +18,36 @@ pub fn heads(race: Race) -> List<Size> {
       and not has_queue(head, race)
   }
 
-  count = race.track.widths.size
-  var queues = List.filled(count, [Queue {}; 2])
+  stretches = race.track.widths.size
+  var counts = List.filled(stretches, [Held {}; 2])
   for done, holdup in race.held {
-    invariant every stretch, both in queues {
-      is_queue_of(both[0], held_on(stretch, :long, race.held[..done]))
-        and is_queue_of(both[1], held_on(stretch, :short, race.held[..done]))
+    invariant every stretch, both in counts {
+      is_count_of(both[0], held_on(stretch, :long, race.held[..done]))
+        and is_count_of(both[1], held_on(stretch, :short, race.held[..done]))
     }
 
     here = holdup.here else continue
-    edit queue = queues[here][Int(holdup.course)]
-    queue.size += 1
-    queue.ahead = holdup.ahead
+    edit count = counts[here][Int(holdup.course)]
+    count.size += 1
+    count.ahead = holdup.ahead
   }
 
   // The numbers rise along each course, so the stretch ahead has always been traced already.
-  var found = List.filled_by(count, stretch => Size(stretch))
-  for stretch in reverse 0..count {
+  var found = List.filled_by(stretches, stretch => Size(stretch))
+  for stretch in reverse 0..stretches {
     invariant every k, head in found {
       head == if k < stretch { k } else { head_from(k, race) }
     }
 
-    invariant every k in stretch..count {
-      k <= found[k] < count
+    invariant every k in stretch..stretches {
+      k <= found[k] < stretches
         and (found[k] == k) == not has_queue(k, race)
         and not has_queue(found[k], race)
     }
 
-    [long, short] = queues[stretch]
-    queue = if short.size > long.size { short } else { long }
-    if queue.size > 0 { found[stretch] = found[queue.ahead] }
+    [long, short] = counts[stretch]
+    count = if short.size > long.size { short } else { long }
+    if count.size > 0 { found[stretch] = found[count.ahead] }
   }
 
   found
@@ -72,6 +72,6 @@ spec fn held_on(stretch: Int, course: Course, held: [Holdup]) -> [Holdup] {
 
 spec fn has_queue(stretch: Int, race: Race) -> Bool { race.held.any(it => it.here == stretch) }
 
-spec fn is_queue_of(queue: Queue, held: [Holdup]) -> Bool {
-  queue.size == held.size and queue.ahead == (held.last()?.ahead else 0)
+spec fn is_count_of(count: Held, held: [Holdup]) -> Bool {
+  count.size == held.size and count.ahead == (held.last()?.ahead else 0)
 }
