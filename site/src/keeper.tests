@@ -1,4 +1,4 @@
-import test_tabs { BrowserTab, css, open_tab, role }
+import test_tabs { BrowserTab, css, open_blank_tab, open_tab, role }
 import ./driver { bottlenecks, drag, figures, lengths, open_world, paint, queues, street_at }
 import ./sample_plans { bad_plans }
 
@@ -38,6 +38,24 @@ test "a reload gives back both routes, the widths, the waves and the seeding" {
   expect street_at(tab, 12, 5) == "Old Bridge, 20 m wide"
   expect tab.count(css(".field-bar .wave")) == 6 and not tab.is_checked("Fill the waves by pace")
   expect tab.value("Plan") == "" and tab.has_text("Plan", "Your own plan") and has_no_history(tab)
+}
+
+// An earlier version of the page wrote this, so never bring it up to date.
+const kept_earlier: Str = embed "kept_plan.json"
+
+test "a plan that an earlier version kept still opens, with each width on its own block" {
+  set_time_limit(6m)
+  tab = open_blank_tab()
+  tab.store(:local, key, kept_earlier)
+  tab.visit("/")
+  expect tab.count(role(:alert)) == 0
+  expect lengths(tab) == ["Long race, 10.4 km", "Short race, 4.7 km"]
+  expect figures(tab) == ["0:00", "90%", "10:52", "3:31", "8:18"]
+  expect bottlenecks(tab)[0] == "Festival Avenue 3 h 29 min caused 8:52 to 9:16"
+
+  // It's still written in the same way.
+  for _ in 0..2 { tab.click("Fill the waves by pace") }
+  expect tab.stored(:local, key) == kept_earlier.trim()
 }
 
 test "Undo and Redo are kept, and a drag that's under way isn't" {
