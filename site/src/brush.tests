@@ -12,12 +12,12 @@ import ./sample_plans { tangled_plan }
 import ./sample_routes { doubling_back }
 import ./track { Course, Width }
 
-// The streets that are painted by a stroke from point to point, in order of their ids.
-fn painted_by(points: [Vec2], plan: Plan, layout: Layout, slack: F32) -> List<StreetId> {
-  var painted = List<StreetId>()
+// The blocks that are painted by a stroke from point to point, in order of their ids.
+fn painted_by(points: [Vec2], plan: Plan, layout: Layout, slack: F32) -> List<BlockId> {
+  var painted = List<BlockId>()
   for k in 0..points.size {
-    for street in streets_under(plan, layout, points[max(k - 1, 0)], points[k], slack) {
-      if not painted.has(street) { painted.push(street) }
+    for block in blocks_under(plan, layout, points[max(k - 1, 0)], points[k], slack) {
+      if not painted.has(block) { painted.push(block) }
     }
   }
 
@@ -43,7 +43,7 @@ test "a stroke along a course paints all of its streets, and none that only the 
     .chunks(haste)
     .map(markers => markers[0].at + markers[0].side.normalize_or_zero() * F32(wobble))
 
-  expect painted_by(points, plan, layout, 30) == plan.streets(course).sorted()
+  expect painted_by(points, plan, layout, 30) == plan.blocks(course).sorted()
 }
 
 test "a dab paints a street from within its slack of the curb, and not from farther off" (
@@ -59,16 +59,16 @@ test "a dab paints a street from within its slack of the curb, and not from fart
   curb = F32(width) * ribbon.widening / 2
   (near, far) = (curb + F32(slack) * 0.9 - 3, curb + F32(slack) * 1.1 + 3)
   expect painted_by([spot.at + vec2(0, near)], plan, layout, F32(slack))
-    == [layout.sites[spot.stretch].street]
+    == [layout.sites[spot.stretch].block]
   expect painted_by([spot.at + vec2(0, far)], plan, layout, F32(slack)).is_empty()
 }
 
 // Where the mark is if this stretch is the only one that was charged.
 fn mark_for(stretch: Size, layout: Layout) -> Vec2 {
   site = layout.sites[stretch]
-  var ledger = Ledger([city.name_id(site.street)], [])
+  var ledger = Ledger([city.street_of(site.block)], [])
   ledger.by_stretch[0] = 1
-  ledger.by_tick[city.name_id(site.street)].push(1)
+  ledger.by_tick[city.street_of(site.block)].push(1)
   causes.bottlenecks_in(ledger, [site])[0].place()
 }
 
@@ -80,9 +80,9 @@ fn expect_marks_hit(plan: Plan, first: Size, miss: Vec2) {
 
   // The shortest block has 15 stretches.
   for stretch in first..layout.sites.size by 15 {
-    (block, pointer) = (layout.sites[stretch].street, mark_for(stretch, layout) + miss)
+    (block, pointer) = (layout.sites[stretch].block, mark_for(stretch, layout) + miss)
     spot = layout.stretch_at(pointer, 30) else panic("a mark is on a course")
-    expect layout.sites[spot.stretch].street == block
+    expect layout.sites[spot.stretch].block == block
     for place in [spot.at, pointer] { expect painted_by([place], plan, layout, 30) == [block] }
   }
 }
@@ -107,8 +107,8 @@ test "a narrow block's mark is found even where a wide boulevard is drawn over i
   set_time_limit(2m)
   var plan = Preset.first_draft.plan()
   plan.routes = doubling_back()
-  for id, street in city.streets {
-    plan.widths[id] = if street.name is "Regent Parade" | "Coronation Drive" { 24 } else { 4 }
+  for id, block in city.blocks {
+    plan.widths[id] = if block.street is "Regent Parade" | "Coronation Drive" { 24 } else { 4 }
   }
 
   expect_marks_hit(plan, 0, vec2(F32(each(-6, 0, 6)), F32(each(-6, 0, 6))))

@@ -1,6 +1,6 @@
 // What a finished race's charges come to: which streets caused its jams, when, and for whom.
 import shading { Vec2 }
-import ./city { NameId, StreetId }
+import ./city { StreetId, BlockId }
 import ./layout { Site }
 import ./ledger { Ledger }
 import ./runner { seconds_per_tick }
@@ -14,11 +14,11 @@ pub data Bottleneck {
   from: Int,
   to: Int,
   peak: Int,
-  block: StreetId,
+  block: BlockId,
 }
 
 // Where it's marked. Near an end of the block, the brush could paint another street, or none.
-pub fn Bottleneck.place(self) -> Vec2 { city.streets[@block].point(0.5) }
+pub fn Bottleneck.place(self) -> Vec2 { city.blocks[@block].point(0.5) }
 
 const most_bottlenecks = 3
 
@@ -30,7 +30,7 @@ pub fn bottlenecks_in(ledger: Ledger, sites: [Site]) -> List<Bottleneck> {
   List.filled_by(worst.size, k => Bottleneck.of(worst[k], ledger, sites))
 }
 
-fn Bottleneck.of(street: NameId, ledger: Ledger, sites: [Site]) -> Bottleneck {
+fn Bottleneck.of(street: StreetId, ledger: Ledger, sites: [Site]) -> Bottleneck {
   proved require ledger.streets.size == sites.size
   claim describes(result, street, ledger, sites)
 
@@ -38,12 +38,12 @@ fn Bottleneck.of(street: NameId, ledger: Ledger, sites: [Site]) -> Bottleneck {
   own = List.filled_by(sites.size, k => k).filter(k => ledger.streets[k] == street)
   stretch = own.max_by(k => ledger.by_stretch[k]) else panic("a charged street has a stretch")
   Bottleneck {
-    street: city.names[street],
+    street: city.street_names[street],
     charged_seconds: ticks.sum() * seconds_per_tick,
     from: tick_reaching(1, ticks),
     to: tick_reaching(99, ticks),
     peak: List.filled_by(ticks.size, k => k).max_by(k => ticks[k]) else panic("it was charged"),
-    block: sites[stretch].street,
+    block: sites[stretch].block,
   }
 }
 
@@ -65,16 +65,16 @@ fn Fare.of(wave: Int, ledger: Ledger) -> Fare? {
   charges = ledger.by_wave[wave].map(charge => Int(charge))
   Fare {
     mean_delay_seconds: charges.sum() * seconds_per_tick / runners,
-    cause: most_charged(charges, 1).first().map(street => city.names[street]),
+    cause: most_charged(charges, 1).first().map(street => city.street_names[street]),
   }
 }
 
 // `charges` has one for each street. Their numbers are in alphabetical order, which settles ties.
-fn most_charged(charges: [Int], most: Size) -> List<NameId> {
-  proved require charges.size == city.names.size
+fn most_charged(charges: [Int], most: Size) -> List<StreetId> {
+  proved require charges.size == city.street_names.size
   claim are_most_charged(result, charges, most)
 
-  var streets = List.filled_by(charges.size, k => NameId(k)).filter(k => charges[k] > 0)
+  var streets = List.filled_by(charges.size, k => StreetId(k)).filter(k => charges[k] > 0)
   streets.sort_by(k => (-charges[k], k))
   prove streets.all_distinct(street => street)
   prove every street, charge in charges { charge <= 0 or streets.any(it => it == street) }
@@ -102,7 +102,7 @@ fn tick_reaching(percent: Int, charges: [u32]) -> Int {
 // ## The words for its claims
 
 pub spec fn are_the_bottlenecks(listed: [Bottleneck], ledger: Ledger, sites: [Site]) -> Bool {
-  any streets: List<NameId> {
+  any streets: List<StreetId> {
     are_most_charged(streets, ledger.by_tick.map(charges => charges.sum()), 3)
       and listed.size == streets.size
       and every k, street in streets { describes(listed[k], street, ledger, sites) }
@@ -111,7 +111,7 @@ pub spec fn are_the_bottlenecks(listed: [Bottleneck], ledger: Ledger, sites: [Si
 
 // These streets were all charged something, and are in order. Another that was is left out only if
 // the list is full of those that go before it.
-spec fn are_most_charged(streets: [NameId], charges: [Int], most: Int) -> Bool {
+spec fn are_most_charged(streets: [StreetId], charges: [Int], most: Int) -> Bool {
   streets.size <= most
     and (every street in streets { street < charges.size and charges[street] > 0 })
     and (every k in 1..streets.size { goes_before(streets[k - 1], streets[k], charges) })
@@ -123,12 +123,13 @@ spec fn are_most_charged(streets: [NameId], charges: [Int], most: Int) -> Bool {
 }
 
 spec fn goes_before(a: Int, b: Int, charges: [Int]) -> Bool {
-  charges[a] > charges[b] or (charges[a] == charges[b] and city.names[a] < city.names[b])
+  charges[a] > charges[b]
+    or (charges[a] == charges[b] and city.street_names[a] < city.street_names[b])
 }
 
 spec fn describes(row: Bottleneck, street: Int, ledger: Ledger, sites: [Site]) -> Bool {
   ticks = ledger.by_tick.get(street) else return false
-  row.street == city.names[street]
+  row.street == city.street_names[street]
     and row.charged_seconds == ticks.sum() * 2
     and first_reaches(row.from, 1, ticks)
     and first_reaches(row.to, 99, ticks)
@@ -137,7 +138,7 @@ spec fn describes(row: Bottleneck, street: Int, ledger: Ledger, sites: [Site]) -
       charge < ticks[row.peak] or (charge == ticks[row.peak] and tick >= row.peak)
     })
     and any stretch, site in sites {
-      site.street == row.block and is_most_charged_on(street, stretch, ledger)
+      site.block == row.block and is_most_charged_on(street, stretch, ledger)
     }
 }
 
@@ -169,7 +170,7 @@ spec fn is_fare_of(wave: Int, found: Fare?, ledger: Ledger) -> Bool {
     and match fare.cause {
       none => lost == 0
       some(name) => lost > 0 and any street in 0..charges.size {
-        city.names[street] == name and every other in 0..charges.size {
+        city.street_names[street] == name and every other in 0..charges.size {
           other == street or goes_before(street, other, charges)
         }
       }

@@ -1,6 +1,6 @@
 import shading { vec2 }
 
-fn id_of(name: Str) -> NameId { city.names.find(name) else panic("the city has it") }
+fn id_of(name: Str) -> StreetId { city.street_names.find(name) else panic("the city has it") }
 
 // Each stretch has a street's name and its charge in each tick, and is on the block with its own
 // number.
@@ -13,7 +13,7 @@ fn bottlenecks_of(stretches: [(Str, List<u32>)]) -> List<Bottleneck> {
   }
 
   sites =
-    List.filled_by(stretches.size, k => Site { piece: :along(0, 1), at: vec2(0, 0), street: k })
+    List.filled_by(stretches.size, k => Site { piece: :along(0, 1), at: vec2(0, 0), block: k })
 
   bottlenecks_in(ledger, sites)
 }

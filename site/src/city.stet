@@ -7,7 +7,7 @@ pub const columns = 25
 pub const rows = 16
 pub const block_meters: F32 = 150
 
-// The river fills the two blocks on either side of this column.
+// The river fills the two squares on either side of this column.
 pub const river_column = 12
 
 pub data Junction { column: Int, row: Int }
@@ -56,31 +56,32 @@ pub fn start(course: Course) -> Junction {
 
 pub const finish = Junction { column: 20, row: 9 }
 
-// ## Streets
+// ## Streets and blocks
 
-// One block's length of a street. `width` is how much of it runners get, until the plan changes it.
-pub data Street { from: Junction, to: Junction, name: Text, width: Width }
+// A block runs from one junction to the next, and a street is all the blocks that have one name.
+// `width` is how much of the block runners get, until the plan changes it.
+pub data Block { from: Junction, to: Junction, street: Text, width: Width }
 
-// A street's position in `streets`. Kept plans list their widths by it, so it mustn't change.
-pub type StreetId = Size
+// A block's position in `blocks`. Kept plans list their widths by it, so it mustn't change.
+pub type BlockId = Size
 
-pub const streets: List<Street> = lay_streets()
+pub const blocks: List<Block> = lay_blocks()
 
 // Every street's name, once each and in alphabetical order.
-pub const names: Names = Set.of(streets.map(street => street.name)).keys().sorted()
+pub const street_names: StreetNames = Set.of(blocks.map(block => block.street)).keys().sorted()
 
-type Names = List<Text>
+type StreetNames = List<Text>
   where every later in 0..it.size {
     every earlier in 0..later { it[earlier] < it[later] }
   }
 
-// A name's position in `names`.
-pub type NameId = Size
+// A street's position in `street_names`.
+pub type StreetId = Size
 
-pub fn name_id(street: StreetId) -> NameId {
-  claim result < names.size and names[result] == streets[street].name
+pub fn street_of(block: BlockId) -> StreetId {
+  claim result < street_names.size and street_names[result] == blocks[block].street
 
-  names.find(streets[street].name) else panic("every name is listed")
+  street_names.find(blocks[block].street) else panic("every name is listed")
 }
 
 const row_names: [Str; rows] = [
@@ -104,21 +105,26 @@ table Bridge | row: Int | title: Str      | width: Width {
   harbor     | 14       | "Harbor Bridge" | 20
 }
 
-fn lay_streets() -> List<Street> {
-  var laid = List<Street>()
+fn lay_blocks() -> List<Block> {
+  var laid = List<Block>()
   for row in 0..rows {
     for column in 0..columns {
       from = Junction { column, row }
       east = Junction { column: column + 1, row }
       south = Junction { column, row: row + 1 }
-      laid.push(Street { from, to: east, name: row_names[row], width: row_width(row) })
-      laid.push(Street { from, to: south, name: column_names[column], width: column_width(column) })
+      laid.push(Block { from, to: east, street: row_names[row], width: row_width(row) })
+      laid.push(Block {
+        from,
+        to: south,
+        street: column_names[column],
+        width: column_width(column),
+      })
     }
   }
 
-  laid.retain(street => is_on_land(street))
+  laid.retain(block => is_on_land(block))
   laid
-    + Bridge.all.map(bridge => bridge.street())
+    + Bridge.all.map(bridge => bridge.block())
     + diagonal("Regent Parade", Junction { column: 5, row: 9 }, 1, 5)
     + diagonal("Coronation Drive", Junction { column: 17, row: 8 }, -1, 7)
 }
@@ -138,61 +144,59 @@ table column_width(column: Int) -> Width {
   else                    => 12
 }
 
-fn is_on_land(street: Street) -> Bool {
-  middle = street.from.on_grid().mix(street.to.on_grid(), 0.5)
-  street.to.column < columns
-    and street.to.row < rows
-    and street.from.column != river_column
-    and street.to.column != river_column
+fn is_on_land(block: Block) -> Bool {
+  middle = block.from.on_grid().mix(block.to.on_grid(), 0.5)
+  block.to.column < columns
+    and block.to.row < rows
+    and block.from.column != river_column
+    and block.to.column != river_column
     and parks.all(park => park.depth(middle) <= 0)
 }
 
-fn Bridge.street(self) -> Street {
-  Street {
+fn Bridge.block(self) -> Block {
+  Block {
     from: Junction { column: river_column - 1, row: @row },
     to: Junction { column: river_column + 1, row: @row },
-    name: @title,
+    street: @title,
     width: @width,
   }
 }
 
-// A boulevard that cuts across the blocks, going east and `slope` rows south at each.
-fn diagonal(name: Str, first: Junction, slope: Int, blocks: Size) -> List<Street> {
-  List.filled_by(blocks, k => Street {
+// A boulevard that cuts across the grid, going east and `slope` rows south with each block.
+fn diagonal(name: Str, first: Junction, slope: Int, count: Size) -> List<Block> {
+  List.filled_by(count, k => Block {
     from: Junction { column: first.column + k, row: first.row + k * slope },
     to: Junction { column: first.column + k + 1, row: first.row + (k + 1) * slope },
-    name,
+    street: name,
     width: 18,
   })
 }
 
-// The place on the map that's this share of the way along the street.
-pub fn Street.point(self, share: F32) -> Vec2 { on_map(@from.on_grid().mix(@to.on_grid(), share)) }
+// The place on the map that's this share of the way along the block.
+pub fn Block.point(self, share: F32) -> Vec2 { on_map(@from.on_grid().mix(@to.on_grid(), share)) }
 
-// In meters. A street bends so little that two straight halves will do.
-pub fn Street.length(self) -> F32 {
+// In meters. A block bends so little that two straight halves will do.
+pub fn Block.length(self) -> F32 {
   (@point(0.5) - @point(0)).length() + (@point(1) - @point(0.5)).length()
 }
 
-pub fn Street.other_end(self, end: Junction) -> Junction {
+pub fn Block.other_end(self, end: Junction) -> Junction {
   if end == @from { @to } else { @from }
 }
 
-pub spec fn Street.touches(self, junction: Junction) -> Bool {
-  @from == junction or @to == junction
-}
+pub spec fn Block.touches(self, junction: Junction) -> Bool { @from == junction or @to == junction }
 
-// The streets that meet at each junction of the grid, row by row.
-type Exits { lists: List<List<StreetId>> }
+// The blocks that meet at each junction of the grid, row by row.
+type Exits { lists: List<List<BlockId>> }
   claim @lists.size == rows * columns
   claim every index, list in @lists {
     junction = Junction { column: index % columns, row: index / columns }
-    every id in list { id < streets.size and streets[id].touches(junction) }
+    every id in list { id < blocks.size and blocks[id].touches(junction) }
   }
-  claim every id in 0..streets.size { is_listed(id, @lists) }
+  claim every id in 0..blocks.size { is_listed(id, @lists) }
 
-spec fn is_listed(id: StreetId, lists: [List<StreetId>]) -> Bool {
-  Street { from, to, .. } = streets[id]
+spec fn is_listed(id: BlockId, lists: [List<BlockId>]) -> Bool {
+  Block { from, to, .. } = blocks[id]
   from.is_in_town()
     and to.is_in_town()
     and lists[from.index()].has(id)
@@ -206,46 +210,46 @@ fn Junction.is_in_town(self) -> Bool { 0 <= @column < columns and 0 <= @row < ro
 fn Junction.index(self) -> Int { @row * columns + @column }
 
 fn find_exits() -> Exits {
-  var found = List.filled(rows * columns, List<StreetId>())
-  for id, street in streets {
+  var found = List.filled(rows * columns, List<BlockId>())
+  for id, block in blocks {
     invariant every done in 0..id { is_listed(done, found) }
 
-    if not (street.from.is_in_town() and street.to.is_in_town()) { panic("streets are in town") }
-    found[street.from.index()].push(id)
-    found[street.to.index()].push(id)
+    if not (block.from.is_in_town() and block.to.is_in_town()) { panic("blocks are in town") }
+    found[block.from.index()].push(id)
+    found[block.to.index()].push(id)
   }
 
   Exits { lists: found }
 }
 
-// The streets that meet here. There are none in a park, in the river or outside the city.
-pub fn Junction.exits(self) -> [StreetId] {
-  claim every id in result { id < streets.size and streets[id].touches(self) }
-  claim every id, street in streets {
-    if street.touches(self) { result.has(id) }
+// The blocks that meet here. There are none in a park, in the river or outside the city.
+pub fn Junction.exits(self) -> [BlockId] {
+  claim every id in result { id < blocks.size and blocks[id].touches(self) }
+  claim every id, block in blocks {
+    if block.touches(self) { result.has(id) }
   }
 
   if @is_in_town() { exits.lists[@index()] } else { [] }
 }
 
-// The street runs from one of these junctions to the other, in either direction.
-pub spec fn joins(id: StreetId, a: Junction, b: Junction) -> Bool {
-  street = streets.get(id) else return false
-  (street.from == a and street.to == b) or (street.from == b and street.to == a)
+// The block runs from one of these junctions to the other, in either direction.
+pub spec fn joins(id: BlockId, a: Junction, b: Junction) -> Bool {
+  block = blocks.get(id) else return false
+  (block.from == a and block.to == b) or (block.from == b and block.to == a)
 }
 
-pub fn street_between(a: Junction, b: Junction) -> StreetId? {
+pub fn block_between(a: Junction, b: Junction) -> BlockId? {
   claim if result is some(id) { joins(id, a, b) }
-  claim (result is none) == every id in 0..streets.size { not joins(id, a, b) }
+  claim (result is none) == every id in 0..blocks.size { not joins(id, a, b) }
 
-  a.exits().first_where(id => streets[id].other_end(a) == b)
+  a.exits().first_where(id => blocks[id].other_end(a) == b)
 }
 
 pub fn nearest_junction(place: Vec2) -> Junction {
   var nearest = finish
   grid = on_grid(place)
-  for street in streets {
-    for end in [street.from, street.to] {
+  for block in blocks {
+    for end in [block.from, block.to] {
       if (end.on_grid() - grid).length() < (nearest.on_grid() - grid).length() { nearest = end }
     }
   }

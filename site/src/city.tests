@@ -9,21 +9,21 @@ test "every street can be reached from the finish" {
   var reached = Set.of([finish]), waiting: List<Junction> = [finish]
   while waiting.pop() is some(junction) {
     for id in junction.exits() {
-      next = streets[id].other_end(junction)
+      next = blocks[id].other_end(junction)
       if not reached.has(next) { waiting.push(next) }
       reached.add(next)
     }
   }
 
-  expect streets.all(street => reached.has(street.from) and reached.has(street.to))
+  expect blocks.all(block => reached.has(block.from) and reached.has(block.to))
   expect reached.has(start(:long)) and reached.has(start(:short))
 }
 
 test "only the five bridges cross the river" {
-  crossings = streets.filter(street => street.from.column <= river_column <= street.to.column)
-  expect crossings.map(street => street.from.row) == [2, 5, 8, 11, 14]
-  expect streets[street_between(at(13, 5), at(11, 5)) else panic("a bridge")].name == "Old Bridge"
-  expect street_between(at(11, 6), at(13, 6)) is none
+  crossings = blocks.filter(block => block.from.column <= river_column <= block.to.column)
+  expect crossings.map(block => block.from.row) == [2, 5, 8, 11, 14]
+  expect blocks[block_between(at(13, 5), at(11, 5)) else panic("a bridge")].street == "Old Bridge"
+  expect block_between(at(11, 6), at(13, 6)) is none
 }
 
 test "the nearest junction is never in a park, in the river or out of town" {

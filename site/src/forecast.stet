@@ -59,8 +59,8 @@ fn begin(plan: Plan) -> Ahead {
   claim result.waits == Morning.of(plan, Field.invent()).starters.map(it => plan.wait_of(it))
 
   // It charges each stretch's own street, for each runner's own wave.
-  claim result.forecaster.ledger.streets.map(id => city.names[id])
-    == Layout.of(plan).sites.map(site => city.streets[site.street].name)
+  claim result.forecaster.ledger.streets.map(id => city.street_names[id])
+    == Layout.of(plan).sites.map(site => city.blocks[site.block].street)
   claim result.forecaster.ledger.waves
     == Morning.of(plan, Field.invent()).starters.map(it => waves.id_of(it.entrant.course, it.wave))
 
@@ -72,7 +72,7 @@ fn begin(plan: Plan) -> Ahead {
       copy track.stretches(:long),
       copy track.stretches(:short),
       starters.map(starter => starter.entrant),
-      layout.sites.map(site => city.name_id(site.street)),
+      layout.sites.map(site => city.street_of(site.block)),
       starters.map(starter => waves.id_of(starter.entrant.course, starter.wave)),
     ),
     waits: starters.map(starter => plan.wait_of(starter)),

@@ -16,10 +16,10 @@ fn seconds(ticks: [u32]) -> List<Int> { ticks.map(it => Int(it) * 2) }
 // The ledger has the model's charges and no others, by stretch, by tick and by wave.
 fn expect_charged(ledger: Ledger, modeled: Modeled) {
   var by_stretch = List.filled(modeled.stains.size, 0)
-  var by_tick = List.filled(city.names.size, List.filled(modeled.end / 2, 0))
-  var by_wave = List.filled(12, List.filled(city.names.size, 0))
+  var by_tick = List.filled(city.street_names.size, List.filled(modeled.end / 2, 0))
+  var by_wave = List.filled(12, List.filled(city.street_names.size, 0))
   for charge in modeled.charges {
-    street = city.names.find(charge.street) else panic("it's listed")
+    street = city.street_names.find(charge.street) else panic("it's listed")
     by_stretch[charge.stretch] += charge.seconds
     by_tick[street][charge.time / 2] += charge.seconds
     by_wave[charge.way * 6 + charge.wave][street] += charge.seconds
@@ -34,7 +34,8 @@ test "the first draft's streets are charged everyone's delay, to the second" {
   set_time_limit(10m)
   outcome = outcome_for(Preset.first_draft.plan())
   charges = outcome.ledger.by_tick.map(ticks => seconds(ticks).sum())
-  named = ["Old Bridge", "Abbey Lane", "Glovers Row"].filter_map(name => city.names.find(name))
+  named =
+    ["Old Bridge", "Abbey Lane", "Glovers Row"].filter_map(name => city.street_names.find(name))
   expect named.map(street => charges[street]) == [13_321_072, 6_552_862, 316_862]
   expect charges.sum() == 20_447_986 and seconds(outcome.delays).sum() == 20_447_986
 

@@ -1,7 +1,7 @@
 // Runs a whole race, a piece at a time. It's built as Wasm for speed, so it takes and gives only
 // plain data.
 import ./chart { Chart }
-import ./city { NameId }
+import ./city { StreetId }
 import ./ledger { Ledger, held_lost_a_tick }
 import ./race { Race }
 import ./runner { Entrant, Runner }
@@ -25,7 +25,7 @@ export fn begin(
   long: List<Stretch>,
   short: List<Stretch>,
   entrants: List<Entrant>,
-  streets: List<NameId>,
+  streets: List<StreetId>,
   waves: List<WaveId>,
 ) -> Forecaster {
   require streets.size == widths.size and waves.size == entrants.size

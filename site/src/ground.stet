@@ -23,10 +23,10 @@ const sunward = vec2(0.85, -0.5)
 pub type Ground { streets: gpu.Buffer<Stroke> }
 
 pub fn Ground.new() -> Ground {
-  strokes = city.streets.flat_map(street => List.filled_by(4, k => Stroke {
-    from: street.point(F32(k) / 4),
-    to: street.point(F32(k + 1) / 4),
-    radius: F32(street.width) * 0.62,
+  strokes = city.blocks.flat_map(block => List.filled_by(4, k => Stroke {
+    from: block.point(F32(k) / 4),
+    to: block.point(F32(k + 1) / 4),
+    radius: F32(block.width) * 0.62,
   }))
 
   Ground { streets: gpu.Buffer.of(strokes) }
@@ -53,7 +53,7 @@ fn land_color(place: Vec2, lens: Lens, seconds: F32) -> Rgb {
   } else if in_park > 0 {
     park_color(place, in_park, lens)
   } else {
-    block_color(grid, lens)
+    houses_color(grid, lens)
   }
 
   // Beyond the last street, the city fades into the dark.
@@ -81,14 +81,14 @@ fn park_color(place: Vec2, depth: F32, lens: Lens) -> Rgb {
   lawn.mix(crown, lens.cover(radius - offset.length()))
 }
 
-// A block is a ring of houses round a yard, and each house has a roof with two slopes.
-fn block_color(grid: Vec2, lens: Lens) -> Rgb {
-  block = grid.map(floor)
-  lots = vec2(4 + floor(hash(block) * 3), 4 + floor(hash(block + 50) * 3))
-  in_lots = (grid - block - 0.11) / 0.78 * lots
+// A square of the grid is a ring of houses round a yard, and each house has a roof with two slopes.
+fn houses_color(grid: Vec2, lens: Lens) -> Rgb {
+  square = grid.map(floor)
+  lots = vec2(4 + floor(hash(square) * 3), 4 + floor(hash(square + 50) * 3))
+  in_lots = (grid - square - 0.11) / 0.78 * lots
   lot = in_lots.map(floor)
   from_street = min(min(lot.x, lots.x - 1 - lot.x), min(lot.y, lots.y - 1 - lot.y))
-  luck = hash(block * 7 + lot)
+  luck = hash(square * 7 + lot)
   if from_street < 0 or (from_street > 0 and luck < 0.7) { return yard }
 
   half = vec2(0.39, 0.39) * block_meters / lots

@@ -47,17 +47,17 @@ fn read_stretch(morning: Morning, place: Vec2) -> Reading? {
   stretch = (try morning.layout.stretch_at(place, 0)).stretch
   head = tracing.heads(morning.race)[stretch]
   Reading {
-    street: street_of(stretch, morning),
+    street: street_name(stretch, morning),
     width: morning.race.track.widths[stretch],
     load: morning.race.loads[stretch],
     capacity: morning.race.track.capacity(stretch),
     lost_seconds: morning.race.stains[stretch] * seconds_per_tick,
-    queue_for: if head != stretch { street_of(head, morning) } else { none },
+    queue_for: if head != stretch { street_name(head, morning) } else { none },
   }
 }
 
-fn street_of(stretch: Stretch, morning: Morning) -> Text {
-  city.streets[morning.layout.sites[stretch].street].name
+fn street_name(stretch: Stretch, morning: Morning) -> Text {
+  city.blocks[morning.layout.sites[stretch].block].street
 }
 
 pub view StretchCard() {

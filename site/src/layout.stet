@@ -1,14 +1,14 @@
 // Turns a plan's routes and widths into the numbered stretches that the rules know.
 import shading { Vec2 }
-import ./city { Junction, StreetId }
+import ./city { Junction, BlockId }
 import ./numbering { number_in_order }
 import ./pieces { Piece, pieces_keep_step, runs_along, steps_in }
 import ./plan { Plan }
 import ./ribbon { Marker }
 import ./track { Course, Stretch, Track, Width }
 
-// Where a stretch is. At a junction, `street` is the widest that either race uses there.
-pub data Site { piece: Piece, at: Vec2, street: StreetId }
+// Where a stretch is. At a junction, `block` is the widest that either race uses there.
+pub data Site { piece: Piece, at: Vec2, block: BlockId }
 
 // `sites` has an item for each of the track's stretches.
 pub type Layout {
@@ -79,35 +79,35 @@ fn lay_track(plan: Plan) -> (Track, List<Site>) {
   claim is_laid_out(plan, result.0, result.1)
 
   (long_route, short_route) = (plan.routes.junctions(:long), plan.routes.junctions(:short))
-  (long_streets, short_streets) = (plan.streets(:long), plan.streets(:short))
-  (long, short) = (pieces.cut(long_route, long_streets), pieces.cut(short_route, short_streets))
+  (long_blocks, short_blocks) = (plan.blocks(:long), plan.blocks(:short))
+  (long, short) = (pieces.cut(long_route, long_blocks), pieces.cut(short_route, short_blocks))
   proof pieces_keep_step(long, short, long_route, short_route)
   numbered = number_in_order(long, short)
 
-  used = long_streets + short_streets
+  used = long_blocks + short_blocks
   prove every piece in numbered.pieces { is_reached(piece, used) }
   sites = numbered.pieces.map(piece => site_of(piece, used, plan.widths))
-  checked = Track.of(sites.map(site => plan.widths[site.street]), numbered.long, numbered.short)
+  checked = Track.of(sites.map(site => plan.widths[site.block]), numbered.long, numbered.short)
   prove numbered.long.map(stretch => sites[stretch].piece) == long
   prove numbered.short.map(stretch => sites[stretch].piece) == short
   (checked else panic("the numbers rise"), sites)
 }
 
-fn site_of(piece: Piece, used: [StreetId], widths: [Width]) -> Site {
-  proved require widths.size == city.streets.size and is_reached(piece, used)
+fn site_of(piece: Piece, used: [BlockId], widths: [Width]) -> Site {
+  proved require widths.size == city.blocks.size and is_reached(piece, used)
   claim never panics
-  claim result.piece == piece and sets_the_width(result.street, piece, used, widths)
+  claim result.piece == piece and sets_the_width(result.block, piece, used, widths)
 
   match piece {
-    :along(street, step) => Site {
+    :along(block, step) => Site {
       piece,
-      at: city.streets[street].point(F32(step) / F32(steps_in(street))),
-      street,
+      at: city.blocks[block].point(F32(step) / F32(steps_in(block))),
+      block: block,
     }
     :junction(junction) => {
-      widest = junction.exits().filter(street => used.has(street)).max_by(street => widths[street])
-      street = widest else panic("a route comes here")
-      Site { piece, at: city.on_map(junction.on_grid()), street }
+      widest = junction.exits().filter(block => used.has(block)).max_by(block => widths[block])
+      block = widest else panic("a route comes here")
+      Site { piece, at: city.on_map(junction.on_grid()), block: block }
     }
   }
 }
@@ -117,7 +117,7 @@ fn site_of(piece: Piece, used: [StreetId], widths: [Width]) -> Site {
 // Each course's stretches run along its own route, piece by piece. No piece has two stretches, so
 // the races share a stretch wherever they share the ground. Each is as wide as the plan says.
 pub spec fn is_laid_out(plan: Plan, track: Track, sites: [Site]) -> Bool {
-  used = plan.streets(:long) + plan.streets(:short)
+  used = plan.blocks(:long) + plan.blocks(:short)
   sites.size == track.widths.size
     and (every course: Course {
       runs_along(
@@ -127,28 +127,28 @@ pub spec fn is_laid_out(plan: Plan, track: Track, sites: [Site]) -> Bool {
     })
     and sites.all_distinct(site => site.piece)
     and every stretch, site in sites {
-      sets_the_width(site.street, site.piece, used, plan.widths)
-        and track.widths[stretch] == plan.widths[site.street]
+      sets_the_width(site.block, site.piece, used, plan.widths)
+        and track.widths[stretch] == plan.widths[site.block]
     }
 }
 
-// Along a street, it's that street. At a junction, it's the widest of those that are `used` there.
-spec fn sets_the_width(street: StreetId, piece: Piece, used: [StreetId], widths: [Width]) -> Bool {
-  street < widths.size and match piece {
-    :along(own, _) => street == own
-    :junction(junction) => used.has(street) and ends_at(street, junction) and every other in used {
-      if other < widths.size and ends_at(other, junction) { widths[other] <= widths[street] }
+// Along a block, it's that block. At a junction, it's the widest of those that are `used` there.
+spec fn sets_the_width(block: BlockId, piece: Piece, used: [BlockId], widths: [Width]) -> Bool {
+  block < widths.size and match piece {
+    :along(own, _) => block == own
+    :junction(junction) => used.has(block) and ends_at(block, junction) and every other in used {
+      if other < widths.size and ends_at(other, junction) { widths[other] <= widths[block] }
     }
   }
 }
 
-spec fn is_reached(piece: Piece, used: [StreetId]) -> Bool {
+spec fn is_reached(piece: Piece, used: [BlockId]) -> Bool {
   match piece {
-    :along(street, _) => street < city.streets.size
-    :junction(junction) => used.any(street => ends_at(street, junction))
+    :along(block, _) => block < city.blocks.size
+    :junction(junction) => used.any(block => ends_at(block, junction))
   }
 }
 
-spec fn ends_at(street: StreetId, junction: Junction) -> Bool {
-  street < city.streets.size and city.streets[street].touches(junction)
+spec fn ends_at(block: BlockId, junction: Junction) -> Bool {
+  block < city.blocks.size and city.blocks[block].touches(junction)
 }

@@ -16,13 +16,13 @@ test "the usual courses are about ten and five kilometers, and share the Old Bri
   expect 450_000 < layout.track.length(:short) < 550_000
 
   // College Avenue only gives its name to the junction where the short race comes in.
-  names = Set.of(shared_sites(layout).map(site => city.streets[site.street].name))
+  names = Set.of(shared_sites(layout).map(site => city.blocks[site.block].street))
   expect names == Set.of(["College Avenue", "High Street", "Old Bridge", "Festival Avenue"])
 }
 
 test "a stretch is as wide as the plan says that its street is" {
   var plan = Preset.first_draft.plan()
-  bridge = city.streets.find_where(street => street.name == "Old Bridge") else panic("it's there")
+  bridge = city.blocks.find_where(block => block.street == "Old Bridge") else panic("it's there")
   plan.widths[bridge] = 5
   layout = Layout.of(plan)
   narrow = layout.track.stretches(:short).filter(stretch => layout.track.capacity(stretch) == 25)
@@ -61,7 +61,7 @@ test "a street that neither race uses doesn't widen a corner, a start or the fin
   var plan = crossing_plan()
   plan.widths.fill(24)
   for course in Course.all {
-    for street in plan.streets(course) { plan.widths[street] = 5 }
+    for block in plan.blocks(course) { plan.widths[block] = 5 }
   }
 
   plan.widths[block_between((6, 12), (6, 11))] = 7

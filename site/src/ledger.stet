@@ -1,5 +1,5 @@
-// Charges each lost tick to the head of its queue. A street here is all the blocks of one name.
-import ./city { NameId }
+// Charges each lost tick to the head of its queue.
+import ./city { StreetId }
 import ./race { Race }
 import ./runner { Runner }
 import ./tracing { head_from }
@@ -8,24 +8,24 @@ import ./waves { WaveId, wave_ids }
 // `streets` has each stretch's street, and `waves` each runner's wave. The charges are in ticks:
 // `by_tick[street]` has one for each tick so far, and `by_wave[wave]` one for each street.
 pub data Ledger {
-  streets: List<NameId>,
+  streets: List<StreetId>,
   waves: List<WaveId>,
   by_stretch: List<u32>,
   by_tick: List<List<u32>>,
   by_wave: List<List<u32>>,
 }
   where by_stretch.size == streets.size
-    and by_tick.size == city.names.size
+    and by_tick.size == city.street_names.size
     and by_wave.size == wave_ids
-    and by_wave.all(charges => charges.size == city.names.size)
+    and by_wave.all(charges => charges.size == city.street_names.size)
 
-pub fn Ledger.new(take streets: List<NameId>, take waves: List<WaveId>) -> Ledger {
+pub fn Ledger.new(take streets: List<StreetId>, take waves: List<WaveId>) -> Ledger {
   claim result.streets == streets and result.waves == waves
 
   Ledger {
     by_stretch: List.filled(streets.size, u32(0)),
-    by_tick: List.filled(city.names.size, List<u32>()),
-    by_wave: List.filled(wave_ids, List.filled(city.names.size, u32(0))),
+    by_tick: List.filled(city.street_names.size, List<u32>()),
+    by_wave: List.filled(wave_ids, List.filled(city.street_names.size, u32(0))),
     streets,
     waves,
   }
@@ -66,7 +66,7 @@ pub fn Ledger.charge(edit self, race: Race) {
   }
 
   heads = tracing.heads(race)
-  var this_tick = List.filled(city.names.size, u32(0))
+  var this_tick = List.filled(city.street_names.size, u32(0))
   for done, holdup in race.held {
     invariant this_tick.sum() == done
     invariant every street, charge in this_tick {

@@ -64,7 +64,7 @@ fn trace(losers: [Loser], time: Int, layout: Layout) -> List<Charge> {
 
   found.map((key, seconds) => {
     (stretch, group) = key
-    street = city.streets[layout.sites[stretch].street].name
+    street = city.blocks[layout.sites[stretch].block].street
     Charge { time, stretch, street, way: group / 6, wave: group % 6, seconds }
   })
 }
@@ -114,7 +114,7 @@ pub fn model(plan: Plan) -> Modeled {
 
   var losses = Map<Text, Loss>()
   for stretch, seconds in stains {
-    street = city.streets[layout.sites[stretch].street].name
+    street = city.blocks[layout.sites[stretch].block].street
     edit loss = losses.get_or_insert(street, Loss { street })
     loss.in_all += seconds
     loss.on_worst_stretch = max(loss.on_worst_stretch, seconds)

@@ -26,7 +26,7 @@ pub fn extend(route: [Junction], goal: Junction, limits: Limits) -> List<Junctio
     came_from[step.to] = step.from
     if step.to == goal { return route + retrace(came_from, end, goal) }
     for id in step.to.exits() {
-      if step.along(city.streets[id], limits) is some(next) { frontier.push(next, is_cheaper) }
+      if step.along(city.blocks[id], limits) is some(next) { frontier.push(next, is_cheaper) }
     }
   }
 
@@ -34,14 +34,14 @@ pub fn extend(route: [Junction], goal: Junction, limits: Limits) -> List<Junctio
 }
 
 // The step after this one, unless the limits forbid it.
-fn Step.along(self, street: city.Street, limits: Limits) -> Step? {
-  to = street.other_end(@to)
+fn Step.along(self, block: city.Block, limits: Limits) -> Step? {
+  to = block.other_end(@to)
   shared = limits.other.find(to) else @shared
   if limits.closed.has(to) or not (@shared <= shared <= limits.last_shared) { return none }
 
   (came, goes) = (@to.on_grid() - @from.on_grid(), to.on_grid() - @to.on_grid())
   turning = if came.cross(goes) == 0 { 0 } else { turn_cost }
-  Step { to, from: @to, cost: @cost + street.length() + turning, shared }
+  Step { to, from: @to, cost: @cost + block.length() + turning, shared }
 }
 
 // The junctions after `start`, up to and including `goal`.

@@ -1,5 +1,5 @@
 // Cuts a route into pieces of about ten meters, each of which becomes a stretch.
-import ./city { Junction, StreetId }
+import ./city { Junction, BlockId }
 import ./routes { are_in_step }
 import ./track { stretch_length }
 
@@ -8,32 +8,32 @@ part proofs/pieces
 pub const stretch_meters: F32 = F32(stretch_length) / 100
 
 // A junction is a piece of its own, so races that only cross each other still have to share it.
-// Steps count from the street's own `from`, so a piece has one name whoever runs it.
-pub type Piece = junction(Junction) | along(street: StreetId, step: Int)
+// Steps count from the block's own `from`, so a piece has one name whoever runs it.
+pub type Piece = junction(Junction) | along(block: BlockId, step: Int)
 
-// The longest street is a bridge. The build stops if one is longer than this.
+// The longest block is a bridge. The build stops if one is longer than this.
 type Steps = Int where 2 <= it <= 30
 
 const steps: List<Steps> =
-  city.streets.map(street => Steps((street.length() / stretch_meters).round().to_int_clamped()))
+  city.blocks.map(block => Steps((block.length() / stretch_meters).round().to_int_clamped()))
 
-// A street's length in stretches. Its last step is onto the junction at its end.
-pub fn steps_in(street: StreetId) -> Steps { steps[street] }
+// A block's length in stretches. Its last step is onto the junction at its end.
+pub fn steps_in(block: BlockId) -> Steps { steps[block] }
 
-// `streets` has the street from each of the route's junctions to the next.
-pub fn cut(route: [Junction], streets: [StreetId]) -> List<Piece> {
-  proved require route.size == streets.size + 1 and route.size <= routes.most_junctions
+// `blocks` has the block from each of the route's junctions to the next.
+pub fn cut(route: [Junction], blocks: [BlockId]) -> List<Piece> {
+  proved require route.size == blocks.size + 1 and route.size <= routes.most_junctions
   proved require route.all_distinct(junction => junction)
-  proved require every k, street in streets { city.joins(street, route[k], route[k + 1]) }
+  proved require every k, block in blocks { city.joins(block, route[k], route[k + 1]) }
   claim never panics
   claim runs_along(result, route)
-  claim result.size <= 30 * streets.size + 1
+  claim result.size <= 30 * blocks.size + 1
 
   var pieces: List<Piece> = [:junction(route[0])]
-  for k, street in streets {
+  for k, block in blocks {
     invariant is_unbroken(pieces, route) and pieces.size <= 30 * k + 1
 
-    (count, is_forward) = (steps_in(street), city.streets[street].from == route[k])
+    (count, is_forward) = (steps_in(block), city.blocks[block].from == route[k])
     prove position(route[k], route) == k and position(route[k + 1], route) == k + 1
     for step in 1..count {
       invariant is_unbroken(pieces, route) and pieces.size <= 30 * k + step
@@ -41,10 +41,10 @@ pub fn cut(route: [Junction], streets: [StreetId]) -> List<Piece> {
         == if step == 1 {
           Piece.junction(route[k])
         } else {
-          Piece.along(street, if is_forward { step - 1 } else { count - step + 1 })
+          Piece.along(block, if is_forward { step - 1 } else { count - step + 1 })
         }
 
-      pieces.push(:along(street, if is_forward { step } else { count - step }))
+      pieces.push(:along(block, if is_forward { step } else { count - step }))
     }
 
     pieces.push(:junction(route[k + 1]))
@@ -71,8 +71,8 @@ pub spec fn lies_on(piece: Piece, route: [Junction]) -> Bool {
   match piece {
     :junction(junction) => route.has(junction)
     :along(id, step) => {
-      street = city.streets.get(id) else return false
-      (from, to) = (position(street.from, route), position(street.to, route))
+      block = city.blocks.get(id) else return false
+      (from, to) = (position(block.from, route), position(block.to, route))
       from >= 0 and to >= 0 and (from - to == 1 or to - from == 1) and 0 < step < steps_in(id)
     }
   }
@@ -85,20 +85,20 @@ spec fn mark_of(piece: Piece, route: [Junction]) -> (Int, Int) {
   match piece {
     :junction(junction) => (position(junction, route), 0)
     :along(id, step) => {
-      street = city.streets.get(id) else return (-1, 0)
-      (from, to) = (position(street.from, route), position(street.to, route))
+      block = city.blocks.get(id) else return (-1, 0)
+      (from, to) = (position(block.from, route), position(block.to, route))
       if from < to { (from, step) } else { (to, steps_in(id) - step) }
     }
   }
 }
 
-// It's one step along a street, or from a street's last step onto the junction at its end.
+// It's one step along a block, or from a block's last step onto the junction at its end.
 spec fn is_next(a: Piece, b: Piece, route: [Junction]) -> Bool {
   ((leg, step), next) = (mark_of(a, route), mark_of(b, route))
   match (a, b) {
     (:junction(_), :junction(_)) => false
     (:junction(_), :along(_, _)) => next == (leg, 1)
-    (:along(street, _), :along(same, _)) => same == street and next == (leg, step + 1)
-    (:along(street, _), :junction(_)) => step + 1 == steps_in(street) and next == (leg + 1, 0)
+    (:along(block, _), :along(same, _)) => same == block and next == (leg, step + 1)
+    (:along(block, _), :junction(_)) => step + 1 == steps_in(block) and next == (leg + 1, 0)
   }
 }

@@ -1,14 +1,14 @@
 // All that the organizer decides. The same plan always gives the same race.
 import json { Json }
 import random
-import ./city { StreetId }
+import ./city { BlockId }
 import ./field { Field, Starter, of_race, order_is_free, races_come_apart }
 import ./routes { Routes }
 import ./track { Course, Width }
 import ./waves { Gun, Slot, WaveSize, Waves, ticks_per_minute }
 
-// There's one for each of the city's streets.
-type Widths = List<Width> where it.size == city.streets.size
+// There's one for each of the city's blocks.
+type Widths = List<Width> where it.size == city.blocks.size
 
 // Each race's waves have places for that race's own entrants.
 pub data Plan {
@@ -30,15 +30,15 @@ pub fn Plan.waves(self, course: Course) -> edit Waves {
   if course == :long { @long_waves } else { @short_waves }
 }
 
-pub fn Plan.streets(self, course: Course) -> List<StreetId> {
+pub fn Plan.blocks(self, course: Course) -> List<BlockId> {
   spec junctions = @routes.junctions(course)
   claim never panics
   claim result.size == junctions.size - 1
-  claim every k, street in result { city.joins(street, junctions[k], junctions[k + 1]) }
+  claim every k, block in result { city.joins(block, junctions[k], junctions[k + 1]) }
 
   route = @routes.junctions(course)
   List.filled_by(route.size - 1, k => {
-    city.street_between(route[k], route[k + 1]) else panic("a route follows streets")
+    city.block_between(route[k], route[k + 1]) else panic("a route follows streets")
   })
 }
 
@@ -70,12 +70,12 @@ pub fn Plan.restore_both_routes(edit self) {
   @routes = Routes.usual()
 }
 
-// The starters let 40 runners a minute through each meter of the first street. So narrowing it
+// The starters let 40 runners a minute through each meter of the first block. So narrowing it
 // thins the whole race out. At most widths that isn't a whole number of runners a tick.
-fn Plan.starts_per_minute(self, course: Course) -> Int { @widths[@streets(course)[0]] * 40 }
+fn Plan.starts_per_minute(self, course: Course) -> Int { @widths[@blocks(course)[0]] * 40 }
 
 pub fn Plan.slots(self, course: Course) -> List<Slot> {
-  spec width = @widths[@streets(course)[0]]
+  spec width = @widths[@blocks(course)[0]]
 
   claim (if course == :long { @long_waves } else { @short_waves }).is_timetable(result, 40 * width)
 
@@ -106,10 +106,10 @@ pub fn Plan.line_up(self, field: Field) -> List<Starter> {
   starters
 }
 
-// Each race has all of its entrants, lined up in its own waves and at its own first street's rate.
+// Each race has all of its entrants, lined up in its own waves and at its own first block's rate.
 pub spec fn Plan.is_line_up(self, starters: [Starter], field: Field) -> Bool {
   (long, short) = (of_race(starters, :long), of_race(starters, :short))
-  (long_width, short_width) = (@widths[@streets(:long)[0]], @widths[@streets(:short)[0]])
+  (long_width, short_width) = (@widths[@blocks(:long)[0]], @widths[@blocks(:short)[0]])
   (long.size, short.size) == (32_000, 28_000)
     and field.is_line_up(long, :long, @long_waves, 40 * long_width, @is_seeded)
     and field.is_line_up(short, :short, @short_waves, 40 * short_width, @is_seeded)
@@ -147,7 +147,7 @@ pub fn Preset.plan(self) -> Plan {
 
   Plan {
     routes: Routes.usual(),
-    widths: city.streets.map(street => street.width),
+    widths: city.blocks.map(block => block.width),
     long_waves: even_waves(field.entrants(:long), long_guns),
     short_waves: even_waves(field.entrants(:short), short_guns),
     is_seeded: self != :mass_start,

@@ -11,14 +11,14 @@ test "narrowing the first street slows the start of that race alone" {
   var plan = Preset.mass_start.plan()
   expect plan.slots(:long) == [Slot { wave: 0, from: 0, to: 1000 }]
 
-  plan.widths[plan.streets(:long)[0]] = 10
+  plan.widths[plan.blocks(:long)[0]] = 10
   expect plan.slots(:long) == [Slot { wave: 0, from: 0, to: 2400 }]
   expect plan.slots(:short) == [Slot { wave: 0, from: 0, to: 875 }]
 }
 
 fn narrowed(preset: Preset, course: Course, width: Width) -> Plan {
   var plan = preset.plan()
-  plan.widths[plan.streets(course)[0]] = width
+  plan.widths[plan.blocks(course)[0]] = width
   plan
 }
 
@@ -47,7 +47,7 @@ test "at every width, each wave goes at 40 a minute for each meter, spread evenl
 
   // The two races get different widths, so that neither can go at the other's rate.
   var plan = narrowed(:first_draft, :long, width)
-  plan.widths[plan.streets(:short)[0]] = 28 - width
+  plan.widths[plan.blocks(:short)[0]] = 28 - width
   starters = plan.line_up(field)
   for (course, rate) in [(Course.long, 40 * width), (Course.short, 40 * (28 - width))] {
     for slot in plan.slots(course) {
@@ -69,7 +69,7 @@ test "a race goes back to the route that it has in every preset, and nothing els
   var plan = Plan { ..preset, routes: pulled_apart().with_usual(course.other()) }
   plan.widths.fill(7)
   plan.restore_route(course)
-  expect plan == Plan { ..preset, widths: List.filled(city.streets.size, 7) }
+  expect plan == Plan { ..preset, widths: List.filled(city.blocks.size, 7) }
 }
 
 // ## As text

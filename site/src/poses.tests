@@ -27,7 +27,7 @@ test "those who will start sooner stand nearer the gate, and finishers rest in o
 test "wherever a jam is, those who are held up are those who have just lost a tick" {
   set_time_limit(4m)
   var plan = Preset.mass_start.plan()
-  plan.widths[plan.streets(each(Course.all))[each(1, 4)]] = 4
+  plan.widths[plan.blocks(each(Course.all))[each(1, 4)]] = 4
   var morning = Morning.of(plan, Field.invent())
   for tick in [1, 60, 200] {
     morning.seek(tick - 1, tick)

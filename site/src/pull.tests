@@ -23,14 +23,14 @@ fn take_hold(seed: Int, course: Course, pick: Int) -> Taken {
 
   k = along[pick * 37 % along.size]
   spot = Spot { course, stretch: stretches[k], at: layout.markers(course)[k].at }
-  leg = plan.streets(course).find(layout.sites[spot.stretch].street) else panic("it goes there")
+  leg = plan.blocks(course).find(layout.sites[spot.stretch].block) else panic("it goes there")
   Taken { leg, spot, pull: Pull.begin(plan.routes, layout, spot), plan, layout }
 }
 
 // The block where it took hold, and the next each way.
-fn Taken.blocks(self) -> List<city.StreetId> {
-  streets = @plan.streets(@spot.course)
-  streets[max(@leg - 1, 0)..min(@leg + 2, streets.size)]
+fn Taken.blocks(self) -> List<city.BlockId> {
+  blocks = @plan.blocks(@spot.course)
+  blocks[max(@leg - 1, 0)..min(@leg + 2, blocks.size)]
 }
 
 fn Taken.ends(self) -> [Junction] { @plan.routes.junctions(@spot.course)[@leg..@leg + 2] }
@@ -53,7 +53,7 @@ test "a pull changes nothing anywhere over its own block or the next either way"
   blocks = taken.blocks()
   for k, marker in taken.layout.markers(course) {
     site = taken.layout.sites[taken.layout.track.stretches(course)[k]]
-    if site.piece is :along(street, _) and blocks.has(street) {
+    if site.piece is :along(block, _) and blocks.has(block) {
       taken.expect_no_change(marker.at + marker.side * (F32(across) / 100))
     }
   }
@@ -61,7 +61,7 @@ test "a pull changes nothing anywhere over its own block or the next either way"
   // The course that's drawn cuts its corners, but they're still part of those blocks.
   for block in blocks {
     for tenth in 0..=10 {
-      taken.expect_no_change(city.streets[block].point(F32(tenth) / 10))
+      taken.expect_no_change(city.blocks[block].point(F32(tenth) / 10))
     }
   }
 }
@@ -73,8 +73,8 @@ test "off those blocks it goes to the nearest junction, unless that's an end of 
 ) {
   set_time_limit(2m)
   taken = take_hold(seed, course, pick)
-  middles = taken.blocks()
-    .flat_map(block => List.filled_by(21, k => city.streets[block].point(F32(k) / 20)))
+  middles =
+    taken.blocks().flat_map(block => List.filled_by(21, k => city.blocks[block].point(F32(k) / 20)))
 
   // That's the widest street's curb, and a little for its rounded corners.
   clear = 24 * ribbon.widening / 2 + 20

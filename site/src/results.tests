@@ -53,7 +53,7 @@ test "after a change, the forecast's worst place is where the map's race loses t
   tab.type("Plan", "Everyone at once")
   paint(tab, 15, (4.4, 12), (4.6, 12))
   var plan = Preset.mass_start.plan()
-  plan.widths[plan.streets(:long)[0]] = 15
+  plan.widths[plan.blocks(:long)[0]] = 15
   modeled = model(plan)
 
   tab.type("Time", "180")
@@ -83,8 +83,8 @@ test "the waits dim and change with the other figures" {
 // Opens a preset with its first streets this wide, and waits for its forecast.
 fn open_with_first_streets(preset: Preset, long: Width, short: Width) -> BrowserTab {
   var plan = preset.plan()
-  plan.widths[plan.streets(:long)[0]] = long
-  plan.widths[plan.streets(:short)[0]] = short
+  plan.widths[plan.blocks(:long)[0]] = long
+  plan.widths[plan.blocks(:short)[0]] = short
   tab = open_on(plan)
   await_forecast(tab)
   tab

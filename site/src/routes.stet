@@ -40,7 +40,7 @@ pub spec fn can_be_run(route: [Junction], course: Course) -> Bool {
     and route[route.size - 1] == city.finish
     and route.all_distinct(junction => junction)
     and every k in 1..route.size {
-      any id in 0..city.streets.size { city.joins(id, route[k - 1], route[k]) }
+      any id in 0..city.blocks.size { city.joins(id, route[k - 1], route[k]) }
     }
 }
 
@@ -76,7 +76,7 @@ fn is_route(route: [Junction], course: Course) -> Bool {
   route.first() == city.start(course)
     and route.last() == city.finish
     and Set.of(route).size == route.size
-    and every i in 1..route.size { city.street_between(route[i - 1], route[i]) is not none }
+    and every i in 1..route.size { city.block_between(route[i - 1], route[i]) is not none }
 }
 
 // If the races came to their shared junctions in different orders, as they would by meeting head

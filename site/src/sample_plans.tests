@@ -36,7 +36,7 @@ pub fn tangled_plan(seed: Int) -> Plan {
 pub fn unhindered_plan() -> Plan {
   var plan = Preset.mass_start.plan()
   plan.widths.fill(24)
-  for course in Course.all { plan.widths[plan.streets(course)[0]] = 12 }
+  for course in Course.all { plan.widths[plan.blocks(course)[0]] = 12 }
   plan
 }
 
@@ -44,8 +44,8 @@ pub fn unhindered_plan() -> Plan {
 pub fn reworked_plan() -> Plan {
   var plan = Preset.slowest_first.plan()
   plan.routes = pull(plan.routes, :short, at(10, 5), at(11, 2))
-  plan.widths[plan.streets(:long)[0]] = 17
-  plan.widths[plan.streets(:long)[6]] = 9
+  plan.widths[plan.blocks(:long)[0]] = 17
+  plan.widths[plan.blocks(:long)[6]] = 9
   plan.waves(:long).resize(0, 9100)
   plan.waves(:short).set_gun(0, 3)
   plan.is_seeded = false

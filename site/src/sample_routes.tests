@@ -42,7 +42,7 @@ pub fn winding(corner: (Int, Int)) -> List<Junction> {
   ])
 }
 
-pub fn block_between(from: (Int, Int), to: (Int, Int)) -> city.StreetId {
+pub fn block_between(from: (Int, Int), to: (Int, Int)) -> city.BlockId {
   [a, b] = through([from, to]) else panic("they're a block apart")
-  city.street_between(a, b) else panic("a street joins them")
+  city.block_between(a, b) else panic("a block joins them")
 }

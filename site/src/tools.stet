@@ -1,7 +1,7 @@
 // What dragging on a course does to the plan.
 import icons { Icon }
 import shading { Vec2 }
-import ./brush { streets_under }
+import ./brush { blocks_under }
 import ./city
 import ./drags { CourseDrag, Cursor, Work }
 import ./layout { Spot }
@@ -83,9 +83,7 @@ fn pull_to(edit begun: Pull, place: Vec2, edit plan: Plan) -> Cursor {
 
 // Gives the brush's cursor, unless the stroke has strayed from the courses.
 fn paint(from: Vec2, to: Vec2, slack: F32, edit plan: Plan) -> Cursor? {
-  for street in streets_under(plan, planner.layout, from, to, slack) {
-    plan.widths[street] = @brush
-  }
+  for block in blocks_under(plan, planner.layout, from, to, slack) { plan.widths[block] = @brush }
 
   spot_at(to, slack).map(spot => cursor_on(spot))
 }

@@ -6,7 +6,7 @@ import ./forecaster { Outcome }
 import ./layout { Site }
 import ./runner { seconds_per_tick }
 
-// A named street where time was lost, and the place on it where most was.
+// A street where time was lost, and the place on it where most was.
 pub data Queue { key street: Text, lost_seconds: Int, at: Vec2 }
 
 // `queues` and `bottlenecks` have the worst streets first, and `fares` is by WaveId.
@@ -79,7 +79,7 @@ fn queues_in(stains: [u32], sites: [Site]) -> List<Queue> {
     }
 
     if stains[stretch] == 0 { continue }
-    street = city.streets[sites[stretch].street].name
+    street = city.blocks[sites[stretch].block].street
     edit queue =
       by_street.get_or_insert(street, Queue { street, lost_seconds: 0, at: sites[stretch].at })
     queue.lost_seconds += stains[stretch] * seconds_per_tick
@@ -118,11 +118,11 @@ spec fn are_the_worst(queues: [Queue], stains: [u32], sites: [Site]) -> Bool {
     }
 }
 
-// The seconds that were lost on those of the `stretches` that are on a street of this name.
+// The seconds that were lost on those of the `stretches` that are on the street of this name.
 spec fn lost_on(name: Str, stretches: [Int], stains: [u32], sites: [Site]) -> Int {
   stretches.sum(k => if name_at(k, sites) == name { (stains.get(k) else 0) * 2 } else { 0 })
 }
 
 spec fn name_at(stretch: Int, sites: [Site]) -> Str? {
-  city.streets.get((try sites.get(stretch)).street)?.name
+  city.blocks.get((try sites.get(stretch)).block)?.street
 }

@@ -22,16 +22,16 @@ fn verdict_on(plan: Plan) -> Verdict {
     copy track.stretches(:long),
     copy track.stretches(:short),
     starters.map(starter => starter.entrant),
-    layout.sites.map(site => city.name_id(site.street)),
+    layout.sites.map(site => city.street_of(site.block)),
     starters.map(starter => waves.id_of(starter.entrant.course, starter.wave)),
   )
   Verdict.of(outcome_of(ahead), starters.map(starter => plan.wait_of(starter)), layout.sites)
 }
 
-// A stretch of the first street that has this name. `x` tells it from the street's other stretches.
+// A stretch of the first block of this street. `x` tells it from the street's other stretches.
 fn site_on(name: Str, x: F32) -> Site {
-  street = city.streets.find_where(it => it.name == name) else panic("the city has it")
-  Site { piece: :along(street, 1), at: shading.vec2(x, 0), street }
+  block = city.blocks.find_where(it => it.street == name) else panic("the city has it")
+  Site { piece: :along(block, 1), at: shading.vec2(x, 0), block }
 }
 
 test "the figures of a small race are those that were worked out by hand" {
@@ -48,7 +48,7 @@ test "the figures of a small race are those that were worked out by hand" {
     [0, 2, 3],
     [1, 2, 3],
     entrants,
-    sites.map(site => city.name_id(site.street)),
+    sites.map(site => city.street_of(site.block)),
     entrants.map(entrant => waves.id_of(entrant.course, 0)),
   )
 
@@ -71,7 +71,7 @@ test "the figures of a small race are those that were worked out by hand" {
         from: 1,
         to: 2,
         peak: 1,
-        block: sites[2].street,
+        block: sites[2].block,
       },
     ],
     fares,
@@ -100,7 +100,7 @@ test "a pinched street loses most time in the queue that leads up to it" {
   var plan = Preset.well_spaced.plan()
 
   // This is Harbor Road, from column 8 to column 9.
-  plan.widths[plan.streets(:long)[6]] = 4
+  plan.widths[plan.blocks(:long)[6]] = 4
   verdict = verdict_on(plan)
   worst = verdict.queues[0]
   expect worst.street == "Harbor Road"
@@ -117,7 +117,7 @@ test "everyone finishes even if every street is as narrow as it can be" {
   plan.widths.fill(4)
 
   // The starters are let loose on wide first streets, so that the queues reach back into the pens.
-  for course in Course.all { plan.widths[plan.streets(course)[0]] = 24 }
+  for course in Course.all { plan.widths[plan.blocks(course)[0]] = 24 }
   verdict = verdict_on(plan)
   expect verdict.mean_delay_seconds > 3600 and verdict.last_finish < 8 * 1800
 }
