@@ -81,7 +81,7 @@ fn expect_marks_hit(plan: Plan, first: Size, miss: Vec2) {
   // The shortest block has 15 stretches.
   for stretch in first..layout.sites.size by 15 {
     (block, pointer) = (layout.sites[stretch].block, mark_for(stretch, layout) + miss)
-    spot = layout.stretch_at(pointer, 30) else panic("a mark is on a course")
+    spot = layout.spot_aimed_at(pointer, 30) else panic("a mark is on a course")
     expect layout.sites[spot.stretch].block == block
     for place in [spot.at, pointer] { expect painted_by([place], plan, layout, 30) == [block] }
   }

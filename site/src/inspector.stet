@@ -44,7 +44,7 @@ var reading: Reading? = none
 pub fn hover(spot: Spot?) { @hovered = spot?.at }
 
 fn read_stretch(morning: Morning, place: Vec2) -> Reading? {
-  stretch = (try morning.layout.stretch_at(place, 0)).stretch
+  stretch = (try morning.layout.spot_aimed_at(place, 0)).stretch
   head = tracing.heads(morning.race)[stretch]
   Reading {
     street: street_name(stretch, morning),

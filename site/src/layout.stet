@@ -41,30 +41,28 @@ pub data Spot { course: Course, stretch: Stretch, at: Vec2 }
 // The stretch that's drawn at a place, or within `slack` meters of it. On a shared street, the
 // course is the one whose curb is nearer.
 pub fn Layout.spot_at(self, place: Vec2, slack: F32) -> Spot? {
-  var found: Spot? = none, least = slack
-  for course in Course.all {
-    for k, marker in @markers(course) {
-      middle = marker.at + marker.side * (ribbon.own_side(course) * 0.1)
-      outside = (place - middle).length() - marker.side.length()
-      if outside >= least { continue }
-      found = Spot { course, stretch: @track.stretches(course)[k], at: marker.at }
-      least = outside
-    }
-  }
-
-  found
+  @nearest_spot(slack, (course, marker) => {
+    middle = marker.at + marker.side * (ribbon.own_side(course) * 0.1)
+    (place - middle).length() - marker.side.length()
+  })
 }
 
 // A place that's within this many meters of a stretch's middle is taken to be aimed at it.
 const middle_reach: F32 = 15
 
-// The stretch to read or to paint. It's `spot_at`'s, except that a wide street can be drawn right
-// over a narrow one that leaves it at a slant, and the narrow one is still found by its middle.
-pub fn Layout.stretch_at(self, place: Vec2, slack: F32) -> Spot? {
-  var found = try @spot_at(place, slack), least = middle_reach
+// The spot to read or to paint. It's `spot_at`'s, except that a wide block can be drawn right over
+// a narrow one that leaves it at a slant, and the narrow one is still found by its middle.
+pub fn Layout.spot_aimed_at(self, place: Vec2, slack: F32) -> Spot? {
+  drawn = try @spot_at(place, slack)
+  @nearest_spot(middle_reach, (_, marker) => (place - marker.at).length()) else drawn
+}
+
+// The first of the spots that are at the least distance, if that's less than `reach`.
+fn Layout.nearest_spot(self, reach: F32, distance_to: fn(Course, Marker) -> F32) -> Spot? {
+  var found: Spot? = none, least = reach
   for course in Course.all {
     for k, marker in @markers(course) {
-      distance = (place - marker.at).length()
+      distance = distance_to(course, marker)
       if distance >= least { continue }
       found = Spot { course, stretch: @track.stretches(course)[k], at: marker.at }
       least = distance

@@ -31,7 +31,7 @@ fn spot_under(event: PointerEvent) -> Spot? { tools.spot_at(place_under(event), 
 
 fn hover(event: PointerEvent) {
   tools.hover(spot_under(event))
-  inspector.hover(planner.layout.stretch_at(place_under(event), slack(event)))
+  inspector.hover(planner.layout.spot_aimed_at(place_under(event), slack(event)))
 }
 
 fn leave() {

@@ -31,7 +31,7 @@ pub live cursor: Cursor? = if planner.course_drag is some(drag) { drag.cursor } 
 pub fn spot_at(place: Vec2, slack: F32) -> Spot? {
   match @tool {
     :route => planner.layout.spot_at(place, slack)
-    :width => planner.layout.stretch_at(place, slack)
+    :width => planner.layout.spot_aimed_at(place, slack)
   }
 }
 
