@@ -2,8 +2,8 @@
 import gpu
 import graphics { RenderPass }
 import shading { Rgb, Rgba, Vec2, smoothstep, vec2, white }
-import ./figures { Look }
 import ./morning { Morning }
+import ./placement { Look }
 import ./poses { Doing, Pose }
 import ./ribbon { Marker }
 import ./viewport { Lens }
@@ -12,7 +12,7 @@ pub type Crowd { markers: gpu.Buffer<Marker>, looks: gpu.Buffer<Look>, poses: gp
 
 pub fn Crowd.of(morning: Morning, posed: [Pose]) -> Crowd {
   Crowd {
-    markers: gpu.Buffer.of(figures.all_markers(morning.layout)),
+    markers: gpu.Buffer.of(placement.all_markers(morning.layout)),
     looks: gpu.Buffer.of(morning.starters.map(starter => Look.of(starter, morning.layout))),
     poses: gpu.Buffer.of(posed),
   }
@@ -38,10 +38,10 @@ pub fn Crowd.draw(self, edit pass: RenderPass, lens: Lens, lag: F32) {
     (vertex, _) => {
       runner = vertex / corners.size
       (look, pose) = (@looks.items()[runner], @poses.items()[runner])
-      figure = look.figure(pose, lag, @markers.items())
+      placed = look.placement(pose, lag, @markers.items())
       offset = corners[vertex % corners.size] * reach
       dot = Dot { offset, color: color_while(pose.doing, look.color) }
-      (lens.camera.project(figure.at + offset.rotate(figure.heading)), dot)
+      (lens.camera.project(placed.at + offset.rotate(placed.heading)), dot)
     },
     (_, dot, _) => dot.color_at(radius, lens),
   )

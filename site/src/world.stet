@@ -5,10 +5,10 @@ import graphics { Frame }
 import shading { Vec2 }
 import ./crowd { Crowd }
 import ./field { Field }
-import ./figures { Figure, Look }
 import ./ground { Ground }
 import ./layout { Layout }
 import ./morning { Morning }
+import ./placement { Placement, Look }
 import ./plan { Plan }
 import ./poses { Pose }
 import ./ribbon { Marker }
@@ -80,19 +80,19 @@ fn World.refresh(edit self) {
 
 // Where the runner with this index in the race is drawn.
 pub fn World.place_of(self, index: Size) -> Vec2 {
-  @figure_of(index, figures.all_markers(@morning.layout)).at
+  @placement_of(index, placement.all_markers(@morning.layout)).at
 }
 
-fn World.figure_of(self, index: Size, markers: [Marker]) -> Figure {
-  Look.of(@morning.starters[index], @morning.layout).figure(@posed[index], @lag, markers)
+fn World.placement_of(self, index: Size, markers: [Marker]) -> Placement {
+  Look.of(@morning.starters[index], @morning.layout).placement(@posed[index], @lag, markers)
 }
 
 // The index of the runner who is drawn nearest to a place, if anyone is within 40 meters.
 pub fn World.runner_near(self, place: Vec2) -> Size? {
-  markers = figures.all_markers(@morning.layout)
+  markers = placement.all_markers(@morning.layout)
   var nearest: Size? = none, least: F32 = 40
   for index in 0..@posed.size {
-    distance = (@figure_of(index, markers).at - place).length()
+    distance = (@placement_of(index, markers).at - place).length()
     if distance < least { (nearest, least) = (index, distance) }
   }
 

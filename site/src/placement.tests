@@ -14,10 +14,10 @@ test "a runner is drawn between the curbs of their own course, near their true p
       place: 0,
     }
 
-    figure =
-      Look.of(starter, layout).figure(Pose { doing: :held, distance: F32(k) + 0.999 }, 0, markers)
-    expect own[max(k - 2, 0)..k + 1].any(it => (figure.at - it.at).length() < it.side.length() + 3)
-    expect figure.heading.dot(marker.side.perpendicular()) < 0
+    placed = Look.of(starter, layout)
+      .placement(Pose { doing: :held, distance: F32(k) + 0.999 }, 0, markers)
+    expect own[max(k - 2, 0)..k + 1].any(it => (placed.at - it.at).length() < it.side.length() + 3)
+    expect placed.heading.dot(marker.side.perpendicular()) < 0
   }
 }
 
@@ -26,8 +26,8 @@ test "between ticks a runner glides forward, unless they're held up" {
   entrant = Entrant { course: :short, stride: 600, start: 0 }
   look = Look.of(Starter { entrant, bib: 7, wave: 0, place: 0 }, layout)
   doing = each(Doing.running, Doing.held)
-  before = look.figure(Pose { doing, distance: 15 }, 1, all_markers(layout))
-  after = look.figure(Pose { doing, distance: 15 }, 0, all_markers(layout))
+  before = look.placement(Pose { doing, distance: 15 }, 1, all_markers(layout))
+  after = look.placement(Pose { doing, distance: 15 }, 0, all_markers(layout))
   meters = (after.at - before.at).dot(after.heading)
   expect if doing == :held { meters == 0 } else { 5.5 < meters < 6.5 }
 }

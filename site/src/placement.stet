@@ -32,10 +32,10 @@ pub fn Look.of(starter: Starter, layout: Layout) -> Look {
 }
 
 // Where a runner is, and which way they face.
-pub data Figure { at: Vec2, heading: Vec2 }
+pub data Placement { at: Vec2, heading: Vec2 }
 
 // `lag` is the share of a tick by which the picture is behind the race, which smooths its motion.
-pub fn Look.figure(self, pose: Pose, lag: F32, markers: [Marker]) -> Figure {
+pub fn Look.placement(self, pose: Pose, lag: F32, markers: [Marker]) -> Placement {
   match pose.doing {
     :waiting => in_start_pen(self, pose.distance)
     :held if pose.is_in_pen => in_start_pen(self, pose.distance)
@@ -49,27 +49,27 @@ const long_gate = city.start(:long).on_grid()
 const short_gate = city.start(:short).on_grid()
 const finish_lawn = city.on_map(city.finish.on_grid() + vec2(0, 2.1))
 
-fn in_start_pen(look: Look, blocks: F32) -> Figure {
+fn in_start_pen(look: Look, blocks: F32) -> Placement {
   heading = direction(look.lane * -0.5)
   gate = (if look.is_long { long_gate } else { short_gate }) + vec2(0, look.lane * 0.16)
-  Figure { at: city.on_map(gate - heading * blocks), heading }
+  Placement { at: city.on_map(gate - heading * blocks), heading }
 }
 
 // Each race fills its own half of the lawn from the middle, so its results lie in rings.
-fn in_finish_park(look: Look, blocks: F32) -> Figure {
+fn in_finish_park(look: Look, blocks: F32) -> Placement {
   outward = vec2(8, 0) + direction((look.quirk - 0.5) * tau / 2) * (blocks * city.block_meters)
   at = finish_lawn + (if look.is_long { outward } else { -outward })
-  Figure { at, heading: direction(look.lane * tau) }
+  Placement { at, heading: direction(look.lane * tau) }
 }
 
 // A queue stands at the ends of its stretches, so each runner is set back a little to fill them.
-fn on_course(look: Look, distance: F32, markers: [Marker]) -> Figure {
+fn on_course(look: Look, distance: F32, markers: [Marker]) -> Placement {
   along = max(distance - 1.01 - look.quirk, 0)
   index = (floor(along) + look.first_marker).to_int_clamped(0, 1 << 20)
   (from, to) = (markers[index], markers[index + 1])
   side = from.side.mix(to.side, fract(along))
   weave = sin(distance * 0.07 + look.quirk * 400) * 0.14 * (1 - look.lane * look.lane)
-  Figure {
+  Placement {
     at: from.at.mix(to.at, fract(along)) + side * ((look.lane + weave) * 0.94),
     heading: -side.perpendicular().normalize_or_zero(),
   }
