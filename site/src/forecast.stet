@@ -1,15 +1,10 @@
 // Runs the plan's whole morning in a worker, well ahead of the race that's being watched.
 import worker
 import ./chart { Chart }
-import ./city
-import ./field { Field }
-import ./forecaster { Forecaster }
+import ./forecast_setup
 import ./layout { Layout }
-import ./morning { Morning }
-import ./plan { Plan }
 import ./planner
 import ./verdict { Verdict }
-import ./waves
 
 // It grows as the worker gets on.
 pub var charted = Chart()
@@ -34,7 +29,7 @@ task forecast {
   if @verdict is not none { @earlier = @verdict.take() }
   @charted = Chart()
   plan = planner.settled
-  var ahead = await worker.keep(() => begin(plan)) else {
+  var running = await worker.keep(() => forecast_setup.begin(plan)) else {
     @is_missing = true
     await sleep(5s)
     @retries += 1
@@ -42,39 +37,9 @@ task forecast {
   }
 
   @is_missing = false
-  waits = await ahead.run((edit it) => copy it.waits)
   while @verdict is none {
-    progress = await ahead.run((edit it) => it.forecaster.run_on())
+    progress = await running.run((edit it) => it.run_on())
     @charted.append(progress.piece)
-    @verdict = progress.outcome.map(outcome => Verdict.of(outcome, waits, Layout.of(plan).sites))
-  }
-}
-
-// What the worker holds. The runners' waits are in ticks, and are known before the race is run.
-type Ahead { forecaster: Forecaster, waits: List<Int> }
-
-fn begin(plan: Plan) -> Ahead {
-  // The worker starts from the very race that the map does, and has the wait of everyone in it.
-  claim result.forecaster.race == Morning.of(plan, Field.invent()).race
-  claim result.waits == Morning.of(plan, Field.invent()).starters.map(it => plan.wait_of(it))
-
-  // It charges each stretch's own street, for each runner's own wave.
-  claim result.forecaster.ledger.streets.map(id => city.street_names[id])
-    == Layout.of(plan).sites.map(site => city.blocks[site.block].street)
-  claim result.forecaster.ledger.waves
-    == Morning.of(plan, Field.invent()).starters.map(it => waves.id_of(it.entrant.course, it.wave))
-
-  layout = Layout.of(plan)
-  (track, starters) = (layout.track, plan.line_up(Field.invent()))
-  Ahead {
-    forecaster: forecaster.begin(
-      track.widths,
-      copy track.stretches(:long),
-      copy track.stretches(:short),
-      starters.map(starter => starter.entrant),
-      layout.sites.map(site => city.street_of(site.block)),
-      starters.map(starter => waves.id_of(starter.entrant.course, starter.wave)),
-    ),
-    waits: starters.map(starter => plan.wait_of(starter)),
+    @verdict = progress.outcome.map(outcome => Verdict.of(outcome, Layout.of(plan).sites))
   }
 }

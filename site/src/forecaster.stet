@@ -11,7 +11,12 @@ import ./waves { WaveId }
 // Five minutes of the race.
 const columns_at_a_time = 15
 
-pub unique type Forecaster { pub readonly race: Race, pub readonly ledger: Ledger }
+// `waits` has the ticks that each runner waits to start, which are known before the race is run.
+pub unique type Forecaster {
+  pub readonly race: Race,
+  pub readonly ledger: Ledger,
+  pub readonly waits: List<u32>,
+}
   // It's never run past its end.
   claim @race.clock == 0
     or any runner in @race.runners { (runner.finish else @race.clock) == @race.clock }
@@ -19,7 +24,7 @@ pub unique type Forecaster { pub readonly race: Race, pub readonly ledger: Ledge
   claim @ledger.by_tick.all(charges => charges.size == @race.clock)
   claim @ledger.adds_up(@race.runners.map(runner => runner.delay))
 
-// `streets` has each stretch's street, and `waves` each entrant's wave.
+// `streets` has each stretch's street, and `waves` and `waits` have each entrant's.
 export fn begin(
   widths: List<Width>,
   long: List<Stretch>,
@@ -27,6 +32,7 @@ export fn begin(
   entrants: List<Entrant>,
   streets: List<StreetId>,
   waves: List<WaveId>,
+  waits: List<u32>,
 ) -> Forecaster {
   require streets.size == widths.size and waves.size == entrants.size
   claim result.race.track.widths == widths
@@ -35,14 +41,21 @@ export fn begin(
     == entrants.map(it => Runner { course: it.course, stride: it.stride, start: it.start })
   claim result.race.clock == 0
   claim result.ledger.streets == streets and result.ledger.waves == waves
+  claim result.waits == waits
 
   track = Track.of(widths, long, short) else panic("these came from a track")
-  Forecaster { race: Race.new(track, entrants), ledger: Ledger(streets, waves) }
+  Forecaster { race: Race.new(track, entrants), ledger: Ledger(streets, waves), waits }
 }
 
-// The ticks that were lost on each stretch and by each runner, the tick of the last finish, and
-// what the lost ticks were charged to.
-pub data Outcome { stains: List<u32>, delays: List<u32>, last_finish: u32, ledger: Ledger }
+// The ticks that were lost on each stretch, those that each runner lost and waited, the tick of the
+// last finish, and what the lost ticks were charged to.
+pub data Outcome {
+  stains: List<u32>,
+  delays: List<u32>,
+  waits: List<u32>,
+  last_finish: u32,
+  ledger: Ledger,
+}
 
 // The next piece of the chart, and the outcome if that's the last.
 pub data Progress { piece: Chart, outcome: Outcome? }
@@ -63,9 +76,12 @@ export fn Forecaster.run_on(edit self) -> Progress {
     outcome.ledger == @ledger and outcome.ledger.adds_up(outcome.delays)
   }
 
+  claim if result.outcome is some(outcome) { outcome.waits == @waits }
+
   // It's still the race that was begun.
   claim identical(@race.track, old @race.track) and @race.runners.size == old @race.runners.size
   claim @ledger.streets == old @ledger.streets and @ledger.waves == old @ledger.waves
+  claim @waits == old @waits
   claim every i, was in old @race.runners {
     runner = @race.runners[i]
     (runner.course, runner.stride, runner.start) == (was.course, was.stride, was.start)
@@ -83,7 +99,7 @@ export fn Forecaster.run_on(edit self) -> Progress {
       invariant @race.clock == old @race.clock + 10 * column + step
 
       if @race.is_over() {
-        return Progress { piece, outcome: outcome_of(@race, @ledger) }
+        return Progress { piece, outcome: outcome_of(@race, @ledger, @waits) }
       }
 
       tick_and_charge(edit @race, edit @ledger)
@@ -115,10 +131,11 @@ fn tick_and_charge(edit race: Race, edit ledger: Ledger) {
   proof held_lost_a_tick(before, race, ledger.waves)
 }
 
-fn outcome_of(race: Race, ledger: Ledger) -> Outcome {
+fn outcome_of(race: Race, ledger: Ledger, waits: [u32]) -> Outcome {
   Outcome {
     stains: race.stains,
     delays: race.runners.map(runner => runner.delay),
+    waits,
     last_finish: race.clock,
     ledger,
   }

@@ -1,4 +1,5 @@
-// Small races that the tests of several modules share.
+// Small races that the tests of several modules share, and a way to run a forecast.
+import ./forecaster { Forecaster, Outcome }
 import ./race { Race }
 import ./runner { Entrant, Stride }
 import ./track { Course, Track }
@@ -17,4 +18,12 @@ pub fn jam_at_fork(long: Int, short: Int) -> Race {
   for _ in 0..236 { race.tick() }
   expect race.stains == [20, 8, 0, 0, 0]
   race
+}
+
+// Runs a forecast to its end, as the page's worker does.
+pub fn outcome_from(take begun: Forecaster) -> Outcome {
+  var running = begun
+  loop {
+    if running.run_on().outcome is some(outcome) { return outcome }
+  }
 }

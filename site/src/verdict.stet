@@ -23,8 +23,7 @@ pub data Verdict {
 
 const most_queues = 3
 
-// `waits` has the ticks that each runner waited to start.
-pub fn Verdict.of(outcome: Outcome, waits: [Int], sites: [Site]) -> Verdict {
+pub fn Verdict.of(outcome: Outcome, sites: [Site]) -> Verdict {
   require outcome.stains.size == sites.size
   spec runners = outcome.delays.size
   spec lost = outcome.delays.sum() * 2
@@ -35,24 +34,24 @@ pub fn Verdict.of(outcome: Outcome, waits: [Int], sites: [Site]) -> Verdict {
   claim result.never_held_percent * runners
     <= never_held * 100
     < (result.never_held_percent + 1) * runners
-  claim result.mean_wait_seconds * waits.size
-    <= waits.sum() * 2
-    < (result.mean_wait_seconds + 1) * waits.size
+  claim result.mean_wait_seconds * outcome.waits.size
+    <= outcome.waits.sum() * 2
+    < (result.mean_wait_seconds + 1) * outcome.waits.size
 
-  claim every wait in waits { wait * 2 <= result.longest_wait_seconds }
-  claim any wait in waits { wait * 2 == result.longest_wait_seconds }
+  claim every wait in outcome.waits { wait * 2 <= result.longest_wait_seconds }
+  claim any wait in outcome.waits { wait * 2 == result.longest_wait_seconds }
   claim result.last_finish == outcome.last_finish
   claim are_the_worst(result.queues, outcome.stains, sites)
   claim are_the_bottlenecks(result.bottlenecks, outcome.ledger, sites)
   claim are_the_fares(result.fares, outcome.ledger)
 
-  delays = outcome.delays
+  (delays, waits) = (outcome.delays, outcome.waits)
   Verdict {
     mean_delay_seconds: delays.sum() * seconds_per_tick / delays.size,
     never_held_percent: delays.count(delay => delay == 0) * 100 / delays.size,
     last_finish: outcome.last_finish,
     mean_wait_seconds: (waits.sum() * seconds_per_tick).floor_div(waits.size),
-    longest_wait_seconds: (waits.max() else panic("a race has runners")) * seconds_per_tick,
+    longest_wait_seconds: Int(waits.max() else panic("a race has runners")) * seconds_per_tick,
     queues: queues_in(outcome.stains, sites),
     bottlenecks: causes.bottlenecks_in(outcome.ledger, sites),
     fares: causes.fares_in(outcome.ledger),

@@ -1,31 +1,14 @@
 import shading
-import ./field { Field }
-import ./forecaster { Forecaster }
+import ./forecast_setup
+import ./forecaster
 import ./layout { Layout }
 import ./plan { Plan, Preset }
-import ./sample_races { pack }
+import ./sample_races { outcome_from, pack }
 import ./track { Course }
 import ./waves
 
-fn outcome_of(take begun: Forecaster) -> Outcome {
-  var ahead = begun
-  loop {
-    if ahead.run_on().outcome is some(outcome) { return outcome }
-  }
-}
-
 fn verdict_on(plan: Plan) -> Verdict {
-  layout = Layout.of(plan)
-  (track, starters) = (layout.track, plan.line_up(Field.invent()))
-  ahead = forecaster.begin(
-    track.widths,
-    copy track.stretches(:long),
-    copy track.stretches(:short),
-    starters.map(starter => starter.entrant),
-    layout.sites.map(site => city.street_of(site.block)),
-    starters.map(starter => waves.id_of(starter.entrant.course, starter.wave)),
-  )
-  Verdict.of(outcome_of(ahead), starters.map(starter => plan.wait_of(starter)), layout.sites)
+  Verdict.of(outcome_from(forecast_setup.begin(plan)), Layout.of(plan).sites)
 }
 
 // A stretch of the first block of this street. `x` tells it from the street's other stretches.
@@ -43,21 +26,23 @@ test "the figures of a small race are those that were worked out by hand" {
   finish = each(149, 150, 151)
   entrants = runners + pack(1, :long, 100, u32(finish - 30))
   sites = ["Ropewalk", "Mill Lane", "Old Bridge", "High Street"].map(name => site_on(name, 0))
-  ahead = forecaster.begin(
+
+  // That's 180 seconds between 31, or 5.8 each.
+  waits: List<u32> = [0, 61] + List.filled(29, u32(1))
+  begun = forecaster.begin(
     [24, 24, 4, 4],
     [0, 2, 3],
     [1, 2, 3],
     entrants,
     sites.map(site => city.street_of(site.block)),
     entrants.map(entrant => waves.id_of(entrant.course, 0)),
+    waits,
   )
 
-  // That's 180 seconds between 31, or 5.8 each.
-  waits = [0, 61] + List.filled(29, 1)
   var fares: List<Fare?> = List.filled(12, none)
   fares[0] = Fare { mean_delay_seconds: 0, cause: none }
   fares[6] = Fare { mean_delay_seconds: 2, cause: "Old Bridge" }
-  expect Verdict.of(outcome_of(ahead), waits, sites) == Verdict {
+  expect Verdict.of(outcome_from(begun), sites) == Verdict {
     mean_delay_seconds: 1,
     never_held_percent: 67,
     last_finish: finish,

@@ -1,15 +1,8 @@
-import ./forecaster { Outcome }
 import ./ledger { Ledger }
 import ./model { Modeled, model }
 import ./plan { Preset }
 import ./sample_plans { reworked_plan }
-
-fn outcome_for(plan: Plan) -> Outcome {
-  var ahead = begin(plan)
-  loop {
-    if ahead.forecaster.run_on().outcome is some(outcome) { return outcome }
-  }
-}
+import ./sample_races { outcome_from }
 
 fn seconds(ticks: [u32]) -> List<Int> { ticks.map(it => Int(it) * 2) }
 
@@ -32,7 +25,7 @@ fn expect_charged(ledger: Ledger, modeled: Modeled) {
 
 test "the first draft's streets are charged everyone's delay, to the second" {
   set_time_limit(10m)
-  outcome = outcome_for(Preset.first_draft.plan())
+  outcome = outcome_from(begin(Preset.first_draft.plan()))
   charges = outcome.ledger.by_tick.map(ticks => seconds(ticks).sum())
   named =
     ["Old Bridge", "Abbey Lane", "Glovers Row"].filter_map(name => city.street_names.find(name))
@@ -49,11 +42,11 @@ test "the first draft's streets are charged everyone's delay, to the second" {
 test "the forecast, the map's race and a plain model agree on every runner and every stretch" {
   set_time_limit(10m)
   plan = reworked_plan()
-  (outcome, modeled) = (outcome_for(plan), model(plan))
+  (outcome, modeled) = (outcome_from(begin(plan)), model(plan))
   expect modeled.delays.count(delay => delay > 0) > 10_000
   expect seconds(outcome.delays) == modeled.delays and seconds(outcome.stains) == modeled.stains
   expect outcome.last_finish * 2 == modeled.end
-  expect begin(plan).waits.map(ticks => ticks * 2) == modeled.waits
+  expect seconds(outcome.waits) == modeled.waits
   expect_charged(outcome.ledger, modeled)
 
   // The viewer goes back once, and then asks for a time that's long after the end.
