@@ -79,12 +79,6 @@ pub fn Plan.slots(self, course: Course) -> List<Slot> {
 
   claim (if course == :long { @long_waves } else { @short_waves }).is_timetable(result, 40 * width)
 
-  // A slot lasts size ÷ (40 × width) minutes, rounded up to a whole tick.
-  claim every slot in result {
-    slot.to - slot.from
-      == (@waves(course).list[slot.wave].size * ticks_per_minute).ceil_div(40 * width)
-  }
-
   @waves(course).slots(@starts_per_minute(course))
 }
 

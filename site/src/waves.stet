@@ -137,10 +137,6 @@ pub fn Waves.slots(self, per_minute: Int) -> List<Slot> {
   require per_minute > 0
   claim @is_timetable(result, per_minute)
 
-  // No wave goes before its gun, has too little time to cross the line, or runs into another.
-  claim every slot in result { @is_in_time(slot, per_minute) }
-  claim every k in 1..result.size { result[k - 1].to <= result[k].from }
-
   var slots = List<Slot>()
   order = List.filled_by(@list.size, k => k).sorted_by(k => @list[k].gun)
   for done, index in order {
@@ -155,7 +151,8 @@ pub fn Waves.slots(self, per_minute: Int) -> List<Slot> {
   slots
 }
 
-// The one right answer for `slots`. A minute has 30 ticks.
+// The one right answer for `slots`. Each wave goes as soon as its gun and the wave in front allow,
+// and takes size ÷ `per_minute` minutes, rounded up to a whole tick. A minute has 30 ticks.
 pub spec fn Waves.is_timetable(self, slots: [Slot], per_minute: Int) -> Bool {
   is_permutation(slots.map(slot => slot.wave), range_list(0, @list.size))
     and every k, slot in slots {
@@ -170,13 +167,6 @@ pub spec fn Waves.is_timetable(self, slots: [Slot], per_minute: Int) -> Bool {
 // Of two waves with the same gun, the one that's seeded faster goes first.
 spec fn Waves.goes_before(self, a: Size, b: Size) -> Bool {
   @list[a].gun < @list[b].gun or (@list[a].gun == @list[b].gun and a < b)
-}
-
-// The slot doesn't begin before its wave's gun, and is long enough for all of the wave.
-spec fn Waves.is_in_time(self, slot: Slot, per_minute: Int) -> Bool {
-  wave = @list.get(slot.wave) else return false
-  slot.from >= wave.gun * ticks_per_minute
-    and (slot.to - slot.from) * per_minute >= wave.size * ticks_per_minute
 }
 
 // How far through the field, from 0 to 100, a wave's middle runner is seeded.
