@@ -13,6 +13,7 @@ pub var settled = keeper.kept
 // The plan with any drag that's under way. The race only starts again once the drag is over.
 pub var draft = keeper.kept
 
+// The one drag that's under way, wherever it is.
 pub var drag: Drag? = none
 
 tested claim @drag is not none or @draft == @settled
